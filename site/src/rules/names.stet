@@ -1,0 +1,49 @@
+// Course codes and topics, which people type, and so spell in more than one way.
+import unicode
+
+// A code is what a course is known by, such as "MATH 141".
+pub type Code = Text
+
+pub fn tidy_code(typed: Str) -> Code { unicode.upper(tidy(typed)) }
+
+// Removes the spaces round a text, and leaves just one between its words.
+pub fn tidy(typed: Str) -> Text {
+  unicode.trim(typed).replace("\u{a0}", " ").words().list().join(" ")
+}
+
+// Two topics are the same if their keys are, which ignores case and spacing.
+pub type Topic { pub readonly name: Text, pub readonly key: Text }
+
+pub fn Topic.new(typed: Str) -> Topic {
+  name = tidy(typed)
+  Topic { name, key: unicode.name_key(name) }
+}
+
+// A topic is saved as its name alone, so a file can't give it the key of another.
+pub Topic is Shown {
+  fn text(self) -> Text { @name }
+}
+
+pub Topic is FromText {
+  fn read(text: Str) -> Topic? { Topic(text) }
+}
+
+pub fn Topic.is_among(self, topics: [Topic]) -> Bool { topics.any(other => other.key == @key) }
+
+// Makes topics of the names, and leaves out blanks and repeats.
+pub fn topics_from(names: [Text]) -> List<Topic> {
+  var topics = List<Topic>()
+  for name in names {
+    topic = Topic(name)
+    if not topic.name.is_empty() and not topic.is_among(topics) { topics.push(topic) }
+  }
+
+  topics
+}
+
+pub fn list_topics(topics: [Topic]) -> Text { topics.map(topic => topic.name).join(", ") }
+
+expect tidy_code("  math   141 ") == "MATH 141"
+expect Topic("chain  RULE").is_among([Topic("Limits"), Topic(" Chain\u{a0}rule")])
+expect not Topic("Chain").is_among([Topic("Chain rule")])
+expect list_topics(topics_from(["Limits", " ", "limits", "Series"])) == "Limits, Series"

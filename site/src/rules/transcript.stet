@@ -1,0 +1,66 @@
+// The courses that a student took before they transferred.
+import json { Json }
+import ./hours { Calendar, CourseHours, Hours }
+import ./names { Code, Topic }
+
+pub data PastCourse {
+  key code: Code,
+  title: Text,
+  earned: CourseHours,
+  calendar: Calendar = :semester,
+  grade: Text = "",
+  topics: List<Topic> = [],
+  // The adviser can set a whole course aside, as for a low grade or an unofficial transcript.
+  is_accepted: Bool = true,
+}
+
+// What the course is worth in semester hours.
+pub fn PastCourse.converted(self) -> Hours { hours.to_semester(@earned, @calendar) }
+
+// A course is listed only once, or else its hours could be spent once for each listing.
+pub type Transcript { pub readonly courses: List<PastCourse> }
+  // allow(slow-guard): A transcript has a few dozen courses.
+  claim every later in 0..@courses.size {
+    every earlier in 0..later { @courses[earlier].code != @courses[later].code }
+  }
+
+pub Transcript is Json
+
+pub data RepeatedCode { code: Code }
+
+pub fn Transcript.new() -> Transcript { Transcript { courses: [] } }
+
+pub fn Transcript.of(courses: [PastCourse]) -> Transcript {
+  claim if succeeds { result.courses == courses }
+
+  var transcript = Transcript()
+  for at, course in courses {
+    invariant transcript.courses == courses[..at]
+
+    if transcript.find(course.code) is not none { fail RepeatedCode { code: course.code } }
+    transcript.courses.push(course)
+  }
+
+  transcript
+}
+
+pub fn Transcript.find(self, code: Str) -> read PastCourse? {
+  @courses.first_where(course => course.code == code)
+}
+
+pub fn Transcript.accepts(self, code: Str) -> Bool {
+  @courses.any(course => course.code == code and course.is_accepted)
+}
+
+// Whether any of the courses with these codes has the topic.
+pub fn Transcript.teaches(self, codes: [Code], topic: Topic) -> Bool {
+  @courses.any(course => codes.has(course.code) and topic.is_among(course.topics))
+}
+
+pub fn Transcript.set_accepted(edit self, code: Str, is_accepted: Bool) {
+  position = @courses.find_where(course => course.code == code) else return
+  @courses[position].is_accepted = is_accepted
+}
+
+// The worth of all the courses in semester hours, whether or not they're accepted.
+pub fn Transcript.converted(self) -> Hours { @courses.sum(course => course.converted()) }
