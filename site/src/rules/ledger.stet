@@ -1,0 +1,158 @@
+// The rulings that are in force, and the rules that they have to keep.
+//
+// A ledger is never saved. It's made afresh from the rulings whenever anything changes, so one
+// that no longer keeps the rules lapses at once, and holds again if the change is put right.
+import ./degree { Degree }
+import ./hours { Hours }
+import ./names { Code, Topic }
+import ./rulings { Draw, Question, Ruling, Verdict, missing_topics }
+import ./transcript { PastCourse, Transcript }
+
+pub type Objection =
+  | not_accepted(part: Code)
+  | overdrawn(part: Code)
+  | not_in_degree(course: Code)
+  | already_granted(course: Code)
+  | too_many_hours(course: Code)
+  | unseen_gap(topic: Topic)
+
+pub data Lapse { ruling: Ruling, objection: Objection }
+
+pub type Ledger {
+  pub readonly transcript: Transcript,
+  pub readonly degree: Degree,
+  pub readonly in_force: List<Ruling>,
+  pub readonly lapses: List<Lapse>,
+}
+  // No past hour is spent twice.
+  claim every past in @transcript.courses {
+    @in_force.sum(ruling => ruling.spent_from(past.code)) <= past.converted()
+  }
+  // A match holds only while all its parts are accepted.
+  claim every ruling in @in_force { are_accepted(ruling.question, @transcript) }
+  // Every required topic that the parts lack was in the question that the adviser answered.
+  claim every ruling in @in_force { is_fair(ruling.question, @transcript, @degree) }
+  // No course is granted twice.
+  claim every course in @degree.courses {
+    @in_force.count(ruling => ruling.grants(course.code)) <= 1
+  }
+
+pub spec fn are_accepted(question: Question, transcript: Transcript) -> Bool {
+  every draw in question.draws { transcript.accepts(draw.from) }
+}
+
+// A match is for a course of the degree, gives no more than that course's hours, and hides no gap.
+pub spec fn is_fair(question: Question, transcript: Transcript, degree: Degree) -> Bool {
+  code = question.course else return true
+  any course in degree.courses {
+    course.code == code and question.hours() <= course.hours and every topic in course.topics {
+      transcript.teaches(question.parts(), topic) or topic.is_among(question.gaps)
+    }
+  }
+}
+
+// Takes the rulings in the order that they were given.
+pub fn Ledger.of(transcript: Transcript, degree: Degree, rulings: [Ruling]) -> Ledger {
+  claim identical(result.transcript, transcript) and identical(result.degree, degree)
+  claim is_permutation(result.in_force + result.lapses.map(lapse => lapse.ruling), rulings)
+
+  var ledger = Ledger { transcript, degree, in_force: [], lapses: [] }
+  for ruling in rulings { ledger.enter(ruling) }
+
+  ledger
+}
+
+fn Ledger.enter(edit self, ruling: Ruling) {
+  match @objection_to(ruling) {
+    some(objection) => @lapses.push(Lapse { ruling, objection })
+    none => @in_force.push(ruling)
+  }
+}
+
+fn Ledger.objection_to(self, ruling: Ruling) -> Objection? {
+  // A ruling lapses only if it would break a rule.
+  claim (result is none)
+    == (are_accepted(ruling.question, @transcript)
+      and is_fair(ruling.question, @transcript, @degree)
+      and (every past in @transcript.courses { ruling.spent_from(past.code) <= @free(past) })
+      and not (any course in @degree.courses {
+        ruling.grants(course.code) and @is_granted(course.code)
+      }))
+
+  question = ruling.question
+  for draw in question.draws {
+    if not @transcript.accepts(draw.from) { return :not_accepted(draw.from) }
+  }
+
+  for past in @transcript.courses {
+    if ruling.spent_from(past.code) > @free(past) { return :overdrawn(past.code) }
+  }
+
+  code = try question.course
+  course = @degree.find(code) else return :not_in_degree(code)
+  if ruling.grants(code) and @is_granted(code) { return :already_granted(code) }
+  if question.hours() > course.hours { return :too_many_hours(code) }
+  for topic in missing_topics(course, question.parts(), @transcript) {
+    if not topic.is_among(question.gaps) { return :unseen_gap(topic) }
+  }
+
+  none
+}
+
+// The semester hours of a past course that no ruling has spent.
+pub fn Ledger.free(self, past: PastCourse) -> Hours {
+  past.converted() - @in_force.sum(ruling => ruling.spent_from(past.code))
+}
+
+pub fn Ledger.is_granted(self, code: Str) -> Bool { @in_force.any(ruling => ruling.grants(code)) }
+
+pub fn Ledger.granted(self) -> List<Code> {
+  claim every course in @degree.courses { result.has(course.code) == @is_granted(course.code) }
+
+  @degree.courses.filter(course => @is_granted(course.code)).map(course => course.code)
+}
+
+// The hours that have been spent under one kind of verdict.
+pub fn Ledger.hours_given(self, verdict: Verdict) -> Hours {
+  @in_force.sum(ruling => if ruling.verdict == verdict { ruling.spent() } else { 0 })
+}
+
+pub fn Ledger.credited(self) -> Hours {
+  // The student is never credited with more than they earned in the courses that are accepted.
+  claim result
+    <= @transcript.courses.sum(past => if past.is_accepted { past.converted() } else { 0 })
+  claim result <= @transcript.courses.sum(past => past.earned)
+
+  proof spending_adds_up(@in_force, @transcript)
+  prove every past in @transcript.courses {
+    past.is_accepted or (every ruling in @in_force { ruling.spent_from(past.code) == 0 })
+  }
+
+  prove every past in @transcript.courses {
+    past.is_accepted or @in_force.sum(ruling => ruling.spent_from(past.code)) == 0
+  }
+
+  prove @hours_given(:grant) + @hours_given(:general) <= @in_force.sum(ruling => ruling.spent())
+  @hours_given(:grant) + @hours_given(:general)
+}
+
+// The hours spent come to the same total by ruling as by past course.
+proof fn spending_adds_up(rulings: [Ruling], transcript: Transcript) {
+  require every ruling in rulings { are_accepted(ruling.question, transcript) }
+  claim rulings.sum(ruling => ruling.spent())
+    == transcript.courses.sum(past => rulings.sum(ruling => ruling.spent_from(past.code)))
+
+  if rulings.size > 0 {
+    spending_adds_up(rulings[1..], transcript)
+    draws_add_up(rulings[0].question.draws, transcript)
+  }
+}
+
+proof fn draws_add_up(draws: [Draw], transcript: Transcript) {
+  require every draw in draws { transcript.accepts(draw.from) }
+  claim draws.sum(draw => draw.hours) == transcript.courses.sum(past => {
+    draws.sum(draw => if draw.from == past.code { draw.hours } else { 0 })
+  })
+
+  if draws.size > 0 { draws_add_up(draws[1..], transcript) }
+}

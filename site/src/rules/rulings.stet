@@ -1,0 +1,61 @@
+// What the adviser is asked, and what she answers.
+import json { Json }
+import ./degree { Course }
+import ./hours { CourseHours, Hours }
+import ./names { Code, Topic }
+import ./transcript { Transcript }
+
+// Some semester hours out of one past course.
+pub data Draw { from: Code, hours: CourseHours }
+
+pub data Question {
+  // The local course that's proposed. It's none for leftover hours, which match nothing.
+  course: Code?,
+  // The hours that it would spend, with a draw for each part of the match.
+  draws: List<Draw>,
+  // The course's topics that none of the parts has.
+  gaps: List<Topic> = [],
+} where draws.size >= 1
+
+pub type Verdict = grant | general | refuse
+
+// A ruling keeps its question as it was put, so it's on record which gaps the adviser saw.
+pub data Ruling { question: Question, verdict: Verdict, note: Text = "" }
+  where verdict != :grant or question.course is not none, "only a course can be granted"
+
+pub Ruling is Json
+
+pub fn Question.parts(self) -> List<Code> { @draws.map(draw => draw.from) }
+
+pub fn Question.hours(self) -> Hours { @draws.sum(draw => draw.hours) }
+
+pub fn Question.hours_from(self, code: Str) -> Hours {
+  @draws.sum(draw => if draw.from == code { draw.hours } else { 0 })
+}
+
+// Whether it proposes this course from just these parts, whatever the hours.
+pub fn Question.is_match(self, course: Str, parts: [Code]) -> Bool {
+  @course == course and @parts().sorted() == parts.sorted()
+}
+
+// A refused match leaves its hours free for another. Refusing leftover hours writes them off.
+pub fn Ruling.spends(self) -> Bool { @verdict != :refuse or @question.course is none }
+
+pub fn Ruling.spent(self) -> Hours {
+  if @spends() { @question.hours() } else { 0 }
+}
+
+pub fn Ruling.spent_from(self, code: Str) -> Hours {
+  if @spends() { @question.hours_from(code) } else { 0 }
+}
+
+pub fn Ruling.grants(self, code: Str) -> Bool { @verdict == :grant and @question.course == code }
+
+pub fn missing_topics(course: Course, parts: [Code], transcript: Transcript) -> List<Topic> {
+  claim every topic in course.topics { result.has(topic) or transcript.teaches(parts, topic) }
+  claim every topic in result {
+    course.topics.has(topic) and not transcript.teaches(parts, topic)
+  }
+
+  course.topics.filter(topic => not transcript.teaches(parts, topic))
+}
