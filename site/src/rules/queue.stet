@@ -1,0 +1,65 @@
+// Puts the open questions in the order that they should be asked.
+import ./chains
+import ./hours { CourseHours }
+import ./ledger { Ledger }
+import ./matching { HandMatch }
+import ./names { Code }
+import ./rulings { Draw, Question }
+
+pub data Entry {
+  question: Question,
+  // How many terms sooner the degree could end if this alone were granted.
+  terms_saved: Int,
+  // How many terms the longest chain through its course takes. It's 0 for leftover hours.
+  chain_length: Int,
+}
+
+// It stays the same while the question's hours or gaps change.
+pub fn Entry.id(self) -> Text { "{@question.course else ""}\n{@question.parts().join("\n")}" }
+
+// When two chains are equally long, no one match saves a term, though two together would. So
+// the length of its chain decides among matches that save the same.
+pub fn queue_for(ledger: Ledger, by_hand: [HandMatch]) -> List<Entry> {
+  claim every entry in result { entry.terms_saved == terms_saved(ledger, entry.question) }
+  claim every later in 0..result.size {
+    every earlier in 0..later { result[earlier].terms_saved >= result[later].terms_saved }
+  }
+
+  lengths = chains.chain_lengths(ledger.degree, ledger.granted())
+  matches = ledger.degree.courses.filter_map(course => matching.best_match(ledger, course, by_hand))
+  var entries = (matches + leftovers(ledger, matches)).map(question => Entry {
+    question,
+    terms_saved: terms_saved(ledger, question),
+    chain_length: if question.course is some(code) { lengths.get(code) else 0 } else { 0 },
+  })
+
+  entries.sort_by(entry => (-entry.terms_saved, -entry.chain_length, entry.question.gaps.size))
+  entries
+}
+
+fn terms_saved(ledger: Ledger, question: Question) -> Int {
+  code = question.course else return 0
+  granted = ledger.granted()
+  chains.fewest_terms(ledger.degree, granted) - chains.fewest_terms(ledger.degree, granted + [code])
+}
+
+// A past course's free hours are asked about only once no match is waiting for them.
+fn leftovers(ledger: Ledger, matches: [Question]) -> List<Question> {
+  ledger.transcript.courses.filter_map(past => {
+    if matches.any(question => question.parts().has(past.code)) { return none }
+    hours = try CourseHours.of(matching.available(ledger, past))
+    some(Question { course: none, draws: [Draw { from: past.code, hours }] })
+  })
+}
+
+// The other courses in the queue whose matches count on hours that this question would spend.
+pub fn rivals(ledger: Ledger, entries: [Entry], question: Question) -> List<Code> {
+  entries.filter_map(entry => {
+    other = entry.question
+    competes = other.course != question.course and ledger.transcript.courses.any(past => {
+      question.hours_from(past.code) + other.hours_from(past.code) > ledger.free(past)
+    })
+
+    if competes { other.course } else { none }
+  })
+}
