@@ -41,9 +41,14 @@ pub fn topics_from(names: [Text]) -> List<Topic> {
   topics
 }
 
+pub fn split_topics(text: Str) -> List<Topic> {
+  topics_from(text.split(';').list().map(name => copy name))
+}
+
 pub fn list_topics(topics: [Topic]) -> Text { topics.map(topic => topic.name).join(", ") }
 
 expect tidy_code("  math   141 ") == "MATH 141"
 expect Topic("chain  RULE").is_among([Topic("Limits"), Topic(" Chain\u{a0}rule")])
 expect not Topic("Chain").is_among([Topic("Chain rule")])
 expect list_topics(topics_from(["Limits", " ", "limits", "Series"])) == "Limits, Series"
+expect list_topics(split_topics("Limits; Sums, finite;")) == "Limits, Sums, finite"

@@ -1,0 +1,100 @@
+import ../sample
+import ./chains
+import ./requirements { outstanding }
+import ./rulings { Verdict }
+
+fn Casefile.answer(edit self, course: Str, verdict: Verdict) {
+  entry = @queue().first_where(it => it.question.course == course) else panic("it's in the queue")
+  @decide(Ruling { question: copy entry.question, verdict })
+}
+
+test "the sample needs 120 hours and eight terms" {
+  file = sample.casefile()
+  expect outstanding(file.ledger()).hours() == 120
+  expect chains.fewest_terms(file.degree, []) == 8
+}
+
+test "a grant that's short of hours leaves the difference to electives" {
+  var file = sample.casefile()
+  file.answer("MATH 241", :grant)
+  file.answer("PHIL 215", :general)
+  left = outstanding(file.ledger())
+  expect (left.shortfall, left.elective_hours, left.hours()) == (0.67, 47.67, 113.67)
+}
+
+test "general credit beyond the electives doesn't stand in for a course" {
+  var file = sample.casefile()
+  file.degree.elective_hours = 1
+  file.answer("PHIL 215", :general)
+  expect outstanding(file.ledger()).hours() == 70
+}
+
+test "a question can't be answered twice" {
+  var file = sample.casefile()
+  ruling = Ruling { question: file.queue()[0].question, verdict: :general }
+  file.decide(ruling)
+  expect file.decide(ruling) fails OutOfDate {}
+}
+
+test "a combined grant comes back with its part, unless the other part has been spent since" {
+  var file = sample.casefile()
+  file.answer("PHYS 151", :grant)
+  file.transcript.set_accepted("PH 214", false)
+  expect file.ledger().granted().is_empty()
+
+  var spent = copy file
+  file.answer("PHYS 151", :refuse)
+  file.transcript.set_accepted("PH 214", true)
+  expect file.ledger().granted() == ["PHYS 151"]
+
+  spent.answer("PHYS 151", :general)
+  spent.transcript.set_accepted("PH 214", true)
+  expect spent.ledger().granted().is_empty() and spent.ledger().lapses.is_empty()
+}
+
+type Step = answer(u8, Verdict) | toggle(u8) | take_back(u8) | match_by_hand(u8, u8, u8)
+
+fn Casefile.take_step(edit self, step: Step) {
+  codes = @transcript.courses.map(past => past.code)
+  match step {
+    :answer(pick, verdict) => {
+      entries = @queue()
+      if entries.is_empty() { return }
+      @answer_safely(entries[pick % entries.size].question, verdict)
+    }
+    :toggle(pick) => {
+      code = codes[pick % codes.size]
+      @transcript.set_accepted(code, not @transcript.accepts(code))
+    }
+    :take_back(pick) => if @rulings.get(pick % 8) is some(ruling) { @take_back(copy ruling) }
+    :match_by_hand(course, first, second) => @hand_matches.push(HandMatch {
+      course: @degree.courses[course % @degree.courses.size].code,
+      first: codes[first % codes.size],
+      second: codes.get(second % 20),
+    })
+  }
+}
+
+// A verdict on any question in the queue has to take effect, and disturb no other.
+fn Casefile.answer_safely(edit self, question: rulings.Question, verdict: Verdict) {
+  cannot_grant = question.course is none and verdict == :grant
+  ruling = Ruling { question, verdict: if cannot_grant { :general } else { verdict } }
+  before = @ledger()
+  @decide(ruling)
+  expect @ledger().in_force == before.in_force + [ruling]
+}
+
+test "whatever has happened, the queue can be finished, and then accounts for every hour" (
+  steps: List<Step>,
+  verdict: Verdict,
+) {
+  var file = sample.casefile()
+  for step in steps { file.take_step(step) }
+  while file.queue().first() is some(entry) { file.answer_safely(copy entry.question, verdict) }
+
+  ledger = file.ledger()
+  accepted = file.transcript.courses.filter(past => past.is_accepted)
+  expect ledger.credited() + ledger.hours_given(:refuse) == accepted.sum(past => past.converted())
+  expect ledger.lapses.all(lapse => lapse.objection is :not_accepted(_))
+  expect json.decode<Casefile>(json.encode(file)) == file
+}

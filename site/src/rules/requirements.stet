@@ -1,0 +1,47 @@
+// What the degree still asks of the student, after the rulings that are in force.
+import ./degree { Course }
+import ./hours { Hours }
+import ./ledger { Ledger }
+
+pub data Area { key name: Text, courses: List<Course> }
+
+pub data Outstanding {
+  courses: List<Course>,
+  // The hours by which granted courses fell short. They have to be made up with electives.
+  shortfall: Hours,
+  // The elective hours that general credit hasn't filled, including that shortfall.
+  elective_hours: Hours,
+}
+
+pub fn Outstanding.hours(self) -> Hours { @courses.sum(course => course.hours) + @elective_hours }
+
+pub fn outstanding(ledger: Ledger) -> Outstanding {
+  claim every course in ledger.degree.courses {
+    result.courses.has(course) != ledger.is_granted(course.code)
+  }
+
+  // Nobody graduates short: the hours credited and the hours left are enough for the degree.
+  claim ledger.credited() + result.hours() >= ledger.degree.total_hours()
+
+  // And nobody takes electives that they don't need.
+  claim result.elective_hours == 0
+    or ledger.credited() + result.hours() == ledger.degree.total_hours()
+
+  courses = ledger.degree.courses.filter(course => not ledger.is_granted(course.code))
+  hours_excused =
+    ledger.degree.courses.sum(course => course.hours) - courses.sum(course => course.hours)
+  shortfall = hours_excused - ledger.hours_given(:grant)
+  elective_hours = max(0, ledger.degree.elective_hours + shortfall - ledger.hours_given(:general))
+  Outstanding { courses, shortfall, elective_hours }
+}
+
+// Groups courses by their area, in the order that the areas first appear.
+pub fn areas_of(courses: [Course]) -> List<Area> {
+  var areas = Map<Text, List<Course>>()
+  for course in courses {
+    areas.get_or_insert(if course.area.is_empty() { "Other courses" } else { course.area }, [])
+      .push(course)
+  }
+
+  areas.map((name, members) => Area { name, courses: members })
+}
