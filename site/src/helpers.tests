@@ -1,0 +1,19 @@
+import test_tabs { BrowserTab, css, wait }
+
+// Gives a verdict on the question that's showing, and waits until the page will take another.
+pub fn answer(tab: BrowserTab, verdict: Str) {
+  tab.click(verdict)
+  wait(1s)
+}
+
+pub fn choose(tab: BrowserTab, code: Str) { tab.click(css(".entry b", text: code)) }
+
+pub fn decide(tab: BrowserTab, code: Str, verdict: Str) {
+  choose(tab, code)
+  answer(tab, verdict)
+}
+
+// The fewest terms, the hours credited and the hours still to earn.
+pub fn figures(tab: BrowserTab) -> List<Text> { tab.texts(css(".figures dd")) }
+
+pub fn question(tab: BrowserTab) -> Text { tab.texts(css(".question h2")).join("") }

@@ -1,0 +1,94 @@
+// The past courses of a question, side by side with the local course that they might stand for.
+import icons { Icon }
+import ../desk
+import ../rules/degree { Course }
+import ../rules/hours { Hours }
+import ../rules/names { Topic }
+import ../rules/rulings { Question }
+import ../rules/transcript { PastCourse }
+
+pub view Comparison(question: Question, course: Course?) {
+  <div class="comparison">
+    <div class="parts">
+      for at, draw in question.draws key at {
+        past = desk.file.transcript.find(draw.from) else continue
+        <Part number={at} past={past} drawn={draw.hours} wanted={course?.topics else []}/>
+      }
+    </div>
+    <div class="arrow"><Icon name={icons.arrow_right}/></div>
+    if course is some(local) {
+      <LocalCourse question={question} course={local}/>
+    } else {
+      <section class="local unmatched">
+        <p class="eyebrow">"No open match"</p>
+        <p>
+          "Nothing else that the degree needs is close enough in topics and hours. "
+          "General credit counts toward electives."
+        </p>
+      </section>
+    }
+  </div>
+}
+
+view Part(number: Int, past: PastCourse, drawn: Hours, wanted: List<Topic>) {
+  live free = desk.ledger.free(past)
+  live other_topics = past.topics.filter(topic => not topic.is_among(wanted))
+
+  <section class="part part-{number}">
+    <h3><b>{past.code}</b> " {past.title}"</h3>
+    <p class="earned">
+      "{hours.figure(past.earned)} {past.calendar.name} "
+      if past.earned == 1 { "hour" } else { "hours" }
+      if past.calendar == :quarter { ", worth {hours.figure(past.converted())} here" }
+      if not past.grade.is_empty() { " · Grade {past.grade}" }
+    </p>
+    <div class="bar" aria-hidden="true">
+      <i class="spent" style.flex-grow={(past.converted() - @free).units}></i>
+      <i class="drawn" style.flex-grow={drawn.units}></i>
+      <i style.flex-grow={(@free - drawn).units}></i>
+    </div>
+    <p class="gives">"Gives {hours.phrase(drawn)} of the {hours.figure(@free)} unspent"</p>
+    if not @other_topics.is_empty() {
+      <p class="others">
+        if @other_topics.size < past.topics.size { "Also taught: " } else { "Taught: " }
+        {names.list_topics(@other_topics)}
+      </p>
+    }
+  </section>
+}
+
+view LocalCourse(question: Question, course: Course) {
+  live covered = course.topics.size - question.gaps.size
+
+  <section class="local">
+    <h3><b>{course.code}</b> " {course.title}"</h3>
+    <p class="coverage">
+      "{hours.figure(question.hours())} of {hours.phrase(course.hours)} · "
+      "{@covered} of {course.topics.size.with_noun("topic", "topics")}"
+    </p>
+    <div class="bar" aria-hidden="true">
+      for at, draw in question.draws key at {
+        <i class="drawn part-{at}" style.flex-grow={draw.hours.units}></i>
+      }
+      <i style.flex-grow={(course.hours - question.hours()).units}></i>
+    </div>
+    <ul class="bare topics">
+      for at, topic in course.topics key at { <TopicRow topic={topic} question={question}/> }
+    </ul>
+  </section>
+}
+
+view TopicRow(topic: Topic, question: Question) {
+  live is_gap = topic.is_among(question.gaps)
+
+  <li class.missing={@is_gap}>
+    <Icon name={if @is_gap { icons.x } else { icons.check }}/>
+    <span class="name">{topic.name}</span>
+    if @is_gap { <span class="source">"Not covered"</span> }
+    for at, part in question.parts() key at {
+      if desk.file.transcript.teaches([copy part], topic) {
+        <span class="source part-{at}">{part}</span>
+      }
+    }
+  </li>
+}

@@ -1,0 +1,37 @@
+.figures { display: flex; gap: .25rem 2.25rem; flex-wrap: wrap; margin: 0 }
+.figures dt { color: var(--muted-foreground); font-size: .8rem }
+.figures dd { margin: 0; font: 600 1.9rem/1.1 var(--font-heading); font-variant-numeric: lining-nums }
+.figures small { color: var(--muted-foreground); font: 400 .85rem var(--font-sans) }
+.figures .lead dd { color: var(--primary-text) }
+
+.bench { display: grid; grid-template-columns: 17.5rem minmax(0, 1fr); gap: 1rem; min-height: 29rem }
+
+/* The queue is as tall as the question beside it, and scrolls. */
+.queue { display: flex; flex-direction: column; padding: 1rem .5rem .5rem; contain: size }
+.queue .heading { padding-inline: .65rem }
+.queue ol { overflow: auto }
+
+.entry {
+  display: grid;
+  grid-template-columns: minmax(0, 1fr) auto;
+  align-items: baseline;
+  gap: 0 .5rem;
+  width: 100%;
+  padding: .45rem .65rem;
+  border-radius: var(--radius);
+  outline-offset: -2px;
+  text-align: start;
+  overflow-wrap: anywhere;
+}
+.entry:hover { background: var(--muted) }
+.entry[aria-current="true"] { background: var(--selected) }
+.entry small, .effect { color: var(--muted-foreground); font-size: .78rem }
+.effect.saves { color: var(--primary-text); font-weight: 700 }
+.entry .gap-count { color: var(--warning); text-align: end }
+
+@media (max-width: 52rem) {
+  .figures { justify-content: space-between; gap: 1rem; width: 100% }
+  .figures small { display: block }
+  .bench { grid-template-columns: minmax(0, 1fr); min-height: 0 }
+  .queue { order: 1; max-height: 20rem; contain: none }
+}

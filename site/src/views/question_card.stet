@@ -1,0 +1,79 @@
+// One question, with all that the adviser should know before she answers it.
+import icons { Icon }
+import ../desk
+import ../review
+import ../rules/degree { Course }
+import ../rules/hours
+import ../rules/names
+import ../rules/queue { Entry }
+import ../rules/rulings { Question }
+import ../words
+import ./comparison { Comparison }
+
+pub view QuestionCard(entry: Entry) {
+  live question = entry.question
+  live course = if @question.course is some(code) { desk.file.degree.find(code) } else { none }
+  var note = ""
+
+  <article class="panel question" aria-label="Question">
+    <header class="heading">
+      <h2>
+        if @course is some(local) {
+          "Does {words.parts(@question)} count as {local.title}?"
+        } else {
+          "What should the rest of {words.parts(@question)} count for?"
+        }
+      </h2>
+      <Effect entry={entry}/>
+    </header>
+    <Comparison question={@question} course={@course}/>
+    if @course is some(local) { <Cautions question={@question} course={local}/> }
+    <footer>
+      <input aria-label="Note" placeholder="Note for the statement (optional)" value={edit @note}/>
+      if @course is not none {
+        <button class="primary" on.click={review.decide(@question, :grant, @note)}>"Grant"</button>
+      }
+      <button on.click={review.decide(@question, :general, @note)}>"General credit"</button>
+      <button on.click={review.decide(@question, :refuse, @note)}>"Refuse"</button>
+    </footer>
+  </article>
+}
+
+view Effect(entry: Entry) {
+  <span class="badge effect" class.success={entry.terms_saved > 0}>
+    {words.effect(entry, desk.terms)}
+    if entry.terms_saved > 0 { ": {desk.terms} → {desk.terms - entry.terms_saved}" }
+  </span>
+}
+
+view Cautions(question: Question, course: Course) {
+  live shortfall = course.hours - question.hours()
+  live rivals = queue.rivals(desk.ledger, desk.entries, question)
+  live skipped = course.prerequisites.filter(code => not desk.ledger.is_granted(code))
+
+  <ul class="bare cautions">
+    if not question.gaps.is_empty() {
+      <li class="gaps">
+        <Icon name={icons.triangle_alert}/>
+        <span>"Required, but not covered: " <b>{names.list_topics(question.gaps)}</b></span>
+      </li>
+    }
+    if @shortfall > 0 {
+      <Caution>
+        "It's short by {hours.phrase(@shortfall)}. A grant leaves that to be made up in electives."
+      </Caution>
+    }
+    if not @rivals.is_empty() {
+      <Caution>
+        "The same hours are proposed for {@rivals.join(" and ")}, and can be spent only once."
+      </Caution>
+    }
+    if not @skipped.is_empty() {
+      <Caution>"It builds on {@skipped.join(" and ")}, which a grant here doesn't excuse."</Caution>
+    }
+  </ul>
+}
+
+view Caution(children: view()) {
+  <li><Icon name={icons.info}/><span>children()</span></li>
+}

@@ -1,0 +1,26 @@
+// The sentences that more than one part of the page uses.
+import ./rules/hours
+import ./rules/queue { Entry }
+import ./rules/rulings { Question, Ruling }
+
+pub fn terms(count: Int) -> Text { count.with_noun("term", "terms") }
+
+pub fn parts(question: Question) -> Text { question.parts().join(" + ") }
+
+// What granting a match would do for the length of the degree, which is now `terms_now`.
+pub fn effect(entry: Entry, terms_now: Int) -> Text {
+  if entry.question.course is none { return "No match" }
+  if entry.terms_saved > 0 { return "Saves {terms(entry.terms_saved)}" }
+  if entry.chain_length == terms_now { "On a longest chain" } else { "Meets a requirement" }
+}
+
+pub fn ruling(given: Ruling) -> Text {
+  question = given.question
+  amount = hours.phrase(question.hours())
+  match (given.verdict, question.course) {
+    (:grant, some(code)) => "Granted {code} from {parts(question)}"
+    (:refuse, some(code)) => "Refused {parts(question)} as {code}"
+    (:refuse, none) => "Refused {amount} of {parts(question)}"
+    else => "Gave {amount} of general credit for {parts(question)}"
+  }
+}
