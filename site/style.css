@@ -19,6 +19,7 @@
 body, .shell { background: var(--paper) }
 h1 { font-size: 1.9rem; line-height: 1.15 }
 h2 { font-size: 1.2rem }
+h1, h2 { font-family: var(--font-heading) }
 h1, h2, h3, p { margin: 0 }
 
 .brand { font-family: var(--font-heading); font-size: 1.15rem }

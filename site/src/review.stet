@@ -13,7 +13,10 @@ var chosen_id: Text? = none
 pub live current =
   desk.entries.first_where(entry => entry.id() == @chosen_id) else desk.entries.first()
 
-pub fn choose(entry: Entry) { @chosen_id = entry.id() }
+pub fn choose(entry: Entry) {
+  @chosen_id = entry.id()
+  Window.scroll_into_view("question")
+}
 
 // The next question appears under the pointer at once. So verdicts are ignored for a moment, or a
 // double click would answer one that nobody had seen.

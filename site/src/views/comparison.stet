@@ -32,7 +32,6 @@ pub view Comparison(question: Question, course: Course?) {
 
 view Part(number: Int, past: PastCourse, drawn: Hours, wanted: List<Topic>) {
   live free = desk.ledger.free(past)
-  live other_topics = past.topics.filter(topic => not topic.is_among(wanted))
 
   <section class="part part-{number}">
     <h3><b>{past.code}</b> " {past.title}"</h3>
@@ -48,12 +47,11 @@ view Part(number: Int, past: PastCourse, drawn: Hours, wanted: List<Topic>) {
       <i style.flex-grow={(@free - drawn).units}></i>
     </div>
     <p class="gives">"Gives {hours.phrase(drawn)} of the {hours.figure(@free)} unspent"</p>
-    if not @other_topics.is_empty() {
-      <p class="others">
-        if @other_topics.size < past.topics.size { "Also taught: " } else { "Taught: " }
-        {names.list_topics(@other_topics)}
-      </p>
-    }
+    <ul class="bare taught" aria-label="Topics of {past.code}">
+      for at, topic in past.topics key at {
+        <li class.wanted={topic.is_among(wanted)}>{topic.name}</li>
+      }
+    </ul>
   </section>
 }
 

@@ -4,7 +4,7 @@
 .figures small { color: var(--muted-foreground); font: 400 .85rem var(--font-sans) }
 .figures .lead dd { color: var(--primary-text) }
 
-.bench { display: grid; grid-template-columns: 17.5rem minmax(0, 1fr); gap: 1rem; min-height: 29rem }
+.bench { display: grid; grid-template-columns: 17.5rem minmax(0, 1fr) 16rem; gap: 1rem; min-height: 29rem }
 
 /* The queue is as tall as the question beside it, and scrolls. */
 .queue { display: flex; flex-direction: column; padding: 1rem .5rem .5rem; contain: size }
@@ -29,7 +29,12 @@
 .effect.saves { color: var(--primary-text); font-weight: 700 }
 .entry .gap-count { color: var(--warning); text-align: end }
 
-@media (max-width: 52rem) {
+@media (max-width: 76rem) {
+  .bench { grid-template-columns: 16.5rem minmax(0, 1fr) }
+  .bench > :global(.progress) { grid-column: 1 / -1; order: 2 }
+}
+
+@media (max-width: 56rem) {
   .figures { justify-content: space-between; gap: 1rem; width: 100% }
   .figures small { display: block }
   .bench { grid-template-columns: minmax(0, 1fr); min-height: 0 }

@@ -3,6 +3,8 @@ import ../desk
 import ../review
 import ../rules/hours
 import ../words
+import ./chain_map { ChainMap }
+import ./progress { Progress }
 import ./question_card { QuestionCard }
 
 pub view Decide() {
@@ -19,7 +21,9 @@ pub view Decide() {
       if review.current is some(entry) {
         <QuestionCard key={entry.id()} entry={entry}/>
       }
+      <Progress/>
     </div>
+    <ChainMap/>
   </main>
 }
 

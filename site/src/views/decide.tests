@@ -19,6 +19,7 @@ test "a combined match shows each part's hours and topics, and its gap, before t
   expect tab.texts(css(".earned"))[0] == "5 quarter hours, worth 3.33 here · Grade A−"
   expect tab.texts(css(".gives"))
     == ["Gives 0.67 hours of the 3.33 unspent", "Gives 3.33 hours of the 3.33 unspent"]
+  expect tab.texts(css(".part-0 .wanted")) == ["Integration by parts", "Volumes"]
   expect tab.texts(css(".coverage")) == ["4 of 4 hours · 5 of 6 topics"]
   expect tab.texts(css(".source"))
     == ["MTH 252", "MTH 252", "MTH 253", "MTH 253", "MTH 253", "Not covered"]

@@ -15,7 +15,7 @@ pub view QuestionCard(entry: Entry) {
   live course = if @question.course is some(code) { desk.file.degree.find(code) } else { none }
   var note = ""
 
-  <article class="panel question" aria-label="Question">
+  <article id="question" class="panel question" aria-label="Question">
     <header class="heading">
       <h2>
         if @course is some(local) {

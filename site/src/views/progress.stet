@@ -1,0 +1,45 @@
+// How much of each group of requirements has been met.
+import ../desk
+import ../rules/hours
+import ../rules/requirements { Area }
+
+pub view Progress() {
+  <section class="panel progress" aria-label="Requirements">
+    <header class="heading"><h2>"Requirements"</h2></header>
+    <ul class="bare">
+      for area in requirements.areas_of(desk.file.degree.courses) { <AreaRow area={area}/> }
+      <Electives/>
+    </ul>
+  </section>
+}
+
+view AreaRow(area: Area) {
+  live met = area.courses.filter(course => desk.ledger.is_granted(course.code))
+
+  <li>
+    <p><b>{area.name}</b> <span>"{@met.size} of {area.courses.size}"</span></p>
+    <div class="pips" aria-hidden="true">
+      for at in 0..area.courses.size { <i class.met={at < @met.size}></i> }
+    </div>
+    if not @met.is_empty() {
+      <small>{@met.map(course => course.code).join(", ")}</small>
+    }
+  </li>
+}
+
+view Electives() {
+  live shortfall = desk.outstanding.shortfall
+  live needed = desk.file.degree.elective_hours + @shortfall
+  live filled = @needed - desk.outstanding.elective_hours
+
+  if @needed == 0 { return }
+  <li>
+    <p><b>"Electives"</b> <span>"{hours.figure(@filled)} of {hours.phrase(@needed)}"</span></p>
+    <div class="track" aria-hidden="true">
+      <i style.width="{@filled.units * 100 / @needed.units}%"></i>
+    </div>
+    if @shortfall > 0 {
+      <small>"Includes {hours.figure(@shortfall)} that grants fell short by"</small>
+    }
+  </li>
+}
