@@ -57,3 +57,8 @@ h1, h2, h3, p { margin: 0 }
 }
 
 .bare { margin: 0; padding: 0; list-style: none }
+
+.dot { display: inline-block; flex: none; width: .6rem; height: .6rem; border-radius: 50% }
+i.grant { background: var(--grant) }
+i.general { background: var(--general) }
+i.refuse { background: var(--refuse) }

@@ -1,12 +1,9 @@
-// Which question is in front of the adviser, and what her verdict does.
+// Which question is in front of the adviser, and what her answers do.
 import widgets/toasts
 import ./desk
 import ./rules/queue { Entry }
 import ./rules/rulings { Question, Ruling, Verdict }
 import ./words
-
-// Long enough to swallow the second half of a double click.
-const pause_between_verdicts = 400ms
 
 var chosen_id: Text? = none
 
@@ -18,11 +15,22 @@ pub fn choose(entry: Entry) {
   Window.scroll_into_view("question")
 }
 
-// The next question appears under the pointer at once. So verdicts are ignored for a moment, or a
-// double click would answer one that nobody had seen.
-pub action decide(question: Question, verdict: Verdict, note: Text) {
-  skip if running
+// After each step here, another question or row takes the place of the one under the pointer. So
+// steps are ignored for a moment, or a double click would decide something that nobody had seen.
+action settle() {
+  restart if running
 
+  await sleep(400ms)
+}
+
+fn may_act() -> Bool {
+  if settle.running { return false }
+  settle()
+  true
+}
+
+pub fn decide(question: Question, verdict: Verdict, note: Str) {
+  if not may_act() { return }
   ruling = Ruling { question, verdict, note: note.trim() }
   terms_before = desk.terms
   desk.change(file => file.decide(ruling)) catch _ {
@@ -36,6 +44,37 @@ pub action decide(question: Question, verdict: Verdict, note: Text) {
   } else {
     toasts.show("{words.ruling(ruling)}.", duration: 3s)
   }
+}
 
-  await sleep(pause_between_verdicts)
+pub fn credit_leftovers() {
+  if may_act() { desk.change(file => file.credit_leftovers()) }
+}
+
+// Takes a ruling back, and puts its question in front of the adviser if it can be asked again.
+pub fn reopen(ruling: Ruling) {
+  if not may_act() { return }
+  desk.change(file => file.take_back(ruling))
+  id = queue.id_of(ruling.question)
+  if desk.entries.first_where(entry => entry.id() == id) is some(entry) {
+    choose(entry)
+  } else {
+    toasts.show(
+      "Taken back. Another match or verdict now has its course or its hours.",
+      duration: 8s,
+    )
+  }
+}
+
+pub fn discard(lapsed: Ruling) {
+  if may_act() { desk.change(file => file.take_back(lapsed)) }
+}
+
+pub fn set_aside(code: Str) {
+  if not may_act() { return }
+  desk.set_accepted(code, false)
+  toasts.show("Set {code} aside. None of its hours count.")
+}
+
+pub fn accept_again(code: Str) {
+  if may_act() { desk.set_accepted(code, true) }
 }

@@ -1,5 +1,6 @@
 // The sentences that more than one part of the page uses.
 import ./rules/hours
+import ./rules/ledger { Lapse, Objection }
 import ./rules/queue { Entry }
 import ./rules/rulings { Question, Ruling }
 
@@ -23,4 +24,19 @@ pub fn ruling(given: Ruling) -> Text {
     (:refuse, none) => "Refused {amount} of {parts(question)}"
     else => "Gave {amount} of general credit for {parts(question)}"
   }
+}
+
+pub fn objection(reason: Objection) -> Text {
+  match reason {
+    :not_accepted(part) => "{part} is no longer accepted"
+    :overdrawn(part) => "{part} no longer has the hours"
+    :not_in_degree(course) => "{course} is no longer in the degree"
+    :already_granted(course) => "{course} has been granted another way"
+    :too_many_hours(course) => "{course} now has fewer hours"
+    :unseen_gap(topic) => "“{topic.name}” is a gap that wasn't shown"
+  }
+}
+
+pub fn lapse(lapsed: Lapse) -> Text {
+  "The verdict on {parts(lapsed.ruling.question)} has lapsed, because {objection(lapsed.objection)}."
 }

@@ -30,6 +30,10 @@ pub fn Casefile.decide(edit self, ruling: Ruling) {
   claim if fails { identical(self, old self) } else { @rulings.last() == ruling }
 
   if not @queue().any(entry => entry.question == ruling.question) { fail OutOfDate {} }
+  @record(ruling)
+}
+
+fn Casefile.record(edit self, ruling: Ruling) {
   ledger = @ledger()
   for lapse in ledger.lapses {
     if replaces(ruling, lapse.ruling) { @take_back(lapse.ruling) }
@@ -53,5 +57,14 @@ fn replaces(newer: Ruling, lapsed: Ruling) -> Bool {
 pub fn Casefile.take_back(edit self, ruling: Ruling) {
   if @rulings.find_last_where(other => other == ruling) is some(position) {
     _ = @rulings.remove(position)
+  }
+}
+
+// Gives general credit for all the hours that no match is waiting for.
+pub fn Casefile.credit_leftovers(edit self) {
+  for entry in @queue() {
+    if entry.question.course is none {
+      @record(Ruling { question: entry.question, verdict: :general })
+    }
   }
 }

@@ -15,7 +15,11 @@ pub data Entry {
 }
 
 // It stays the same while the question's hours or gaps change.
-pub fn Entry.id(self) -> Text { "{@question.course else ""}\n{@question.parts().join("\n")}" }
+pub fn id_of(question: Question) -> Text {
+  "{question.course else ""}\n{question.parts().sorted().join("\n")}"
+}
+
+pub fn Entry.id(self) -> Text { id_of(@question) }
 
 // When two chains are equally long, no one match saves a term, though two together would. So
 // the length of its chain decides among matches that save the same.

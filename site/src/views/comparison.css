@@ -7,6 +7,8 @@
 
 .part, .local { padding: .65rem .85rem; border-radius: var(--radius); overflow-wrap: anywhere }
 .part { background: color-mix(in oklab, var(--part) 7%, var(--card)) }
+.part header { display: flex; align-items: baseline; justify-content: space-between; gap: .5rem }
+.part .link { flex: none; color: var(--muted-foreground); font-size: .78rem }
 .part h3 b { color: var(--part) }
 .local { border: 1px solid var(--border) }
 .unmatched { display: grid; align-content: center; gap: .4rem; border-style: dashed }

@@ -1,6 +1,7 @@
 // The past courses of a question, side by side with the local course that they might stand for.
 import icons { Icon }
 import ../desk
+import ../review
 import ../rules/degree { Course }
 import ../rules/hours { Hours }
 import ../rules/names { Topic }
@@ -19,13 +20,7 @@ pub view Comparison(question: Question, course: Course?) {
     if course is some(local) {
       <LocalCourse question={question} course={local}/>
     } else {
-      <section class="local unmatched">
-        <p class="eyebrow">"No open match"</p>
-        <p>
-          "Nothing else that the degree needs is close enough in topics and hours. "
-          "General credit counts toward electives."
-        </p>
-      </section>
+      <NoMatch/>
     }
   </div>
 }
@@ -34,7 +29,17 @@ view Part(number: Int, past: PastCourse, drawn: Hours, wanted: List<Topic>) {
   live free = desk.ledger.free(past)
 
   <section class="part part-{number}">
-    <h3><b>{past.code}</b> " {past.title}"</h3>
+    <header>
+      <h3><b>{past.code}</b> " {past.title}"</h3>
+      <button
+        class="link"
+        aria-label="Set {past.code} aside"
+        data-tip="Accept none of this course"
+        on.click={review.set_aside(past.code)}
+      >
+        "Set aside"
+      </button>
+    </header>
     <p class="earned">
       "{hours.figure(past.earned)} {past.calendar.name} "
       if past.earned == 1 { "hour" } else { "hours" }
@@ -52,6 +57,25 @@ view Part(number: Int, past: PastCourse, drawn: Hours, wanted: List<Topic>) {
         <li class.wanted={topic.is_among(wanted)}>{topic.name}</li>
       }
     </ul>
+  </section>
+}
+
+view NoMatch() {
+  live leftovers = desk.entries.count(entry => entry.question.course is none)
+
+  <section class="local unmatched">
+    <p class="eyebrow">"No open match"</p>
+    <p>
+      "Nothing else that the degree needs is close enough in topics and hours. "
+      "General credit counts toward electives."
+    </p>
+    <div class="row">
+      if @leftovers > 1 {
+        <button class="small" on.click={review.credit_leftovers()}>
+          "General credit for all {@leftovers} leftovers"
+        </button>
+      }
+    </div>
   </section>
 }
 

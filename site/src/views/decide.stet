@@ -6,6 +6,7 @@ import ../words
 import ./chain_map { ChainMap }
 import ./progress { Progress }
 import ./question_card { QuestionCard }
+import ./verdict_log { VerdictLog }
 
 pub view Decide() {
   <main class="screen">
@@ -24,6 +25,7 @@ pub view Decide() {
       <Progress/>
     </div>
     <ChainMap/>
+    <VerdictLog/>
   </main>
 }
 
