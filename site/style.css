@@ -16,12 +16,13 @@
   --part-1: light-dark(#8c42ad, #d3a2ec);
 }
 
-body, .shell { background: var(--paper) }
+@media screen { body, .shell { background: var(--paper) } }
 h1 { font-size: 1.9rem; line-height: 1.15 }
 h2 { font-size: 1.2rem }
 h1, h2 { font-family: var(--font-heading) }
 h1, h2, h3, p { margin: 0 }
 
+.shell > header { padding-inline: max(clamp(.75rem, 2vw, 1.75rem), 50% - 44.25rem) }
 .brand { font-family: var(--font-heading); font-size: 1.15rem }
 
 .screen {

@@ -1,36 +1,65 @@
+// The frame round every screen.
 import icons { Icon }
 import widgets/toasts
 import widgets/tooltips
 import ./desk
 import ./views/decide { Decide }
+import ./views/statement { Statement }
 
-view Page() {
+table Screen | label: Str {
+  decide     | "Decide"
+  statement  | "Statement"
+}
+
+// The screen is in the query string, so that any host of plain files can serve each one.
+view Page(screen: Screen = :decide) at "/" {
+  <title>"{screen.label} · Transfer Credit Decisions"</title>
   <div class="shell">
     <header>
       <a class="brand" href="/"><Icon name={icons.merge}/>"Transfer Credit"</a>
-      <div class="row">
-        <button
-          class="ghost icon"
-          aria-label="Undo"
-          data-tip="Undo"
-          disabled={not desk.can_undo}
-          on.click={desk.undo_change()}
-        >
-          <Icon name={icons.undo_2}/>
-        </button>
-        <button
-          class="ghost icon"
-          aria-label="Redo"
-          data-tip="Redo"
-          disabled={not desk.can_redo}
-          on.click={desk.redo_change()}
-        >
-          <Icon name={icons.redo_2}/>
-        </button>
-      </div>
+      <nav>
+        for other in Screen.all {
+          <a href="/?screen={other.name}" aria-current={if other == screen { "page" }}>
+            <ScreenIcon screen={other}/>
+            {other.label}
+          </a>
+        }
+      </nav>
+      <div class="row"><UndoButtons/></div>
     </header>
-    <Decide/>
+    match screen {
+      :decide => <Decide/>
+      :statement => <Statement/>
+    }
     <toasts.ToastList/>
     <tooltips.Tooltips/>
   </div>
+}
+
+view ScreenIcon(screen: Screen) {
+  match screen {
+    :decide => <Icon name={icons.scale}/>
+    :statement => <Icon name={icons.file_text}/>
+  }
+}
+
+view UndoButtons() {
+  <button
+    class="ghost icon"
+    aria-label="Undo"
+    data-tip="Undo"
+    disabled={not desk.can_undo}
+    on.click={desk.undo_change()}
+  >
+    <Icon name={icons.undo_2}/>
+  </button>
+  <button
+    class="ghost icon"
+    aria-label="Redo"
+    data-tip="Redo"
+    disabled={not desk.can_redo}
+    on.click={desk.redo_change()}
+  >
+    <Icon name={icons.redo_2}/>
+  </button>
 }

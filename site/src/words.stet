@@ -1,10 +1,15 @@
 // The sentences that more than one part of the page uses.
+import ./rules/casefile { Casefile }
 import ./rules/hours
 import ./rules/ledger { Lapse, Objection }
 import ./rules/queue { Entry }
 import ./rules/rulings { Question, Ruling }
 
 pub fn terms(count: Int) -> Text { count.with_noun("term", "terms") }
+
+pub fn route(file: Casefile) -> Text {
+  if file.school.is_empty() { file.degree.name } else { "{file.school} → {file.degree.name}" }
+}
 
 pub fn parts(question: Question) -> Text { question.parts().join(" + ") }
 

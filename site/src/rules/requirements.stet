@@ -3,6 +3,9 @@ import ./degree { Course }
 import ./hours { Hours }
 import ./ledger { Ledger }
 
+// The hours that a full-time student usually takes in a term.
+pub const full_load = 15
+
 pub data Area { key name: Text, courses: List<Course> }
 
 pub data Outstanding {
@@ -14,6 +17,8 @@ pub data Outstanding {
 }
 
 pub fn Outstanding.hours(self) -> Hours { @courses.sum(course => course.hours) + @elective_hours }
+
+pub fn Outstanding.full_time_terms(self) -> Int { @hours().to_int(:up).ceil_div(full_load) }
 
 pub fn outstanding(ledger: Ledger) -> Outstanding {
   claim every course in ledger.degree.courses {

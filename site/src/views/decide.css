@@ -11,6 +11,13 @@
 .queue .heading { padding-inline: .65rem }
 .queue ol { overflow: auto }
 
+.idle { margin: auto; color: var(--muted-foreground) }
+
+.ending { display: grid; place-content: center; justify-items: center; gap: .8rem; padding-block: 2.5rem; text-align: center }
+.ending > :global(svg) { width: 3.5rem; height: 3.5rem; color: var(--primary-text); stroke-width: 1.25 }
+.ending h2 { font-size: 1.6rem }
+.ending p { max-width: 30rem; color: var(--muted-foreground) }
+
 .entry {
   display: grid;
   grid-template-columns: minmax(0, 1fr) auto;

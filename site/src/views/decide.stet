@@ -1,4 +1,5 @@
 // The screen on which verdicts are given.
+import icons { Icon }
 import ../desk
 import ../review
 import ../rules/hours
@@ -13,7 +14,7 @@ pub view Decide() {
     <header class="heading">
       <div>
         <h1>{desk.file.student}</h1>
-        <p>"{desk.file.school} → {desk.file.degree.name}"</p>
+        <p>{words.route(desk.file)}</p>
       </div>
       <Figures/>
     </header>
@@ -21,12 +22,29 @@ pub view Decide() {
       <Queue/>
       if review.current is some(entry) {
         <QuestionCard key={entry.id()} entry={entry}/>
+      } else {
+        <Finished/>
       }
       <Progress/>
     </div>
     <ChainMap/>
     <VerdictLog/>
   </main>
+}
+
+view Finished() {
+  live saved = desk.terms_without_credit - desk.terms
+
+  <section class="panel ending">
+    <Icon name={icons.graduation_cap}/>
+    <h2>"Every question has its verdict"</h2>
+    <p>
+      "{desk.file.student} is credited with {hours.phrase(desk.ledger.credited())}. "
+      "The longest chain that's left takes {words.terms(desk.terms)}"
+      if @saved > 0 { ", which is {@saved} fewer than without that credit." } else { "." }
+    </p>
+    <a class="button primary" href="/?screen=statement">"See the statement"</a>
+  </section>
 }
 
 view Figures() {
@@ -63,6 +81,7 @@ view Queue() {
       <h2>"Queue"</h2>
       <p>"{desk.entries.size} to decide"</p>
     </header>
+    if desk.entries.is_empty() { <p class="idle">"Nothing is waiting."</p> }
     <ol class="bare">
       for entry in desk.entries key entry.id() {
         question = entry.question

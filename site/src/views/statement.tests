@@ -1,0 +1,63 @@
+import test_tabs { BrowserTab, css, open_tab }
+import ../helpers { answer, choose, decide, figures }
+
+with test_tabs
+
+fn rows(tab: BrowserTab, table: Str) -> List<Text> {
+  tab.texts(css("{table} tbody tr:has(td + td)"))
+}
+
+test "before any verdict, the statement is a draft that awards nothing" {
+  tab = open_tab("/?screen=statement")
+  expect tab.texts(css(".stamp")) == ["Draft: 11 to decide"]
+  expect tab.texts(css(".totals dd")) == ["0", "0", "120", "8"]
+  expect tab.is_visible("No credit has been awarded.") and not tab.is_visible(css(".load"))
+}
+
+test "a whole review ends in a statement that accounts for every hour" {
+  tab = open_tab("/")
+  for code in ["MATH 142", "MATH 141", "MATH 241", "CS 101", "CS 102", "PHYS 151"] {
+    decide(tab, code, "Grant")
+  }
+
+  decide(tab, "ENGL 101", "General credit")
+  choose(tab, "COMM 110")
+  tab.type("Note", "No recorded speeches")
+  answer(tab, "Refuse")
+  decide(tab, "SP 111", "Refuse")
+  choose(tab, "PHIL 215")
+  answer(tab, "Set PHL 202 aside")
+  answer(tab, "General credit for all 2 leftovers")
+  expect figures(tab) == ["5 down from 8", "29.32 of 35.32", "90.68 of 120"]
+
+  tab.click("See the statement")
+  expect not tab.is_visible(css(".stamp"))
+  expect tab.texts(css(".totals dd")) == ["22.33", "6.99", "90.68", "5"]
+  expect rows(tab, ".credits") == [
+    "CS 101 Programming I CIS 161 (4) 4.00",
+    "CS 102 Programming II CIS 162 (3) 3.00 Not covered: Exceptions.",
+    "MATH 141 Calculus I MTH 251 (3.33) + MTH 252 (0.67) 4.00",
+    "MATH 142 Calculus II MTH 252 (0.67) + MTH 253 (3.33) 4.00 Not covered: Polar coordinates.",
+    "MATH 241 Calculus III MTH 254 (3.33) 3.33 Not covered: Line integrals, Green's theorem. Short by 0.67 hours.",
+    "PHYS 151 Mechanics PH 211 (3) + PH 214 (1) 4.00",
+    "General credit MTH 252 (1.99) 1.99",
+    "General credit ART 131 (2) 2.00",
+    "General credit WR 121 (3) 3.00 Not counted as ENGL 101.",
+  ]
+  accounts = rows(tab, ".accounts")
+  expect accounts[1] == "MTH 252 5 quarter 3.33 1.34 1.99 – –"
+  expect accounts[10..]
+    == ["SP 111 3 semester 3.00 – – 3.00 –", "PHL 202 3 semester 3.00 – – 3.00 –"]
+  expect tab.texts(css(".refusals li")) == [
+    "Set aside PHL 202, Ethics, summer session",
+    "Refused SP 111 as COMM 110: No recorded speeches",
+    "Refused 3 hours of SP 111",
+  ]
+  expect tab.texts(css(".terms > li"))[2..]
+    == ["Term 3 CS 420 Machine Learning", "Term 4 DS 490 Capstone I", "Term 5 DS 491 Capstone II"]
+  expect tab.texts(css(".remaining > p")) == [
+    "The prerequisites allow no fewer than 5 terms, because of MATH 220 → STAT 320 → CS 420 → DS 490 → DS 491.",
+    "Electives have to add 43.68 hours.",
+    "That counts prerequisites alone. At 15 hours a term, earning 90.68 hours takes at least 7 terms.",
+  ]
+}

@@ -1,0 +1,110 @@
+// The two tables of the credit statement.
+import fields
+import extra/data_table { column }
+import ../desk
+import ../rules/accounts
+import ../rules/hours { Hours }
+import ../rules/names
+import ../rules/rulings { Ruling }
+import ../rules/transcript { PastCourse }
+
+data CreditRow { id: Text, counts_as: Text, from: Text, hours: Hours, remarks: Text }
+CreditRow is fields.Fields
+
+data AccountRow {
+  code: Text,
+  earned: Text,
+  converted: Hours,
+  granted: Hours,
+  general: Hours,
+  no_credit: Hours,
+  undecided: Hours,
+}
+
+AccountRow is fields.Fields
+
+pub view CreditTable() {
+  live credits = desk.ledger.in_force
+    .filter(ruling => ruling.verdict != :refuse)
+    .sorted_by(ruling => (ruling.verdict == :general, ruling.question.course else ""))
+  live rows = List.filled_by(@credits.size, at => credit_row(at, @credits[at]))
+  live columns = [
+    column("counts_as", "Counts as", sortable: false, cell_class: "wrap"),
+    column("from", "From", sortable: false, cell_class: "wrap"),
+    column("hours", "Hours", sortable: false),
+    column("remarks", "Remarks", sortable: false, cell_class: "wrap"),
+  ]
+  live table = data_table.table(@rows, row => row.id, @columns, is_paged: false)
+
+  <data_table.Table
+    table={@table}
+    label="Credit awarded"
+    empty="No credit has been awarded."
+    class="credits"
+  />
+}
+
+fn credit_row(position: Int, ruling: Ruling) -> CreditRow {
+  question = ruling.question
+  var counts_as = "General credit", remarks = List<Text>()
+  if question.course is some(code) and desk.file.degree.find(code) is some(course) {
+    if ruling.verdict == :grant {
+      counts_as = "{code} {course.title}"
+      gaps = rulings.missing_topics(course, question.parts(), desk.file.transcript)
+      if not gaps.is_empty() { remarks.push("Not covered: {names.list_topics(gaps)}.") }
+      shortfall = course.hours - question.hours()
+      if shortfall > 0 { remarks.push("Short by {hours.phrase(shortfall)}.") }
+    } else {
+      remarks.push("Not counted as {code}.")
+    }
+  }
+
+  if not ruling.note.is_empty() { remarks.push(ruling.note) }
+  CreditRow {
+    id: "{position}",
+    counts_as,
+    from: question.draws.map(draw => "{draw.from} ({hours.figure(draw.hours)})").join(" + "),
+    hours: question.hours(),
+    remarks: remarks.join(" "),
+  }
+}
+
+pub view AccountTable() {
+  live rows = desk.file.transcript.courses.map(past => account_row(past))
+  live columns = [
+    column("code", "Past course", sortable: false, cell_class: "wrap"),
+    column("earned", "Earned", sortable: false),
+    column("converted", "Worth", sortable: false),
+    column("granted", "Courses", sortable: false),
+    column("general", "General", sortable: false),
+    column("no_credit", "No credit", sortable: false),
+    column("undecided", "Undecided", sortable: false),
+  ]
+  live table = data_table.table(@rows, row => row.code, @columns, is_paged: false)
+
+  <data_table.Table
+    table={@table}
+    label="Past hours"
+    empty="There are no past courses."
+    class="accounts"
+    cards={false}
+  >
+    view cell(row, field) {
+      text = @table.cell_text(row, field)
+      if text == "0.00" { <span class="muted">"–"</span> } else { {text} }
+    }
+  </data_table.Table>
+}
+
+fn account_row(past: PastCourse) -> AccountRow {
+  account = accounts.account_for(desk.ledger, past)
+  AccountRow {
+    code: past.code,
+    earned: "{hours.figure(past.earned)} {past.calendar.name}",
+    converted: past.converted(),
+    granted: account.granted,
+    general: account.general,
+    no_credit: account.no_credit,
+    undecided: account.undecided,
+  }
+}
