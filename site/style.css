@@ -43,6 +43,7 @@ h1, h2, h3, p { margin: 0 }
   border: 1px solid var(--border);
   border-radius: 12px;
   background: var(--card);
+  --background: var(--card);
 }
 
 .heading { display: flex; flex-wrap: wrap; align-items: center; justify-content: space-between; gap: .5rem 1.5rem }

@@ -29,9 +29,9 @@ pub view CreditTable() {
     .sorted_by(ruling => (ruling.verdict == :general, ruling.question.course else ""))
   live rows = List.filled_by(@credits.size, at => credit_row(at, @credits[at]))
   live columns = [
-    column("counts_as", "Counts as", sortable: false, cell_class: "wrap"),
-    column("from", "From", sortable: false, cell_class: "wrap"),
-    column("hours", "Hours", sortable: false),
+    column("counts_as", "Counts as", sortable: false, width: 210, cell_class: "wrap"),
+    column("from", "From", sortable: false, width: 160, cell_class: "wrap"),
+    column("hours", "Hours", sortable: false, width: 80),
     column("remarks", "Remarks", sortable: false, cell_class: "wrap"),
   ]
   live table = data_table.table(@rows, row => row.id, @columns, is_paged: false)
@@ -63,7 +63,7 @@ fn credit_row(position: Int, ruling: Ruling) -> CreditRow {
   CreditRow {
     id: "{position}",
     counts_as,
-    from: question.draws.map(draw => "{draw.from} ({hours.figure(draw.hours)})").join(" + "),
+    from: question.draws.map(draw => "{draw.from} ({hours.figure(draw.hours)})").join(" +\n"),
     hours: question.hours(),
     remarks: remarks.join(" "),
   }
@@ -72,13 +72,13 @@ fn credit_row(position: Int, ruling: Ruling) -> CreditRow {
 pub view AccountTable() {
   live rows = desk.file.transcript.courses.map(past => account_row(past))
   live columns = [
-    column("code", "Past course", sortable: false, cell_class: "wrap"),
-    column("earned", "Earned", sortable: false),
-    column("converted", "Worth", sortable: false),
-    column("granted", "Courses", sortable: false),
-    column("general", "General", sortable: false),
-    column("no_credit", "No credit", sortable: false),
-    column("undecided", "Undecided", sortable: false),
+    column("code", "Past course", sortable: false, width: 110, cell_class: "wrap"),
+    column("earned", "Earned", sortable: false, width: 110),
+    column("converted", "Worth", sortable: false, width: 96),
+    column("granted", "Courses", sortable: false, width: 96),
+    column("general", "General", sortable: false, width: 96),
+    column("no_credit", "No credit", sortable: false, width: 96),
+    column("undecided", "Undecided", sortable: false, width: 96),
   ]
   live table = data_table.table(@rows, row => row.code, @columns, is_paged: false)
 
