@@ -43,8 +43,8 @@ h1, h2, h3, p { margin: 0 }
   border: 1px solid var(--border);
   border-radius: 12px;
   background: var(--card);
-  --background: var(--card);
 }
+.panel tr { --row-background: var(--card) }
 
 .heading { display: flex; flex-wrap: wrap; align-items: center; justify-content: space-between; gap: .5rem 1.5rem }
 .heading p { color: var(--muted-foreground) }
@@ -64,3 +64,17 @@ h1, h2, h3, p { margin: 0 }
 i.grant { background: var(--grant) }
 i.general { background: var(--general) }
 i.refuse { background: var(--refuse) }
+
+.bar { display: flex; height: .5rem; margin-block: .4rem; overflow: hidden; border-radius: 1rem; background: var(--accent) }
+
+.course-cell { padding-block: .35rem; overflow-wrap: anywhere }
+.course-cell small { display: block; color: var(--muted-foreground); font-size: .8rem; font-weight: 400 }
+.spending { width: 100%; min-width: 9rem }
+
+.form-dialog { width: 38rem; max-width: calc(100vw - 1.5rem) }
+.form-dialog form { max-width: none }
+.form-dialog .remove { margin-inline-end: auto }
+.fields { display: grid; grid-template-columns: repeat(3, minmax(0, 1fr)); gap: .9rem .75rem }
+.fields .double { grid-column: span 2 }
+.fields :is(input, select) { width: 100%; min-width: 0 }
+.field { display: grid; gap: .35rem }

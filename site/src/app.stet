@@ -4,10 +4,12 @@ import widgets/toasts
 import widgets/tooltips
 import ./desk
 import ./views/decide { Decide }
+import ./views/past_courses { PastCourses }
 import ./views/statement { Statement }
 
 table Screen | label: Str {
   decide     | "Decide"
+  transcript | "Transcript"
   statement  | "Statement"
 }
 
@@ -29,6 +31,7 @@ view Page(screen: Screen = :decide) at "/" {
     </header>
     match screen {
       :decide => <Decide/>
+      :transcript => <PastCourses/>
       :statement => <Statement/>
     }
     <toasts.ToastList/>
@@ -39,6 +42,7 @@ view Page(screen: Screen = :decide) at "/" {
 view ScreenIcon(screen: Screen) {
   match screen {
     :decide => <Icon name={icons.scale}/>
+    :transcript => <Icon name={icons.book_open}/>
     :statement => <Icon name={icons.file_text}/>
   }
 }

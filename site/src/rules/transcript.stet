@@ -62,5 +62,14 @@ pub fn Transcript.set_accepted(edit self, code: Str, is_accepted: Bool) {
   @courses[position].is_accepted = is_accepted
 }
 
+// The calendar that most of the courses are on, which a new one is likely to be on too.
+pub fn Transcript.usual_calendar(self) -> Calendar {
+  if @courses.count(course => course.calendar == :quarter) * 2 > @courses.size {
+    :quarter
+  } else {
+    :semester
+  }
+}
+
 // The worth of all the courses in semester hours, whether or not they're accepted.
 pub fn Transcript.converted(self) -> Hours { @courses.sum(course => course.converted()) }

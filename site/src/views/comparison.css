@@ -21,7 +21,6 @@ h3 { font: 400 1rem/1.35 var(--font-sans) }
 .taught li { padding: 0 .45rem; border-radius: 1rem; box-shadow: inset 0 0 0 1px var(--border); color: var(--muted-foreground); font-size: .75rem }
 .taught .wanted { background: color-mix(in oklab, var(--part) 15%, var(--card)); box-shadow: none; color: var(--part) }
 
-.bar { display: flex; height: .5rem; margin-block: .4rem; overflow: hidden; border-radius: 1rem; background: var(--accent) }
 .drawn { background: var(--part) }
 .spent { background: repeating-linear-gradient(135deg, var(--refuse) 0 2px, transparent 2px 5px) }
 

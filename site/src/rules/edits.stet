@@ -1,0 +1,39 @@
+// Changes to a student's past courses and to their degree. None of them has to look after the
+// rulings' rules, since the ledger checks those afresh.
+import ./casefile { Casefile }
+import ./names { Code }
+import ./transcript { PastCourse, Transcript }
+
+// Adds a past course, or puts it in the place of the one that's `replaced`. If that corrects its
+// code, the rulings follow.
+pub fn put_past(edit file: Casefile, course: PastCourse, replaced: Code?) {
+  var courses = copy file.transcript.courses
+  match courses.find_where(other => other.code == replaced) {
+    some(position) => courses[position] = course
+    none => courses.push(course)
+  }
+
+  file.transcript = Transcript.of(courses)
+  if replaced is some(old_code) { rename_past(edit file, old_code, course.code) }
+}
+
+fn rename_past(edit file: Casefile, old_code: Str, new_code: Str) {
+  for edit ruling in file.rulings {
+    for edit draw in ruling.question.draws {
+      if draw.from == old_code { draw.from = new_code }
+    }
+  }
+
+  for edit wanted in file.hand_matches {
+    if wanted.first == old_code { wanted.first = new_code }
+    if wanted.second == old_code { wanted.second = new_code }
+  }
+}
+
+pub fn remove_past(edit file: Casefile, code: Str) {
+  file.transcript = Transcript.of(
+    file.transcript.courses.filter(past => past.code != code)
+  ) catch _ {
+    panic("removing a course can't repeat a code")
+  }
+}

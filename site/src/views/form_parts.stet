@@ -1,0 +1,64 @@
+// The pieces that the page's forms share.
+import text_search
+import widgets/combobox { MultiSelect, Option }
+import widgets/dialog
+import ../rules/names { Topic }
+
+const most_suggestions = 6
+
+// A click outside doesn't close it, since that would lose what has been typed.
+pub view FormDialog(
+  title: Str,
+  problem: Text?,
+  accept: Str = "Save",
+  children: view(),
+  extra: view(),
+  on.save,
+  on.close,
+) {
+  <dialog.AlertDialog aria-label={title} class="form-dialog" on.close={on.close()}>
+    <form on.submit={on.save()}>
+      <h2>{title}</h2>
+      children()
+      if problem is some(message) { <p class="alert danger" role="alert">{message}</p> }
+      <footer>
+        extra()
+        <button type="button" on.click={on.close()}>"Cancel"</button>
+        <button class="primary">{accept}</button>
+      </footer>
+    </form>
+  </dialog.AlertDialog>
+}
+
+// Topics match by their wording, so this offers the wording that's already in use.
+pub view TopicsField(label: Str, edit topics: List<Topic>, known: List<Topic>) {
+  var search = ""
+
+  <div class="field">
+    <label for="topics">{label}</label>
+    <MultiSelect
+      id="topics"
+      allows_custom={true}
+      chosen={@topics.map(as_option)}
+      options={suggestions(@search, known).map(as_option)}
+      on.search={@search = value}
+      on.change={@topics = names.topics_from(value.map(option => option.value))}
+    />
+    <small class="muted">
+      "Press Enter after each. Topics match when they're worded the same."
+    </small>
+  </div>
+}
+
+// Enter picks the first of these, so that's what was typed, in its known spelling if it has one.
+fn suggestions(typed: Str, known: [Topic]) -> List<Topic> {
+  if typed.is_blank() { return [] }
+  wanted = Topic(typed)
+  first = known.first_where(topic => topic.key == wanted.key) else wanted
+  similar = known.map(topic => topic.name).filter(name => text_search.contains(name, wanted.name))
+  var found = names.topics_from([copy first.name] + similar)
+  found.truncate(most_suggestions)
+  found
+}
+
+fn as_option(topic: Topic) -> Option { Option { value: topic.name, label: topic.name } }

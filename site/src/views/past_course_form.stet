@@ -1,0 +1,82 @@
+// The dialog in which a past course is added or corrected.
+import widgets/toasts
+import ../desk
+import ../rules/edits
+import ../rules/hours { Calendar, CourseHours }
+import ../rules/names
+import ../rules/transcript { PastCourse }
+import ./form_parts { FormDialog, TopicsField }
+
+pub view PastCourseForm(original: PastCourse?, on.close) {
+  var code: Text = original?.code else ""
+  var title: Text = original?.title else ""
+  var earned: CourseHours? = original?.earned
+  var calendar = original?.calendar else desk.file.transcript.usual_calendar()
+  var grade: Text = original?.grade else ""
+  var topics: List<names.Topic> = original?.topics else []
+  var problem: Text? = none
+
+  fn save() {
+    if @code.is_blank() or @title.is_blank() or @earned is none {
+      @problem = "A course needs a code, a title and its hours."
+      return
+    }
+
+    replaced = original?.code
+    course = PastCourse {
+      code: names.tidy_code(@code),
+      title: names.tidy(@title),
+      earned: @earned else return,
+      calendar: @calendar,
+      grade: names.tidy(@grade),
+      topics: @topics,
+      is_accepted: desk.file.transcript.find(replaced else "")?.is_accepted else true,
+    }
+
+    desk.change(file => edits.put_past(edit file, course, replaced)) catch repeated {
+      @problem = "{repeated.code} is already on the transcript."
+      return
+    }
+
+    on.close()
+  }
+
+  fn remove(removed: Str) {
+    desk.change(file => edits.remove_past(edit file, removed))
+    toasts.show("Removed {removed}. Undo brings it back.")
+    on.close()
+  }
+
+  <FormDialog
+    title={if original is none { "Add a past course" } else { "Edit a past course" }}
+    problem={@problem}
+    on.save={save()}
+    on.close={on.close()}
+  >
+    view extra() {
+      if original is some(past) {
+        <button type="button" class="ghost danger remove" on.click={remove(past.code)}>
+          "Remove"
+        </button>
+      }
+    }
+    <div class="fields">
+      <label>"Code" <input placeholder="MTH 251" value={edit @code}/></label>
+      <label class="double">"Title" <input value={edit @title}/></label>
+      <label>"Hours earned" <input inputmode="decimal" value={edit @earned}/></label>
+      <label>
+        "Calendar"
+        <select value={edit @calendar}>
+          <option value="semester">"Semester"</option>
+          <option value="quarter">"Quarter"</option>
+        </select>
+      </label>
+      <label>"Grade" <input value={edit @grade}/></label>
+    </div>
+    <TopicsField
+      label="Topics taught"
+      topics={edit @topics}
+      known={desk.file.degree.courses.flat_map(course => course.topics)}
+    />
+  </FormDialog>
+}

@@ -1,0 +1,131 @@
+// The screen that lists the student's past courses, and where their hours have gone.
+import fields
+import icons { Icon }
+import extra/data_table { column }
+import ../desk
+import ../rules/accounts
+import ../rules/hours { Hours }
+import ../rules/names { Code }
+import ../rules/transcript { PastCourse }
+import ./past_course_form { PastCourseForm }
+
+data Row { code: Code, title: Text, topics: Text, grade: Text, converted: Hours }
+Row is fields.Fields
+
+type Open = nothing | form(PastCourse?)
+
+pub view PastCourses() {
+  var open = Open.nothing
+
+  <main class="screen">
+    <header class="heading">
+      <div>
+        <h1>"Transcript"</h1>
+        <p>
+          "{desk.file.student} has {desk.file.transcript.courses.size.with_noun("past course", "past courses")}, "
+          "worth {hours.phrase(desk.file.transcript.converted())} here."
+        </p>
+      </div>
+      <div class="row">
+        <button class="primary" on.click={@open = :form(none)}>
+          <Icon name={icons.plus}/>"Add a course"
+        </button>
+      </div>
+    </header>
+    <div class="panel"><CourseTable on.edit={@open = :form(value)}/></div>
+    match @open {
+      :nothing => {}
+      :form(original) => <PastCourseForm
+        key={original?.code else ""}
+        original={original}
+        on.close={@open = :nothing}
+      />
+    }
+  </main>
+}
+
+view CourseTable(on.edit: PastCourse) {
+  live rows = desk.file.transcript.courses.map(past => Row {
+    code: past.code,
+    title: past.title,
+    topics: names.list_topics(past.topics),
+    grade: past.grade,
+    converted: past.converted(),
+  })
+
+  live columns = [
+    column("code", "Course", cell_class: "wrap"),
+    column("grade", "Grade", width: 90),
+    column("converted", "Hours", width: 110),
+    column("spending", "Where they went", width: 300, cell_class: "wrap", has_data: false),
+    column("accepted", "Accepted", width: 100, has_data: false),
+    data_table.actions_column("Edit"),
+  ]
+  live table = data_table.table(@rows, row => row.code, @columns, is_paged: false)
+
+  <data_table.Table
+    table={@table}
+    label="Past courses"
+    empty="Add the courses that the student has taken."
+  >
+    view cell(row, field) {
+      past = desk.file.transcript.find(row.code) else return
+      match field {
+        "code" => <div class="course-cell">
+          <b>{past.code}</b> " {past.title} " <small>{row.topics}</small>
+        </div>
+        "grade" => "{past.grade}"
+        "converted" => <Worth past={past}/>
+        "spending" => <Spending past={past}/>
+        "accepted" => <input
+          type="checkbox"
+          role="switch"
+          aria-label="Accept {past.code}"
+          checked={past.is_accepted}
+          on.change={desk.set_accepted(past.code, checked)}
+        />
+        else => <button class="ghost icon" aria-label="Edit {past.code}" on.click={on.edit(past)}>
+          <Icon name={icons.pencil}/>
+        </button>
+      }
+    }
+  </data_table.Table>
+}
+
+view Worth(past: PastCourse) {
+  <div class="course-cell worth">
+    {hours.figure(past.converted())}
+    if past.calendar == :quarter { " " <small>"{hours.figure(past.earned)} quarter"</small> }
+  </div>
+}
+
+view Spending(past: PastCourse) {
+  live account = accounts.account_for(desk.ledger, past)
+  live uses = uses_of(past)
+
+  <div class="course-cell spending">
+    <div class="bar" aria-hidden="true">
+      <i class="grant" style.flex-grow={@account.granted.units}></i>
+      <i class="general" style.flex-grow={@account.general.units}></i>
+      <i class="refuse" style.flex-grow={@account.no_credit.units}></i>
+      <i style.flex-grow={@account.undecided.units}></i>
+    </div>
+    <small>{@uses.join(", ")}</small>
+  </div>
+}
+
+fn uses_of(past: PastCourse) -> List<Text> {
+  var uses = List<Text>()
+  for ruling in desk.ledger.in_force {
+    spent = ruling.spent_from(past.code)
+    if ruling.verdict == :grant and ruling.question.course is some(code) and spent > 0 {
+      uses.push("{hours.figure(spent)} to {code}")
+    }
+  }
+
+  account = accounts.account_for(desk.ledger, past)
+  if account.general > 0 { uses.push("{hours.figure(account.general)} general") }
+  if account.no_credit > 0 { uses.push("{hours.figure(account.no_credit)} no credit") }
+  if account.undecided > 0 { uses.push("{hours.figure(account.undecided)} undecided") }
+  uses
+}

@@ -1,0 +1,94 @@
+import test_tabs { BrowserTab, css, open_tab }
+import ../helpers { answer, choose, decide, figures, question }
+
+with test_tabs
+
+fn fill_in(tab: BrowserTab, code: Str, title: Str, earned: Str) {
+  tab.type("Code", code)
+  tab.type("Title", title)
+  tab.type("Hours earned", earned)
+}
+
+test "each past course shows what it's worth and where its hours went" {
+  tab = open_tab("/")
+  answer(tab, "Grant")
+  decide(tab, "MATH 141", "General credit")
+  tab.click("Transcript")
+  tab.click("Accept MTH 254")
+  expect tab.texts(css(".worth"))[0] == "3.33 5 quarter"
+  expect tab.texts(css(".spending"))[..4] == [
+    "3.33 general",
+    "0.67 to MATH 142, 0.67 general, 1.99 undecided",
+    "3.33 to MATH 142",
+    "3.33 no credit",
+  ]
+}
+
+test "a new course is matched at once, even if its last topic wasn't entered" {
+  tab = open_tab("/?screen=transcript")
+  tab.click("Add a course")
+  fill_in(tab, " mth  261", "Matrix Methods", "4.5")
+  tab.type("Topics taught", "matrices")
+  tab.press("enter")
+  tab.type("Topics taught", "Eigenvalues")
+  tab.click("Save")
+  expect tab.is_visible("Maya Okafor has 13 past courses, worth 38.32 hours here.")
+  tab.click("Decide")
+  choose(tab, "MATH 220")
+  expect question(tab) == "Does MTH 254 + MTH 261 count as Linear Algebra?"
+  expect tab.texts(css(".gaps b")) == ["Least squares"]
+}
+
+test "Enter keeps a topic as it was typed, and not a suggestion that contains it" {
+  tab = open_tab("/?screen=transcript")
+  tab.click("Edit ART 131")
+  tab.type("Topics taught", "Integrals")
+  expect tab.is_visible("Line integrals")
+  tab.press("enter")
+  tab.click("Save")
+  expect tab.is_visible("Line, Perspective, Still life, Integrals")
+}
+
+test "a course needs its details and a code of its own, and Cancel changes nothing" {
+  tab = open_tab("/?screen=transcript")
+  tab.click("Add a course")
+  tab.click("Save")
+  expect tab.is_visible("A course needs a code, a title and its hours.")
+  fill_in(tab, "MTH 1", "Nothing", "0")
+  tab.click("Save")
+  fill_in(tab, "mth 251", "Calculus again", "5")
+  tab.click("Save")
+  expect tab.is_visible("MTH 251 is already on the transcript.")
+  tab.click("Cancel")
+  expect tab.is_disabled("Undo")
+}
+
+test "a verdict follows a corrected code, and lapses if the hours are corrected downward" {
+  tab = open_tab("/")
+  answer(tab, "Grant")
+  tab.click("Transcript")
+  tab.click("Edit MTH 253")
+  tab.type("Code", "MTH 253Z")
+  tab.click("Save")
+  expect tab.texts(css(".spending"))[2] == "3.33 to MATH 142"
+
+  tab.click("Edit MTH 253Z")
+  tab.type("Hours earned", "4")
+  tab.click("Save")
+  expect tab.is_visible(
+    "The verdict on MTH 252 + MTH 253Z has lapsed, because MTH 253Z no longer has the hours."
+  )
+  expect tab.texts(css(".spending"))[1..3] == ["3.33 undecided", "2.66 undecided"]
+}
+
+test "removing a part ends its combined match, and Undo brings both back" {
+  tab = open_tab("/")
+  answer(tab, "Grant")
+  tab.click("Transcript")
+  tab.click("Edit MTH 252")
+  tab.click("Remove")
+  tab.click("Decide")
+  expect figures(tab) == ["8", "0 of 31.99", "120 of 120"]
+  tab.click("Undo")
+  expect figures(tab) == ["6 down from 8", "4 of 35.32", "116 of 120"]
+}
