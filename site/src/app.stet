@@ -4,12 +4,14 @@ import widgets/toasts
 import widgets/tooltips
 import ./desk
 import ./views/decide { Decide }
+import ./views/degree_courses { DegreeCourses }
 import ./views/past_courses { PastCourses }
 import ./views/statement { Statement }
 
 table Screen | label: Str {
   decide     | "Decide"
   transcript | "Transcript"
+  degree     | "Degree"
   statement  | "Statement"
 }
 
@@ -32,6 +34,7 @@ view Page(screen: Screen = :decide) at "/" {
     match screen {
       :decide => <Decide/>
       :transcript => <PastCourses/>
+      :degree => <DegreeCourses/>
       :statement => <Statement/>
     }
     <toasts.ToastList/>
@@ -43,6 +46,7 @@ view ScreenIcon(screen: Screen) {
   match screen {
     :decide => <Icon name={icons.scale}/>
     :transcript => <Icon name={icons.book_open}/>
+    :degree => <Icon name={icons.graduation_cap}/>
     :statement => <Icon name={icons.file_text}/>
   }
 }

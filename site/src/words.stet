@@ -1,5 +1,6 @@
 // The sentences that more than one part of the page uses.
 import ./rules/casefile { Casefile }
+import ./rules/degree { Flaw }
 import ./rules/hours
 import ./rules/ledger { Lapse, Objection }
 import ./rules/queue { Entry }
@@ -44,4 +45,13 @@ pub fn objection(reason: Objection) -> Text {
 
 pub fn lapse(lapsed: Lapse) -> Text {
   "The verdict on {parts(lapsed.ruling.question)} has lapsed, because {objection(lapsed.objection)}."
+}
+
+pub fn flaw(found: Flaw) -> Text {
+  match found {
+    :repeated(code) => "{code} is already in the degree."
+    :unknown_prerequisite(code, prerequisite) =>
+      "{code} needs {prerequisite}, which isn't in the degree."
+    :circular(codes) => "That makes a loop: {(codes + [codes[0]]).join(" needs ")}."
+  }
 }

@@ -1,6 +1,7 @@
 // Changes to a student's past courses and to their degree. None of them has to look after the
 // rulings' rules, since the ledger checks those afresh.
 import ./casefile { Casefile }
+import ./degree { Course, Flaw }
 import ./names { Code }
 import ./transcript { PastCourse, Transcript }
 
@@ -35,5 +36,43 @@ pub fn remove_past(edit file: Casefile, code: Str) {
     file.transcript.courses.filter(past => past.code != code)
   ) catch _ {
     panic("removing a course can't repeat a code")
+  }
+}
+
+// As `put_past`, for a course of the degree. The courses that need it follow a new code too.
+pub fn put_course(edit file: Casefile, course: Course, replaced: Code?) {
+  old_code = replaced else course.code
+  if course.code != replaced and file.degree.find(course.code) is not none {
+    fail Flaw.repeated(course.code)
+  }
+
+  var courses = copy file.degree.courses
+  match courses.find_where(other => other.code == replaced) {
+    some(position) => courses[position] = course
+    none => courses.push(course)
+  }
+
+  for edit other in courses {
+    other.prerequisites =
+      other.prerequisites.map(code => if code == old_code { course.code } else { code })
+  }
+
+  file.degree = file.degree.with_courses(courses)
+  for edit ruling in file.rulings {
+    if ruling.question.course == old_code { ruling.question.course = course.code }
+  }
+
+  for edit wanted in file.hand_matches {
+    if wanted.course == old_code { wanted.course = course.code }
+  }
+}
+
+// The courses that needed this one no longer do.
+pub fn remove_course(edit file: Casefile, code: Str) {
+  var courses = file.degree.courses.filter(course => course.code != code)
+  for edit course in courses { course.prerequisites.retain(other => other != code) }
+
+  file.degree = file.degree.with_courses(courses) catch _ {
+    panic("removing a course can't make a loop")
   }
 }

@@ -1,0 +1,96 @@
+// The dialog in which a course of the degree is added or corrected.
+import text_search
+import widgets/combobox { MultiSelect, Option }
+import widgets/toasts
+import ../desk
+import ../rules/degree { Course }
+import ../rules/edits
+import ../rules/hours { CourseHours }
+import ../rules/names { Code }
+import ../words
+import ./form_parts { FormDialog, TopicsField }
+
+pub view CourseForm(original: Course?, on.close) {
+  var code: Text = original?.code else ""
+  var title: Text = original?.title else ""
+  var credit_hours: CourseHours? = original?.hours
+  var area: Text = original?.area else ""
+  var prerequisites: List<Code> = original?.prerequisites else []
+  var topics: List<names.Topic> = original?.topics else []
+  var problem: Text? = none
+
+  fn save() {
+    if @code.is_blank() or @title.is_blank() or @credit_hours is none {
+      @problem = "A course needs a code, a title and its hours."
+      return
+    }
+
+    replaced = original?.code
+    course = Course {
+      code: names.tidy_code(@code),
+      title: names.tidy(@title),
+      hours: @credit_hours else return,
+      area: names.tidy(@area),
+      topics: @topics,
+      prerequisites: @prerequisites,
+    }
+
+    desk.change(file => edits.put_course(edit file, course, replaced)) catch flaw {
+      @problem = words.flaw(flaw)
+      return
+    }
+
+    on.close()
+  }
+
+  fn remove(removed: Str) {
+    desk.change(file => edits.remove_course(edit file, removed))
+    toasts.show("Removed {removed}. Undo brings it back.")
+    on.close()
+  }
+
+  <FormDialog
+    title={if original is none { "Add a required course" } else { "Edit a required course" }}
+    problem={@problem}
+    on.save={save()}
+    on.close={on.close()}
+  >
+    view extra() {
+      if original is some(course) {
+        <button type="button" class="ghost danger remove" on.click={remove(course.code)}>
+          "Remove"
+        </button>
+      }
+    }
+    <div class="fields">
+      <label>"Code" <input placeholder="MATH 141" value={edit @code}/></label>
+      <label class="double">"Title" <input value={edit @title}/></label>
+      <label>"Hours" <input inputmode="decimal" value={edit @credit_hours}/></label>
+      <label class="double">"Area" <input placeholder="Mathematics" value={edit @area}/></label>
+    </div>
+    <PrerequisitesField codes={edit @prerequisites} own_code={original?.code}/>
+    <TopicsField
+      label="Required topics"
+      topics={edit @topics}
+      known={desk.file.transcript.courses.flat_map(past => past.topics)}
+    />
+  </FormDialog>
+}
+
+view PrerequisitesField(edit codes: List<Code>, own_code: Code?) {
+  var search = ""
+  live options = desk.file.degree.courses
+    .filter(course => course.code != own_code)
+    .map(course => Option { value: course.code, label: "{course.code} {course.title}" })
+
+  <div class="field">
+    <label for="prerequisites">"Prerequisites"</label>
+    <MultiSelect
+      id="prerequisites"
+      chosen={@codes.map(code => Option { value: code, label: code })}
+      options={@options.filter(option => text_search.contains(option.label, @search))}
+      on.search={@search = value}
+      on.change={@codes = value.map(option => option.value)}
+    />
+  </div>
+}

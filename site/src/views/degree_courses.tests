@@ -1,0 +1,77 @@
+import test_tabs { BrowserTab, css, open_tab }
+import ../helpers { answer, choose, decide, figures }
+
+with test_tabs
+
+fn row(tab: BrowserTab, code: Str) -> Text {
+  tab.texts(css("tbody tr")).first_where(text => text.starts_with(code)) else "no such row"
+}
+
+fn enter(tab: BrowserTab, field: Str, text: Str) {
+  tab.type(field, text)
+  tab.press("enter")
+}
+
+test "a course added to the end of the longest chain adds a term" {
+  tab = open_tab("/?screen=degree")
+  tab.click("Add a course")
+  tab.type("Code", "ds 499")
+  tab.type("Title", "Thesis")
+  tab.type("Hours", "2.5")
+  enter(tab, "Prerequisites", "capstone II")
+  tab.click("Save")
+  expect tab.is_visible("22 required courses and 50 hours of electives make 122.5 hours.")
+  tab.click("Decide")
+  expect figures(tab)[0] == "9" and tab.is_visible("Other courses")
+}
+
+test "a loop of prerequisites is refused, and spelled out" {
+  tab = open_tab("/?screen=degree")
+  tab.click("Edit MATH 141")
+  enter(tab, "Prerequisites", "MATH 241")
+  tab.click("Save")
+  expect tab.is_visible("That makes a loop: MATH 141 needs MATH 241 needs MATH 142 needs MATH 141.")
+}
+
+test "a topic that's required after a grant ends it, and the match is asked again with that gap" {
+  tab = open_tab("/")
+  decide(tab, "CS 101", "Grant")
+  tab.click("Degree")
+  tab.click("Edit CS 101")
+  enter(tab, "Required topics", "Debugging")
+  tab.click("Save")
+  expect tab.is_visible(
+    "The verdict on CIS 161 has lapsed, because “Debugging” is a gap that wasn't shown."
+  )
+  tab.click("Decide")
+  expect figures(tab)[1] == "0 of 35.32"
+  choose(tab, "CS 101")
+  expect tab.texts(css(".gaps b")) == ["Debugging"]
+  answer(tab, "Grant")
+  expect tab.texts(css(".log p")) == ["Granted CS 101 from CIS 161"]
+}
+
+test "a new code is followed by the verdict and by the courses that need it" {
+  tab = open_tab("/")
+  answer(tab, "Grant")
+  tab.click("Degree")
+  tab.click("Edit MATH 142")
+  tab.type("Code", "MATH 141")
+  tab.click("Save")
+  expect tab.is_visible("MATH 141 is already in the degree.")
+  tab.type("Code", "MATH 152")
+  tab.click("Save")
+  expect row(tab, "MATH 152").ends_with("Mathematics 4 MATH 141 Granted")
+  expect row(tab, "MATH 220").ends_with("Mathematics 3 MATH 152 1")
+}
+
+test "removing a course frees those that needed it, and electives can be changed" {
+  tab = open_tab("/?screen=degree")
+  tab.click("Edit DS 490")
+  tab.click("Remove")
+  tab.click("Name and electives")
+  tab.type("Elective hours", "10")
+  tab.click("Save")
+  tab.click("Decide")
+  expect figures(tab) == ["6", "0 of 35.32", "77 of 77"]
+}
