@@ -17,3 +17,9 @@ pub fn decide(tab: BrowserTab, code: Str, verdict: Str) {
 pub fn figures(tab: BrowserTab) -> List<Text> { tab.texts(css(".figures dd")) }
 
 pub fn question(tab: BrowserTab) -> Text { tab.texts(css(".question h2")).join("") }
+
+pub fn paste_courses(tab: BrowserTab, rows: Str) {
+  tab.click("Paste courses")
+  tab.type("Rows", rows)
+  tab.click("Add these")
+}

@@ -9,11 +9,12 @@ import ../rules/hours { Hours }
 import ../rules/names { Code }
 import ./course_form { CourseForm }
 import ./form_parts { FormDialog }
+import ./paste_form { PasteForm }
 
 data Row { code: Code, area: Text, hours: Hours, prerequisites: Text, term: Int }
 Row is fields.Fields
 
-type Open = nothing | form(Course?) | details
+type Open = nothing | paste | form(Course?) | details
 
 pub view DegreeCourses() {
   var open = Open.nothing
@@ -30,6 +31,9 @@ pub view DegreeCourses() {
       </div>
       <div class="row">
         <button on.click={@open = :details}>"Name and electives"</button>
+        <button on.click={@open = :paste}>
+          <Icon name={icons.clipboard_paste}/>"Paste courses"
+        </button>
         <button class="primary" on.click={@open = :form(none)}>
           <Icon name={icons.plus}/>"Add a course"
         </button>
@@ -38,6 +42,7 @@ pub view DegreeCourses() {
     <div class="panel"><CourseTable on.edit={@open = :form(value)}/></div>
     match @open {
       :nothing => {}
+      :paste => <PasteForm target={:degree} on.close={@open = :nothing}/>
       :form(original) => <CourseForm
         key={original?.code else ""}
         original={original}

@@ -8,11 +8,12 @@ import ../rules/hours { Hours }
 import ../rules/names { Code }
 import ../rules/transcript { PastCourse }
 import ./past_course_form { PastCourseForm }
+import ./paste_form { PasteForm }
 
 data Row { code: Code, title: Text, topics: Text, grade: Text, converted: Hours }
 Row is fields.Fields
 
-type Open = nothing | form(PastCourse?)
+type Open = nothing | paste | form(PastCourse?)
 
 pub view PastCourses() {
   var open = Open.nothing
@@ -27,6 +28,9 @@ pub view PastCourses() {
         </p>
       </div>
       <div class="row">
+        <button on.click={@open = :paste}>
+          <Icon name={icons.clipboard_paste}/>"Paste courses"
+        </button>
         <button class="primary" on.click={@open = :form(none)}>
           <Icon name={icons.plus}/>"Add a course"
         </button>
@@ -35,6 +39,7 @@ pub view PastCourses() {
     <div class="panel"><CourseTable on.edit={@open = :form(value)}/></div>
     match @open {
       :nothing => {}
+      :paste => <PasteForm target={:transcript} on.close={@open = :nothing}/>
       :form(original) => <PastCourseForm
         key={original?.code else ""}
         original={original}
