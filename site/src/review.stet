@@ -1,7 +1,8 @@
 // Which question is in front of the adviser, and what her answers do.
 import widgets/toasts
 import ./desk
-import ./rules/queue { Entry }
+import ./rules/matching { HandMatch }
+import ./rules/queue
 import ./rules/rulings { Question, Ruling, Verdict }
 import ./words
 
@@ -10,8 +11,8 @@ var chosen_id: Text? = none
 pub live current =
   desk.entries.first_where(entry => entry.id() == @chosen_id) else desk.entries.first()
 
-pub fn choose(entry: Entry) {
-  @chosen_id = entry.id()
+pub fn choose(question: Question) {
+  @chosen_id = queue.id_of(question)
   Window.scroll_into_view("question")
 }
 
@@ -56,7 +57,7 @@ pub fn reopen(ruling: Ruling) {
   desk.change(file => file.take_back(ruling))
   id = queue.id_of(ruling.question)
   if desk.entries.first_where(entry => entry.id() == id) is some(entry) {
-    choose(entry)
+    choose(entry.question)
   } else {
     toasts.show(
       "Taken back. Another match or verdict now has its course or its hours.",
@@ -77,4 +78,16 @@ pub fn set_aside(code: Str) {
 
 pub fn accept_again(code: Str) {
   if may_act() { desk.set_accepted(code, true) }
+}
+
+// Puts a match of the adviser's own in front of her. Returns false if it can't be asked.
+pub fn propose(wanted: HandMatch) -> Bool {
+  question = matching.question_for(desk.ledger, wanted) else return false
+  desk.change(file => {
+    file.hand_matches.retain(other => other.course != wanted.course)
+    file.hand_matches.push(wanted)
+  })
+
+  choose(question)
+  true
 }

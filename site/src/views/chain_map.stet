@@ -70,7 +70,7 @@ view CourseBox(spot: Spot, columns: Int) {
       aria-current={review.current?.question.course == spot.code}
       title={spot.title}
       disabled={@entry is none}
-      on.click={if @entry is some(waiting) { review.choose(waiting) }}
+      on.click={if @entry is some(waiting) { review.choose(waiting.question) }}
     >
       <b>{spot.code}</b>
       if spot.term > 0 { <small>{spot.title}</small> }

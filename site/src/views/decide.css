@@ -6,35 +6,10 @@
 
 .bench { display: grid; grid-template-columns: 17.5rem minmax(0, 1fr) 16rem; gap: 1rem; min-height: 29rem }
 
-/* The queue is as tall as the question beside it, and scrolls. */
-.queue { display: flex; flex-direction: column; padding: 1rem .5rem .5rem; contain: size }
-.queue .heading { padding-inline: .65rem }
-.queue ol { overflow: auto }
-
-.idle { margin: auto; color: var(--muted-foreground) }
-
 .ending { display: grid; place-content: center; justify-items: center; gap: .8rem; padding-block: 2.5rem; text-align: center }
 .ending > :global(svg) { width: 3.5rem; height: 3.5rem; color: var(--primary-text); stroke-width: 1.25 }
 .ending h2 { font-size: 1.6rem }
 .ending p { max-width: 30rem; color: var(--muted-foreground) }
-
-.entry {
-  display: grid;
-  grid-template-columns: minmax(0, 1fr) auto;
-  align-items: baseline;
-  gap: 0 .5rem;
-  width: 100%;
-  padding: .45rem .65rem;
-  border-radius: var(--radius);
-  outline-offset: -2px;
-  text-align: start;
-  overflow-wrap: anywhere;
-}
-.entry:hover { background: var(--muted) }
-.entry[aria-current="true"] { background: var(--selected) }
-.entry small, .effect { color: var(--muted-foreground); font-size: .78rem }
-.effect.saves { color: var(--primary-text); font-weight: 700 }
-.entry .gap-count { color: var(--warning); text-align: end }
 
 @media (max-width: 76rem) {
   .bench { grid-template-columns: 16.5rem minmax(0, 1fr) }
@@ -45,5 +20,4 @@
   .figures { justify-content: space-between; gap: 1rem; width: 100% }
   .figures small { display: block }
   .bench { grid-template-columns: minmax(0, 1fr); min-height: 0 }
-  .queue { order: 1; max-height: 20rem; contain: none }
 }

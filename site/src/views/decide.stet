@@ -7,6 +7,7 @@ import ../words
 import ./chain_map { ChainMap }
 import ./progress { Progress }
 import ./question_card { QuestionCard }
+import ./queue_list { QueueList }
 import ./verdict_log { VerdictLog }
 
 pub view Decide() {
@@ -19,7 +20,7 @@ pub view Decide() {
       <Figures/>
     </header>
     <div class="bench">
-      <Queue/>
+      <QueueList/>
       if review.current is some(entry) {
         <QuestionCard key={entry.id()} entry={entry}/>
       } else {
@@ -73,41 +74,4 @@ view Figures() {
       </dd>
     </div>
   </dl>
-}
-
-view Queue() {
-  <section class="panel queue" aria-label="Queue">
-    <header class="heading">
-      <h2>"Queue"</h2>
-      <p>"{desk.entries.size} to decide"</p>
-    </header>
-    if desk.entries.is_empty() { <p class="idle">"Nothing is waiting."</p> }
-    <ol class="bare">
-      for entry in desk.entries key entry.id() {
-        question = entry.question
-        <li>
-          <button
-            class="plain entry"
-            aria-current={review.current?.id() == entry.id()}
-            on.click={review.choose(entry)}
-          >
-            <b>{question.course else words.parts(question)}</b>
-            <span class="effect" class.saves={entry.terms_saved > 0}>
-              {words.effect(entry, desk.terms)}
-            </span>
-            <small>
-              if question.course is none {
-                "{hours.phrase(question.hours())} left over"
-              } else {
-                {words.parts(question)}
-              }
-            </small>
-            if not question.gaps.is_empty() {
-              <small class="gap-count">{question.gaps.size.with_noun("gap", "gaps")}</small>
-            }
-          </button>
-        </li>
-      }
-    </ol>
-  </section>
 }
