@@ -73,7 +73,7 @@ i.refuse { background: var(--refuse) }
 
 .form-dialog { width: 38rem; max-width: calc(100vw - 1.5rem) }
 .form-dialog form { max-width: none }
-.form-dialog .remove { margin-inline-end: auto }
+.form-dialog .apart { margin-inline-end: auto }
 .fields { display: grid; grid-template-columns: repeat(3, minmax(0, 1fr)); gap: .9rem .75rem }
 .fields .double { grid-column: span 2 }
 .fields :is(input, select) { width: 100%; min-width: 0 }

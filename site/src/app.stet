@@ -1,12 +1,14 @@
 // The frame round every screen.
 import icons { Icon }
+import widgets/dialog
 import widgets/toasts
 import widgets/tooltips
-import ./desk
+import ./cabinet
 import ./views/decide { Decide }
 import ./views/degree_courses { DegreeCourses }
 import ./views/past_courses { PastCourses }
 import ./views/statement { Statement }
+import ./views/student_menu { StudentMenu }
 
 table Screen | label: Str {
   decide     | "Decide"
@@ -29,17 +31,23 @@ view Page(screen: Screen = :decide) at "/" {
           </a>
         }
       </nav>
-      <div class="row"><UndoButtons/></div>
+      <div class="row"><UndoButtons/><StudentMenu/></div>
     </header>
-    match screen {
-      :decide => <Decide/>
-      :transcript => <PastCourses/>
-      :degree => <DegreeCourses/>
-      :statement => <Statement/>
-    }
+    // The key closes any form when the student changes, so it can't be saved to the wrong one.
+    <Body key={cabinet.open.id} screen={screen}/>
+    <dialog.ConfirmDialog/>
     <toasts.ToastList/>
     <tooltips.Tooltips/>
   </div>
+}
+
+view Body(screen: Screen) {
+  match screen {
+    :decide => <Decide/>
+    :transcript => <PastCourses/>
+    :degree => <DegreeCourses/>
+    :statement => <Statement/>
+  }
 }
 
 view ScreenIcon(screen: Screen) {
@@ -56,8 +64,8 @@ view UndoButtons() {
     class="ghost icon"
     aria-label="Undo"
     data-tip="Undo"
-    disabled={not desk.can_undo}
-    on.click={desk.undo_change()}
+    disabled={not cabinet.can_undo}
+    on.click={cabinet.undo_change()}
   >
     <Icon name={icons.undo_2}/>
   </button>
@@ -65,8 +73,8 @@ view UndoButtons() {
     class="ghost icon"
     aria-label="Redo"
     data-tip="Redo"
-    disabled={not desk.can_redo}
-    on.click={desk.redo_change()}
+    disabled={not cabinet.can_redo}
+    on.click={cabinet.redo_change()}
   >
     <Icon name={icons.redo_2}/>
   </button>

@@ -57,7 +57,7 @@ pub view CourseForm(original: Course?, on.close) {
   >
     view extra() {
       if original is some(course) {
-        <button type="button" class="ghost danger remove" on.click={remove(course.code)}>
+        <button type="button" class="ghost danger apart" on.click={remove(course.code)}>
           "Remove"
         </button>
       }

@@ -19,18 +19,41 @@ pub view Decide() {
       </div>
       <Figures/>
     </header>
-    <div class="bench">
-      <QueueList/>
-      if review.current is some(entry) {
-        <QuestionCard key={entry.id()} entry={entry}/>
-      } else {
-        <Finished/>
-      }
-      <Progress/>
-    </div>
-    <ChainMap/>
+    if desk.file.degree.courses.is_empty() {
+      <Missing what="The degree has no courses yet">
+        <a class="button primary" href="/?screen=degree">"Add required courses"</a>
+      </Missing>
+    } else if desk.file.transcript.courses.is_empty() {
+      <Missing what="The transcript has no courses yet">
+        <a class="button primary" href="/?screen=transcript">"Add past courses"</a>
+      </Missing>
+      <ChainMap/>
+    } else {
+      <Bench/>
+      <ChainMap/>
+    }
     <VerdictLog/>
   </main>
+}
+
+view Bench() {
+  <div class="bench">
+    <QueueList/>
+    if review.current is some(entry) {
+      <QuestionCard key={entry.id()} entry={entry}/>
+    } else {
+      <Finished/>
+    }
+    <Progress/>
+  </div>
+}
+
+view Missing(what: Str, children: view()) {
+  <section class="panel ending">
+    <h2>{what}</h2>
+    <p>"Matches are proposed as soon as there are courses on both sides."</p>
+    children()
+  </section>
 }
 
 view Finished() {

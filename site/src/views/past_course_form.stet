@@ -55,7 +55,7 @@ pub view PastCourseForm(original: PastCourse?, on.close) {
   >
     view extra() {
       if original is some(past) {
-        <button type="button" class="ghost danger remove" on.click={remove(past.code)}>
+        <button type="button" class="ghost danger apart" on.click={remove(past.code)}>
           "Remove"
         </button>
       }

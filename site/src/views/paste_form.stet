@@ -52,12 +52,12 @@ fn add_courses(target: Target, text: Str) -> Int {
   match target {
     :transcript => {
       added = sheets.read_past_courses(text)
-      desk.change(file => file.transcript = Transcript.of(file.transcript.courses + added))
+      desk.change(file => file.transcript = Transcript.of(copy file.transcript.courses + added))
       added.size
     }
     :degree => {
       added = sheets.read_courses(text)
-      desk.change(file => file.degree = file.degree.with_courses(file.degree.courses + added))
+      desk.change(file => file.degree = file.degree.with_courses(copy file.degree.courses + added))
       added.size
     }
   }

@@ -1,0 +1,85 @@
+// The students' files, which are saved in the browser, and the one of them that's open.
+import json { Json }
+import storage
+import extra/undo
+import ./rules/casefile { Casefile }
+import ./sample
+
+pub data Folder { key id: Int, file: Casefile }
+
+data Saved { folders: List<Folder>, next_id: Int, last_opened: Int } where folders.size >= 1
+Saved is Json
+
+var history = undo.History<Casefile>.new(max_steps: 200)
+
+// After another tab's change, Undo would erase it.
+live store = storage.slot("students", first_visit(), on.outside_change: @history.clear())
+
+// Each tab keeps its own, so that a student is never switched under the adviser's hand.
+var wanted_id = @store.value.last_opened
+
+pub live folders = @store.value.folders
+pub live open = @folders.first_where(folder => folder.id == @wanted_id) else @folders[0]
+pub live can_undo = @history.can_undo()
+pub live can_redo = @history.can_redo()
+
+fn first_visit() -> Saved {
+  Saved { folders: [Folder { id: 1, file: sample.casefile() }], next_id: 2, last_opened: 1 }
+}
+
+pub fn switch_to(id: Int) {
+  @wanted_id = id
+  @history.clear()
+  @store.change(saved => saved.last_opened = id)
+}
+
+pub fn add(file: Casefile) {
+  switch_to(@store.change(saved => {
+    saved.folders.push(Folder { id: saved.next_id, file })
+    saved.next_id += 1
+    saved.next_id - 1
+  }))
+}
+
+// The sample comes back if no other student is left.
+pub fn delete(id: Int) {
+  @store.change(saved => {
+    var kept = saved.folders.filter(folder => folder.id != id)
+    if kept.is_empty() {
+      kept.push(Folder { id: saved.next_id, file: sample.casefile() })
+      saved.next_id += 1
+    }
+
+    saved.folders = kept
+  })
+
+  switch_to(@open.id)
+}
+
+// Changes the open file, as one step that can be undone.
+pub fn change<E>(make_change: pure fn(edit Casefile) fails E) fails E {
+  before = copy @open.file
+  write(make_change)
+  if @open.file != before { @history.record(before) }
+}
+
+pub fn undo_change() {
+  var file = copy @open.file
+  if @history.undo(edit file) { put_back(file) }
+}
+
+pub fn redo_change() {
+  var file = copy @open.file
+  if @history.redo(edit file) { put_back(file) }
+}
+
+fn put_back(version: Casefile) { write(file => file = copy version) }
+
+fn write<E>(make_change: pure fn(edit Casefile) fails E) fails E {
+  id = @open.id
+  @store.change(saved => {
+    for edit folder in saved.folders {
+      if folder.id == id { make_change(edit folder.file) }
+    }
+  })
+}
