@@ -4,6 +4,7 @@ import widgets/dialog
 import widgets/toasts
 import widgets/tooltips
 import ./cabinet
+import ./keys
 import ./views/decide { Decide }
 import ./views/degree_courses { DegreeCourses }
 import ./views/past_courses { PastCourses }
@@ -20,7 +21,7 @@ table Screen | label: Str {
 // The screen is in the query string, so that any host of plain files can serve each one.
 view Page(screen: Screen = :decide) at "/" {
   <title>"{screen.label} · Transfer Credit Decisions"</title>
-  <div class="shell">
+  <div class="shell" on.keydown={keys.press(event, screen == :decide)}>
     <header>
       <a class="brand" href="/"><Icon name={icons.merge}/>"Transfer Credit"</a>
       <nav>
@@ -31,10 +32,22 @@ view Page(screen: Screen = :decide) at "/" {
           </a>
         }
       </nav>
-      <div class="row"><UndoButtons/><StudentMenu/></div>
+      <div class="row tools">
+        <UndoButtons/>
+        <button
+          class="ghost icon wide-only"
+          aria-label="Help"
+          data-tip="How it works"
+          on.click={keys.show_help()}
+        >
+          <Icon name={icons.circle_question_mark}/>
+        </button>
+        <StudentMenu/>
+      </div>
     </header>
     // The key closes any form when the student changes, so it can't be saved to the wrong one.
     <Body key={cabinet.open.id} screen={screen}/>
+    <keys.Help/>
     <dialog.ConfirmDialog/>
     <toasts.ToastList/>
     <tooltips.Tooltips/>

@@ -1,5 +1,6 @@
 // Which question is in front of the adviser, and what her answers do.
 import widgets/toasts
+import ./cabinet
 import ./desk
 import ./rules/matching { HandMatch }
 import ./rules/queue
@@ -8,6 +9,9 @@ import ./words
 
 var chosen_id: Text? = none
 
+// The notes that have been typed but not yet given with a verdict, by student and question.
+var notes = Map<(Int, Text), Text>()
+
 pub live current =
   desk.entries.first_where(entry => entry.id() == @chosen_id) else desk.entries.first()
 
@@ -15,6 +19,17 @@ pub fn choose(question: Question) {
   @chosen_id = queue.id_of(question)
   Window.scroll_into_view("question")
 }
+
+pub fn move_by(steps: Int) {
+  position = desk.entries.find_where(entry => entry.id() == @current?.id()) else return
+  if desk.entries.get(position + steps) is some(entry) { choose(entry.question) }
+}
+
+pub fn note_on(question: Question) -> Text { @notes.get(note_key(question)) else "" }
+
+pub fn set_note(question: Question, note: Str) { @notes[note_key(question)] = note }
+
+fn note_key(question: Question) -> (Int, Text) { (cabinet.open.id, queue.id_of(question)) }
 
 // After each step here, another question or row takes the place of the one under the pointer. So
 // steps are ignored for a moment, or a double click would decide something that nobody had seen.
@@ -30,9 +45,9 @@ fn may_act() -> Bool {
   true
 }
 
-pub fn decide(question: Question, verdict: Verdict, note: Str) {
+pub fn decide(question: Question, verdict: Verdict) {
   if not may_act() { return }
-  ruling = Ruling { question, verdict, note: note.trim() }
+  ruling = Ruling { question, verdict, note: note_on(question).trim() }
   terms_before = desk.terms
   desk.change(file => file.decide(ruling)) catch _ {
     toasts.show("That question has changed. Please look at it again.", kind: :warning)
@@ -40,6 +55,8 @@ pub fn decide(question: Question, verdict: Verdict, note: Str) {
   }
 
   @chosen_id = none
+  set_note(question, "")
+  Window.focus("question")
   if desk.terms < terms_before {
     toasts.show("{words.ruling(ruling)}. Down to {words.terms(desk.terms)}.", kind: :success)
   } else {

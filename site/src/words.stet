@@ -4,7 +4,7 @@ import ./rules/degree { Flaw }
 import ./rules/hours
 import ./rules/ledger { Lapse, Objection }
 import ./rules/queue { Entry }
-import ./rules/rulings { Question, Ruling }
+import ./rules/rulings { Question, Ruling, Verdict }
 
 pub fn terms(count: Int) -> Text { count.with_noun("term", "terms") }
 
@@ -19,6 +19,12 @@ pub fn effect(entry: Entry, terms_now: Int) -> Text {
   if entry.question.course is none { return "No match" }
   if entry.terms_saved > 0 { return "Saves {terms(entry.terms_saved)}" }
   if entry.chain_length == terms_now { "On a longest chain" } else { "Meets a requirement" }
+}
+
+pub table verdict(given: Verdict) -> Str {
+  :grant   => "Grant"
+  :general => "General credit"
+  :refuse  => "Refuse"
 }
 
 pub fn ruling(given: Ruling) -> Text {

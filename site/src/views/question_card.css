@@ -2,6 +2,8 @@
   display: flex;
   flex-direction: column;
   gap: .7rem;
+  outline: none;
+  scroll-margin-top: 4.5rem;
   box-shadow: 0 6px 24px -12px #0003;
 }
 .question > :not(footer) { animation: arrive .35s ease-out }

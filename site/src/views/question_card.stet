@@ -6,16 +6,15 @@ import ../rules/degree { Course }
 import ../rules/hours
 import ../rules/names
 import ../rules/queue { Entry }
-import ../rules/rulings { Question }
+import ../rules/rulings { Question, Verdict }
 import ../words
 import ./comparison { Comparison }
 
 pub view QuestionCard(entry: Entry) {
   live question = entry.question
   live course = if @question.course is some(code) { desk.file.degree.find(code) } else { none }
-  var note = ""
 
-  <article id="question" class="panel question" aria-label="Question">
+  <article id="question" tabindex="-1" class="panel question" aria-label="Question">
     <header class="heading">
       <h2>
         if @course is some(local) {
@@ -29,12 +28,17 @@ pub view QuestionCard(entry: Entry) {
     <Comparison question={@question} course={@course}/>
     if @course is some(local) { <Cautions question={@question} course={local}/> }
     <footer>
-      <input aria-label="Note" placeholder="Note for the statement (optional)" value={edit @note}/>
-      if @course is not none {
-        <button class="primary" on.click={review.decide(@question, :grant, @note)}>"Grant"</button>
+      <input
+        aria-label="Note"
+        placeholder="Note for the statement (optional)"
+        value={review.note_on(@question)}
+        on.input={review.set_note(@question, value)}
+      />
+      for verdict in Verdict.all if verdict != :grant or @course is not none {
+        <button class.primary={verdict == :grant} on.click={review.decide(@question, verdict)}>
+          {words.verdict(verdict)}
+        </button>
       }
-      <button on.click={review.decide(@question, :general, @note)}>"General credit"</button>
-      <button on.click={review.decide(@question, :refuse, @note)}>"Refuse"</button>
     </footer>
   </article>
 }

@@ -1,0 +1,47 @@
+import test_tabs { css, open_tab, wait }
+import ./helpers { choose, figures, question }
+
+with test_tabs
+
+test "a key shows a match's gaps before its verdict" {
+  tab = open_tab("/")
+  tab.press("g")
+  expect tab.has_text(css("dialog"), "Required, but not covered: Polar coordinates")
+  tab.click("Cancel")
+  expect figures(tab)[0] == "8"
+  tab.press("g")
+  tab.click(css("dialog button", text: "Grant"))
+  expect figures(tab)[0] == "6 down from 8"
+  tab.press("ctrl+z")
+  expect figures(tab)[0] == "8"
+}
+
+test "keys move through the queue, and a note waits with its own question" {
+  tab = open_tab("/")
+  tab.press("k")
+  tab.press("j")
+  expect question(tab) == "Does MTH 251 + MTH 252 count as Calculus I?"
+  tab.type("Note", "Too old")
+  tab.press_in("Note", "r")
+  choose(tab, "CS 101")
+  expect tab.value("Note") == ""
+  choose(tab, "MATH 141")
+  tab.type("Note", "Too old")
+  choose(tab, "CS 101")
+  choose(tab, "MATH 141")
+  tab.press("r")
+  expect tab.texts(css(".log p")) == ["Refused MTH 251 + MTH 252 as MATH 141 Too old"]
+  expect tab.is_focused(css("#question"))
+}
+
+test "no key grants leftover hours, or gives a verdict from another screen" {
+  tab = open_tab("/")
+  choose(tab, "ART 131")
+  tab.press("g")
+  wait(1s)
+  tab.click("Statement")
+  tab.press("c")
+  expect tab.is_disabled("Undo")
+  tab.press("?")
+  expect tab.is_visible("Next question")
+}
