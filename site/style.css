@@ -75,7 +75,10 @@ i.refuse { background: var(--refuse) }
 .form-dialog { width: 38rem; max-width: calc(100vw - 1.5rem) }
 .form-dialog form { max-width: none }
 .form-dialog .apart { margin-inline-end: auto }
-.fields { display: grid; grid-template-columns: repeat(3, minmax(0, 1fr)); gap: .9rem .75rem }
+.fields { display: grid; grid-template-columns: repeat(3, minmax(0, 1fr)); align-items: end; gap: .9rem .75rem }
 .fields .double { grid-column: span 2 }
 .fields :is(input, select) { width: 100%; min-width: 0 }
 .field { display: grid; gap: .35rem }
+
+/* On a phone, a toast at the bottom would cover the buttons for the next verdict. */
+@media (max-width: 40rem) { .toasts { --toasts-inset: 4rem 1rem auto auto } }

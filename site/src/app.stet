@@ -35,7 +35,7 @@ view Page(screen: Screen = :decide) at "/" {
       <div class="row tools">
         <UndoButtons/>
         <button
-          class="ghost icon wide-only"
+          class="ghost icon"
           aria-label="Help"
           data-tip="How it works"
           on.click={keys.show_help()}

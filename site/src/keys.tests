@@ -45,3 +45,12 @@ test "no key grants leftover hours, or gives a verdict from another screen" {
   tab.press("?")
   expect tab.is_visible("Next question")
 }
+
+test "typing to find an item in a menu gives no verdict" {
+  tab = open_tab("/")
+  choose(tab, "CS 101")
+  tab.click("Students")
+  tab.press("c")
+  tab.press("g")
+  expect tab.is_disabled("Undo")
+}

@@ -5,11 +5,13 @@ import ./rules/hours { Calendar, CourseHours }
 import ./rules/names { Code }
 import ./rules/transcript { PastCourse, Transcript }
 
+pub const student = "Maya Okafor"
+
 pub fn casefile() -> Casefile {
   courses = mathematics() + computing() + breadth()
   {
     Casefile {
-      student: "Maya Okafor",
+      student,
       school: "Cascade Community College",
       transcript: Transcript.of(past_courses()),
       degree: Degree("B.S. in Data Science", 50).with_courses(courses),

@@ -1,4 +1,4 @@
-.comparison { display: grid; grid-template-columns: minmax(0, 5fr) auto minmax(0, 6fr); gap: .5rem }
+.comparison { display: grid; flex: 1; grid-template-columns: minmax(0, 8fr) auto minmax(0, 7fr); gap: .5rem }
 .parts { display: grid; gap: .5rem }
 .arrow { align-self: center; color: var(--muted-foreground) }
 
@@ -8,7 +8,7 @@
 .part, .local { padding: .65rem .85rem; border-radius: var(--radius); overflow-wrap: anywhere }
 .part { background: color-mix(in oklab, var(--part) 7%, var(--card)) }
 .part header { display: flex; align-items: baseline; justify-content: space-between; gap: .5rem }
-.part .link { flex: none; color: var(--muted-foreground); font-size: .78rem }
+.part .link { flex: none; font-weight: 400; color: var(--muted-foreground); font-size: .78rem }
 .part h3 b { color: var(--part) }
 .local { border: 1px solid var(--border) }
 .unmatched { display: grid; align-content: center; gap: .4rem; border-style: dashed }

@@ -66,8 +66,8 @@ view NoMatch() {
   <section class="local unmatched">
     <p class="eyebrow">"No open match"</p>
     <p>
-      "Nothing else that the degree needs is close enough in topics and hours. "
-      "General credit counts toward electives."
+      "No match in the queue draws on these hours. General credit counts them toward electives, "
+      "and refusing writes them off."
     </p>
     <div class="row">
       if @leftovers > 1 {

@@ -3,6 +3,7 @@ import icons { Icon }
 import ../desk
 import ../review
 import ../rules/hours
+import ../sample
 import ../words
 import ./chain_map { ChainMap }
 import ./progress { Progress }
@@ -15,7 +16,12 @@ pub view Decide() {
     <header class="heading">
       <div>
         <h1>{desk.file.student}</h1>
-        <p>{words.route(desk.file)}</p>
+        <p>
+          {words.route(desk.file)}
+          if desk.file.student == sample.student {
+            " " <span class="badge">"A made-up student to try"</span>
+          }
+        </p>
       </div>
       <Figures/>
     </header>

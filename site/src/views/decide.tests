@@ -67,6 +67,18 @@ test "a match that's short of hours says so, and credits only what was earned" {
   expect figures(tab) == ["7 down from 8", "3.33 of 35.32", "116.67 of 120"]
 }
 
+test "a match that ties with another chain says why it saves nothing yet" {
+  tab = open_tab("/")
+  answer(tab, "Grant")
+  expect tab.texts(css(".question .effect")) == ["On a longest chain"]
+  expect tab.texts(css(".cautions li")) == [
+    "Every required topic is covered.",
+    "Another chain is just as long, so both have to shorten to save a term.",
+  ]
+  answer(tab, "Grant")
+  expect tab.texts(css(".question .effect")) == ["Saves 1 term: 6 → 5"]
+}
+
 test "a double click gives one verdict, and a note doesn't follow to the next question" {
   tab = open_tab("/")
   tab.type("Note", "Seen the syllabus")

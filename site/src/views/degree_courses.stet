@@ -67,7 +67,7 @@ view CourseTable(on.edit: Course) {
     column("code", "Course", cell_class: "wrap"),
     column("area", "Area", width: 170),
     column("hours", "Hours", width: 100),
-    column("prerequisites", "Prerequisites", width: 190, cell_class: "wrap"),
+    column("prerequisites", "Prerequisites", width: 220, cell_class: "wrap"),
     column("term", "Earliest term", width: 140),
     data_table.actions_column("Edit"),
   ]

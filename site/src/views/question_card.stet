@@ -4,9 +4,9 @@ import ../desk
 import ../review
 import ../rules/degree { Course }
 import ../rules/hours
-import ../rules/names
+import ../rules/names { Topic }
 import ../rules/queue { Entry }
-import ../rules/rulings { Question, Verdict }
+import ../rules/rulings { Verdict }
 import ../words
 import ./comparison { Comparison }
 
@@ -26,7 +26,7 @@ pub view QuestionCard(entry: Entry) {
       <Effect entry={entry}/>
     </header>
     <Comparison question={@question} course={@course}/>
-    if @course is some(local) { <Cautions question={@question} course={local}/> }
+    if @course is some(local) { <Cautions entry={entry} course={local}/> }
     <footer>
       <input
         aria-label="Note"
@@ -50,18 +50,13 @@ view Effect(entry: Entry) {
   </span>
 }
 
-view Cautions(question: Question, course: Course) {
-  live shortfall = course.hours - question.hours()
-  live rivals = queue.rivals(desk.ledger, desk.entries, question)
+view Cautions(entry: Entry, course: Course) {
+  live shortfall = course.hours - entry.question.hours()
+  live rivals = queue.rivals(desk.ledger, desk.entries, entry.question)
   live skipped = course.prerequisites.filter(code => not desk.ledger.is_granted(code))
 
   <ul class="bare cautions">
-    if not question.gaps.is_empty() {
-      <li class="gaps">
-        <Icon name={icons.triangle_alert}/>
-        <span>"Required, but not covered: " <b>{names.list_topics(question.gaps)}</b></span>
-      </li>
-    }
+    <Coverage gaps={entry.question.gaps} course={course}/>
     if @shortfall > 0 {
       <Caution>
         "It's short by {hours.phrase(@shortfall)}. A grant leaves that to be made up in electives."
@@ -75,7 +70,23 @@ view Cautions(question: Question, course: Course) {
     if not @skipped.is_empty() {
       <Caution>"It builds on {@skipped.join(" and ")}, which a grant here doesn't excuse."</Caution>
     }
+    if entry.terms_saved == 0 and entry.chain_length == desk.terms {
+      <Caution>"Another chain is just as long, so both have to shorten to save a term."</Caution>
+    }
   </ul>
+}
+
+view Coverage(gaps: List<Topic>, course: Course) {
+  if not gaps.is_empty() {
+    <li class="gaps">
+      <Icon name={icons.triangle_alert}/>
+      <span>"Required, but not covered: " <b>{names.list_topics(gaps)}</b></span>
+    </li>
+  } else if course.topics.is_empty() {
+    <Caution>"{course.code} lists no topics, so none could be compared."</Caution>
+  } else {
+    <li class="covered"><Icon name={icons.circle_check}/>"Every required topic is covered."</li>
+  }
 }
 
 view Caution(children: view()) {

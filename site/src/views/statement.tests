@@ -36,18 +36,20 @@ test "a whole review ends in a statement that accounts for every hour" {
   expect rows(tab, ".credits") == [
     "CS 101 Programming I CIS 161 (4) 4.00",
     "CS 102 Programming II CIS 162 (3) 3.00 Not covered: Exceptions.",
-    "MATH 141 Calculus I MTH 251 (3.33) + MTH 252 (0.67) 4.00",
-    "MATH 142 Calculus II MTH 252 (0.67) + MTH 253 (3.33) 4.00 Not covered: Polar coordinates.",
+    "MATH 141 Calculus I MTH 251 (3.33) MTH 252 (0.67) 4.00",
+    "MATH 142 Calculus II MTH 252 (0.67) MTH 253 (3.33) 4.00 Not covered: Polar coordinates.",
     "MATH 241 Calculus III MTH 254 (3.33) 3.33 Not covered: Line integrals, Green's theorem. Short by 0.67 hours.",
-    "PHYS 151 Mechanics PH 211 (3) + PH 214 (1) 4.00",
+    "PHYS 151 Mechanics PH 211 (3) PH 214 (1) 4.00",
     "General credit MTH 252 (1.99) 1.99",
     "General credit ART 131 (2) 2.00",
     "General credit WR 121 (3) 3.00 Not counted as ENGL 101.",
   ]
   accounts = rows(tab, ".accounts")
-  expect accounts[1] == "MTH 252 5 quarter 3.33 1.34 1.99 – –"
-  expect accounts[10..]
-    == ["SP 111 3 semester 3.00 – – 3.00 –", "PHL 202 3 semester 3.00 – – 3.00 –"]
+  expect accounts[1] == "MTH 252 Integral Calculus 5 quarter 3.33 1.34 1.99 – –"
+  expect accounts[10..] == [
+    "SP 111 Speech, summer session 3 semester 3.00 – – 3.00 –",
+    "PHL 202 Ethics, summer session 3 semester 3.00 – – 3.00 –",
+  ]
   expect tab.texts(css(".refusals li")) == [
     "Set aside PHL 202, Ethics, summer session",
     "Refused SP 111 as COMM 110: No recorded speeches",

@@ -12,7 +12,7 @@ data CreditRow { id: Text, counts_as: Text, from: Text, hours: Hours, remarks: T
 CreditRow is fields.Fields
 
 data AccountRow {
-  code: Text,
+  course: Text,
   earned: Text,
   converted: Hours,
   granted: Hours,
@@ -63,7 +63,7 @@ fn credit_row(position: Int, ruling: Ruling) -> CreditRow {
   CreditRow {
     id: "{position}",
     counts_as,
-    from: question.draws.map(draw => "{draw.from} ({hours.figure(draw.hours)})").join(" +\n"),
+    from: question.draws.map(draw => "{draw.from} ({hours.figure(draw.hours)})").join("\n"),
     hours: question.hours(),
     remarks: remarks.join(" "),
   }
@@ -72,15 +72,15 @@ fn credit_row(position: Int, ruling: Ruling) -> CreditRow {
 pub view AccountTable() {
   live rows = desk.file.transcript.courses.map(past => account_row(past))
   live columns = [
-    column("code", "Past course", sortable: false, width: 110, cell_class: "wrap"),
-    column("earned", "Earned", sortable: false, width: 110),
-    column("converted", "Worth", sortable: false, width: 96),
-    column("granted", "Courses", sortable: false, width: 96),
-    column("general", "General", sortable: false, width: 96),
-    column("no_credit", "No credit", sortable: false, width: 96),
+    column("course", "Past course", sortable: false, cell_class: "wrap"),
+    column("earned", "Earned", sortable: false, width: 116),
+    column("converted", "Worth", sortable: false, width: 88),
+    column("granted", "Courses", sortable: false, width: 88),
+    column("general", "General", sortable: false, width: 88),
+    column("no_credit", "No credit", sortable: false, width: 88),
     column("undecided", "Undecided", sortable: false, width: 96),
   ]
-  live table = data_table.table(@rows, row => row.code, @columns, is_paged: false)
+  live table = data_table.table(@rows, row => row.course, @columns, is_paged: false)
 
   <data_table.Table
     table={@table}
@@ -99,7 +99,7 @@ pub view AccountTable() {
 fn account_row(past: PastCourse) -> AccountRow {
   account = accounts.account_for(desk.ledger, past)
   AccountRow {
-    code: past.code,
+    course: "{past.code} {past.title}",
     earned: "{hours.figure(past.earned)} {past.calendar.name}",
     converted: past.converted(),
     granted: account.granted,

@@ -1,0 +1,36 @@
+import test_tabs { css, open_tab }
+import ./helpers { answer, figures }
+
+with test_tabs
+
+test "every screen fits a phone" {
+  tab = open_tab("/")
+  tab.resize(360, 740)
+  answer(tab, "Grant")
+  for screen in Screen.all {
+    tab.click(screen.label)
+    expect not tab.overflows_horizontally(css("html"))
+  }
+}
+
+test "the statement's tables fit the width of a sheet of paper" {
+  tab = open_tab("/")
+  answer(tab, "Grant")
+  tab.resize(820, 1000)
+  tab.click("Statement")
+  expect not tab.overflows_horizontally(css(".credits"))
+  expect not tab.overflows_horizontally(css(".accounts"))
+}
+
+test "damaged storage gives the sample, and an unknown screen doesn't blank the page" {
+  tab = open_tab("/")
+  tab.store(:local, "students", `{"folders":[],"next_id":1,"last_opened":1}`)
+  tab.visit("/?screen=nonsense")
+  expect figures(tab)[0] == "8"
+}
+
+test "random clicks and typing never break the page" {
+  set_time_limit(120s)
+  tab = open_tab("/?screen={each("decide", "transcript", "degree")}")
+  tab.run_random_steps(60)
+}
