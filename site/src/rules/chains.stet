@@ -45,6 +45,11 @@ pub fn last_term(degree: Degree, plan: Plan) -> Int {
 }
 
 pub fn fewest_terms(degree: Degree, granted: [Code]) -> Int {
+  // A student could really finish in this many. `no_plan_is_shorter` has the other half.
+  claim every course in degree.courses {
+    term_of(earliest_plan(degree, granted), course.code) <= result
+  }
+
   last_term(degree, earliest_plan(degree, granted))
 }
 

@@ -63,6 +63,8 @@ pub fn Ledger.of(transcript: Transcript, degree: Degree, rulings: [Ruling]) -> L
 }
 
 fn Ledger.enter(edit self, ruling: Ruling) {
+  claim if (old self).objection_to(ruling) is none { @in_force == old @in_force + [ruling] }
+
   match @objection_to(ruling) {
     some(objection) => @lapses.push(Lapse { ruling, objection })
     none => @in_force.push(ruling)

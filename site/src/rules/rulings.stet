@@ -46,6 +46,10 @@ pub fn Ruling.spent(self) -> Hours {
 }
 
 pub fn Ruling.spent_from(self, code: Str) -> Hours {
+  // Whatever gives credit is charged in full to the courses that it draws on.
+  claim @verdict == :refuse
+    or result == @question.draws.filter(draw => draw.from == code).sum(draw => draw.hours)
+
   if @spends() { @question.hours_from(code) } else { 0 }
 }
 
