@@ -80,5 +80,6 @@ i.refuse { background: var(--refuse) }
 .fields :is(input, select) { width: 100%; min-width: 0 }
 .field { display: grid; gap: .35rem }
 
-/* On a phone, a toast at the bottom would cover the buttons for the next verdict. */
+/* Toasts keep away from the buttons for the next verdict. */
+.toasts { --toasts-inset: auto auto 1rem 1rem }
 @media (max-width: 40rem) { .toasts { --toasts-inset: 4rem 1rem auto auto } }

@@ -8,6 +8,15 @@ import ./rules/rulings { Question, Ruling, Verdict }
 
 pub fn terms(count: Int) -> Text { count.with_noun("term", "terms") }
 
+// Joins codes as a sentence would, as in "A, B and C".
+pub fn series(codes: [Text]) -> Text {
+  if codes.size <= 2 { return codes.join(" and ") }
+  "{codes[..codes.size - 1].join(", ")} and {codes[codes.size - 1]}"
+}
+
+expect [series(["A"]), series(["A", "B"]), series(["A", "B", "C"])]
+  == ["A", "A and B", "A, B and C"]
+
 pub fn route(file: Casefile) -> Text {
   if file.school.is_empty() { file.degree.name } else { "{file.school} → {file.degree.name}" }
 }

@@ -1,3 +1,6 @@
+/* Beside the question, a long list scrolls and doesn't push the verdict's buttons down. */
+@media (width > 76rem) { .progress { overflow: auto; contain: size } }
+
 ul { display: grid; grid-template-columns: repeat(auto-fill, minmax(11rem, 1fr)); gap: .95rem 1.5rem }
 li p { display: flex; justify-content: space-between; gap: .5rem; font-size: .875rem }
 li b { min-width: 0; font-weight: 600; overflow-wrap: anywhere }

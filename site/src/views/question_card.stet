@@ -64,11 +64,11 @@ view Cautions(entry: Entry, course: Course) {
     }
     if not @rivals.is_empty() {
       <Caution>
-        "The same hours are proposed for {@rivals.join(" and ")}, and can be spent only once."
+        "The same hours are proposed for {words.series(@rivals)}, and can be spent only once."
       </Caution>
     }
     if not @skipped.is_empty() {
-      <Caution>"It builds on {@skipped.join(" and ")}, which a grant here doesn't excuse."</Caution>
+      <Caution>"It builds on {words.series(@skipped)}, which a grant here doesn't excuse."</Caution>
     }
     if entry.terms_saved == 0 and entry.chain_length == desk.terms {
       <Caution>"Another chain is just as long, so both have to shorten to save a term."</Caution>

@@ -43,6 +43,14 @@ test "a combined match lapses while a part is set aside, and holds again once it
   expect log(tab) == ["Granted MATH 142 from MTH 252 + MTH 253"]
 }
 
+test "a double click on Reopen takes back only one verdict" {
+  tab = open_tab("/")
+  decide(tab, "ENGL 101", "Grant")
+  decide(tab, "COMM 110", "Grant")
+  tab.double_click("Reopen: Granted COMM 110 from SP 111")
+  expect log(tab) == ["Granted ENGL 101 from WR 121"]
+}
+
 test "a lapsed verdict that's discarded doesn't come back" {
   tab = open_tab("/")
   answer(tab, "Grant")
