@@ -83,3 +83,5 @@ i.refuse { background: var(--refuse) }
 /* Toasts keep away from the buttons for the next verdict. */
 .toasts { --toasts-inset: auto auto 1rem 1rem }
 @media (max-width: 40rem) { .toasts { --toasts-inset: 4rem 1rem auto auto } }
+
+@media print { .shell > header, .toasts { display: none } }

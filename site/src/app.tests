@@ -13,11 +13,14 @@ test "every screen fits a phone" {
   }
 }
 
-test "the statement's tables fit the width of a sheet of paper" {
+test "on paper, the statement has no buttons, and its tables fit" {
   tab = open_tab("/")
   answer(tab, "Grant")
-  tab.resize(820, 1000)
   tab.click("Statement")
+  expect tab.is_visible("Print") and tab.is_visible("Undo")
+  tab.resize(720, 1000)
+  tab.set_printing(true)
+  expect not tab.is_visible("Print") and not tab.is_visible("Undo")
   expect not tab.overflows_horizontally(css(".credits"))
   expect not tab.overflows_horizontally(css(".accounts"))
 }
