@@ -34,9 +34,7 @@ pub fn Transcript.of(courses: [PastCourse]) -> Transcript {
   claim if succeeds { result.courses == courses }
 
   var transcript = Transcript()
-  for at, course in courses {
-    invariant transcript.courses == courses[..at]
-
+  for course in courses {
     if transcript.find(course.code) is not none { fail RepeatedCode { code: course.code } }
     transcript.courses.push(course)
   }
