@@ -1,4 +1,4 @@
-import test_tabs { css, open_tab, wait }
+import test_tabs { BrowserTab, css, open_tab, wait }
 import ../helpers { answer, choose, decide, figures, question }
 
 with test_tabs
@@ -86,4 +86,26 @@ test "a double click gives one verdict, and a note doesn't follow to the next qu
   wait(150ms)
   tab.click("Grant")
   expect figures(tab)[1] == "4 of 35.32" and tab.value("Note") == ""
+}
+
+// The width of a piece of a bar, as a percentage of the whole bar.
+fn share(tab: BrowserTab, bar: Str, piece: Str) -> F64 {
+  (100.0 * tab.bounding_box(css("{bar} {piece}")).width / tab.bounding_box(css(bar)).width).round()
+}
+
+test "the bars are drawn to the hours that they stand for" {
+  tab = open_tab("/")
+  answer(tab, "Grant")
+  decide(tab, "COMM 110", "General credit")
+  choose(tab, "MATH 141")
+  wait(1s)
+  expect share(tab, ".part.part-1 .bar", ".spent") == 20.0
+  expect share(tab, ".part.part-1 .bar", ".drawn") == 20.0
+  expect share(tab, ".local .bar", ".part-0") == 83.0
+  expect tab.count(css(".pips .met")) == 1 and tab.count(css(".pips i")) == 21
+  expect tab.attribute(css(".track i"), "style") == "width: 6%;"
+
+  tab.click("Transcript")
+  expect share(tab, "tr:has([aria-label='Edit MTH 252']) .bar", ".grant") == 20.0
+  expect share(tab, "tr:has([aria-label='Edit SP 111']) .bar", ".general") == 100.0
 }
