@@ -34,6 +34,17 @@ test "keys move through the queue, and a note waits with its own question" {
   expect tab.is_focused(css("#question"))
 }
 
+test "a key that's held down gives one verdict" {
+  tab = open_tab("/")
+  choose(tab, "ENGL 101")
+  tab.key_down("r")
+  wait(1s)
+  tab.key_repeat("r")
+  wait(1s)
+  tab.key_up("r")
+  expect tab.count(css(".log li")) == 1 and tab.count(css("dialog")) == 0
+}
+
 test "no key grants leftover hours, or gives a verdict from another screen" {
   tab = open_tab("/")
   choose(tab, "ART 131")

@@ -52,6 +52,16 @@ test "a combined grant comes back with its part, unless the other part has been 
   expect spent.ledger().granted().is_empty() and spent.ledger().lapses.is_empty()
 }
 
+test "a lapsed grant doesn't push out a later one of the same course" {
+  var file = sample.casefile()
+  file.answer("ENGL 101", :grant)
+  file.transcript.set_accepted("WR 121", false)
+  file.hand_matches.push(HandMatch { course: "ENGL 101", first: "SP 111" })
+  file.answer("ENGL 101", :grant)
+  file.transcript.set_accepted("WR 121", true)
+  expect file.ledger().in_force.map(ruling => ruling.question.parts().join("")) == ["SP 111"]
+}
+
 type Step = answer(u8, Verdict) | toggle(u8) | take_back(u8) | match_by_hand(u8, u8, u8)
 
 fn Casefile.take_step(edit self, step: Step) {

@@ -81,6 +81,16 @@ test "a verdict follows a corrected code, and lapses if the hours are corrected 
   expect tab.texts(css(".spending"))[1..3] == ["3.33 undecided", "2.66 undecided"]
 }
 
+test "correcting a course that's set aside leaves it set aside" {
+  tab = open_tab("/?screen=transcript")
+  expect tab.is_checked("Accept PHL 202")
+  tab.click("Accept PHL 202")
+  tab.click("Edit PHL 202")
+  tab.type("Grade", "D")
+  tab.click("Save")
+  expect not tab.is_checked("Accept PHL 202")
+}
+
 test "removing a part ends its combined match, and Undo brings both back" {
   tab = open_tab("/")
   answer(tab, "Grant")

@@ -47,7 +47,9 @@ test "a double click on Reopen takes back only one verdict" {
   tab = open_tab("/")
   decide(tab, "ENGL 101", "Grant")
   decide(tab, "COMM 110", "Grant")
-  tab.double_click("Reopen: Granted COMM 110 from SP 111")
+  tab.click("Reopen: Granted COMM 110 from SP 111")
+  wait(150ms)
+  tab.click("Reopen: Granted ENGL 101 from WR 121")
   expect log(tab) == ["Granted ENGL 101 from WR 121"]
 }
 
