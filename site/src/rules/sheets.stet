@@ -1,5 +1,5 @@
 // Reads courses that are pasted from a spreadsheet or a CSV file. The first row names the columns,
-// which may be in any order.
+// which may be in any order. A cell that wouldn't be read is refused, and never passed over.
 import csv
 import unicode
 import ./degree { Course }
@@ -9,34 +9,39 @@ import ./transcript { PastCourse }
 
 pub data Unreadable { message: Text }
 
-// The rows are numbered as a spreadsheet has them, with the headings as row 1.
-type Row { number: Int, cells: Map<Text, Text> }
+type Column = code | title | hours | calendar | grade | area | topics | prerequisites
+
+const past_columns: List<Column> = [:code, :title, :hours, :calendar, :grade, :topics]
+const degree_columns: List<Column> = [:code, :title, :hours, :area, :prerequisites, :topics]
+
+// The rows are numbered as a spreadsheet has them.
+type Row { number: Int, cells: Map<Column, Text> }
 
 pub fn read_past_courses(text: Str) -> List<PastCourse> {
-  read_rows(text, ["code", "title", "hours", "calendar"]).map(row => PastCourse {
-    code: names.tidy_code(row.required("code")),
-    title: row.required("title"),
+  read_rows(text, past_columns, [:code, :title, :hours, :calendar]).map(row => PastCourse {
+    code: names.tidy_code(row.required(:code)),
+    title: row.required(:title),
     earned: row.hours(),
     calendar: row.calendar(),
-    grade: row.optional("grade"),
-    topics: names.topics_from(row.list("topics")),
+    grade: row.optional(:grade),
+    topics: names.topics_from(row.list(:topics)),
   })
 }
 
 pub fn read_courses(text: Str) -> List<Course> {
-  read_rows(text, ["code", "title", "hours"]).map(row => Course {
-    code: names.tidy_code(row.required("code")),
-    title: row.required("title"),
+  read_rows(text, degree_columns, [:code, :title, :hours]).map(row => Course {
+    code: names.tidy_code(row.required(:code)),
+    title: row.required(:title),
     hours: row.hours(),
-    area: row.optional("area"),
-    topics: names.topics_from(row.list("topics")),
-    prerequisites: row.codes("prerequisites"),
+    area: row.optional(:area),
+    topics: names.topics_from(row.list(:topics)),
+    prerequisites: row.codes(:prerequisites),
   })
 }
 
-fn read_rows(text: Str, needed: [Str]) -> List<Row> {
-  separator: csv.Separator = if text.trim().cut('\n').0.has('\t') { '\t' } else { ',' }
-  lines = csv.rows(text, separator) catch e {
+fn read_rows(text: Str, known: [Column], needed: [Column]) -> List<Row> {
+  has_tabs = text.trim().cut('\n').0.has('\t')
+  lines = read_lines(text, if has_tabs { '\t' } else { ',' }) catch e {
     fail Unreadable { message: "That can't be read: {e}." }
   }
 
@@ -44,26 +49,57 @@ fn read_rows(text: Str, needed: [Str]) -> List<Row> {
     fail Unreadable { message: "Paste a row of headings, and then a row for each course." }
   }
 
-  headings = lines[0].map(cell => unicode.lower(names.tidy(cell)))
-  if needed.first_where(name => not headings.any(heading => heading == name)) is some(name) {
-    fail Unreadable { message: "The first row has no “{name}” heading." }
+  headings = lines[0].1.map(cell => unicode.lower(names.tidy(cell)))
+  if needed.first_where(column => not headings.any(it => it == column.name)) is some(column) {
+    fail Unreadable { message: "The first row has no “{column.name}” heading." }
   }
 
-  var rows = List<Row>()
-  for at in 1..lines.size {
-    if not lines[at].all(cell => cell.is_blank()) { rows.push(row_of(at + 1, headings, lines[at])) }
-  }
+  lines[1..].map(((number, cells)) => {
+    row = row_of(number, known, headings, cells)
 
-  rows
+    // A spreadsheet keeps each cell in its column. With commas, one that's left out would move the
+    // rest under the wrong headings.
+    if not has_tabs and cells.size < headings.size {
+      fail row.problem("has fewer cells than there are headings. Keep the comma for an empty one")
+    }
+
+    row
+  })
 }
 
-fn row_of(number: Int, headings: [Text], cells: [Text]) -> Row {
+// Returns the number and the cells of each line that isn't blank.
+fn read_lines(text: Str, separator: csv.Separator) -> List<(Int, List<Text>)> {
+  var reader = csv.reader(text, separator), lines = List<(Int, List<Text>)>()
+  while reader.next() {
+    if not reader.row.all(cell => cell.is_blank()) { lines.push((reader.row_number, reader.row)) }
+  }
+
+  lines
+}
+
+fn row_of(number: Int, known: [Column], headings: [Text], cells: [Text]) -> Row {
+  // No cell is dropped: each is kept under its own heading, and that's one of the known ones.
+  claim if succeeds {
+    every at in 0..cells.size {
+      cells[at].is_blank()
+        or (at < headings.size and any column in known {
+          column.name == headings[at] and result.cells.get(column) == cells[at]
+        })
+    }
+  }
+
   var row = Row { number, cells: Map() }
   for at, cell in cells {
     if cell.is_blank() { continue }
     heading = headings.get(at) else fail row.problem("has more cells than there are headings")
-    if row.cells.has(heading) { fail row.problem("has two cells under “{heading}”") }
-    row.cells[heading] = cell
+    if heading.is_empty() { fail row.problem("has a cell with no heading") }
+    column = known.first_where(it => it.name == heading) else {
+      choices = known.map(it => it.name).join(", ")
+      fail row.problem("has a cell under “{heading}”, which isn't one of these: {choices}")
+    }
+
+    if row.cells.has(column) { fail row.problem("has two cells under “{heading}”") }
+    row.cells[column] = cell
   }
 
   row
@@ -71,32 +107,32 @@ fn row_of(number: Int, headings: [Text], cells: [Text]) -> Row {
 
 fn Row.problem(self, what: Str) -> Unreadable { Unreadable { message: "Row {@number} {what}." } }
 
-fn Row.optional(self, heading: Str) -> Text { names.tidy(@cells.get(heading) else "") }
+fn Row.optional(self, column: Column) -> Text { names.tidy(@cells.get(column) else "") }
 
-fn Row.required(self, heading: Str) -> Text {
-  if not @cells.has(heading) { fail @problem("has no {heading}") }
-  @optional(heading)
+fn Row.required(self, column: Column) -> Text {
+  if not @cells.has(column) { fail @problem("has no {column.name}") }
+  @optional(column)
 }
 
 fn Row.hours(self) -> CourseHours {
-  amount = Hours.read(@required("hours")) else 0
+  amount = Hours.read(@required(:hours)) else 0
   CourseHours.of(amount) else fail @problem("needs hours from 0.01 to 99, such as 3 or 4.5")
 }
 
 fn Row.calendar(self) -> Calendar {
-  Calendar.from_name(unicode.lower(@required("calendar")))
+  Calendar.from_name(unicode.lower(@required(:calendar)))
     else fail @problem("needs “semester” or “quarter” as its calendar")
 }
 
 // Semicolons, commas and line breaks all separate the items in a cell.
-fn Row.list(self, heading: Str) -> List<Text> {
-  cell = (@cells.get(heading) else "").replace(",", ";").replace("\n", ";")
+fn Row.list(self, column: Column) -> List<Text> {
+  cell = (@cells.get(column) else "").replace(",", ";").replace("\n", ";")
   cell.split(';').list().map(item => names.tidy(item)).filter(item => not item.is_empty())
 }
 
-fn Row.codes(self, heading: Str) -> List<Code> {
+fn Row.codes(self, column: Column) -> List<Code> {
   var codes = List<Code>()
-  for item in @list(heading) {
+  for item in @list(column) {
     code = names.tidy_code(item)
     if not codes.has(code) { codes.push(code) }
   }

@@ -31,6 +31,37 @@ test "a mistake is named with its row" {
   }
 }
 
+test "blank lines count toward a row's number, as they do in a spreadsheet" {
+  expect problem_with("code,title,hours,calendar\n\nA,First,3,quarter\n\nB,,3,quarter")
+    == "Row 5 has no title."
+}
+
+test "a cell that wouldn't be read is refused" {
+  known = "code, title, hours, calendar, grade, topics"
+  expect problem_with("code,title,hours,calendar,topic\nA,First,3,quarter,Limits")
+    == "Row 2 has a cell under “topic”, which isn't one of these: {known}."
+  expect problem_with("code,title,hours,calendar,prerequisites\nA,First,3,quarter,B")
+    == "Row 2 has a cell under “prerequisites”, which isn't one of these: {known}."
+  expect problem_with("code\ttitle\thours\tcalendar\t\nA\tFirst\t3\tquarter\tLimits")
+    == "Row 2 has a cell with no heading."
+  expect problem_with("code,title,hours,calendar,topics,topics\nA,First,3,quarter,Limits,Sums")
+    == "Row 2 has two cells under “topics”."
+  expect read_courses("code,title,hours,calendar\nA,First,3,quarter") fails Unreadable { .. }
+}
+
+test "an empty column does no harm, whatever its heading" {
+  expect problem_with("code,title,hours,calendar,notes,\nA,First,3,quarter,,") == "none"
+}
+
+test "a row that leaves out a comma is refused, so a prerequisite can't become an area" {
+  headings = "code,title,hours,area,prerequisites\n"
+  expect read_courses(headings + "DS 499,Thesis,3,DS 491") fails Unreadable {
+    message: "Row 2 has fewer cells than there are headings. Keep the comma for an empty one.",
+  }
+
+  expect read_courses(headings + "DS 499,Thesis,3,,DS 491")[0].prerequisites == ["DS 491"]
+}
+
 test "no text makes it panic" (text: Text) {
   _ = problem_with(text)
   _ = problem_with("code,title,hours,calendar,topics\n{text}")

@@ -1,5 +1,5 @@
 import test_tabs { open_tab }
-import ../helpers { choose, paste_courses, question }
+import ../helpers { choose, figures, paste_courses, question }
 
 with test_tabs
 
@@ -26,4 +26,16 @@ test "if any row is wrong, none is added, and the text stays to be corrected" {
   expect tab.is_visible("B 2 needs B 1, which isn't in the degree.")
   tab.click("Cancel")
   expect tab.is_disabled("Undo")
+}
+
+test "a misspelled heading is refused, so its prerequisite isn't lost" {
+  tab = open_tab("/?screen=degree")
+  paste_courses(tab, "code,title,hours,prerequisite\nDS 499,Thesis,3,DS 491")
+  expect tab.is_visible(
+    "Row 2 has a cell under “prerequisite”, which isn't one of these: code, title, hours, area, prerequisites, topics."
+  )
+  tab.type("Rows", "code,title,hours,prerequisites\nDS 499,Thesis,3,DS 491")
+  tab.click("Add these")
+  tab.click("Decide")
+  expect figures(tab) == ["9", "0 of 35.32", "123 of 123"]
 }
