@@ -45,10 +45,14 @@ pub fn split_topics(text: Str) -> List<Topic> {
   topics_from(text.split(';').list().map(name => copy name))
 }
 
-pub fn list_topics(topics: [Topic]) -> Text { topics.map(topic => topic.name).join(", ") }
+// Semicolons take over if a topic has a comma of its own, so that it doesn't read as two.
+pub fn list_topics(topics: [Topic]) -> Text {
+  separator = if topics.any(topic => topic.name.has(',')) { "; " } else { ", " }
+  topics.map(topic => topic.name).join(separator)
+}
 
 expect tidy_code("  math   141 ") == "MATH 141"
 expect Topic("chain  RULE").is_among([Topic("Limits"), Topic(" Chain\u{a0}rule")])
 expect not Topic("Chain").is_among([Topic("Chain rule")])
 expect list_topics(topics_from(["Limits", " ", "limits", "Series"])) == "Limits, Series"
-expect list_topics(split_topics("Limits; Sums, finite;")) == "Limits, Sums, finite"
+expect list_topics(split_topics("Limits; Sums, finite;")) == "Limits; Sums, finite"

@@ -124,9 +124,9 @@ fn Row.calendar(self) -> Calendar {
     else fail @problem("needs “semester” or “quarter” as its calendar")
 }
 
-// Semicolons, commas and line breaks all separate the items in a cell.
+// Semicolons and line breaks separate the items in a cell. A comma is part of its item.
 fn Row.list(self, column: Column) -> List<Text> {
-  cell = (@cells.get(column) else "").replace(",", ";").replace("\n", ";")
+  cell = (@cells.get(column) else "").replace("\n", ";")
   cell.split(';').list().map(item => names.tidy(item)).filter(item => not item.is_empty())
 }
 

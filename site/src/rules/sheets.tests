@@ -1,3 +1,5 @@
+import random
+
 fn problem_with(text: Str) -> Text {
   _ = read_past_courses(text) catch e { return e.message }
   "none"
@@ -5,7 +7,7 @@ fn problem_with(text: Str) -> Text {
 
 test "cells from a spreadsheet are read by their headings, in any order" {
   courses = read_past_courses(
-    "Title\tCode\tHours\tCalendar\tTopics\r\nCalculus, part 1\tmth 251\t4.5\tQuarter\tLimits, Sums; limits\r\n\t\t\t\t\r\nArt\tART 1\t3\tsemester"
+    "Title\tCode\tHours\tCalendar\tTopics\r\nCalculus, part 1\tmth 251\t4.5\tQuarter\tLimits; Sums; limits\r\n\t\t\t\t\r\nArt\tART 1\t3\tsemester"
   )
   expect courses.map(it => (it.code, it.title, it.converted(), names.list_topics(it.topics)))
     == [("MTH 251", "Calculus, part 1", 3, "Limits, Sums"), ("ART 1", "Art", 3, "")]
@@ -14,6 +16,57 @@ test "cells from a spreadsheet are read by their headings, in any order" {
 test "a degree's prerequisites are tidied, and listed once" {
   courses = read_courses("code,title,hours,prerequisites\nC 3,Third,3,c 1; C  2;C 1")
   expect courses[0].prerequisites == ["C 1", "C 2"]
+}
+
+test "a list is split at semicolons and line breaks, and not at commas" {
+  courses = read_courses("code,title,hours,topics\nA,First,3,\"Rhythm, meter; Scales\r\nChords\"")
+  expect courses[0].topics.map(topic => topic.name) == ["Rhythm, meter", "Scales", "Chords"]
+}
+
+type Item = plain | with_comma | with_quotes | with_accent
+
+table spelling(item: Item) -> Str {
+  :plain       => "SCALES"
+  :with_comma  => "RHYTHM, METER"
+  :with_quotes => "THE \"BLUES\""
+  :with_accent => "ÉTUDES"
+}
+
+fn spelled(items: [Item]) -> List<Text> {
+  Item.all.filter(item => items.has(item)).map(item => copy spelling(item))
+}
+
+test "what a spreadsheet writes is read back whole, whatever the order of its columns" (
+  topics: List<Item>,
+  prerequisites: List<Item>,
+  amount: CourseHours,
+  has_tabs: Bool,
+  seed: Int,
+) {
+  var columns: List<(Text, Text)> = [
+    ("Code", "MUS 1"),
+    ("Title", "Theory; part 1, aural"),
+    ("Hours", "{amount}"),
+    ("Area", "Music"),
+    ("Topics", spelled(topics).join("; ")),
+    ("Prerequisites", spelled(prerequisites).join(";")),
+  ]
+  var rng = random.new(seed)
+  rng.shuffle(edit columns)
+  var sheet = csv.Writer.for_programs(if has_tabs { '\t' } else { ',' })
+  sheet.write_row(columns.map(column => column.0))
+  sheet.write_row(columns.map(column => column.1))
+
+  expect read_courses(sheet.take_text()) == [
+    Course {
+      code: "MUS 1",
+      title: "Theory; part 1, aural",
+      hours: amount,
+      area: "Music",
+      topics: spelled(topics).map(name => names.Topic(name)),
+      prerequisites: spelled(prerequisites),
+    },
+  ]
 }
 
 test "a mistake is named with its row" {

@@ -42,23 +42,35 @@ pub view TopicsField(label: Str, edit topics: List<Topic>, known: List<Topic>) {
       chosen={@topics.map(as_option)}
       options={suggestions(@search, known).map(as_option)}
       on.search={@search = value}
-      on.change={@topics = names.topics_from(value.map(option => option.value))}
+      on.change={@topics = names.topics_from(value.map(option => name_of(option, @topics)))}
     />
     <small class="muted">
-      "Press Enter after each. Topics match when they're worded the same."
+      "Press Enter after each, and put one that has a comma in double quotes. "
+      "Topics match when they're worded the same."
     </small>
   </div>
 }
 
 // Enter picks the first of these, so that's what was typed, in its known spelling if it has one.
 fn suggestions(typed: Str, known: [Topic]) -> List<Topic> {
-  if typed.is_blank() { return [] }
-  wanted = Topic(typed)
+  wanted = Topic(unquoted(typed.trim()))
+  if wanted.name.is_empty() { return [] }
   first = known.first_where(topic => topic.key == wanted.key) else wanted
   similar = known.map(topic => topic.name).filter(name => text_search.contains(name, wanted.name))
   var found = names.topics_from([copy first.name] + similar)
   found.truncate(most_suggestions)
   found
+}
+
+fn name_of(option: Option, chosen: [Topic]) -> Text {
+  is_new = not chosen.any(topic => topic.name == option.value)
+  if is_new { unquoted(option.value) } else { option.value }
+}
+
+// The quotes that keep a comma in a topic are no part of its name.
+fn unquoted(typed: Str) -> Str {
+  inside = typed.strip_prefix("\"") else return typed
+  inside.strip_suffix("\"") else typed
 }
 
 fn as_option(topic: Topic) -> Option { Option { value: topic.name, label: topic.name } }

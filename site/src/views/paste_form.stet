@@ -40,7 +40,7 @@ pub view PasteForm(target: Target, on.close) {
   >
     <p class="muted">
       "Copy rows from a spreadsheet or a CSV file, with headings like these. "
-      "Put semicolons between the items of a list."
+      "Put semicolons or line breaks between the items of a list. A comma is part of its item."
     </p>
     <pre>{target.example}</pre>
     <textarea aria-label="Rows" autofocus={true} spellcheck="false" value={edit @text}></textarea>

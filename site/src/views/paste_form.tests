@@ -1,4 +1,4 @@
-import test_tabs { open_tab }
+import test_tabs { css, open_tab }
 import ../helpers { choose, figures, paste_courses, question }
 
 with test_tabs
@@ -38,4 +38,37 @@ test "a misspelled heading is refused, so its prerequisite isn't lost" {
   tab.click("Add these")
   tab.click("Decide")
   expect figures(tab) == ["9", "0 of 35.32", "123 of 123"]
+}
+
+test "topics that share only the words round a comma don't match" {
+  tab = open_tab("/?screen=degree")
+  paste_courses(
+    tab,
+    "code\ttitle\thours\ttopics\nMUS 101\tTheory\t3\tRhythm, harmony; Scales, meter",
+  )
+  tab.click("Transcript")
+  paste_courses(tab, "code\ttitle\thours\tcalendar\ttopics\nMU 1\tBeat\t3\tsemester\tRhythm, meter")
+  tab.click("Decide")
+  expect not tab.texts(css(".entry b")).has("MUS 101")
+
+  choose(tab, "MU 1")
+  tab.click("Match by hand")
+  tab.type("Might count as", "MUS 101 Theory")
+  tab.click("Compare them")
+  expect tab.texts(css(".coverage")) == ["3 of 3 hours · 0 of 2 topics"]
+  expect tab.texts(css(".gaps b")) == ["Rhythm, harmony; Scales, meter"]
+}
+
+test "a topic with a comma can be typed in quotes, and then matches a pasted one" {
+  tab = open_tab("/?screen=degree")
+  paste_courses(tab, "code\ttitle\thours\ttopics\nMUS 101\tTheory\t2\tRhythm, meter")
+  tab.click("Transcript")
+  tab.click("Edit ART 131")
+  tab.type("Topics taught", `"Rhythm, meter"`)
+  if each(true, false) { tab.press("enter") }
+  tab.click("Save")
+  expect tab.is_visible("Line; Perspective; Still life; Rhythm, meter")
+  tab.click("Decide")
+  choose(tab, "MUS 101")
+  expect tab.texts(css(".coverage")) == ["2 of 2 hours · 1 of 1 topic"]
 }
