@@ -5,6 +5,7 @@ import ./rules/casefile { Casefile }
 import ./rules/chains
 import ./rules/queue
 import ./rules/requirements
+import ./rules/upsets
 import ./words
 
 pub live file = cabinet.open.file
@@ -16,12 +17,11 @@ pub live terms_without_credit = chains.fewest_terms(@file.degree, [])
 
 // Changes the file, and tells the adviser of any ruling that this upsets.
 pub fn change<E>(make_change: pure fn(edit Casefile) fails E) fails E {
-  lapsed_before = @ledger.lapses.map(lapse => lapse.ruling)
+  before = copy @ledger
   cabinet.change(make_change)
-  for lapse in @ledger.lapses {
-    if not lapsed_before.has(lapse.ruling) {
-      toasts.show(words.lapse(lapse), kind: :warning, duration: 8s)
-    }
+  for upset in upsets.between(before, @ledger) {
+    kind: toasts.Kind = if upset is :restored(_) { :success } else { :warning }
+    toasts.show(words.upset(upset), kind: kind, duration: 8s)
   }
 }
 

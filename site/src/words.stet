@@ -2,9 +2,10 @@
 import ./rules/casefile { Casefile }
 import ./rules/degree { Flaw }
 import ./rules/hours
-import ./rules/ledger { Lapse, Objection }
+import ./rules/ledger { Objection }
 import ./rules/queue { Entry }
 import ./rules/rulings { Question, Ruling, Verdict }
+import ./rules/upsets { Upset }
 
 pub fn terms(count: Int) -> Text { count.with_noun("term", "terms") }
 
@@ -58,9 +59,17 @@ pub fn objection(reason: Objection) -> Text {
   }
 }
 
-pub fn lapse(lapsed: Lapse) -> Text {
-  "The verdict on {parts(lapsed.ruling.question)} has lapsed, because {objection(lapsed.objection)}."
+pub fn upset(change: Upset) -> Text {
+  match change {
+    :lapsed(it) => "{verdict_on(it.ruling)} has lapsed, because {objection(it.objection)}."
+    :still_lapsed(it) => "{verdict_on(it.ruling)} stays lapsed, because {objection(it.objection)}."
+    :restored(it) => "{verdict_on(it)} holds again."
+    :replaced(it) if it.note.is_empty() => "This replaces a lapsed verdict: {ruling(it)}."
+    :replaced(it) => "This replaces a lapsed verdict: {ruling(it)}, with the note “{it.note}”."
+  }
 }
+
+fn verdict_on(given: Ruling) -> Text { "The verdict on {parts(given.question)}" }
 
 pub fn flaw(found: Flaw) -> Text {
   match found {

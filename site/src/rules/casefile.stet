@@ -13,6 +13,7 @@ pub data Casefile {
   school: Text,
   transcript: Transcript,
   degree: Degree,
+  // When two of them can't both hold, the one that's first here does.
   rulings: List<Ruling> = [],
   hand_matches: List<HandMatch> = [],
 }
@@ -27,31 +28,18 @@ pub fn Casefile.ledger(self) -> Ledger { Ledger.of(@transcript, @degree, @ruling
 pub fn Casefile.queue(self) -> List<queue.Entry> { queue.queue_for(@ledger(), @hand_matches) }
 
 pub fn Casefile.decide(edit self, ruling: Ruling) {
-  claim if fails { identical(self, old self) } else { @rulings.last() == ruling }
+  claim if fails { identical(self, old self) } else { @rulings.has(ruling) }
 
   if not @queue().any(entry => entry.question == ruling.question) { fail OutOfDate {} }
   @record(ruling)
 }
 
+// The lapsed rulings go behind the new one. So each can come back if there's room for it, but none
+// can push the new one out. One is dropped only when its own question is answered again.
 fn Casefile.record(edit self, ruling: Ruling) {
   ledger = @ledger()
-  for lapse in ledger.lapses {
-    if replaces(ruling, lapse.ruling) { @take_back(lapse.ruling) }
-  }
-
-  @rulings.push(ruling)
-}
-
-// A lapsed ruling is dropped when a new one answers its question, or takes its course or a part.
-// Otherwise it could come back into force later, and push the new one out.
-fn replaces(newer: Ruling, lapsed: Ruling) -> Bool {
-  if newer.question.course is some(code) {
-    if lapsed.question.is_match(code, newer.question.parts()) { return true }
-    if newer.grants(code) and lapsed.grants(code) { return true }
-  }
-
-  shares_a_part = newer.question.parts().any(part => lapsed.question.parts().has(part))
-  newer.spends() and lapsed.spends() and shares_a_part
+  waiting = ledger.lapsed().filter(lapsed => not lapsed.question.is_same(ruling.question))
+  @rulings = ledger.in_force + [ruling] + waiting
 }
 
 pub fn Casefile.take_back(edit self, ruling: Ruling) {

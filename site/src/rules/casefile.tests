@@ -49,7 +49,8 @@ test "a combined grant comes back with its part, unless the other part has been 
 
   spent.answer("PHYS 151", :general)
   spent.transcript.set_accepted("PH 214", true)
-  expect spent.ledger().granted().is_empty() and spent.ledger().lapses.is_empty()
+  expect spent.ledger().granted().is_empty()
+  expect spent.ledger().lapses.map(lapse => lapse.objection) == [:overdrawn("PH 211")]
 }
 
 test "a lapsed grant doesn't push out a later one of the same course" {
@@ -60,6 +61,17 @@ test "a lapsed grant doesn't push out a later one of the same course" {
   file.answer("ENGL 101", :grant)
   file.transcript.set_accepted("WR 121", true)
   expect file.ledger().in_force.map(ruling => ruling.question.parts().join("")) == ["SP 111"]
+  expect file.ledger().lapses.map(lapse => lapse.objection) == [:already_granted("ENGL 101")]
+}
+
+test "a lapsed grant doesn't come back over a later refusal of the same match" {
+  var file = sample.casefile()
+  original = copy file.degree
+  file.answer("ENGL 101", :grant)
+  file.degree = original.with_courses(original.courses.map(it => degree.Course { ..it, hours: 2 }))
+  file.answer("ENGL 101", :refuse)
+  file.degree = original
+  expect file.rulings.map(ruling => ruling.verdict) == [:refuse]
 }
 
 type Step = answer(u8, Verdict) | toggle(u8) | take_back(u8) | match_by_hand(u8, u8, u8)
@@ -105,6 +117,10 @@ test "whatever has happened, the queue can be finished, and then accounts for ev
   ledger = file.ledger()
   accepted = file.transcript.courses.filter(past => past.is_accepted)
   expect ledger.credited() + ledger.hours_given(:refuse) == accepted.sum(past => past.converted())
-  expect ledger.lapses.all(lapse => lapse.objection is :not_accepted(_))
+
+  // With every hour spent, a lapsed ruling may also have lost its hours or its course to another.
+  expect ledger.lapses.all(
+    lapse => lapse.objection is :not_accepted(_) | :overdrawn(_) | :already_granted(_)
+  )
   expect json.decode<Casefile>(json.encode(file)) == file
 }

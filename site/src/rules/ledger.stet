@@ -51,7 +51,7 @@ pub spec fn is_fair(question: Question, transcript: Transcript, degree: Degree) 
   }
 }
 
-// Takes the rulings in the order that they were given.
+// Takes the rulings in order, so an earlier one has the first call on a course or an hour.
 pub fn Ledger.of(transcript: Transcript, degree: Degree, rulings: [Ruling]) -> Ledger {
   claim identical(result.transcript, transcript) and identical(result.degree, degree)
   claim is_permutation(result.in_force + result.lapses.map(lapse => lapse.ruling), rulings)
@@ -100,6 +100,8 @@ fn Ledger.objection_to(self, ruling: Ruling) -> Objection? {
 
   none
 }
+
+pub fn Ledger.lapsed(self) -> List<Ruling> { @lapses.map(lapse => lapse.ruling) }
 
 // The semester hours of a past course that no ruling has spent.
 pub fn Ledger.free(self, past: PastCourse) -> Hours {

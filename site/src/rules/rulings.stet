@@ -38,6 +38,11 @@ pub fn Question.is_match(self, course: Str, parts: [Code]) -> Bool {
   @course == course and @parts().sorted() == parts.sorted()
 }
 
+// Whether it's about the same course, or none, and the same parts, whatever the hours and gaps.
+pub fn Question.is_same(self, other: Question) -> Bool {
+  @course == other.course and @parts().sorted() == other.parts().sorted()
+}
+
 // A refused match leaves its hours free for another. Refusing leftover hours writes them off.
 pub fn Ruling.spends(self) -> Bool { @verdict != :refuse or @question.course is none }
 

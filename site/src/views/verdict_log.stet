@@ -53,6 +53,7 @@ view LapsedRow(lapse: Lapse) {
     <i class="dot"></i>
     <p>
       <del>{words.ruling(lapse.ruling)}</del>
+      if not lapse.ruling.note.is_empty() { <small>{lapse.ruling.note}</small> }
       <small>"Lapsed, because {words.objection(lapse.objection)}."</small>
     </p>
     <button

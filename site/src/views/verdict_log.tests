@@ -43,6 +43,63 @@ test "a combined match lapses while a part is set aside, and holds again once it
   expect log(tab) == ["Granted MATH 142 from MTH 252 + MTH 253"]
 }
 
+test "a lapsed grant comes back with its note, if a later one left it the hours" {
+  tab = open_tab("/")
+  choose(tab, "MATH 141")
+  tab.type("Note", "Syllabus seen")
+  answer(tab, "Grant")
+  tab.click("Transcript")
+  tab.click("Accept MTH 251")
+  tab.click("Decide")
+  decide(tab, "MATH 142", "Grant")
+  expect log(tab)[1]
+    == "Granted MATH 141 from MTH 251 + MTH 252 Syllabus seen Lapsed, because MTH 251 is no longer accepted."
+
+  answer(tab, "Accept MTH 251 again")
+  expect tab.is_visible("The verdict on MTH 251 + MTH 252 holds again.")
+  expect log(tab) == [
+    "Granted MATH 141 from MTH 251 + MTH 252 Syllabus seen",
+    "Granted MATH 142 from MTH 252 + MTH 253",
+  ]
+  expect figures(tab) == ["6 down from 8", "8 of 35.32", "112 of 120"]
+}
+
+test "a lapsed grant whose hours have gone says so, and waits until they're free" {
+  tab = open_tab("/")
+  decide(tab, "PHYS 151", "Grant")
+  tab.click("Transcript")
+  tab.click("Accept PH 214")
+  tab.click("Decide")
+  decide(tab, "PHYS 151", "General credit")
+  answer(tab, "Accept PH 214 again")
+  expect tab.is_visible(
+    "The verdict on PH 211 + PH 214 stays lapsed, because PH 211 no longer has the hours."
+  )
+  expect figures(tab)[1] == "3 of 35.32"
+
+  answer(tab, "Reopen: Gave 3 hours of general credit for PH 211")
+  expect tab.is_visible("The verdict on PH 211 + PH 214 holds again.")
+  expect log(tab) == ["Granted PHYS 151 from PH 211 + PH 214"]
+}
+
+test "answering a lapsed verdict's question again says what it replaces" {
+  tab = open_tab("/")
+  choose(tab, "ENGL 101")
+  tab.type("Note", "Portfolio seen")
+  answer(tab, "Grant")
+  tab.click("Degree")
+  tab.click("Edit ENGL 101")
+  tab.type("Hours", "2")
+  tab.click("Save")
+  expect tab.is_visible("The verdict on WR 121 has lapsed, because ENGL 101 now has fewer hours.")
+  tab.click("Decide")
+  decide(tab, "ENGL 101", "Refuse")
+  expect tab.is_visible(
+    "This replaces a lapsed verdict: Granted ENGL 101 from WR 121, with the note “Portfolio seen”."
+  )
+  expect log(tab) == ["Refused WR 121 as ENGL 101"]
+}
+
 test "a double click on Reopen takes back only one verdict" {
   tab = open_tab("/")
   decide(tab, "ENGL 101", "Grant")
