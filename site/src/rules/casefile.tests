@@ -1,7 +1,10 @@
 import ../sample
 import ./chains
+import ./edits
+import ./names
 import ./requirements { outstanding }
 import ./rulings { Verdict }
+import ./transcript { PastCourse }
 
 fn Casefile.answer(edit self, course: Str, verdict: Verdict) {
   entry = @queue().first_where(it => it.question.course == course) else panic("it's in the queue")
@@ -72,6 +75,16 @@ test "a lapsed grant doesn't come back over a later refusal of the same match" {
   file.answer("ENGL 101", :refuse)
   file.degree = original
   expect file.rulings.map(ruling => ruling.verdict) == [:refuse]
+}
+
+test "a combined grant doesn't come back when one part takes the code of the other" {
+  var file = sample.casefile()
+  file.answer("PHYS 151", :grant)
+  edits.remove_past(edit file, "PH 214")
+  lecture = copy (file.transcript.find("PH 211") else panic("it's in the sample"))
+  topics = names.split_topics("Measurement; Lab reports") + lecture.topics
+  edits.put_past(edit file, PastCourse { ..lecture, code: "PH 214", earned: 6, topics }, "PH 211")
+  expect file.ledger().lapses.map(lapse => lapse.objection) == [:not_accepted("PH 211")]
 }
 
 type Step = answer(u8, Verdict) | toggle(u8) | take_back(u8) | match_by_hand(u8, u8, u8)

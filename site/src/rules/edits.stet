@@ -20,6 +20,8 @@ pub fn put_past(edit file: Casefile, course: PastCourse, replaced: Code?) {
 
 fn rename_past(edit file: Casefile, old_code: Str, new_code: Str) {
   for edit ruling in file.rulings {
+    // If one part of a pair was removed, the other can't take its code and stand for both.
+    if ruling.question.parts().has(new_code) { continue }
     for edit draw in ruling.question.draws {
       if draw.from == old_code { draw.from = new_code }
     }

@@ -1,0 +1,272 @@
+// Makes up small students, changes them in every way that the page can, and compares all their
+// figures with the model's after each step. With so few codes and topics, steps often collide.
+import json
+import random
+import ./accounts
+import ./casefile { Casefile }
+import ./chains
+import ./degree { Course, Degree }
+import ./edits
+import ./hours { CourseHours, Hours }
+import ./matching { HandMatch }
+import ./model { Asked, Given, Local, Match, Model, Past, granted_by, terms_to_finish }
+import ./names { topics_from }
+import ./requirements
+import ./rulings { Question, Ruling, Verdict }
+import ./transcript { PastCourse, Transcript }
+
+const past_codes: List<Text> = ["P", "Q", "R", "S", "T"]
+const local_codes: List<Text> = ["A", "B", "C", "D", "E"]
+const subjects: List<Text> = ["w", "x", "y", "z"]
+const amounts: List<Int> = [50, 100, 200, 299, 300, 400, 450, 600]
+
+type Step = answer | credit_leftovers | take_back | match_by_hand | change_past | change_local
+
+// Answers are the likeliest, so that the other steps have verdicts to upset.
+const steps: List<Step> = Step.all + [:answer, :answer, :change_past, :change_past]
+
+type Change = add | remove | code | hours | topics | prerequisites | calendar | acceptance
+
+type History { file: Casefile, model: Model, rng: random.Rng }
+
+test "any student, changed in any way, has the model's verdicts, queue and figures" (seed: Int) {
+  set_time_limit(120s)
+  var history = History(seed)
+  for _ in 0..40 {
+    history.take(history.pick(steps))
+    history.compare()
+  }
+
+  // Each answer spends hours or rules out a match, so the queue comes to an end.
+  while not history.file.queue().is_empty() { history.answer() }
+  history.compare()
+  expect history.model.pasts.all(past => history.model.free(past.code) == 0)
+  expect json.decode<Casefile>(json.encode(history.file)) == history.file
+}
+
+fn History.new(seed: Int) -> History {
+  var history = History {
+    file: Casefile { student: "", school: "", transcript: Transcript(), degree: Degree("", 2) },
+    model: Model { electives: 200 },
+    rng: random.new(seed),
+  }
+
+  for _ in 0..5 {
+    history.change_past(:add)
+    history.change_local(:add)
+  }
+
+  history
+}
+
+fn History.pick<T: Copy + Owned>(edit self, choices: [T]) -> T { choices[@rng.below(choices.size)] }
+
+fn History.some_of(edit self, choices: [Text]) -> List<Text> {
+  var chosen = List<Text>()
+  for choice in choices {
+    if @rng.below(2) == 0 { chosen.push(choice) }
+  }
+
+  chosen
+}
+
+fn History.take(edit self, step: Step) {
+  match step {
+    :answer => @answer()
+    :credit_leftovers => {
+      for entry in @file.queue() {
+        if entry.question.course is not none { continue }
+        @model.give(Given { asked: asked_of(entry.question), verdict: :general, note: "" })
+      }
+
+      @file.credit_leftovers()
+    }
+    :take_back => if not @file.rulings.is_empty() {
+      ruling = @pick(copy @file.rulings)
+      @file.take_back(ruling)
+      position =
+        @model.verdicts.find_last_where(it => it == given_of(ruling)) else panic("it's lost")
+      _ = @model.verdicts.remove(position)
+    }
+    :match_by_hand => {
+      (course, first, other) = (@pick(local_codes), @pick(past_codes), @pick(past_codes))
+      second: Text? = if first == other { none } else { other }
+      @file.hand_matches.push(HandMatch { course, first, second })
+      @model.by_hand.push((course, if first == other { [first] } else { [first, other] }))
+    }
+    :change_past => @change_past(@pick(Change.all))
+    :change_local => @change_local(@pick(Change.all))
+  }
+}
+
+// A verdict has to take effect, disturb no other, and save the terms that its question promised.
+fn History.answer(edit self) {
+  entries = @file.queue()
+  if entries.is_empty() { return }
+  entry = @pick(entries)
+  var verdict: Verdict = @pick([:grant, :grant, :general, :refuse])
+  if verdict == :grant and entry.question.course is none { verdict = :general }
+  ruling = Ruling { question: entry.question, verdict, note: "note {@rng.below(100)}" }
+
+  (holding_before, terms_before) = (@model.sort_out().0, @terms())
+  @file.decide(ruling)
+  @model.give(given_of(ruling))
+  expect @file.ledger().in_force.map(given_of) == holding_before + [given_of(ruling)]
+  expect terms_before - @terms() == if verdict == :grant { entry.terms_saved } else { 0 }
+}
+
+fn History.terms(self) -> Int { chains.fewest_terms(@file.degree, @file.ledger().granted()) }
+
+fn History.change_past(edit self, change: Change) {
+  code = @pick(past_codes)
+  fresh = Past {
+    code,
+    earned: @pick(amounts),
+    is_quarter: @pick([true, false]),
+    topics: @some_of(subjects),
+    is_accepted: true,
+  }
+
+  if change == :add or @model.pasts.is_empty() { return @put_past(fresh, none) }
+
+  past = @pick(copy @model.pasts)
+  match change {
+    :remove => {
+      edits.remove_past(edit @file, past.code)
+      @model.pasts.retain(it => it.code != past.code)
+    }
+    :code => @put_past(Past { ..past, code }, past.code)
+    :hours => @put_past(Past { ..past, earned: fresh.earned }, past.code)
+    :topics => @put_past(Past { ..past, topics: fresh.topics }, past.code)
+    :calendar => @put_past(Past { ..past, is_quarter: not past.is_quarter }, past.code)
+    else => {
+      @file.transcript.set_accepted(past.code, not past.is_accepted)
+      _ = @model.put_past(Past { ..past, is_accepted: not past.is_accepted }, past.code)
+    }
+  }
+}
+
+fn History.put_past(edit self, past: Past, replaced: Text?) {
+  course = PastCourse {
+    code: past.code,
+    title: "",
+    earned: course_hours(past.earned),
+    calendar: if past.is_quarter { :quarter } else { :semester },
+    // Past courses spell their topics in capitals, which has to make no difference.
+    topics: topics_from(past.topics.map(topic => topic.upper_ascii())),
+    is_accepted: past.is_accepted,
+  }
+
+  var is_done = true
+  edits.put_past(edit @file, course, replaced) catch _ { is_done = false }
+  expect is_done == @model.put_past(past, replaced)
+}
+
+fn History.change_local(edit self, change: Change) {
+  code = @pick(local_codes)
+  fresh = Local {
+    code,
+    hours: @pick(amounts),
+    topics: @some_of(subjects),
+    needs: @some_of(@model.locals.map(local => local.code)),
+  }
+
+  if change == :add or @model.locals.is_empty() { return @put_local(fresh, none) }
+
+  local = @pick(copy @model.locals)
+  match change {
+    :remove => {
+      edits.remove_course(edit @file, local.code)
+      @model.remove_local(local.code)
+    }
+    :code => @put_local(Local { ..local, code }, local.code)
+    :hours => @put_local(Local { ..local, hours: fresh.hours }, local.code)
+    :topics => @put_local(Local { ..local, topics: fresh.topics }, local.code)
+    :prerequisites => @put_local(Local { ..local, needs: fresh.needs }, local.code)
+    else => @put_local(fresh, local.code)
+  }
+}
+
+fn History.put_local(edit self, local: Local, replaced: Text?) {
+  course = Course {
+    code: local.code,
+    title: "",
+    hours: course_hours(local.hours),
+    topics: topics_from(local.topics),
+    prerequisites: local.needs,
+  }
+
+  var is_done = true
+  edits.put_course(edit @file, course, replaced) catch _ { is_done = false }
+  expect is_done == @model.put_local(local, replaced)
+}
+
+fn History.compare(self) {
+  ledger = @file.ledger()
+  (holding, lapsed) = @model.sort_out()
+  expect ledger.in_force.map(given_of) == holding
+  expect ledger.lapses.map(lapse => given_of(lapse.ruling)) == lapsed
+  expect holding.all(given => Set.of(given.asked.parts()).size == given.asked.draws.size)
+
+  expect ledger.transcript.courses.size == @model.pasts.size
+  for past in @model.pasts {
+    account =
+      accounts.account_for(ledger, ledger.transcript.find(past.code) else panic("it's lost"))
+    spent = Verdict.all.map(
+      verdict => holding.filter(it => it.verdict == verdict).sum(it => it.takes(past.code))
+    )
+    expect (account.granted.units, account.general.units) == (spent[0], spent[1])
+    expect account.no_credit.units == if past.is_accepted { spent[2] } else { past.worth() }
+    expect account.undecided.units == @model.free(past.code)
+  }
+
+  granted = granted_by(holding)
+  credited = holding.filter(it => it.verdict != :refuse).sum(it => it.asked.hours())
+  whole_degree = @model.locals.sum(local => local.hours) + @model.electives
+  still_to_take = @model.locals.filter(it => not granted.has(it.code)).sum(local => local.hours)
+  expect ledger.credited().units == credited
+  expect requirements.outstanding(ledger).hours().units
+    == max(still_to_take, whole_degree - credited)
+  expect @terms() == terms_to_finish(@model.locals, granted)
+  @compare_queue(granted)
+}
+
+fn History.compare_queue(self, granted: [Text]) {
+  entries = @file.queue()
+  expect entries.map(entry => -entry.terms_saved).sorted() == entries.map(it => -it.terms_saved)
+
+  var matched = List<Text>()
+  for local in @model.locals {
+    found = entries.filter(entry => entry.question.course == local.code)
+    best = @model.best_matches(local)
+    expect found.size == min(best.size, 1)
+    entry = found.first() else continue
+    asked = asked_of(entry.question)
+    expect best.has(Match { parts: asked.parts(), hours: asked.hours(), gaps: asked.gaps })
+    expect terms_to_finish(@model.locals, granted + [local.code]) == @terms() - entry.terms_saved
+    matched += asked.parts()
+  }
+
+  leftovers = @model.pasts
+    .filter(past => @model.free(past.code) > 0 and not matched.has(past.code))
+    .map(past => (past.code, @model.free(past.code)))
+  last = entries[entries.size - leftovers.size..].map(entry => asked_of(entry.question))
+  expect entries.count(entry => entry.question.course is none) == leftovers.size
+  expect last.flat_map(asked => asked.draws).sorted() == leftovers.sorted()
+}
+
+fn course_hours(hundredths: Int) -> CourseHours {
+  CourseHours.of(Hours.units(hundredths)) else panic("the amounts are all in range")
+}
+
+fn asked_of(question: Question) -> Asked {
+  Asked {
+    course: question.course,
+    draws: question.draws.map(draw => (draw.from, draw.hours.units)),
+    gaps: question.gaps.map(topic => topic.name),
+  }
+}
+
+fn given_of(ruling: Ruling) -> Given {
+  Given { asked: asked_of(ruling.question), verdict: ruling.verdict, note: ruling.note }
+}

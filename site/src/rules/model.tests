@@ -1,0 +1,170 @@
+// A slow, plain model of README.md's rules, for histories.tests to compare the real ones with. It
+// counts in hundredths of an hour, and must call none of the code that it checks.
+import ./rulings { Verdict }
+
+pub data Past { code: Text, earned: Int, is_quarter: Bool, topics: List<Text>, is_accepted: Bool }
+pub data Local { code: Text, hours: Int, topics: List<Text>, needs: List<Text> }
+pub data Asked { course: Text?, draws: List<(Text, Int)>, gaps: List<Text> }
+pub data Given { asked: Asked, verdict: Verdict, note: Text }
+
+// A match, without how its hours are shared between its parts, which the rules leave open.
+pub data Match { parts: List<Text>, hours: Int, gaps: List<Text> }
+
+pub data Model {
+  pasts: List<Past> = [],
+  locals: List<Local> = [],
+  electives: Int,
+  verdicts: List<Given> = [],
+  by_hand: List<(Text, List<Text>)> = [],
+}
+
+pub fn Past.worth(self) -> Int { if @is_quarter { @earned * 2 / 3 } else { @earned } }
+
+pub fn Asked.parts(self) -> List<Text> { @draws.map(draw => draw.0).sorted() }
+
+pub fn Asked.hours(self) -> Int { @draws.sum(draw => draw.1) }
+
+pub fn Given.takes(self, code: Str) -> Int {
+  if @verdict == :refuse and @asked.course is not none { return 0 }
+  @asked.draws.filter(draw => draw.0 == code).sum(draw => draw.1)
+}
+
+pub fn granted_by(verdicts: [Given]) -> List<Text> {
+  verdicts.filter(given => given.verdict == :grant).filter_map(given => given.asked.course)
+}
+
+fn Model.gaps(self, local: Local, parts: [Text]) -> List<Text> {
+  taught = @pasts.filter(past => parts.has(past.code)).flat_map(past => past.topics)
+  local.topics.filter(topic => not taught.has(topic))
+}
+
+// Whether these verdicts could all hold together.
+fn Model.allows(self, verdicts: [Given]) -> Bool {
+  granted = granted_by(verdicts)
+  granted.size == Set.of(granted).size
+    and @pasts.all(past => verdicts.sum(given => given.takes(past.code)) <= past.worth())
+    and verdicts.all(given => @is_sound(given.asked))
+}
+
+fn Model.is_sound(self, asked: Asked) -> Bool {
+  accepted = @pasts.filter(past => past.is_accepted).map(past => past.code)
+  if not asked.parts().all(part => accepted.has(part)) { return false }
+  code = asked.course else return true
+  local = @locals.first_where(it => it.code == code) else return false
+  asked.hours() <= local.hours and @gaps(local, asked.parts()).all(gap => asked.gaps.has(gap))
+}
+
+// The verdicts that hold, and those that have lapsed.
+pub fn Model.sort_out(self) -> (List<Given>, List<Given>) {
+  var holding = List<Given>(), lapsed = List<Given>()
+  for given in @verdicts {
+    if @allows(holding + [given]) { holding.push(given) } else { lapsed.push(given) }
+  }
+
+  (holding, lapsed)
+}
+
+pub fn Model.give(edit self, given: Given) {
+  (holding, lapsed) = @sort_out()
+  @verdicts = holding + [given] + lapsed.filter(other => {
+    (other.asked.course, other.asked.parts()) != (given.asked.course, given.asked.parts())
+  })
+}
+
+pub fn Model.free(self, code: Str) -> Int {
+  past = @pasts.first_where(it => it.code == code and it.is_accepted) else return 0
+  past.worth() - @sort_out().0.sum(given => given.takes(code))
+}
+
+// It's none if the match has had its verdict, or a part has nothing to give.
+fn Model.match_of(self, local: Local, parts: [Text]) -> Match? {
+  sorted = parts.sorted()
+  has_verdict =
+    @sort_out().0.any(given => given.asked.course == local.code and given.asked.parts() == sorted)
+  if has_verdict or Set.of(parts).size < parts.size or parts.any(part => @free(part) == 0) {
+    return none
+  }
+
+  hours = min(local.hours, parts.sum(part => @free(part)))
+  Match { parts: sorted, hours, gaps: @gaps(local, parts) }
+}
+
+fn Model.needs_help(self, local: Local, part: Text, both: Match) -> Bool {
+  @gaps(local, [part]).size > both.gaps.size or @free(part) * 4 < local.hours * 3
+}
+
+// The matches that would do as the question for this course. There are several only in a tie.
+pub fn Model.best_matches(self, local: Local) -> List<Match> {
+  if granted_by(@sort_out().0).has(local.code) { return [] }
+  for (course, parts) in @by_hand {
+    if course == local.code and @match_of(local, parts) is some(wanted) { return [wanted] }
+  }
+
+  related = @pasts.filter(past => past.topics.any(topic => local.topics.has(topic)))
+  var found = related.filter_map(past => @match_of(local, [past.code]))
+  for one in related {
+    for other in related {
+      both = @match_of(local, [one.code, other.code]) else continue
+      if both.parts.all(part => @needs_help(local, part, both)) { found.push(both) }
+    }
+  }
+
+  found.retain(it => it.gaps.size * 2 <= local.topics.size and it.hours * 4 >= local.hours * 3)
+  found.filter(it => found.all(other => rank(it) <= rank(other)))
+}
+
+fn rank(found: Match) -> (Int, Int, Int) { (found.gaps.size, found.parts.size, -found.hours) }
+
+// The terms that a student needs who takes all they can each term. It's none if they get stuck.
+pub fn terms_to_finish(locals: [Local], granted: [Text]) -> Int? {
+  var done: List<Text> = granted, terms = 0
+  while locals.any(local => not done.has(local.code)) {
+    ready = locals.filter(it => not done.has(it.code) and it.needs.all(code => done.has(code)))
+    if ready.is_empty() { return none }
+    done += ready.map(local => local.code)
+    terms += 1
+  }
+
+  terms
+}
+
+// Returns false if the change is refused.
+pub fn Model.put_past(edit self, past: Past, replaced: Text?) -> Bool {
+  if past.code != replaced and @pasts.any(it => it.code == past.code) { return false }
+  @pasts = @pasts.filter(it => it.code != replaced) + [past]
+  old_code = replaced else return true
+  for edit given in @verdicts {
+    // One course can't be both parts of a pair.
+    if given.asked.parts().has(past.code) { continue }
+    for edit draw in given.asked.draws { draw.0 = renamed(draw.0, old_code, past.code) }
+  }
+
+  for edit wanted in @by_hand { wanted.1 = wanted.1.map(it => renamed(it, old_code, past.code)) }
+  true
+}
+
+// Returns false if the change is refused.
+pub fn Model.put_local(edit self, local: Local, replaced: Text?) -> Bool {
+  if local.code != replaced and @locals.any(it => it.code == local.code) { return false }
+  old_code = replaced else local.code
+  locals = (@locals.filter(it => it.code != replaced) + [local])
+    .map(it => Local { ..it, needs: it.needs.map(code => renamed(code, old_code, local.code)) })
+  if terms_to_finish(locals, []) is none { return false }
+
+  @locals = locals
+  for edit given in @verdicts {
+    given.asked.course = given.asked.course.map(code => renamed(code, old_code, local.code))
+  }
+
+  for edit wanted in @by_hand { wanted.0 = renamed(wanted.0, old_code, local.code) }
+  true
+}
+
+pub fn Model.remove_local(edit self, code: Str) {
+  @locals.retain(local => local.code != code)
+  for edit local in @locals { local.needs.retain(other => other != code) }
+}
+
+fn renamed(code: Str, old_code: Str, new_code: Str) -> Text {
+  if code == old_code { new_code } else { code }
+}
