@@ -1,7 +1,7 @@
 // Where the hours of each past course have gone.
 import ./hours { Hours }
 import ./ledger { Ledger }
-import ./rulings { Verdict }
+import ./rulings { Ruling, Verdict }
 import ./transcript { PastCourse }
 
 pub data Account { granted: Hours, general: Hours, no_credit: Hours, undecided: Hours }
@@ -9,6 +9,17 @@ pub data Account { granted: Hours, general: Hours, no_credit: Hours, undecided: 
 pub fn account_for(ledger: Ledger, past: PastCourse) -> Account {
   // Each hour is in just one place.
   claim result.granted + result.general + result.no_credit + result.undecided == past.converted()
+
+  // And that's the place where its verdict put it.
+  claim if ledger.transcript.courses.has(past) {
+    result.granted == drawn_under(:grant, ledger.in_force, past.code)
+      and result.general == drawn_under(:general, ledger.in_force, past.code)
+      and result.undecided == if past.is_accepted { ledger.free(past) } else { 0 }
+  }
+
+  claim if ledger.transcript.courses.has(past) {
+    result.granted >= 0 and result.general >= 0 and result.no_credit >= 0 and result.undecided >= 0
+  }
 
   if not past.is_accepted {
     return Account { granted: 0, general: 0, no_credit: past.converted(), undecided: 0 }
@@ -20,6 +31,12 @@ pub fn account_for(ledger: Ledger, past: PastCourse) -> Account {
     no_credit: spent_under(:refuse, ledger, past),
     undecided: ledger.free(past),
   }
+}
+
+spec fn drawn_under(verdict: Verdict, rulings: [Ruling], code: Str) -> Hours {
+  rulings
+    .filter(ruling => ruling.verdict == verdict)
+    .sum(ruling => ruling.question.hours_from(code))
 }
 
 fn spent_under(verdict: Verdict, ledger: Ledger, past: PastCourse) -> Hours {

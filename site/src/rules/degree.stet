@@ -97,4 +97,8 @@ pub fn Degree.find(self, code: Str) -> read Course? {
   @courses.first_where(course => course.code == code)
 }
 
-pub fn Degree.total_hours(self) -> Hours { @courses.sum(course => course.hours) + @elective_hours }
+pub fn Degree.total_hours(self) -> Hours {
+  claim result - @elective_hours == @courses.sum(course => course.hours)
+
+  @courses.sum(course => course.hours) + @elective_hours
+}

@@ -105,10 +105,17 @@ pub fn Ledger.lapsed(self) -> List<Ruling> { @lapses.map(lapse => lapse.ruling) 
 
 // The semester hours of a past course that no ruling has spent.
 pub fn Ledger.free(self, past: PastCourse) -> Hours {
+  claim result + @in_force.sum(ruling => ruling.spent_from(past.code)) == past.converted()
+
   past.converted() - @in_force.sum(ruling => ruling.spent_from(past.code))
 }
 
-pub fn Ledger.is_granted(self, code: Str) -> Bool { @in_force.any(ruling => ruling.grants(code)) }
+pub fn Ledger.is_granted(self, code: Str) -> Bool {
+  claim result
+    == any ruling in @in_force { ruling.verdict == :grant and ruling.question.course == code }
+
+  @in_force.any(ruling => ruling.grants(code))
+}
 
 pub fn Ledger.granted(self) -> List<Code> {
   claim every course in @degree.courses { result.has(course.code) == @is_granted(course.code) }
@@ -118,6 +125,11 @@ pub fn Ledger.granted(self) -> List<Code> {
 
 // The hours that have been spent under one kind of verdict.
 pub fn Ledger.hours_given(self, verdict: Verdict) -> Hours {
+  claim verdict == :refuse
+    or result == @in_force
+      .filter(ruling => ruling.verdict == verdict)
+      .sum(ruling => ruling.question.draws.sum(draw => draw.hours))
+
   @in_force.sum(ruling => if ruling.verdict == verdict { ruling.spent() } else { 0 })
 }
 
@@ -126,6 +138,10 @@ pub fn Ledger.credited(self) -> Hours {
   claim result
     <= @transcript.courses.sum(past => if past.is_accepted { past.converted() } else { 0 })
   claim result <= @transcript.courses.sum(past => past.earned)
+
+  // Nor with less than the verdicts gave.
+  claim result
+    == @in_force.sum(ruling => if ruling.verdict == :refuse { 0 } else { ruling.question.hours() })
 
   proof spending_adds_up(@in_force, @transcript)
   prove every past in @transcript.courses {

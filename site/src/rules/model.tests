@@ -18,7 +18,9 @@ pub data Model {
   by_hand: List<(Text, List<Text>)> = [],
 }
 
-pub fn Past.worth(self) -> Int { if @is_quarter { @earned * 2 / 3 } else { @earned } }
+pub fn Past.worth(self) -> Int {
+  if @is_quarter { @earned * 2 / 3 } else { @earned }
+}
 
 pub fn Asked.parts(self) -> List<Text> { @draws.map(draw => draw.0).sorted() }
 
@@ -139,7 +141,10 @@ pub fn Model.put_past(edit self, past: Past, replaced: Text?) -> Bool {
     for edit draw in given.asked.draws { draw.0 = renamed(draw.0, old_code, past.code) }
   }
 
-  for edit wanted in @by_hand { wanted.1 = wanted.1.map(it => renamed(it, old_code, past.code)) }
+  for edit wanted in @by_hand {
+    wanted.1 = wanted.1.map(it => renamed(it, old_code, past.code))
+  }
+
   true
 }
 
@@ -147,8 +152,11 @@ pub fn Model.put_past(edit self, past: Past, replaced: Text?) -> Bool {
 pub fn Model.put_local(edit self, local: Local, replaced: Text?) -> Bool {
   if local.code != replaced and @locals.any(it => it.code == local.code) { return false }
   old_code = replaced else local.code
-  locals = (@locals.filter(it => it.code != replaced) + [local])
-    .map(it => Local { ..it, needs: it.needs.map(code => renamed(code, old_code, local.code)) })
+  locals = (@locals.filter(it => it.code != replaced) + [local]).map(it => Local {
+    ..it,
+    needs: it.needs.map(code => renamed(code, old_code, local.code)),
+  })
+
   if terms_to_finish(locals, []) is none { return false }
 
   @locals = locals

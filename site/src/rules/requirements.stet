@@ -25,6 +25,13 @@ pub fn outstanding(ledger: Ledger) -> Outstanding {
     result.courses.has(course) != ledger.is_granted(course.code)
   }
 
+  // General credit never stands in for a required course.
+  claim result.hours() >= ledger.degree.courses.sum(course => if ledger.is_granted(course.code) {
+    0
+  } else {
+    course.hours
+  })
+
   // Nobody graduates short: the hours credited and the hours left are enough for the degree.
   claim ledger.credited() + result.hours() >= ledger.degree.total_hours()
 

@@ -25,11 +25,19 @@ pub data Ruling { question: Question, verdict: Verdict, note: Text = "" }
 
 pub Ruling is Json
 
-pub fn Question.parts(self) -> List<Code> { @draws.map(draw => draw.from) }
+pub fn Question.parts(self) -> List<Code> {
+  claim every code: Code {
+    result.has(code) == any draw in @draws { draw.from == code }
+  }
+
+  @draws.map(draw => draw.from)
+}
 
 pub fn Question.hours(self) -> Hours { @draws.sum(draw => draw.hours) }
 
 pub fn Question.hours_from(self, code: Str) -> Hours {
+  claim result == @draws.filter(draw => draw.from == code).sum(draw => draw.hours)
+
   @draws.sum(draw => if draw.from == code { draw.hours } else { 0 })
 }
 
@@ -55,10 +63,20 @@ pub fn Ruling.spent_from(self, code: Str) -> Hours {
   claim @verdict == :refuse
     or result == @question.draws.filter(draw => draw.from == code).sum(draw => draw.hours)
 
+  // A refused match costs the student nothing, and refused leftovers are written off.
+  claim if @verdict == :refuse {
+    result == if @question.course is none { @question.hours_from(code) } else { 0 }
+  }
+
   if @spends() { @question.hours_from(code) } else { 0 }
 }
 
-pub fn Ruling.grants(self, code: Str) -> Bool { @verdict == :grant and @question.course == code }
+pub fn Ruling.grants(self, code: Str) -> Bool {
+  // The ledger's claims are in terms of this, so they wouldn't notice a slip here.
+  claim result == (@verdict is :grant and @question.course is some(course) and course == code)
+
+  @verdict == :grant and @question.course == code
+}
 
 pub fn missing_topics(course: Course, parts: [Code], transcript: Transcript) -> List<Topic> {
   claim every topic in course.topics { result.has(topic) or transcript.teaches(parts, topic) }

@@ -15,7 +15,12 @@ pub data PastCourse {
 }
 
 // What the course is worth in semester hours.
-pub fn PastCourse.converted(self) -> Hours { hours.to_semester(@earned, @calendar) }
+pub fn PastCourse.converted(self) -> Hours {
+  claim if @calendar == :semester { result == @earned }
+  claim if @calendar == :quarter { result * 3 <= @earned * 2 < (result + 0.01) * 3 }
+
+  hours.to_semester(@earned, @calendar)
+}
 
 // A course is listed only once, or else its hours could be spent once for each listing.
 pub type Transcript { pub readonly courses: List<PastCourse> }
@@ -47,15 +52,30 @@ pub fn Transcript.find(self, code: Str) -> read PastCourse? {
 }
 
 pub fn Transcript.accepts(self, code: Str) -> Bool {
+  claim every course in @courses { course.code != code or result == course.is_accepted }
+  claim if result {
+    any course in @courses { course.code == code }
+  }
+
   @courses.any(course => course.code == code and course.is_accepted)
 }
 
 // Whether any of the courses with these codes has the topic.
 pub fn Transcript.teaches(self, codes: [Code], topic: Topic) -> Bool {
+  claim result == any course in @courses {
+    codes.has(course.code) and any taught in course.topics { taught.key == topic.key }
+  }
+
   @courses.any(course => codes.has(course.code) and topic.is_among(course.topics))
 }
 
 pub fn Transcript.set_accepted(edit self, code: Str, is_accepted: Bool) {
+  claim @courses == (old @courses).map(course => if course.code == code {
+    PastCourse { ..course, is_accepted }
+  } else {
+    course
+  })
+
   position = @courses.find_where(course => course.code == code) else return
   @courses[position].is_accepted = is_accepted
 }

@@ -63,3 +63,25 @@ test "a whole review ends in a statement that accounts for every hour" {
     "That counts prerequisites alone. At 15 hours a term, earning 90.68 hours takes at least 7 terms.",
   ]
 }
+
+test "each figure on the statement is under its own heading" {
+  tab = open_tab("/")
+  decide(tab, "MATH 142", "Grant")
+  decide(tab, "ENGL 101", "General credit")
+  decide(tab, "ART 131", "Refuse")
+  tab.click("Statement")
+  expect tab.texts(css(".totals > div")) == [
+    "Hours toward courses 4",
+    "Hours of general credit 3",
+    "Hours still to earn 113",
+    "Fewest terms 6",
+  ]
+  expect tab.texts(css(".accounts thead th"))
+    == ["Past course", "Earned", "Worth", "Courses", "General", "No credit", "Undecided"]
+  accounts = rows(tab, ".accounts")
+  expect accounts[1] == "MTH 252 Integral Calculus 5 quarter 3.33 0.67 – – 2.66"
+  expect accounts[8..10] == [
+    "WR 121 Academic Writing 4.5 quarter 3.00 – 3.00 – –",
+    "ART 131 Drawing 3 quarter 2.00 – – 2.00 –",
+  ]
+}
