@@ -62,23 +62,47 @@ pub proof fn no_plan_is_shorter(degree: Degree, granted: [Code], other: Plan) {
   prove every at in 0..degree.courses.size {
     term_of(plan, degree.courses[at].code) <= term_of(other, degree.courses[at].code)
   } by {
-    none_is_sooner(degree, granted, plan, other, at + 1)
+    none_is_sooner(degree, granted, plan, granted, other, at + 1)
   }
 }
 
-// No plan has any of the first `count` courses sooner than one in which nothing waits needlessly.
-proof fn none_is_sooner(degree: Degree, granted: [Code], plan: Plan, other: Plan, count: Int) {
+// Granting more courses never makes the degree longer.
+pub proof fn credit_never_lengthens(degree: Degree, fewer: [Code], more: [Code]) {
+  require every course in degree.courses { more.has(course.code) or not fewer.has(course.code) }
+  claim fewest_terms(degree, more) <= fewest_terms(degree, fewer)
+
+  (plan, other) = (earliest_plan(degree, more), earliest_plan(degree, fewer))
+  prove every at in 0..degree.courses.size {
+    term_of(plan, degree.courses[at].code) <= term_of(other, degree.courses[at].code)
+  } by {
+    none_is_sooner(degree, more, plan, fewer, other, at + 1)
+  }
+}
+
+// No plan has any of the first `count` courses sooner than one in which nothing waits needlessly,
+// and which has all the same grants or more.
+proof fn none_is_sooner(
+  degree: Degree,
+  granted: [Code],
+  plan: Plan,
+  fewer: [Code],
+  other: Plan,
+  count: Int,
+) {
+  require every course in degree.courses { granted.has(course.code) or not fewer.has(course.code) }
   require 0 <= count <= degree.courses.size
   require every course in degree.courses {
     is_in_order(plan, course, granted) and could_not_be_sooner(plan, course)
   }
 
-  require every course in degree.courses { is_in_order(other, course, granted) }
+  require every course in degree.courses { is_in_order(other, course, fewer) }
   claim every at in 0..count {
     term_of(plan, degree.courses[at].code) <= term_of(other, degree.courses[at].code)
   }
 
-  if count > 0 { none_is_sooner(degree, granted, plan, other, count - 1) }
+  if count > 0 {
+    none_is_sooner(degree, granted, plan, fewer, other, count - 1)
+  }
 }
 
 // For each course that's left, how many terms its longest chain takes, from the chain's first

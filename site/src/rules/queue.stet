@@ -4,7 +4,7 @@ import ./hours { CourseHours }
 import ./ledger { Ledger }
 import ./matching { HandMatch }
 import ./names { Code }
-import ./rulings { Draw, Question }
+import ./rulings { Draw, Question, Ruling }
 
 pub data Entry {
   question: Question,
@@ -29,6 +29,26 @@ pub fn queue_for(ledger: Ledger, by_hand: [HandMatch]) -> List<Entry> {
     every earlier in 0..later { result[earlier].terms_saved >= result[later].terms_saved }
   }
 
+  // Each course's best match is there, and no other match.
+  claim every course in ledger.degree.courses {
+    if matching.best_match(ledger, course, by_hand) is some(question) {
+      any entry in result { entry.question == question }
+    }
+  }
+
+  claim every entry in result {
+    entry.question.course is none or any course in ledger.degree.courses {
+      matching.best_match(ledger, course, by_hand) == entry.question
+    }
+  }
+
+  // No hour is forgotten: an accepted course that has any left is part of some question.
+  claim every past in ledger.transcript.courses {
+    if past.is_accepted and ledger.free(past) > 0 {
+      any entry in result { entry.question.parts().has(past.code) }
+    }
+  }
+
   lengths = chains.chain_lengths(ledger.degree, ledger.granted())
   matches = ledger.degree.courses.filter_map(course => matching.best_match(ledger, course, by_hand))
   var entries = (matches + leftovers(ledger, matches)).map(question => Entry {
@@ -42,9 +62,29 @@ pub fn queue_for(ledger: Ledger, by_hand: [HandMatch]) -> List<Entry> {
 }
 
 fn terms_saved(ledger: Ledger, question: Question) -> Int {
+  claim result >= 0
+  claim if question.course is none { result == 0 }
+
   code = question.course else return 0
-  granted = ledger.granted()
-  chains.fewest_terms(ledger.degree, granted) - chains.fewest_terms(ledger.degree, granted + [code])
+  (granted, with_it) = (ledger.granted(), granted_with(ledger, code))
+  proof chains.credit_never_lengthens(ledger.degree, granted, with_it)
+  chains.fewest_terms(ledger.degree, granted) - chains.fewest_terms(ledger.degree, with_it)
+}
+
+fn granted_with(ledger: Ledger, code: Code) -> List<Code> { ledger.granted() + [code] }
+
+// The terms that a question says it saves are those by which granting it shortens the degree.
+pub proof fn saving_is_real(before: Ledger, grant: Ruling, after: Ledger) {
+  require grant.verdict == :grant
+  require identical(after.degree, before.degree) and after.in_force == before.in_force + [grant]
+  claim terms_saved(before, grant.question)
+    == chains.fewest_terms(before.degree, before.granted())
+      - chains.fewest_terms(after.degree, after.granted())
+
+  if grant.question.course is some(code) {
+    chains.credit_never_lengthens(before.degree, granted_with(before, code), after.granted())
+    chains.credit_never_lengthens(before.degree, after.granted(), granted_with(before, code))
+  }
 }
 
 // A past course's free hours are asked about only once no match is waiting for them.
