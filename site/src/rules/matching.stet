@@ -1,7 +1,7 @@
 // Finds the past courses, alone or in pairs, that could stand for a local one.
 import ./degree { Course }
 import ./hours { CourseHours, Hours }
-import ./ledger { Ledger }
+import ./ledger { Ledger, are_accepted }
 import ./names { Code }
 import ./rulings { Draw, Question, missing_topics }
 import ./transcript { PastCourse }
@@ -18,6 +18,21 @@ pub fn HandMatch.parts(self) -> List<Code> {
 
 // The match to ask about next for this course. Once it's refused, the next best takes its place.
 pub fn best_match(ledger: Ledger, course: Course, by_hand: [HandMatch]) -> Question? {
+  claim if ledger.degree.courses.has(course) and result is some(question) {
+    is_offer(ledger, course, question) and not ledger.is_granted(course.code)
+  }
+
+  // A course that has had no verdict is asked about if one past course or two could stand for it.
+  // A hundredth of an hour can't be shared between two.
+  claim if course.hours > 0.01
+      and every ruling in ledger.in_force { ruling.question.course != course.code } {
+    every one in ledger.transcript.courses {
+      every other in ledger.transcript.courses {
+        if could_stand_for(ledger, course, one, other) { result is not none }
+      }
+    }
+  }
+
   if ledger.is_granted(course.code) { return none }
   for wanted in by_hand {
     if wanted.course == course.code and question_for(ledger, wanted) is some(question) {
@@ -32,6 +47,12 @@ pub fn best_match(ledger: Ledger, course: Course, by_hand: [HandMatch]) -> Quest
 
 // It's none if the course is granted, the match has had its verdict, or a part has nothing to give.
 pub fn question_for(ledger: Ledger, wanted: HandMatch) -> Question? {
+  claim if result is some(question) {
+    every course in ledger.degree.courses {
+      course.code != wanted.course or is_offer(ledger, course, question)
+    }
+  }
+
   if ledger.is_granted(wanted.course) or has_ruled(ledger, wanted.course, wanted.parts()) {
     return none
   }
@@ -48,11 +69,35 @@ fn has_ruled(ledger: Ledger, course: Str, parts: [Code]) -> Bool {
 }
 
 fn candidates(ledger: Ledger, course: Course) -> List<Question> {
+  claim every question in result { is_offer(ledger, course, question) }
+  claim if course.hours > 0.01 {
+    every one in ledger.transcript.courses {
+      every other in ledger.transcript.courses {
+        if could_stand_for(ledger, course, one, other) { not result.is_empty() }
+      }
+    }
+  }
+
   related = ledger.transcript.courses.filter(past => shared_topics(past, course) > 0)
   var found = List<Question>()
   for at, first in related {
+    invariant every question in found { is_offer(ledger, course, question) }
+    invariant has_close_match(found, course) or every earlier in 0..at {
+      not could_stand_for(ledger, course, related[earlier], related[earlier])
+        and every later in earlier + 1..related.size {
+          not takes_both(ledger, course, related[earlier], related[later])
+        }
+    }
+
     if single(ledger, course, first) is some(alone) { found.push(alone) }
-    for second in related[at + 1..] {
+    spec had_match = has_close_match(found, course)
+    for done, second in related[at + 1..] {
+      invariant every question in found { is_offer(ledger, course, question) }
+      invariant has_close_match(found, course)
+        or (not had_match and every later in at + 1..at + 1 + done {
+          not takes_both(ledger, course, first, related[later])
+        })
+
       if pair(ledger, course, first, second) is some(both)
           and needs_help(ledger, course, first, both)
           and needs_help(ledger, course, second, both) {
@@ -76,16 +121,38 @@ fn has_enough_hours(question: Question, course: Course) -> Bool {
 
 // Whether this part would be short of topics or hours without the other one.
 fn needs_help(ledger: Ledger, course: Course, part: PastCourse, both: Question) -> Bool {
+  proved require ledger.transcript.courses.has(part)
+
   alone = single(ledger, course, part) else return true
   alone.gaps.size > both.gaps.size or not has_enough_hours(alone, course)
 }
 
 fn single(ledger: Ledger, course: Course, past: PastCourse) -> Question? {
+  proved require ledger.transcript.courses.has(past)
+  claim (result is none) == (available(ledger, past) <= 0)
+  claim if result is some(question) {
+    is_offer(ledger, course, question)
+      and question.gaps.size == untaught(course, past, past)
+      and question.hours() == min(ledger.free(past), course.hours)
+  }
+
   hours = try CourseHours.of(min(available(ledger, past), course.hours))
   ask(ledger, course, [Draw { from: past.code, hours }])
 }
 
 fn pair(ledger: Ledger, course: Course, one: PastCourse, other: PastCourse) -> Question? {
+  proved require ledger.transcript.courses.has(one) and ledger.transcript.courses.has(other)
+  proved require one.code != other.code
+  claim if course.hours > 0.01 and available(ledger, one) > 0 and available(ledger, other) > 0 {
+    result is not none
+  }
+
+  claim if result is some(question) {
+    is_offer(ledger, course, question)
+      and question.gaps.size == untaught(course, one, other)
+      and question.hours() == min(ledger.free(one) + ledger.free(other), course.hours)
+  }
+
   (first_hours, second_hours) = if spending_order(ledger, course, one)
       <= spending_order(ledger, course, other) {
     share(course.hours, available(ledger, one), available(ledger, other))
@@ -137,4 +204,57 @@ pub fn available(ledger: Ledger, past: PastCourse) -> Hours {
 
 fn shared_topics(past: PastCourse, course: Course) -> Int {
   course.topics.count(topic => topic.is_among(past.topics))
+}
+
+// Whether the question is about this course, shows just its gaps, and asks only for hours that
+// are there to be had.
+pub spec fn is_offer(ledger: Ledger, course: Course, question: Question) -> Bool {
+  question.course == course.code
+    and question.hours() <= course.hours
+    and can_be_paid(ledger, question)
+    and question.gaps == missing_topics(course, question.parts(), ledger.transcript)
+}
+
+pub spec fn can_be_paid(ledger: Ledger, question: Question) -> Bool {
+  are_accepted(question, ledger.transcript) and every past in ledger.transcript.courses {
+    question.hours_from(past.code) <= ledger.free(past)
+  }
+}
+
+// Whether two past courses teach half of the course's topics, and have three quarters of its hours
+// to spare. For one past course alone, give it twice.
+spec fn could_stand_for(
+  ledger: Ledger,
+  course: Course,
+  one: PastCourse,
+  other: PastCourse,
+) -> Bool {
+  spare = ledger.free(one) + if other.code == one.code { 0 } else { ledger.free(other) }
+  contributes(ledger, course, one)
+    and contributes(ledger, course, other)
+    and untaught(course, one, other) * 2 <= course.topics.size
+    and spare * 4 >= course.hours * 3
+}
+
+spec fn contributes(ledger: Ledger, course: Course, past: PastCourse) -> Bool {
+  past.is_accepted
+    and ledger.free(past) > 0
+    and any topic in course.topics { topic.is_among(past.topics) }
+}
+
+spec fn untaught(course: Course, one: PastCourse, other: PastCourse) -> Int {
+  course.topics.count(topic => not topic.is_among(one.topics) and not topic.is_among(other.topics))
+}
+
+spec fn has_close_match(found: [Question], course: Course) -> Bool {
+  any question in found {
+    has_enough_topics(question, course) and has_enough_hours(question, course)
+  }
+}
+
+spec fn takes_both(ledger: Ledger, course: Course, one: PastCourse, other: PastCourse) -> Bool {
+  course.hours > 0.01
+    and could_stand_for(ledger, course, one, other)
+    and not could_stand_for(ledger, course, one, one)
+    and not could_stand_for(ledger, course, other, other)
 }
