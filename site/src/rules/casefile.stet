@@ -1,7 +1,7 @@
 // All that's kept about one student.
 import json { Json }
 import ./degree { Degree }
-import ./ledger { Ledger }
+import ./ledger { Ledger, new_ruling_holds }
 import ./matching { HandMatch }
 import ./queue
 import ./rulings { Ruling }
@@ -29,6 +29,21 @@ pub fn Casefile.queue(self) -> List<queue.Entry> { queue.queue_for(@ledger(), @h
 
 pub fn Casefile.decide(edit self, ruling: Ruling) {
   claim if fails { identical(self, old self) } else { @rulings.has(ruling) }
+  claim succeeds == any entry in (old self).queue() { entry.question == ruling.question }
+  claim identical(self, Casefile { ..old self, rulings: @rulings })
+
+  // The verdict takes effect, and disturbs no other.
+  claim if succeeds {
+    @ledger().in_force == (old self).ledger().in_force + [ruling]
+  }
+
+  // Those in force are ahead of the rest, so one that comes back can't push any of them out.
+  claim if succeeds { @rulings.starts_with(@ledger().in_force) }
+
+  // No verdict is lost, nor its note, unless it had lapsed and this answers its question again.
+  claim every earlier in old @rulings {
+    @rulings.has(earlier) or is_replaced(old self, earlier, ruling)
+  }
 
   if not @queue().any(entry => entry.question == ruling.question) { fail OutOfDate {} }
   @record(ruling)
@@ -37,9 +52,23 @@ pub fn Casefile.decide(edit self, ruling: Ruling) {
 // The lapsed rulings go behind the new one. So each can come back if there's room for it, but none
 // can push the new one out. One is dropped only when its own question is answered again.
 fn Casefile.record(edit self, ruling: Ruling) {
+  claim if queue.is_open((old self).ledger(), ruling.question) {
+    @ledger().in_force == (old self).ledger().in_force + [ruling]
+  }
+
   ledger = @ledger()
   waiting = ledger.lapsed().filter(lapsed => not lapsed.question.is_same(ruling.question))
+  proof if queue.is_open(ledger, ruling.question) {
+    new_ruling_holds(ledger, @rulings, ruling, waiting)
+  }
+
   @rulings = ledger.in_force + [ruling] + waiting
+}
+
+pub spec fn is_replaced(file: Casefile, earlier: Ruling, newer: Ruling) -> Bool {
+  (any lapse in file.ledger().lapses { lapse.ruling == earlier })
+    and earlier.question.course == newer.question.course
+    and is_permutation(earlier.question.parts(), newer.question.parts())
 }
 
 pub fn Casefile.take_back(edit self, ruling: Ruling) {

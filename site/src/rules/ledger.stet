@@ -36,6 +36,35 @@ pub type Ledger {
   claim every course in @degree.courses {
     @in_force.count(ruling => ruling.grants(course.code)) <= 1
   }
+  // A ruling stays lapsed only for as long as it would break one of those rules.
+  claim every lapse in @lapses {
+    not could_join(lapse.ruling, @in_force, @transcript, @degree)
+  }
+
+// Whether a ruling could hold along with these others.
+pub spec fn could_join(
+  ruling: Ruling,
+  others: [Ruling],
+  transcript: Transcript,
+  degree: Degree,
+) -> Bool {
+  are_accepted(ruling.question, transcript)
+    and is_fair(ruling.question, transcript, degree)
+    and (every past in transcript.courses {
+      ruling.spent_from(past.code) + others.sum(other => other.spent_from(past.code))
+        <= past.converted()
+    })
+    and not (any course in degree.courses {
+      ruling.grants(course.code) and any other in others { other.grants(course.code) }
+    })
+}
+
+// The rulings that hold: each that could join the ones that hold ahead of it.
+pub spec fn holding(rulings: [Ruling], transcript: Transcript, degree: Degree) -> [Ruling] {
+  last = rulings.last() else return []
+  ahead = holding(rulings[..rulings.size - 1], transcript, degree)
+  if could_join(last, ahead, transcript, degree) { ahead + [last] } else { ahead }
+}
 
 pub spec fn are_accepted(question: Question, transcript: Transcript) -> Bool {
   every draw in question.draws { transcript.accepts(draw.from) }
@@ -55,9 +84,14 @@ pub spec fn is_fair(question: Question, transcript: Transcript, degree: Degree) 
 pub fn Ledger.of(transcript: Transcript, degree: Degree, rulings: [Ruling]) -> Ledger {
   claim identical(result.transcript, transcript) and identical(result.degree, degree)
   claim is_permutation(result.in_force + result.lapses.map(lapse => lapse.ruling), rulings)
+  claim result.in_force == holding(rulings, transcript, degree)
 
   var ledger = Ledger { transcript, degree, in_force: [], lapses: [] }
-  for ruling in rulings { ledger.enter(ruling) }
+  for at, ruling in rulings {
+    invariant ledger.in_force == holding(rulings[..at], transcript, degree)
+
+    ledger.enter(ruling)
+  }
 
   ledger
 }
@@ -73,19 +107,14 @@ fn Ledger.enter(edit self, ruling: Ruling) {
 
 fn Ledger.objection_to(self, ruling: Ruling) -> Objection? {
   // A ruling lapses only if it would break a rule.
-  claim (result is none)
-    == (are_accepted(ruling.question, @transcript)
-      and is_fair(ruling.question, @transcript, @degree)
-      and (every past in @transcript.courses { ruling.spent_from(past.code) <= @free(past) })
-      and not (any course in @degree.courses {
-        ruling.grants(course.code) and @is_granted(course.code)
-      }))
+  claim (result is none) == could_join(ruling, @in_force, @transcript, @degree)
 
   question = ruling.question
   for draw in question.draws {
     if not @transcript.accepts(draw.from) { return :not_accepted(draw.from) }
   }
 
+  prove are_accepted(question, @transcript)
   for past in @transcript.courses {
     if ruling.spent_from(past.code) > @free(past) { return :overdrawn(past.code) }
   }
@@ -98,6 +127,7 @@ fn Ledger.objection_to(self, ruling: Ruling) -> Objection? {
     if not topic.is_among(question.gaps) { return :unseen_gap(topic) }
   }
 
+  prove is_fair(question, @transcript, @degree)
   none
 }
 
@@ -154,6 +184,34 @@ pub fn Ledger.credited(self) -> Hours {
 
   prove @hours_given(:grant) + @hours_given(:general) <= @in_force.sum(ruling => ruling.spent())
   @hours_given(:grant) + @hours_given(:general)
+}
+
+// If a new ruling goes after those in force and before any that have lapsed, it holds along with
+// the first, and the others stay lapsed.
+pub proof fn new_ruling_holds(before: Ledger, given: [Ruling], ruling: Ruling, waiting: [Ruling]) {
+  require before.in_force == holding(given, before.transcript, before.degree)
+  require could_join(ruling, before.in_force, before.transcript, before.degree)
+  require every other in waiting {
+    any lapse in before.lapses { lapse.ruling == other }
+  }
+
+  claim holding(before.in_force + [ruling] + waiting, before.transcript, before.degree)
+    == before.in_force + [ruling]
+
+  if waiting.size > 0 {
+    new_ruling_holds(before, given, ruling, waiting[..waiting.size - 1])
+  } else {
+    holding_is_settled(given, before.transcript, before.degree)
+  }
+}
+
+proof fn holding_is_settled(rulings: [Ruling], transcript: Transcript, degree: Degree) {
+  claim holding(holding(rulings, transcript, degree), transcript, degree)
+    == holding(rulings, transcript, degree)
+
+  if rulings.size > 0 {
+    holding_is_settled(rulings[..rulings.size - 1], transcript, degree)
+  }
 }
 
 // The hours spent come to the same total by ruling as by past course.

@@ -1,7 +1,7 @@
 // Puts the open questions in the order that they should be asked.
 import ./chains
 import ./hours { CourseHours }
-import ./ledger { Ledger }
+import ./ledger { Ledger, is_fair }
 import ./matching { HandMatch }
 import ./names { Code }
 import ./rulings { Draw, Question, Ruling }
@@ -49,6 +49,8 @@ pub fn queue_for(ledger: Ledger, by_hand: [HandMatch]) -> List<Entry> {
     }
   }
 
+  claim every entry in result { is_open(ledger, entry.question) }
+
   lengths = chains.chain_lengths(ledger.degree, ledger.granted())
   matches = ledger.degree.courses.filter_map(course => matching.best_match(ledger, course, by_hand))
   var entries = (matches + leftovers(ledger, matches)).map(question => Entry {
@@ -59,6 +61,13 @@ pub fn queue_for(ledger: Ledger, by_hand: [HandMatch]) -> List<Entry> {
 
   entries.sort_by(entry => (-entry.terms_saved, -entry.chain_length, entry.question.gaps.size))
   entries
+}
+
+// Whether any verdict on the question could hold along with those in force.
+pub spec fn is_open(ledger: Ledger, question: Question) -> Bool {
+  matching.can_be_paid(ledger, question)
+    and is_fair(question, ledger.transcript, ledger.degree)
+    and if question.course is some(code) { not ledger.is_granted(code) }
 }
 
 fn terms_saved(ledger: Ledger, question: Question) -> Int {
