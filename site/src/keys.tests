@@ -65,3 +65,16 @@ test "typing to find an item in a menu gives no verdict" {
   tab.press("g")
   expect tab.is_disabled("Undo")
 }
+
+test "a verdict is turned away if another tab adds a gap while its own are being confirmed" {
+  (first, second) = (open_tab("/"), open_tab("/?screen=degree"))
+  first.press("g")
+  second.click("Edit MATH 142")
+  second.type("Required topics", "Arc length")
+  second.click("Save")
+  wait(1s)
+  first.click(css("dialog button", text: "Grant"))
+  expect first.is_visible("That question has changed. Please look at it again.")
+  expect figures(first)[1] == "0 of 35.32"
+  expect first.texts(css(".gaps b")) == ["Polar coordinates, Arc length"]
+}

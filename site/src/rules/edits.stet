@@ -3,11 +3,15 @@
 import ./casefile { Casefile }
 import ./degree { Course, Flaw }
 import ./names { Code }
+import ./rulings { Ruling }
 import ./transcript { PastCourse, Transcript }
 
 // Adds a past course, or puts it in the place of the one that's `replaced`. If that corrects its
 // code, the rulings follow.
 pub fn put_past(edit file: Casefile, course: PastCourse, replaced: Code?) {
+  claim if fails { identical(file, old file) } else { file.transcript.courses.has(course) }
+  claim are_kept(old file.rulings, file.rulings)
+
   var courses = copy file.transcript.courses
   match courses.find_where(other => other.code == replaced) {
     some(position) => courses[position] = course
@@ -34,6 +38,9 @@ fn rename_past(edit file: Casefile, old_code: Str, new_code: Str) {
 }
 
 pub fn remove_past(edit file: Casefile, code: Str) {
+  claim identical(file, Casefile { ..old file, transcript: file.transcript })
+  claim file.transcript.courses == (old file).transcript.courses.filter(past => past.code != code)
+
   file.transcript = Transcript.of(
     file.transcript.courses.filter(past => past.code != code)
   ) catch _ {
@@ -43,6 +50,9 @@ pub fn remove_past(edit file: Casefile, code: Str) {
 
 // As `put_past`, for a course of the degree. The courses that need it follow a new code too.
 pub fn put_course(edit file: Casefile, course: Course, replaced: Code?) {
+  claim if fails { identical(file, old file) }
+  claim are_kept(old file.rulings, file.rulings)
+
   old_code = replaced else course.code
   if course.code != replaced and file.degree.find(course.code) is not none {
     fail Flaw.repeated(course.code)
@@ -71,10 +81,19 @@ pub fn put_course(edit file: Casefile, course: Course, replaced: Code?) {
 
 // The courses that needed this one no longer do.
 pub fn remove_course(edit file: Casefile, code: Str) {
+  claim identical(file, Casefile { ..old file, degree: file.degree })
+
   var courses = file.degree.courses.filter(course => course.code != code)
   for edit course in courses { course.prerequisites.retain(other => other != code) }
 
   file.degree = file.degree.with_courses(courses) catch _ {
     panic("removing a course can't make a loop")
+  }
+}
+
+// Whether each ruling still has its place, its verdict and its note.
+spec fn are_kept(before: [Ruling], after: [Ruling]) -> Bool {
+  after.size == before.size and every at in 0..before.size {
+    after[at].verdict == before[at].verdict and after[at].note == before[at].note
   }
 }

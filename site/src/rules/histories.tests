@@ -14,6 +14,7 @@ import ./names { topics_from }
 import ./requirements
 import ./rulings { Question, Ruling, Verdict }
 import ./transcript { PastCourse, Transcript }
+import ./upsets
 
 const past_codes: List<Text> = ["P", "Q", "R", "S", "T"]
 const local_codes: List<Text> = ["A", "B", "C", "D", "E"]
@@ -108,11 +109,17 @@ fn History.answer(edit self) {
   if verdict == :grant and entry.question.course is none { verdict = :general }
   ruling = Ruling { question: entry.question, verdict, note: "note {@rng.below(100)}" }
 
-  (holding_before, terms_before) = (@model.sort_out().0, @terms())
+  ((holding_before, lapsed_before), terms_before) = (@model.sort_out(), @terms())
+  before = @file.ledger()
   @file.decide(ruling)
   @model.give(given_of(ruling))
   expect @file.ledger().in_force.map(given_of) == holding_before + [given_of(ruling)]
   expect terms_before - @terms() == if verdict == :grant { entry.terms_saved } else { 0 }
+
+  // The adviser is told of each lapsed verdict that it replaces.
+  replaced = upsets.between(before, @file.ledger())
+    .filter_map(upset => if upset is :replaced(it) { given_of(it) } else { none })
+  expect replaced == lapsed_before.filter(given => not @model.sort_out().1.has(given))
 }
 
 fn History.terms(self) -> Int { chains.fewest_terms(@file.degree, @file.ledger().granted()) }

@@ -75,3 +75,17 @@ test "removing a course frees those that needed it, and electives can be changed
   tab.click("Decide")
   expect figures(tab) == ["6", "0 of 35.32", "77 of 77"]
 }
+
+test "removing a granted course gives its hours back, and says why" {
+  tab = open_tab("/")
+  decide(tab, "COMM 110", "Grant")
+  tab.click("Degree")
+  tab.click("Edit COMM 110")
+  tab.click("Remove")
+  expect tab.is_visible(
+    "The verdict on SP 111 has lapsed, because COMM 110 is no longer in the degree."
+  )
+  tab.click("Decide")
+  expect figures(tab) == ["8", "0 of 35.32", "117 of 117"]
+  expect tab.texts(css(".entry")).last() == "SP 111 No match 3 hours left over"
+}
