@@ -24,7 +24,11 @@ const amounts: List<Int> = [50, 100, 200, 299, 300, 400, 450, 600]
 type Step = answer | credit_leftovers | take_back | match_by_hand | change_past | change_local
 
 // Answers are the likeliest, so that the other steps have verdicts to upset.
-const steps: List<Step> = Step.all + [:answer, :answer, :change_past, :change_past]
+const steps: List<Step> =
+  Step.all + [:answer, :answer, :take_back, :change_past, :change_past, :change_local]
+
+// Below this many, every change adds a course, or a history would dwindle to nothing.
+const fewest_courses = 3
 
 type Change = add | remove | code | hours | topics | prerequisites | calendar | acceptance
 
@@ -33,7 +37,7 @@ type History { file: Casefile, model: Model, rng: random.Rng }
 test "any student, changed in any way, has the model's verdicts, queue and figures" (seed: Int) {
   set_time_limit(120s)
   var history = History(seed)
-  for _ in 0..40 {
+  for _ in 0..100 {
     history.take(history.pick(steps))
     history.compare()
   }
@@ -134,7 +138,7 @@ fn History.change_past(edit self, change: Change) {
     is_accepted: true,
   }
 
-  if change == :add or @model.pasts.is_empty() { return @put_past(fresh, none) }
+  if change == :add or @model.pasts.size < fewest_courses { return @put_past(fresh, none) }
 
   past = @pick(copy @model.pasts)
   match change {
@@ -178,7 +182,7 @@ fn History.change_local(edit self, change: Change) {
     needs: @some_of(@model.locals.map(local => local.code)),
   }
 
-  if change == :add or @model.locals.is_empty() { return @put_local(fresh, none) }
+  if change == :add or @model.locals.size < fewest_courses { return @put_local(fresh, none) }
 
   local = @pick(copy @model.locals)
   match change {
