@@ -18,34 +18,46 @@ It opens with a made-up student.
 
 ## The rules that it keeps
 
-These are proved, in site/src/rules/:
+These are proved, in site/src/rules/. Every proof stops at the values that those files work out. That the page passes them the open student, and draws what they return in the right place, is only tested.
 
 - **No past hour is spent twice.** The verdicts in force never take more from a past course than it's worth, however they share it out. No course is granted twice.
-- **Converted hours never exceed those earned.** A quarter hour is two thirds of a semester hour, rounded down to a hundredth for each course. The total credited is never more than the accepted courses are worth.
+- **Converted hours never exceed those earned.** A quarter hour is two thirds of a semester hour, rounded down to a hundredth for each course. The total credited is just what the verdicts in force gave, and never more than the accepted courses are worth.
 - **A combined match holds only while all its parts are accepted.** So does any other verdict.
-- **A verdict on a match holds only if its question listed every required topic that the past courses lack.** That the page draws that list, and when two spellings are the same topic, are only tested.
-- **The fewest terms is exact.** There's a plan that short in which each course left follows its prerequisites, and there's no shorter one.
-- **The queue is in order of the terms that each match would save.** Finding the matches, and breaking ties, are only tested.
-- **The hours credited and the hours still to earn add up to at least the degree.** If any electives are still asked for, they add up to it exactly.
+- **A verdict on a match holds only if its question listed every required topic that the past courses lack.** When two spellings are the same topic is only tested.
+- **A verdict on any question in the queue takes effect, and disturbs no other.** It drops an earlier verdict only if that had lapsed and is about the same course and parts. Crediting all the leftovers at once, and reopening a verdict, are only tested.
+- **A verdict stays lapsed only while it would break a rule** alongside those in force. A new verdict is put ahead of all the lapsed ones, and when two can't both hold, the one that's ahead does. Editing or removing a course loses no verdict or note. That verdicts follow a corrected code is only tested.
+- **The fewest terms is exact.** There's a plan that short in which each course left follows its prerequisites, and there's no shorter one. A grant never makes it longer.
+- **The queue is in order of the terms that each match would save,** and that's just how far the fewest terms falls if it's granted. Breaking ties is only tested.
+- **The queue leaves nothing out.** A course that has no verdict in force is asked about if one past course or two could stand for it, as set out below, unless it carries a mere 0.01 hours. An accepted past course with hours left is part of some question. Which match is best, which comes next after one is turned down, and that a poor one isn't proposed, are only tested.
+- **Each past hour is in one column of the statement, and it's the right one:** toward courses, general credit, no credit or undecided, as its verdict says.
+- **The hours credited and the hours still to earn add up to at least the degree.** If any electives are still asked for, they add up to it exactly. General credit never stands in for a required course.
+- **A pasted row keeps every cell under a heading that the page knows, or is refused.** Splitting the text into cells, and making a course of them, are only tested.
 
-The rest is only tested: all that the page shows, the editing, pasting, saving and Undo, and that a verdict given in the queue takes effect without disturbing another.
+These are checked as the page runs: saved or opened data is turned away if it repeats a code, has a loop of prerequisites or has hours out of range, and a verdict is turned away if its question has changed since it was shown.
+
+The rest is only tested: all that the page shows and says, the other effects of an edit, saving and Undo. rules/histories.tests makes up small students, gives verdicts, and adds, changes and removes their courses. After each step it compares the verdicts, the queue and the figures with a plain model, rules/model.tests.
 
 ## Where the brief was silent
 
 - Every topic of a local course is required. Topics match by their wording, ignoring case and spacing, and the page knows no synonyms.
-- A match is proposed if it has half the topics and three quarters of the hours. A pair is proposed only if each part needs the other. Each local course shows its best match, and the next best after that one is turned down.
+- A match is proposed if it has half the topics and three quarters of the hours. Each part has to bring at least one of those topics and some hours, and a pair is proposed only if each part needs the other. Each local course shows its best match, and the next best after that one is turned down.
 - A match spends only the hours that it needs, so one past course can help with two local ones. Hours that no match in the queue draws on are asked about last.
 - General credit fills electives. Refusing a match leaves its hours free, and refusing leftover hours writes them off.
 - A grant that's short of hours meets the requirement, but credits only the hours that there are. The difference is added to the electives.
 - A granted course counts as done even if its prerequisite isn't. That prerequisite is still required, but no longer holds up what follows.
 - If a change would make a verdict break a rule, the verdict lapses and the page says why. It holds again once that's put right, unless a later verdict has taken its place.
+  - If its course or its hours have gone to another verdict, it stays in the log with its note, and comes back if they're freed.
+  - If its own question is answered again, it's dropped, and the page says so.
+  - A new verdict builds on all those that are in force then, so from then on they too come before any that was lapsed.
+- A verdict names its courses by their codes. It follows a corrected code, and one on a removed course applies to a course that's later given that code. But one course can't become both parts of a pair.
+- In a paste, semicolons and line breaks separate the items of a list, and a comma is part of its item. The whole paste is refused if a cell is under an unknown heading, or if a row with commas between its cells has too few of them.
 - Grades are shown and not judged. It's for the adviser to set a course aside.
 - The fewest terms counts prerequisites alone, and not a term's workload or when courses are offered. The statement says so when 15 hours a term would take longer.
 - A degree is a list of required courses and a number of elective hours. It has no "one of these" choices or corequisites.
 
 ## The code
 
-site/src/rules/ has no vars or views. Start with ledger.stet, which works out afresh which verdicts are in force, and then read matching.stet, queue.stet and chains.stet. cabinet.stet saves the students, desk.stet derives the figures, review.stet takes the verdicts, and views/ draws it all.
+site/src/rules/ has no vars or views. Start with ledger.stet, which works out afresh which verdicts are in force, and then read matching.stet, queue.stet, chains.stet and casefile.stet. cabinet.stet saves the students, desk.stet derives the figures, review.stet takes the verdicts, and views/ draws it all.
 
 It uses Stet's look, data tables, dialogs, toasts, menus, tooltips, shortcuts, MultiSelect, file button, undo and icons. These parts might have fitted, and were left:
 
