@@ -223,6 +223,14 @@ proof fn spending_adds_up(rulings: [Ruling], transcript: Transcript) {
   if rulings.size > 0 {
     spending_adds_up(rulings[1..], transcript)
     draws_add_up(rulings[0].question.draws, transcript)
+
+    // Without these two steps, the proof takes a long search.
+    prove rulings[0].spent() == transcript.courses.sum(past => rulings[0].spent_from(past.code))
+    prove every past in transcript.courses {
+      rulings.sum(ruling => ruling.spent_from(past.code))
+        == rulings[0].spent_from(past.code)
+          + rulings[1..].sum(ruling => ruling.spent_from(past.code))
+    }
   }
 }
 
