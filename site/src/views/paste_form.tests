@@ -72,3 +72,19 @@ test "a topic with a comma can be typed in quotes, and then matches a pasted one
   choose(tab, "MUS 101")
   expect tab.texts(css(".coverage")) == ["2 of 2 hours · 1 of 1 topic"]
 }
+
+test "a course isn't added again because its code has a narrow space" {
+  tab = open_tab("/?screen=transcript")
+  paste_courses(tab, "code,title,hours,calendar\nWR\u{202f}121,Academic Writing,4.5,quarter")
+  expect tab.is_visible("WR 121 would be on the transcript twice.")
+}
+
+test "a topic with a thin space or a soft hyphen isn't a gap" {
+  tab = open_tab("/?screen=degree")
+  paste_courses(
+    tab,
+    "code,title,hours,topics\nART 100,Drawing I,2,Line; Still\u{2009}life; Per\u{ad}spective",
+  )
+  tab.click("Decide")
+  expect tab.texts(css(".entry")).has("ART 100 Meets a requirement ART 131")
+}
