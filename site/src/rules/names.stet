@@ -4,19 +4,24 @@ import unicode
 // A code is what a course is known by, such as "MATH 141".
 pub type Code = Text
 
-pub fn tidy_code(typed: Str) -> Code { unicode.upper(tidy(typed)) }
+// Codes that read the same have to be equal, or one course could be listed under each. It's empty
+// if there's nothing to read.
+pub fn tidy_code(typed: Str) -> Code { unicode.nfc(unicode.upper(legible(typed))) }
 
 // Removes the spaces round a text, and leaves just one between its words.
-pub fn tidy(typed: Str) -> Text {
-  unicode.trim(typed).replace("\u{a0}", " ").words().list().join(" ")
+pub fn tidy(typed: Str) -> Text { unicode.words(typed).join(" ") }
+
+// Tidies a text, and leaves out what isn't drawn, such as the soft hyphens that come from a PDF.
+fn legible(typed: Str) -> Text {
+  tidy(unicode.split_where(typed, unicode.is_default_ignorable).join(""))
 }
 
-// Two topics are the same if their keys are, which ignores case and spacing.
+// Two topics are the same if their keys are, which ignores case, spacing and what isn't drawn.
 pub type Topic { pub readonly name: Text, pub readonly key: Text }
 
 pub fn Topic.new(typed: Str) -> Topic {
   name = tidy(typed)
-  Topic { name, key: unicode.name_key(name) }
+  Topic { name, key: unicode.name_key(legible(name)) }
 }
 
 // A topic is saved as its name alone, so a file can't give it the key of another.
@@ -35,7 +40,7 @@ pub fn topics_from(names: [Text]) -> List<Topic> {
   var topics = List<Topic>()
   for name in names {
     topic = Topic(name)
-    if not topic.name.is_empty() and not topic.is_among(topics) { topics.push(topic) }
+    if not topic.key.is_empty() and not topic.is_among(topics) { topics.push(topic) }
   }
 
   topics

@@ -19,7 +19,7 @@ type Row { number: Int, cells: Map<Column, Text> }
 
 pub fn read_past_courses(text: Str) -> List<PastCourse> {
   read_rows(text, past_columns, [:code, :title, :hours, :calendar]).map(row => PastCourse {
-    code: names.tidy_code(row.required(:code)),
+    code: row.code(),
     title: row.required(:title),
     earned: row.hours(),
     calendar: row.calendar(),
@@ -30,7 +30,7 @@ pub fn read_past_courses(text: Str) -> List<PastCourse> {
 
 pub fn read_courses(text: Str) -> List<Course> {
   read_rows(text, degree_columns, [:code, :title, :hours]).map(row => Course {
-    code: names.tidy_code(row.required(:code)),
+    code: row.code(),
     title: row.required(:title),
     hours: row.hours(),
     area: row.optional(:area),
@@ -114,6 +114,12 @@ fn Row.required(self, column: Column) -> Text {
   @optional(column)
 }
 
+fn Row.code(self) -> Code {
+  code = names.tidy_code(@optional(:code))
+  if code.is_empty() { fail @problem("has no code") }
+  code
+}
+
 fn Row.hours(self) -> CourseHours {
   amount = Hours.read(@required(:hours)) else 0
   CourseHours.of(amount) else fail @problem("needs hours from 0.01 to 99, such as 3 or 4.5")
@@ -134,7 +140,7 @@ fn Row.codes(self, column: Column) -> List<Code> {
   var codes = List<Code>()
   for item in @list(column) {
     code = names.tidy_code(item)
-    if not codes.has(code) { codes.push(code) }
+    if not code.is_empty() and not codes.has(code) { codes.push(code) }
   }
 
   codes

@@ -20,7 +20,7 @@ pub view CourseForm(original: Course?, on.close) {
   var problem: Text? = none
 
   fn save() {
-    if @code.is_blank() or @title.is_blank() or @credit_hours is none {
+    if names.tidy_code(@code).is_empty() or @title.is_blank() or @credit_hours is none {
       @problem = "A course needs a code, a title and its hours."
       return
     }

@@ -34,12 +34,15 @@ pub view FormDialog(
 pub view TopicsField(label: Str, edit topics: List<Topic>, known: List<Topic>) {
   var search = ""
 
+  // A saved course may have two spellings of one topic, and each chip has to be different.
+  live chosen = names.topics_from(@topics.map(topic => topic.name))
+
   <div class="field">
     <label for="topics">{label}</label>
     <MultiSelect
       id="topics"
       allows_custom={true}
-      chosen={@topics.map(as_option)}
+      chosen={@chosen.map(as_option)}
       options={suggestions(@search, known).map(as_option)}
       on.search={@search = value}
       on.change={@topics = names.topics_from(value.map(option => name_of(option, @topics)))}

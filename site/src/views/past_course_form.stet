@@ -17,7 +17,7 @@ pub view PastCourseForm(original: PastCourse?, on.close) {
   var problem: Text? = none
 
   fn save() {
-    if @code.is_blank() or @title.is_blank() or @earned is none {
+    if names.tidy_code(@code).is_empty() or @title.is_blank() or @earned is none {
       @problem = "A course needs a code, a title and its hours."
       return
     }
