@@ -1,5 +1,5 @@
 import test_tabs { BrowserTab, css, open_tab }
-import ../helpers { answer, choose, decide, figures }
+import ../helpers { answer, choose, decide, figures, paste_courses }
 
 with test_tabs
 
@@ -88,4 +88,21 @@ test "removing a granted course gives its hours back, and says why" {
   tab.click("Decide")
   expect figures(tab) == ["8", "0 of 35.32", "117 of 117"]
   expect tab.texts(css(".entry")).last() == "SP 111 No match 3 hours left over"
+}
+
+test "a prerequisite that's typed and not entered is still saved" {
+  tab = open_tab("/?screen=degree")
+  tab.click("Edit ENGL 302")
+  tab.type("Prerequisites", "DS 491")
+  tab.press_in("Title", "enter")
+  expect row(tab, "ENGL 302").ends_with("ENGL 101, DS 491 9")
+}
+
+test "Enter picks the prerequisite whose code was typed, and not a longer one" {
+  tab = open_tab("/?screen=degree")
+  paste_courses(tab, "code,title,hours\nCH 101L,Laboratory,1\nCH 101,Chemistry,3")
+  tab.click("Edit DS 491")
+  enter(tab, "Prerequisites", "CH 101")
+  tab.click("Save")
+  expect row(tab, "DS 491").ends_with("DS 490, CH 101 8")
 }

@@ -102,3 +102,13 @@ test "removing a part ends its combined match, and Undo brings both back" {
   tab.click("Undo")
   expect figures(tab) == ["6 down from 8", "4 of 35.32", "116 of 120"]
 }
+
+test "entering a topic again doesn't add one that was never taught" {
+  tab = open_tab("/?screen=transcript")
+  tab.click("Edit ART 131")
+  tab.type("Topics taught", "Line")
+  tab.press("enter")
+  tab.click("Save")
+  expect tab.texts(css(".course-cell small")).filter(text => text.starts_with("Line"))
+    == ["Line, Perspective, Still life"]
+}
