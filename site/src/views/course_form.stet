@@ -83,14 +83,33 @@ view PrerequisitesField(edit codes: List<Code>, own_code: Code?) {
     .filter(course => course.code != own_code)
     .map(course => Option { value: course.code, label: "{course.code} {course.title}" })
 
+  // Enter picks the first of these, so a whole code offers no course but its own.
+  live offered = if desk.file.degree.find(names.tidy_code(@search)) is some(typed) {
+    @options.filter(option => option.value == typed.code)
+  } else {
+    @options.filter(option => text_search.contains(option.label, @search))
+  }
+
+  // Text that's left in the field is taken as a code, so that it's saved or refused, and not lost.
   <div class="field">
     <label for="prerequisites">"Prerequisites"</label>
     <MultiSelect
       id="prerequisites"
+      allows_custom={true}
       chosen={@codes.map(code => Option { value: code, label: code })}
-      options={@options.filter(option => text_search.contains(option.label, @search))}
+      options={@offered}
       on.search={@search = value}
-      on.change={@codes = value.map(option => option.value)}
+      on.change={@codes = codes_of(value)}
     />
   </div>
+}
+
+fn codes_of(chosen: [Option]) -> List<Code> {
+  var codes = List<Code>()
+  for option in chosen {
+    code = desk.file.degree.find(option.value)?.code else names.tidy_code(option.value)
+    if not code.is_empty() and not codes.has(code) { codes.push(code) }
+  }
+
+  codes
 }

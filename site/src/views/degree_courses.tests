@@ -106,3 +106,20 @@ test "Enter picks the prerequisite whose code was typed, and not a longer one" {
   tab.click("Save")
   expect row(tab, "DS 491").ends_with("DS 490, CH 101 8")
 }
+
+test "a prerequisite that names no course is refused" {
+  tab = open_tab("/?screen=degree")
+  tab.click("Edit ENGL 302")
+  tab.type("Prerequisites", "DS 499")
+  tab.press_in("Title", "enter")
+  expect tab.is_visible("ENGL 302 needs DS 499, which isn't in the degree.")
+}
+
+test "a prerequisite can be picked from the list with the pointer" {
+  tab = open_tab("/?screen=degree")
+  tab.click("Edit ENGL 302")
+  tab.type("Prerequisites", "capstone")
+  tab.click("DS 491 Capstone II")
+  tab.press_in("Title", "enter")
+  expect row(tab, "ENGL 302").ends_with("ENGL 101, DS 491 9")
+}

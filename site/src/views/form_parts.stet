@@ -43,7 +43,7 @@ pub view TopicsField(label: Str, edit topics: List<Topic>, known: List<Topic>) {
       id="topics"
       allows_custom={true}
       chosen={@chosen.map(as_option)}
-      options={suggestions(@search, known).map(as_option)}
+      options={suggestions(@search, known, @topics).map(as_option)}
       on.search={@search = value}
       on.change={@topics = names.topics_from(value.map(option => name_of(option, @topics)))}
     />
@@ -55,9 +55,10 @@ pub view TopicsField(label: Str, edit topics: List<Topic>, known: List<Topic>) {
 }
 
 // Enter picks the first of these, so that's what was typed, in its known spelling if it has one.
-fn suggestions(typed: Str, known: [Topic]) -> List<Topic> {
+// The field hides a topic that's already chosen, so then there must be none to take its place.
+fn suggestions(typed: Str, known: [Topic], chosen: [Topic]) -> List<Topic> {
   wanted = Topic(unquoted(typed.trim()))
-  if wanted.name.is_empty() { return [] }
+  if wanted.name.is_empty() or wanted.is_among(chosen) { return [] }
   first = known.first_where(topic => topic.key == wanted.key) else wanted
   similar = known.map(topic => topic.name).filter(name => text_search.contains(name, wanted.name))
   var found = names.topics_from([copy first.name] + similar)
