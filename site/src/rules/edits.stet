@@ -10,6 +10,12 @@ import ./transcript { PastCourse, Transcript }
 // code, the rulings follow.
 pub fn put_past(edit file: Casefile, course: PastCourse, replaced: Code?) {
   claim if fails { identical(file, old file) } else { file.transcript.courses.has(course) }
+
+  // A correction never lists a course a second time.
+  claim if replaced is not none {
+    file.transcript.courses.size == (old file).transcript.courses.size
+  }
+
   claim are_kept(old file.rulings, file.rulings)
 
   var courses = copy file.transcript.courses
