@@ -33,7 +33,7 @@ These are proved, in site/src/rules/. Every proof stops at the values that those
 - **The hours credited and the hours still to earn add up to at least the degree.** If any electives are still asked for, they add up to it exactly. General credit never stands in for a required course.
 - **A pasted row keeps every cell under a heading that the page knows, or is refused.** Splitting the text into cells, and making a course of them, are only tested.
 
-These are checked as the page runs: saved or opened data is turned away if it repeats a code, has a loop of prerequisites or has hours out of range, and a verdict is turned away if its question has changed since it was shown.
+These are checked as the page runs: saved or opened data is turned away if it repeats a code, has a loop of prerequisites or has hours out of range, a verdict is turned away if its question has changed since it was shown, and a form is turned away if another tab has changed what it was opened on.
 
 The rest is only tested: all that the page shows and says, the other effects of an edit, saving and Undo. rules/histories.tests makes up small students, gives verdicts, and adds, changes and removes their courses. After each step it compares the verdicts, the queue and the figures with a plain model, rules/model.tests.
 

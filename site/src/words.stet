@@ -7,6 +7,8 @@ import ./rules/queue { Entry }
 import ./rules/rulings { Question, Ruling, Verdict }
 import ./rules/upsets { Upset }
 
+pub const stale = "This was changed in another tab. Cancel, and open it again to see how."
+
 pub fn terms(count: Int) -> Text { count.with_noun("term", "terms") }
 
 // Joins codes as a sentence would, as in "A, B and C".

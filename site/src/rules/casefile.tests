@@ -11,6 +11,10 @@ fn Casefile.answer(edit self, course: Str, verdict: Verdict) {
   @decide(Ruling { question: copy entry.question, verdict })
 }
 
+fn Casefile.past(self, code: Str) -> PastCourse {
+  @transcript.find(code) else panic("it's in the sample")
+}
+
 test "the sample needs 120 hours and eight terms" {
   file = sample.casefile()
   expect outstanding(file.ledger()).hours() == 120
@@ -80,10 +84,10 @@ test "a lapsed grant doesn't come back over a later refusal of the same match" {
 test "a combined grant doesn't come back when one part takes the code of the other" {
   var file = sample.casefile()
   file.answer("PHYS 151", :grant)
-  edits.remove_past(edit file, "PH 214")
-  lecture = copy (file.transcript.find("PH 211") else panic("it's in the sample"))
+  edits.remove_past(edit file, file.past("PH 214"))
+  lecture = file.past("PH 211")
   topics = names.split_topics("Measurement; Lab reports") + lecture.topics
-  edits.put_past(edit file, PastCourse { ..lecture, code: "PH 214", earned: 6, topics }, "PH 211")
+  edits.put_past(edit file, PastCourse { ..lecture, code: "PH 214", earned: 6, topics }, lecture)
   expect file.ledger().lapses.map(lapse => lapse.objection) == [:not_accepted("PH 211")]
 }
 

@@ -2,30 +2,33 @@
 // rulings' rules, since the ledger checks those afresh.
 import ./casefile { Casefile }
 import ./degree { Course, Flaw }
-import ./names { Code }
 import ./rulings { Ruling }
 import ./transcript { PastCourse, Transcript }
 
-// Adds a past course, or puts it in the place of the one that's `replaced`. If that corrects its
-// code, the rulings follow.
-pub fn put_past(edit file: Casefile, course: PastCourse, replaced: Code?) {
+// What a form was opened on has since been changed or removed, as by another tab.
+pub data Stale {}
+
+// Adds a past course, or puts it in the place of the one that's `replaced`, which has to be just as
+// the adviser saw it. If that corrects its code, the rulings follow.
+pub fn put_past(edit file: Casefile, course: PastCourse, replaced: PastCourse?) {
   claim if fails { identical(file, old file) } else { file.transcript.courses.has(course) }
 
-  // A correction never lists a course a second time.
-  claim if replaced is not none {
+  // A correction never lists a course a second time, or undoes a change that the adviser hasn't seen.
+  claim if succeeds and replaced is some(seen) {
     file.transcript.courses.size == (old file).transcript.courses.size
+      and (old file).transcript.courses.has(seen)
   }
 
   claim are_kept(old file.rulings, file.rulings)
 
   var courses = copy file.transcript.courses
-  match courses.find_where(other => other.code == replaced) {
-    some(position) => courses[position] = course
+  match replaced {
+    some(seen) => courses[courses.find(seen) else fail Stale {}] = course
     none => courses.push(course)
   }
 
   file.transcript = Transcript.of(courses)
-  if replaced is some(old_code) { rename_past(edit file, old_code, course.code) }
+  if replaced is some(seen) { rename_past(edit file, seen.code, course.code) }
 }
 
 fn rename_past(edit file: Casefile, old_code: Str, new_code: Str) {
@@ -43,31 +46,39 @@ fn rename_past(edit file: Casefile, old_code: Str, new_code: Str) {
   }
 }
 
-pub fn remove_past(edit file: Casefile, code: Str) {
+pub fn remove_past(edit file: Casefile, seen: PastCourse) {
+  claim succeeds == (old file).transcript.courses.has(seen)
   claim identical(file, Casefile { ..old file, transcript: file.transcript })
-  claim file.transcript.courses == (old file).transcript.courses.filter(past => past.code != code)
+  claim if fails { identical(file, old file) } else {
+    file.transcript.courses == (old file).transcript.courses.filter(past => past.code != seen.code)
+  }
 
+  if not file.transcript.courses.has(seen) { fail Stale {} }
   file.transcript = Transcript.of(
-    file.transcript.courses.filter(past => past.code != code)
+    file.transcript.courses.filter(past => past.code != seen.code)
   ) catch _ {
     panic("removing a course can't repeat a code")
   }
 }
 
 // As `put_past`, for a course of the degree. The courses that need it follow a new code too.
-pub fn put_course(edit file: Casefile, course: Course, replaced: Code?) {
+pub fn put_course(edit file: Casefile, course: Course, replaced: Course?) {
   claim if fails { identical(file, old file) }
   claim are_kept(old file.rulings, file.rulings)
-
-  old_code = replaced else course.code
-  if course.code != replaced and file.degree.find(course.code) is not none {
-    fail Flaw.repeated(course.code)
+  claim if succeeds and replaced is some(seen) {
+    file.degree.courses.size == (old file).degree.courses.size
+      and (old file).degree.courses.has(seen)
   }
 
   var courses = copy file.degree.courses
-  match courses.find_where(other => other.code == replaced) {
-    some(position) => courses[position] = course
+  match replaced {
+    some(seen) => courses[courses.find(seen) else fail Stale {}] = course
     none => courses.push(course)
+  }
+
+  old_code = replaced?.code else course.code
+  if course.code != replaced?.code and file.degree.find(course.code) is not none {
+    fail Flaw.repeated(course.code)
   }
 
   for edit other in courses {
@@ -86,11 +97,13 @@ pub fn put_course(edit file: Casefile, course: Course, replaced: Code?) {
 }
 
 // The courses that needed this one no longer do.
-pub fn remove_course(edit file: Casefile, code: Str) {
+pub fn remove_course(edit file: Casefile, seen: Course) {
+  claim succeeds == (old file).degree.courses.has(seen)
   claim identical(file, Casefile { ..old file, degree: file.degree })
 
-  var courses = file.degree.courses.filter(course => course.code != code)
-  for edit course in courses { course.prerequisites.retain(other => other != code) }
+  if not file.degree.courses.has(seen) { fail Stale {} }
+  var courses = file.degree.courses.filter(course => course.code != seen.code)
+  for edit course in courses { course.prerequisites.retain(other => other != seen.code) }
 
   file.degree = file.degree.with_courses(courses) catch _ {
     panic("removing a course can't make a loop")

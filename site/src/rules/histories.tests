@@ -128,6 +128,14 @@ fn History.answer(edit self) {
 
 fn History.terms(self) -> Int { chains.fewest_terms(@file.degree, @file.ledger().granted()) }
 
+fn History.past_course(self, code: Str) -> PastCourse {
+  @file.transcript.find(code) else panic("it's lost")
+}
+
+fn History.local_course(self, code: Str) -> Course {
+  @file.degree.find(code) else panic("it's lost")
+}
+
 fn History.change_past(edit self, change: Change) {
   code = @pick(past_codes)
   fresh = Past {
@@ -143,7 +151,7 @@ fn History.change_past(edit self, change: Change) {
   past = @pick(copy @model.pasts)
   match change {
     :remove => {
-      edits.remove_past(edit @file, past.code)
+      edits.remove_past(edit @file, @past_course(past.code))
       @model.pasts.retain(it => it.code != past.code)
     }
     :code => @put_past(Past { ..past, code }, past.code)
@@ -169,7 +177,8 @@ fn History.put_past(edit self, past: Past, replaced: Text?) {
   }
 
   var is_done = true
-  edits.put_past(edit @file, course, replaced) catch _ { is_done = false }
+  seen = replaced.map(code => @past_course(code))
+  edits.put_past(edit @file, course, seen) catch _ { is_done = false }
   expect is_done == @model.put_past(past, replaced)
 }
 
@@ -187,7 +196,7 @@ fn History.change_local(edit self, change: Change) {
   local = @pick(copy @model.locals)
   match change {
     :remove => {
-      edits.remove_course(edit @file, local.code)
+      edits.remove_course(edit @file, @local_course(local.code))
       @model.remove_local(local.code)
     }
     :code => @put_local(Local { ..local, code }, local.code)
@@ -208,7 +217,8 @@ fn History.put_local(edit self, local: Local, replaced: Text?) {
   }
 
   var is_done = true
-  edits.put_course(edit @file, course, replaced) catch _ { is_done = false }
+  seen = replaced.map(code => @local_course(code))
+  edits.put_course(edit @file, course, seen) catch _ { is_done = false }
   expect is_done == @model.put_local(local, replaced)
 }
 
@@ -221,8 +231,7 @@ fn History.compare(self) {
 
   expect ledger.transcript.courses.size == @model.pasts.size
   for past in @model.pasts {
-    account =
-      accounts.account_for(ledger, ledger.transcript.find(past.code) else panic("it's lost"))
+    account = accounts.account_for(ledger, @past_course(past.code))
     spent = Verdict.all.map(
       verdict => holding.filter(it => it.verdict == verdict).sum(it => it.takes(past.code))
     )

@@ -3,8 +3,8 @@ import text_search
 import widgets/combobox { MultiSelect, Option }
 import widgets/toasts
 import ../desk
-import ../rules/degree { Course }
-import ../rules/edits
+import ../rules/degree { Course, Flaw }
+import ../rules/edits { Stale }
 import ../rules/hours { CourseHours }
 import ../rules/names { Code }
 import ../words
@@ -25,7 +25,7 @@ pub view CourseForm(original: Course?, on.close) {
       return
     }
 
-    replaced = original?.code
+    replaced = copy original
     course = Course {
       code: names.tidy_code(@code),
       title: names.tidy(@title),
@@ -35,17 +35,25 @@ pub view CourseForm(original: Course?, on.close) {
       prerequisites: @prerequisites,
     }
 
-    desk.change(file => edits.put_course(edit file, course, replaced)) catch flaw {
-      @problem = words.flaw(flaw)
+    desk.change(file => edits.put_course(edit file, course, replaced)) catch e {
+      @problem = match e {
+        Flaw(flaw) => words.flaw(flaw)
+        Stale(_) => words.stale
+      }
+
       return
     }
 
     on.close()
   }
 
-  fn remove(removed: Str) {
-    desk.change(file => edits.remove_course(edit file, removed))
-    toasts.show("Removed {removed}. Undo brings it back.")
+  fn remove(removed: Course) {
+    desk.change(file => edits.remove_course(edit file, removed)) catch _ {
+      @problem = words.stale
+      return
+    }
+
+    toasts.show("Removed {removed.code}. Undo brings it back.")
     on.close()
   }
 
@@ -57,7 +65,7 @@ pub view CourseForm(original: Course?, on.close) {
   >
     view extra() {
       if original is some(course) {
-        <button type="button" class="ghost danger apart" on.click={remove(course.code)}>
+        <button type="button" class="ghost danger apart" on.click={remove(course)}>
           "Remove"
         </button>
       }

@@ -5,8 +5,10 @@ import extra/data_table { column }
 import ../desk
 import ../rules/chains
 import ../rules/degree { Course, ElectiveHours }
+import ../rules/edits { Stale }
 import ../rules/hours { Hours }
 import ../rules/names { Code }
+import ../words
 import ./course_form { CourseForm }
 import ./form_parts { FormDialog }
 import ./paste_form { PasteForm }
@@ -100,6 +102,7 @@ view CourseTable(on.edit: Course) {
 }
 
 view DetailsForm(on.close) {
+  var original = (desk.file.degree.name, desk.file.degree.elective_hours)
   var name = desk.file.degree.name
   var electives: ElectiveHours? = desk.file.degree.elective_hours
   var problem: Text? = none
@@ -111,10 +114,15 @@ view DetailsForm(on.close) {
     }
 
     (new_name, new_electives) = (names.tidy(@name), @electives else 0)
+    seen = copy @original
     desk.change(file => {
+      if (file.degree.name, file.degree.elective_hours) != seen { fail Stale {} }
       file.degree.name = new_name
       file.degree.elective_hours = new_electives
-    })
+    }) catch _ {
+      @problem = words.stale
+      return
+    }
 
     on.close()
   }

@@ -1,10 +1,11 @@
 // The dialog in which a past course is added or corrected.
 import widgets/toasts
 import ../desk
-import ../rules/edits
+import ../rules/edits { Stale }
 import ../rules/hours { Calendar, CourseHours }
 import ../rules/names
-import ../rules/transcript { PastCourse }
+import ../rules/transcript { PastCourse, RepeatedCode }
+import ../words
 import ./form_parts { FormDialog, TopicsField }
 
 pub view PastCourseForm(original: PastCourse?, on.close) {
@@ -22,7 +23,7 @@ pub view PastCourseForm(original: PastCourse?, on.close) {
       return
     }
 
-    replaced = original?.code
+    replaced = copy original
     course = PastCourse {
       code: names.tidy_code(@code),
       title: names.tidy(@title),
@@ -30,20 +31,28 @@ pub view PastCourseForm(original: PastCourse?, on.close) {
       calendar: @calendar,
       grade: names.tidy(@grade),
       topics: @topics,
-      is_accepted: desk.file.transcript.find(replaced else "")?.is_accepted else true,
+      is_accepted: original?.is_accepted else true,
     }
 
-    desk.change(file => edits.put_past(edit file, course, replaced)) catch repeated {
-      @problem = "{repeated.code} is already on the transcript."
+    desk.change(file => edits.put_past(edit file, course, replaced)) catch e {
+      @problem = match e {
+        RepeatedCode(repeated) => "{repeated.code} is already on the transcript."
+        Stale(_) => words.stale
+      }
+
       return
     }
 
     on.close()
   }
 
-  fn remove(removed: Str) {
-    desk.change(file => edits.remove_past(edit file, removed))
-    toasts.show("Removed {removed}. Undo brings it back.")
+  fn remove(removed: PastCourse) {
+    desk.change(file => edits.remove_past(edit file, removed)) catch _ {
+      @problem = words.stale
+      return
+    }
+
+    toasts.show("Removed {removed.code}. Undo brings it back.")
     on.close()
   }
 
@@ -55,7 +64,7 @@ pub view PastCourseForm(original: PastCourse?, on.close) {
   >
     view extra() {
       if original is some(past) {
-        <button type="button" class="ghost danger apart" on.click={remove(past.code)}>
+        <button type="button" class="ghost danger apart" on.click={remove(past)}>
           "Remove"
         </button>
       }

@@ -6,8 +6,10 @@ import ../cabinet
 import ../desk
 import ../rules/casefile { Casefile }
 import ../rules/degree { Degree }
+import ../rules/edits { Stale }
 import ../rules/names
 import ../rules/transcript { Transcript }
+import ../words
 import ./form_parts { FormDialog }
 
 pub view NewStudentForm(on.close) {
@@ -72,6 +74,7 @@ pub view NewStudentForm(on.close) {
 }
 
 pub view RenameForm(on.close) {
+  var original = (desk.file.student, desk.file.school)
   var student = desk.file.student
   var school = desk.file.school
   var problem: Text? = none
@@ -83,10 +86,15 @@ pub view RenameForm(on.close) {
     }
 
     (new_student, new_school) = (names.tidy(@student), names.tidy(@school))
+    seen = copy @original
     desk.change(file => {
+      if (file.student, file.school) != seen { fail Stale {} }
       file.student = copy new_student
       file.school = copy new_school
-    })
+    }) catch _ {
+      @problem = words.stale
+      return
+    }
 
     on.close()
   }
