@@ -15,6 +15,10 @@ fn Casefile.past(self, code: Str) -> PastCourse {
   @transcript.find(code) else panic("it's in the sample")
 }
 
+fn Casefile.local(self, code: Str) -> degree.Course {
+  @degree.find(code) else panic("it's in the degree")
+}
+
 test "the sample needs 120 hours and eight terms" {
   file = sample.casefile()
   expect outstanding(file.ledger()).hours() == 120
@@ -140,4 +144,25 @@ test "whatever has happened, the queue can be finished, and then accounts for ev
     lapse => lapse.objection is :not_accepted(_) | :overdrawn(_) | :already_granted(_)
   )
   expect json.decode<Casefile>(json.encode(file)) == file
+}
+
+test "correcting a past course's code doesn't give it a removed course's verdict" {
+  var file = sample.casefile()
+  drawing = file.queue().last() else panic("ART 131 is left over")
+  file.decide(Ruling { question: copy drawing.question, verdict: :refuse })
+  file.answer("COMM 110", :grant)
+  edits.remove_past(edit file, file.past("ART 131"))
+  speech = file.past("SP 111")
+  edits.put_past(edit file, PastCourse { ..speech, code: "ART 131" }, speech) catch _ {}
+  expect file.ledger().granted() == ["COMM 110"] and file.ledger().hours_given(:refuse) == 0
+}
+
+test "correcting a required course's code doesn't give it a removed course's grant" {
+  var file = sample.casefile()
+  file.degree = file.degree.with_courses(copy file.degree.courses + [degree.course("DS 499")])
+  file.answer("COMM 110", :grant)
+  edits.remove_course(edit file, file.local("COMM 110"))
+  thesis = file.local("DS 499")
+  edits.put_course(edit file, degree.Course { ..thesis, code: "COMM 110" }, thesis) catch _ {}
+  expect file.ledger().granted().is_empty()
 }
