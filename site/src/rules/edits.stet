@@ -21,6 +21,14 @@ pub fn put_past(edit file: Casefile, course: PastCourse, replaced: PastCourse?) 
 
   claim are_kept(old file.rulings, file.rulings)
 
+  // A corrected course has just the verdicts that it had.
+  claim if succeeds and replaced is some(seen) {
+    every at in 0..file.rulings.size {
+      file.rulings[at].question.draws.map(draw => draw.from == course.code)
+        == (old file).rulings[at].question.draws.map(draw => draw.from == seen.code)
+    }
+  }
+
   var courses = copy file.transcript.courses
   match replaced {
     some(seen) => courses[courses.find(seen) else fail Stale {}] = course
@@ -68,6 +76,13 @@ pub fn put_course(edit file: Casefile, course: Course, replaced: Course?) {
   claim if succeeds and replaced is some(seen) {
     file.degree.courses.size == (old file).degree.courses.size
       and (old file).degree.courses.has(seen)
+  }
+
+  claim if succeeds and replaced is some(seen) {
+    every at in 0..file.rulings.size {
+      (file.rulings[at].question.course == course.code)
+        == ((old file).rulings[at].question.course == seen.code)
+    }
   }
 
   var courses = copy file.degree.courses

@@ -128,6 +128,12 @@ fn History.answer(edit self) {
 
 fn History.terms(self) -> Int { chains.fewest_terms(@file.degree, @file.ledger().granted()) }
 
+// What the verdicts come to, which no correction of a code may change, whatever the model says.
+fn History.standing(self) -> (List<(Verdict, Text, Hours)>, Int) {
+  in_force = @file.ledger().in_force
+  (in_force.map(ruling => (ruling.verdict, ruling.note, ruling.question.hours())), @terms())
+}
+
 fn History.past_course(self, code: Str) -> PastCourse {
   @file.transcript.find(code) else panic("it's lost")
 }
@@ -154,7 +160,11 @@ fn History.change_past(edit self, change: Change) {
       edits.remove_past(edit @file, @past_course(past.code))
       @model.pasts.retain(it => it.code != past.code)
     }
-    :code => @put_past(Past { ..past, code }, past.code)
+    :code => {
+      before = @standing()
+      @put_past(Past { ..past, code }, past.code)
+      expect @standing() == before
+    }
     :hours => @put_past(Past { ..past, earned: fresh.earned }, past.code)
     :topics => @put_past(Past { ..past, topics: fresh.topics }, past.code)
     :calendar => @put_past(Past { ..past, is_quarter: not past.is_quarter }, past.code)
@@ -199,7 +209,11 @@ fn History.change_local(edit self, change: Change) {
       edits.remove_course(edit @file, @local_course(local.code))
       @model.remove_local(local.code)
     }
-    :code => @put_local(Local { ..local, code }, local.code)
+    :code => {
+      before = @standing()
+      @put_local(Local { ..local, code }, local.code)
+      expect @standing() == before
+    }
     :hours => @put_local(Local { ..local, hours: fresh.hours }, local.code)
     :topics => @put_local(Local { ..local, topics: fresh.topics }, local.code)
     :prerequisites => @put_local(Local { ..local, needs: fresh.needs }, local.code)
