@@ -25,7 +25,8 @@ These are proved, in site/src/rules/. Every proof stops at the values that those
 - **A combined match holds only while all its parts are accepted.** So does any other verdict.
 - **A verdict on a match holds only if its question listed every required topic that the past courses lack.** When two spellings are the same topic is only tested.
 - **A verdict on any question in the queue takes effect, and disturbs no other.** It drops an earlier verdict only if that had lapsed and is about the same course and parts. Crediting all the leftovers at once, and reopening a verdict, are only tested.
-- **A verdict stays lapsed only while it would break a rule** alongside those in force. A new verdict is put ahead of all the lapsed ones, and when two can't both hold, the one that's ahead does. Editing or removing a course loses no verdict or note. That verdicts follow a corrected code is only tested.
+- **A verdict stays lapsed only while it would break a rule** alongside those in force. A new verdict is put ahead of all the lapsed ones, and when two can't both hold, the one that's ahead does. Editing or removing a course loses no verdict or note.
+- **A course whose code is corrected has just the verdicts that it had.** That they stay in force is only tested.
 - **The fewest terms is exact.** There's a plan that short in which each course left follows its prerequisites, and there's no shorter one. A grant never makes it longer.
 - **The queue is in order of the terms that each match would save,** and that's just how far the fewest terms falls if it's granted. Breaking ties is only tested.
 - **The queue leaves nothing out.** A course that has no verdict in force is asked about if one past course or two could stand for it, as set out below, unless it carries a mere 0.01 hours. An accepted past course with hours left is part of some question. Which match is best, which comes next after one is turned down, and that a poor one isn't proposed, are only tested.
@@ -49,7 +50,7 @@ The rest is only tested: all that the page shows and says, the other effects of 
   - If its course or its hours have gone to another verdict, it stays in the log with its note, and comes back if they're freed.
   - If its own question is answered again, it's dropped, and the page says so.
   - A new verdict builds on all those that are in force then, so from then on they too come before any that was lapsed.
-- A verdict names its courses by their codes. It follows a corrected code, and one on a removed course applies to a course that's later given that code. But one course can't become both parts of a pair.
+- A verdict names its courses by their codes. It follows a corrected code, and one on a removed course applies to a course that's later added with that code. A course that's already listed can't take that code until those verdicts are discarded.
 - In a paste, semicolons and line breaks separate the items of a list, and a comma is part of its item. The whole paste is refused if a cell is under an unknown heading, or if a row with commas between its cells has too few of them.
 - Grades are shown and not judged. It's for the adviser to set a course aside.
 - The fewest terms counts prerequisites alone, and not a term's workload or when courses are offered. The statement says so when 15 hours a term would take longer.

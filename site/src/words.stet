@@ -9,6 +9,10 @@ import ./rules/upsets { Upset }
 
 pub const stale = "This was changed in another tab. Cancel, and open it again to see how."
 
+pub fn has_verdicts(code: Str) -> Text {
+  "{code} was removed, and still has lapsed verdicts. Discard them under Decide to use its code."
+}
+
 pub fn terms(count: Int) -> Text { count.with_noun("term", "terms") }
 
 // Joins codes as a sentence would, as in "A, B and C".

@@ -91,8 +91,9 @@ test "a combined grant doesn't come back when one part takes the code of the oth
   edits.remove_past(edit file, file.past("PH 214"))
   lecture = file.past("PH 211")
   topics = names.split_topics("Measurement; Lab reports") + lecture.topics
-  edits.put_past(edit file, PastCourse { ..lecture, code: "PH 214", earned: 6, topics }, lecture)
-  expect file.ledger().lapses.map(lapse => lapse.objection) == [:not_accepted("PH 211")]
+  both = PastCourse { ..lecture, code: "PH 214", earned: 6, topics }
+  expect edits.put_past(edit file, both, lecture) fails edits.HasVerdicts { code: "PH 214" }
+  expect file.ledger().lapses.map(lapse => lapse.objection) == [:not_accepted("PH 214")]
 }
 
 type Step = answer(u8, Verdict) | toggle(u8) | take_back(u8) | match_by_hand(u8, u8, u8)
@@ -153,7 +154,11 @@ test "correcting a past course's code doesn't give it a removed course's verdict
   file.answer("COMM 110", :grant)
   edits.remove_past(edit file, file.past("ART 131"))
   speech = file.past("SP 111")
-  edits.put_past(edit file, PastCourse { ..speech, code: "ART 131" }, speech) catch _ {}
+  expect edits.put_past(
+    edit file,
+    PastCourse { ..speech, code: "ART 131" },
+    speech,
+  ) fails edits.HasVerdicts { code: "ART 131" }
   expect file.ledger().granted() == ["COMM 110"] and file.ledger().hours_given(:refuse) == 0
 }
 
@@ -163,6 +168,10 @@ test "correcting a required course's code doesn't give it a removed course's gra
   file.answer("COMM 110", :grant)
   edits.remove_course(edit file, file.local("COMM 110"))
   thesis = file.local("DS 499")
-  edits.put_course(edit file, degree.Course { ..thesis, code: "COMM 110" }, thesis) catch _ {}
+  expect edits.put_course(
+    edit file,
+    degree.Course { ..thesis, code: "COMM 110" },
+    thesis,
+  ) fails edits.HasVerdicts { code: "COMM 110" }
   expect file.ledger().granted().is_empty()
 }

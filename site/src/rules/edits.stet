@@ -2,18 +2,23 @@
 // rulings' rules, since the ledger checks those afresh.
 import ./casefile { Casefile }
 import ./degree { Course, Flaw }
-import ./rulings { Ruling }
+import ./names { Code }
+import ./rulings { Draw, Ruling }
 import ./transcript { PastCourse, Transcript }
 
 // What a form was opened on has since been changed or removed, as by another tab.
 pub data Stale {}
+
+// A removed course's verdicts still name this code, and would pass to a course that took it over.
+pub data HasVerdicts { code: Code }
 
 // Adds a past course, or puts it in the place of the one that's `replaced`, which has to be just as
 // the adviser saw it. If that corrects its code, the rulings follow.
 pub fn put_past(edit file: Casefile, course: PastCourse, replaced: PastCourse?) {
   claim if fails { identical(file, old file) } else { file.transcript.courses.has(course) }
 
-  // A correction never lists a course a second time, or undoes a change that the adviser hasn't seen.
+  // A correction never lists a course a second time, or undoes a change that the adviser hasn't
+  // seen.
   claim if succeeds and replaced is some(seen) {
     file.transcript.courses.size == (old file).transcript.courses.size
       and (old file).transcript.courses.has(seen)
@@ -35,17 +40,25 @@ pub fn put_past(edit file: Casefile, course: PastCourse, replaced: PastCourse?) 
     none => courses.push(course)
   }
 
-  file.transcript = Transcript.of(courses)
-  if replaced is some(seen) { rename_past(edit file, seen.code, course.code) }
+  transcript = Transcript.of(courses)
+  if replaced is some(seen) and seen.code != course.code {
+    if file.rulings.any(ruling => ruling.question.parts().has(course.code)) {
+      fail HasVerdicts { code: course.code }
+    }
+
+    rename_past(edit file, seen.code, course.code)
+  }
+
+  file.transcript = transcript
 }
 
 fn rename_past(edit file: Casefile, old_code: Str, new_code: Str) {
   for edit ruling in file.rulings {
-    // If one part of a pair was removed, the other can't take its code and stand for both.
-    if ruling.question.parts().has(new_code) { continue }
-    for edit draw in ruling.question.draws {
-      if draw.from == old_code { draw.from = new_code }
-    }
+    ruling.question.draws = ruling.question.draws.map(draw => if draw.from == old_code {
+      Draw { ..draw, from: new_code }
+    } else {
+      draw
+    })
   }
 
   for edit wanted in file.hand_matches {
@@ -57,7 +70,9 @@ fn rename_past(edit file: Casefile, old_code: Str, new_code: Str) {
 pub fn remove_past(edit file: Casefile, seen: PastCourse) {
   claim succeeds == (old file).transcript.courses.has(seen)
   claim identical(file, Casefile { ..old file, transcript: file.transcript })
-  claim if fails { identical(file, old file) } else {
+  claim if fails {
+    identical(file, old file)
+  } else {
     file.transcript.courses == (old file).transcript.courses.filter(past => past.code != seen.code)
   }
 
@@ -94,6 +109,10 @@ pub fn put_course(edit file: Casefile, course: Course, replaced: Course?) {
   old_code = replaced?.code else course.code
   if course.code != replaced?.code and file.degree.find(course.code) is not none {
     fail Flaw.repeated(course.code)
+  }
+
+  if course.code != old_code and file.rulings.any(ruling => ruling.question.course == course.code) {
+    fail HasVerdicts { code: course.code }
   }
 
   for edit other in courses {

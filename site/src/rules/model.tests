@@ -133,11 +133,11 @@ pub fn terms_to_finish(locals: [Local], granted: [Text]) -> Int? {
 // Returns false if the change is refused.
 pub fn Model.put_past(edit self, past: Past, replaced: Text?) -> Bool {
   if past.code != replaced and @pasts.any(it => it.code == past.code) { return false }
+  is_new_code = replaced is not none and past.code != replaced
+  if is_new_code and @verdicts.any(given => given.asked.parts().has(past.code)) { return false }
   @pasts = @pasts.filter(it => it.code != replaced) + [past]
   old_code = replaced else return true
   for edit given in @verdicts {
-    // One course can't be both parts of a pair.
-    if given.asked.parts().has(past.code) { continue }
     for edit draw in given.asked.draws { draw.0 = renamed(draw.0, old_code, past.code) }
   }
 
@@ -152,6 +152,10 @@ pub fn Model.put_past(edit self, past: Past, replaced: Text?) -> Bool {
 pub fn Model.put_local(edit self, local: Local, replaced: Text?) -> Bool {
   if local.code != replaced and @locals.any(it => it.code == local.code) { return false }
   old_code = replaced else local.code
+  if local.code != old_code and @verdicts.any(given => given.asked.course == local.code) {
+    return false
+  }
+
   locals = (@locals.filter(it => it.code != replaced) + [local]).map(it => Local {
     ..it,
     needs: it.needs.map(code => renamed(code, old_code, local.code)),

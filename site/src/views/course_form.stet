@@ -4,7 +4,7 @@ import widgets/combobox { MultiSelect, Option }
 import widgets/toasts
 import ../desk
 import ../rules/degree { Course, Flaw }
-import ../rules/edits { Stale }
+import ../rules/edits { HasVerdicts, Stale }
 import ../rules/hours { CourseHours }
 import ../rules/names { Code }
 import ../words
@@ -38,6 +38,7 @@ pub view CourseForm(original: Course?, on.close) {
     desk.change(file => edits.put_course(edit file, course, replaced)) catch e {
       @problem = match e {
         Flaw(flaw) => words.flaw(flaw)
+        HasVerdicts(taken) => words.has_verdicts(taken.code)
         Stale(_) => words.stale
       }
 
@@ -65,9 +66,7 @@ pub view CourseForm(original: Course?, on.close) {
   >
     view extra() {
       if original is some(course) {
-        <button type="button" class="ghost danger apart" on.click={remove(course)}>
-          "Remove"
-        </button>
+        <button type="button" class="ghost danger apart" on.click={remove(course)}>"Remove"</button>
       }
     }
     <div class="fields">

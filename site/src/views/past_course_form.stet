@@ -1,7 +1,7 @@
 // The dialog in which a past course is added or corrected.
 import widgets/toasts
 import ../desk
-import ../rules/edits { Stale }
+import ../rules/edits { HasVerdicts, Stale }
 import ../rules/hours { Calendar, CourseHours }
 import ../rules/names
 import ../rules/transcript { PastCourse, RepeatedCode }
@@ -37,6 +37,7 @@ pub view PastCourseForm(original: PastCourse?, on.close) {
     desk.change(file => edits.put_past(edit file, course, replaced)) catch e {
       @problem = match e {
         RepeatedCode(repeated) => "{repeated.code} is already on the transcript."
+        HasVerdicts(taken) => words.has_verdicts(taken.code)
         Stale(_) => words.stale
       }
 
@@ -64,9 +65,7 @@ pub view PastCourseForm(original: PastCourse?, on.close) {
   >
     view extra() {
       if original is some(past) {
-        <button type="button" class="ghost danger apart" on.click={remove(past)}>
-          "Remove"
-        </button>
+        <button type="button" class="ghost danger apart" on.click={remove(past)}>"Remove"</button>
       }
     }
     <div class="fields">

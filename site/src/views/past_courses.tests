@@ -112,3 +112,26 @@ test "entering a topic again doesn't add one that was never taught" {
   expect tab.texts(css(".course-cell small")).filter(text => text.starts_with("Line"))
     == ["Line, Perspective, Still life"]
 }
+
+test "a course can take a removed one's code once its verdicts are discarded" {
+  tab = open_tab("/")
+  decide(tab, "ART 131", "Refuse")
+  tab.click("Transcript")
+  tab.click("Edit ART 131")
+  tab.click("Remove")
+  tab.click("Edit SP 111")
+  tab.type("Code", "ART 131")
+  tab.click("Save")
+  expect tab.is_visible(
+    "ART 131 was removed, and still has lapsed verdicts. Discard them under Decide to use its code."
+  )
+  tab.click("Cancel")
+
+  tab.click("Decide")
+  answer(tab, "Discard: Refused 2 hours of ART 131")
+  tab.click("Transcript")
+  tab.click("Edit SP 111")
+  tab.type("Code", "ART 131")
+  tab.click("Save")
+  expect tab.is_visible("Edit ART 131") and tab.texts(css(".spending"))[9] == "3 undecided"
+}
