@@ -24,8 +24,8 @@ These are proved, in site/src/rules/. Every proof stops at the values that those
 - **Converted hours never exceed those earned.** A quarter hour is two thirds of a semester hour, rounded down to a hundredth for each course. The total credited is just what the verdicts in force gave, and never more than the accepted courses are worth.
 - **A combined match holds only while all its parts are accepted.** So does any other verdict.
 - **A verdict on a match holds only if its question listed every required topic that the past courses lack.** When two spellings are the same topic is only tested.
-- **A verdict on any question in the queue takes effect, and disturbs no other.** It drops an earlier verdict only if that had lapsed and is about the same course and parts. Crediting all the leftovers at once, and reopening a verdict, are only tested.
-- **A verdict stays lapsed only while it would break a rule** alongside those in force. A new verdict is put ahead of all the lapsed ones, and when two can't both hold, the one that's ahead does. Editing or removing a course loses no verdict or note.
+- **A verdict on any question in the queue takes effect, and disturbs no other.** It drops an earlier verdict only if that had lapsed and is about the same course and parts. Reopening or discarding a verdict removes that one and no other. Crediting all the leftovers at once is only tested.
+- **A verdict stays lapsed only while it would break a rule** alongside those in force. A new verdict is put ahead of all the lapsed ones, and when two can't both hold, the one that's ahead does. Editing or removing a course loses no verdict or note, and changes no verdict's hours or its record of the gaps that were shown.
 - **A course whose code is corrected has just the verdicts that it had.** That they stay in force is only tested.
 - **The fewest terms is exact.** There's a plan that short in which each course left follows its prerequisites, and there's no shorter one. A grant never makes it longer.
 - **The queue is in order of the terms that each match would save,** and that's just how far the fewest terms falls if it's granted. Breaking ties is only tested.

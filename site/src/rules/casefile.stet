@@ -72,6 +72,15 @@ pub spec fn is_replaced(file: Casefile, earlier: Ruling, newer: Ruling) -> Bool 
 }
 
 pub fn Casefile.take_back(edit self, ruling: Ruling) {
+  // That verdict goes, and no other.
+  claim if (old @rulings).has(ruling) {
+    is_permutation(@rulings + [ruling], old @rulings)
+  } else {
+    @rulings == old @rulings
+  }
+
+  claim identical(self, Casefile { ..old self, rulings: @rulings })
+
   if @rulings.find_last_where(other => other == ruling) is some(position) {
     _ = @rulings.remove(position)
   }

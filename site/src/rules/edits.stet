@@ -144,9 +144,14 @@ pub fn remove_course(edit file: Casefile, seen: Course) {
   }
 }
 
-// Whether each ruling still has its place, its verdict and its note.
+// Whether each ruling still has its place, its verdict and its note, and is still the record of the
+// gaps that the adviser saw and the hours that she gave.
 spec fn are_kept(before: [Ruling], after: [Ruling]) -> Bool {
   after.size == before.size and every at in 0..before.size {
-    after[at].verdict == before[at].verdict and after[at].note == before[at].note
+    after[at].verdict == before[at].verdict
+      and after[at].note == before[at].note
+      and after[at].question.gaps == before[at].question.gaps
+      and after[at].question.draws.map(draw => draw.hours)
+        == before[at].question.draws.map(draw => draw.hours)
   }
 }
