@@ -18,6 +18,11 @@ pub fn figures(tab: BrowserTab) -> List<Text> { tab.texts(css(".figures dd")) }
 
 pub fn question(tab: BrowserTab) -> Text { tab.texts(css(".question h2")).join("") }
 
+pub fn pick(tab: BrowserTab, item: Str) {
+  tab.click("Students")
+  tab.click(item)
+}
+
 pub fn paste_courses(tab: BrowserTab, rows: Str) {
   tab.click("Paste courses")
   tab.type("Rows", rows)

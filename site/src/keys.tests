@@ -1,5 +1,5 @@
 import test_tabs { css, open_tab, wait }
-import ./helpers { choose, figures, question }
+import ./helpers { choose, figures, paste_courses, pick, question }
 
 with test_tabs
 
@@ -77,4 +77,27 @@ test "a verdict is turned away if another tab adds a gap while its own are being
   expect first.is_visible("That question has changed. Please look at it again.")
   expect figures(first)[1] == "0 of 35.32"
   expect first.texts(css(".gaps b")) == ["Polar coordinates, Arc length"]
+}
+
+test "a key writes off no hours while the degree is empty, and so no question shows" {
+  tab = open_tab("/")
+  pick(tab, "New student…")
+  tab.type("Name", "Jon Berg")
+  tab.click(css("input[type=checkbox]"))
+  tab.click("Start")
+  paste_courses(tab, "code,title,hours,calendar\nEN 1,Essays,3,semester")
+  tab.click("Decide")
+  expect tab.is_visible("The degree has no courses yet")
+  tab.press("r")
+  expect tab.texts(css(".log p")).is_empty()
+}
+
+test "a verdict that's being confirmed doesn't pass to another student" {
+  (first, second) = (open_tab("/"), open_tab("/"))
+  first.press("g")
+  pick(second, "Delete this student…")
+  second.click("Delete")
+  wait(1s)
+  first.click(css("dialog button", text: "Grant"))
+  expect figures(first)[1] == "0 of 35.32"
 }

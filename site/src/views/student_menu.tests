@@ -1,12 +1,7 @@
 import test_tabs { BrowserTab, css, open_tab, role, wait }
-import ../helpers { answer, figures, paste_courses, question }
+import ../helpers { answer, figures, paste_courses, pick, question }
 
 with test_tabs
-
-fn pick(tab: BrowserTab, item: Str) {
-  tab.click("Students")
-  tab.click(item)
-}
 
 fn start_student(tab: BrowserTab, name: Str) {
   pick(tab, "New student…")
