@@ -1,5 +1,9 @@
+import json
 import test_tabs { css, open_tab, wait }
 import ./helpers { choose, figures, paste_courses, pick, question }
+import ./rules/degree { Degree }
+import ./rules/transcript { Transcript }
+import ./sample
 
 with test_tabs
 
@@ -100,4 +104,24 @@ test "a verdict that's being confirmed doesn't pass to another student" {
   wait(1s)
   first.click(css("dialog button", text: "Grant"))
   expect figures(first)[1] == "0 of 35.32"
+}
+
+test "whatever a student's file lacks, a key gives a verdict just when its button shows" {
+  var file = sample.casefile()
+  if each(true, false) { file.transcript = Transcript() }
+  if each(true, false) { file.degree = Degree("New degree", 30) }
+  (key, button) = each(("g", "Grant"), ("c", "General credit"), ("r", "Refuse"))
+  tab = open_tab("/")
+  tab.store(
+    :local,
+    "students",
+    "\{\"folders\":[\{\"id\":1,\"file\":{json.encode(file)}}],\"next_id\":2,\"last_opened\":1}",
+  )
+  tab.reload()
+  is_asked = tab.is_visible(button)
+  expect is_asked == not (file.transcript.courses.is_empty() or file.degree.courses.is_empty())
+
+  tab.press(key)
+  if tab.count(css("dialog")) > 0 { tab.click(css("dialog button", text: button)) }
+  expect tab.count(css(".log li")) == if is_asked { 1 } else { 0 }
 }
