@@ -48,12 +48,15 @@ action decide_by_key(verdict: Verdict) {
   question = copy (review.current else return).question
   if verdict == :grant and question.course is none { return }
   if question.course is some(code) and not question.gaps.is_empty() {
+    student = cabinet.open.id
     has_seen_gaps = await dialog.confirm(
       "{code} from {words.parts(question)}",
       detail: "Required, but not covered: {names.list_topics(question.gaps)}",
       accept: words.verdict(verdict),
     )
-    if not has_seen_gaps { return }
+
+    // Another tab may have deleted the student meanwhile.
+    if not has_seen_gaps or cabinet.open.id != student { return }
   }
 
   review.decide(question, verdict)

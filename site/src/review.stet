@@ -12,8 +12,12 @@ var chosen_id: Text? = none
 // The notes that have been typed but not yet given with a verdict, by student and question.
 var notes = Map<(Int, Text), Text>()
 
-pub live current =
+// The question that shows, which is all that a key may answer. None does until there's a degree.
+pub live current: queue.Entry? = if desk.file.degree.courses.is_empty() {
+  none
+} else {
   desk.entries.first_where(entry => entry.id() == @chosen_id) else desk.entries.first()
+}
 
 pub fn choose(question: Question) {
   @chosen_id = queue.id_of(question)
