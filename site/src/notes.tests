@@ -28,3 +28,69 @@ test "a note that has no verdict yet is kept after a reload" {
   tab.reload()
   expect tab.value("Note") == "Asked for the syllabus"
 }
+
+type Detour = reload | new_tab | other_student | reopen | set_aside | past_codes | local_code
+
+fn correct_code(tab: BrowserTab, screen: Str, code: Str) {
+  tab.click(screen)
+  tab.click("Edit {code}")
+  tab.type("Code", "{code}X")
+  tab.click("Save")
+  tab.click("Decide")
+}
+
+// Chooses a question whose code may have been corrected.
+fn turn_to(tab: BrowserTab, code: Str) {
+  choose(tab, tab.texts(css(".entry b")).first_where(it => it.starts_with(code)) else code)
+}
+
+test "whatever the adviser does meanwhile, each note ends up with its own verdict" {
+  set_time_limit(120s)
+  var tab = open_tab("/")
+  for code in ["PHYS 151", "ART 131"] {
+    choose(tab, code)
+    tab.type("Note", "On {code}")
+  }
+
+  match each(Detour.all) {
+    :reload => tab.reload()
+    :new_tab => {
+      tab.close()
+      tab = open_tab("/")
+    }
+    :other_student => {
+      pick(tab, "Save to a file")
+      pick(tab, "New student…")
+      tab.add_file("twin.json", "application/json", tab.downloads()[0].body.replace("Maya", "Ada"))
+      tab.type(css("input[type=file]"), "twin.json")
+      wait(1s)
+      choose(tab, "ART 131")
+      expect tab.value("Note") == ""
+      pick(tab, "Delete this student…")
+      answer(tab, "Delete")
+    }
+    :reopen => {
+      decide(tab, "PHYS 151", "Refuse")
+      decide(tab, "ART 131", "Refuse")
+      answer(tab, "Reopen: Refused PH 211 + PH 214 as PHYS 151")
+      answer(tab, "Reopen: Refused 2 hours of ART 131")
+    }
+    :set_aside => {
+      answer(tab, "Set ART 131 aside")
+      answer(tab, "Accept ART 131 again")
+    }
+    :past_codes => for code in ["PH 211", "ART 131"] { correct_code(tab, "Transcript", code) }
+    :local_code => correct_code(tab, "Degree", "PHYS 151")
+  }
+
+  turn_to(tab, "PHYS 151")
+  answer(tab, "Grant")
+  decide(tab, "COMM 110", "Refuse")
+  turn_to(tab, "ART 131")
+  answer(tab, "General credit for all 2 leftovers")
+  noted = tab.texts(css(".log p:has(small)")).map(text => text.replace("X", ""))
+  expect noted == [
+    "Gave 2 hours of general credit for ART 131 On ART 131",
+    "Granted PHYS 151 from PH 211 + PH 214 On PHYS 151",
+  ]
+}
