@@ -50,6 +50,7 @@ The rest is only tested: all that the page shows and says, the other effects of 
   - If its course or its hours have gone to another verdict, it stays in the log with its note, and comes back if they're freed.
   - If its own question is answered again, it's dropped, and the page says so.
   - A new verdict builds on all those that are in force then, so from then on they too come before any that was lapsed.
+- A note is kept in the browser as it's typed, and goes back to its question if its verdict is reopened. Until it has a verdict, Undo leaves it alone, and it isn't in the student's saved file.
 - A verdict names its courses by their codes. It follows a corrected code, and one on a removed course applies to a course that's later added with that code. A course that's already listed can't take that code until those verdicts are discarded.
 - In a paste, semicolons and line breaks separate the items of a list, and a comma is part of its item. The whole paste is refused if a cell is under an unknown heading, or if a row with commas between its cells has too few of them.
 - Grades are shown and not judged. It's for the adviser to set a course aside.
@@ -58,7 +59,7 @@ The rest is only tested: all that the page shows and says, the other effects of 
 
 ## The code
 
-site/src/rules/ has no vars or views. Start with ledger.stet, which works out afresh which verdicts are in force, and then read matching.stet, queue.stet, chains.stet and casefile.stet. cabinet.stet saves the students, desk.stet derives the figures, review.stet takes the verdicts, and views/ draws it all.
+site/src/rules/ has no vars or views. Start with ledger.stet, which works out afresh which verdicts are in force, and then read matching.stet, queue.stet, chains.stet and casefile.stet. cabinet.stet saves the students, notes.stet the notes that have no verdict yet, desk.stet derives the figures, review.stet takes the verdicts, and views/ draws it all.
 
 It uses Stet's look, data tables, dialogs, toasts, menus, tooltips, shortcuts, MultiSelect, file button, undo and icons. These parts might have fitted, and were left:
 

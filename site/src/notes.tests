@@ -94,3 +94,30 @@ test "whatever the adviser does meanwhile, each note ends up with its own verdic
     "Granted PHYS 151 from PH 211 + PH 214 On PHYS 151",
   ]
 }
+
+test "a note is kept only until it has its verdict, or its student is deleted" {
+  tab = open_tab("/")
+  tab.type("Note", "Private")
+  decide(tab, "COMM 110", "Refuse")
+  choose(tab, "ART 131")
+  tab.type("Note", "Portfolio")
+  answer(tab, "General credit for all 2 leftovers")
+  kept = tab.stored(:local, "notes") else ""
+  expect kept.contains("Private") and not kept.contains("Portfolio")
+
+  pick(tab, "Delete this student…")
+  answer(tab, "Delete")
+  expect not (tab.stored(:local, "notes") else "").contains("Private")
+}
+
+test "two tabs keep each other's notes, and typing one doesn't end the other's Undo" {
+  (first, second) = (open_tab("/"), open_tab("/"))
+  decide(first, "ENGL 101", "Grant")
+  choose(first, "CS 101")
+  first.type("Note", "From the first")
+  second.type("Note", "From the second")
+  wait(1s)
+  expect first.value("Note") == "From the first" and first.is_enabled("Undo")
+  choose(first, "MATH 142")
+  expect first.value("Note") == "From the second"
+}

@@ -1,16 +1,13 @@
 // Which question is in front of the adviser, and what her answers do.
 import widgets/toasts
-import ./cabinet
 import ./desk
+import ./notes
 import ./rules/matching { HandMatch }
 import ./rules/queue
 import ./rules/rulings { Question, Ruling, Verdict }
 import ./words
 
 var chosen_id: Text? = none
-
-// The notes that have been typed but not yet given with a verdict, by student and question.
-var notes = Map<(Int, Text), Text>()
 
 // The question that shows, which is all that a key may answer. None does until there's a degree.
 pub live current: queue.Entry? = if desk.file.degree.courses.is_empty() {
@@ -29,11 +26,9 @@ pub fn move_by(steps: Int) {
   if desk.entries.get(position + steps) is some(entry) { choose(entry.question) }
 }
 
-pub fn note_on(question: Question) -> Text { @notes.get(note_key(question)) else "" }
+pub fn note_on(question: Question) -> Text { notes.drafts.note_on(question) }
 
-pub fn set_note(question: Question, note: Str) { @notes[note_key(question)] = note }
-
-fn note_key(question: Question) -> (Int, Text) { (cabinet.open.id, queue.id_of(question)) }
+pub fn set_note(question: Question, note: Str) { notes.change(it => it.set(question, note)) }
 
 // After each step here, another question or row takes the place of the one under the pointer. So
 // steps are ignored for a moment, or a double click would decide something that nobody had seen.
@@ -69,13 +64,18 @@ pub fn decide(question: Question, verdict: Verdict) {
 }
 
 pub fn credit_leftovers() {
-  if may_act() { desk.change(file => file.credit_leftovers()) }
+  if not may_act() { return }
+  drafts = copy notes.drafts
+  leftovers = desk.entries.map(entry => entry.question).filter(it => it.course is none)
+  desk.change(file => file.credit_leftovers(drafts))
+  for question in leftovers { set_note(question, "") }
 }
 
 // Takes a ruling back, and puts its question in front of the adviser if it can be asked again.
 pub fn reopen(ruling: Ruling) {
   if not may_act() { return }
   desk.change(file => file.take_back(ruling))
+  notes.change(it => it.restore(ruling.question, ruling.note))
   id = queue.id_of(ruling.question)
   if desk.entries.first_where(entry => entry.id() == id) is some(entry) {
     choose(entry.question)

@@ -1,6 +1,7 @@
 // All that's kept about one student.
 import json { Json }
 import ./degree { Degree }
+import ./drafts { Drafts }
 import ./ledger { Ledger, new_ruling_holds }
 import ./matching { HandMatch }
 import ./queue
@@ -86,11 +87,12 @@ pub fn Casefile.take_back(edit self, ruling: Ruling) {
   }
 }
 
-// Gives general credit for all the hours that no match is waiting for.
-pub fn Casefile.credit_leftovers(edit self) {
+// Gives general credit for all the hours that no match is waiting for, each with its note.
+pub fn Casefile.credit_leftovers(edit self, drafts: Drafts) {
   for entry in @queue() {
     if entry.question.course is none {
-      @record(Ruling { question: entry.question, verdict: :general })
+      note = drafts.note_on(entry.question)
+      @record(Ruling { question: entry.question, verdict: :general, note: note.trim() })
     }
   }
 }

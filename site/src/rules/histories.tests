@@ -6,6 +6,7 @@ import ./accounts
 import ./casefile { Casefile }
 import ./chains
 import ./degree { Course, Degree }
+import ./drafts { Drafts }
 import ./edits
 import ./hours { CourseHours, Hours }
 import ./matching { HandMatch }
@@ -84,7 +85,7 @@ fn History.take(edit self, step: Step) {
         @model.give(Given { asked: asked_of(entry.question), verdict: :general, note: "" })
       }
 
-      @file.credit_leftovers()
+      @file.credit_leftovers(Drafts {})
     }
     :take_back => if not @file.rulings.is_empty() {
       ruling = @pick(copy @file.rulings)

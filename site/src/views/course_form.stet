@@ -3,6 +3,7 @@ import text_search
 import widgets/combobox { MultiSelect, Option }
 import widgets/toasts
 import ../desk
+import ../notes
 import ../rules/degree { Course, Flaw }
 import ../rules/edits { HasVerdicts, Stale }
 import ../rules/hours { CourseHours }
@@ -45,6 +46,7 @@ pub view CourseForm(original: Course?, on.close) {
       return
     }
 
+    if replaced is some(seen) { notes.change(it => it.rename_course(seen.code, course.code)) }
     on.close()
   }
 

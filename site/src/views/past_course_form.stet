@@ -1,6 +1,7 @@
 // The dialog in which a past course is added or corrected.
 import widgets/toasts
 import ../desk
+import ../notes
 import ../rules/edits { HasVerdicts, Stale }
 import ../rules/hours { Calendar, CourseHours }
 import ../rules/names
@@ -44,6 +45,7 @@ pub view PastCourseForm(original: PastCourse?, on.close) {
       return
     }
 
+    if replaced is some(seen) { notes.change(it => it.rename_past(seen.code, course.code)) }
     on.close()
   }
 

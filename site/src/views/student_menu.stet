@@ -6,6 +6,7 @@ import widgets/dialog
 import widgets/menus { Menu, MenuItem, RadioItem }
 import ../cabinet
 import ../desk
+import ../notes
 import ./student_forms { NewStudentForm, RenameForm }
 
 type Open = nothing | new_student | rename
@@ -51,5 +52,8 @@ action confirm_deletion() {
     accept: "Delete",
     is_destructive: true,
   )
-  if is_sure { cabinet.delete(id) }
+  if is_sure {
+    cabinet.delete(id)
+    notes.forget(id)
+  }
 }
