@@ -1,4 +1,4 @@
-import test_tabs { BrowserTab, css, open_tab, role }
+import test_tabs { BrowserTab, css, open_tab }
 import ./helpers { answer, pick }
 
 with test_tabs
@@ -17,4 +17,33 @@ test "the adviser is told if her students can't be read" {
   tab.store(:local, "students", save_a_student(tab).replace(`"grant"`, `"granted"`))
   tab.reload()
   expect tab.has_text(css("body"), "The students that were saved in this browser can't be read")
+}
+
+type Damage = nothing | cut_short | mangled
+
+test "however they're damaged, the students show, or she's told and can keep all that was saved" (
+  damage: Damage,
+  place: u16,
+  is_reloaded: Bool,
+) {
+  tab = open_tab("/")
+  saved = save_a_student(tab)
+  start = saved.first_bytes(Int(place) % saved.size)
+  damaged = match damage {
+    :nothing => saved
+    :cut_short => "{start}\""
+    :mangled => "{start}\"{saved.strip_prefix(start) else ""}"
+  }
+
+  tab.store(:local, "students", damaged)
+  if is_reloaded { tab.reload() }
+
+  // A change saves over the damaged text, which mustn't end her chance to keep it.
+  answer(tab, "Refuse")
+  expect tab.texts(css("h1")) == if damage == :nothing { ["Jon Berg"] } else { ["Maya Okafor"] }
+  expect tab.is_visible("Save what was there") == (damage != :nothing)
+  if damage != :nothing {
+    tab.click("Save what was there")
+    expect tab.downloads().map(file => file.text()) == [damaged]
+  }
 }
