@@ -53,6 +53,7 @@ The rest is only tested: all that the page shows and says, the other effects of 
 - A note is kept in the browser as it's typed, and goes back to its question if its verdict is reopened. Until it has a verdict, Undo leaves it alone, and it isn't in the student's saved file.
 - A verdict names its courses by their codes. It follows a corrected code, and one on a removed course applies to a course that's later added with that code. A course that's already listed can't take that code until those verdicts are discarded.
 - In a paste, semicolons and line breaks separate the items of a list, and a comma is part of its item. The whole paste is refused if a cell is under an unknown heading, or if a row with commas between its cells has too few of them.
+- If the saved students can't be read, the page says so and opens with the sample. It offers what was saved as a file, until it's reloaded after a change.
 - Grades are shown and not judged. It's for the adviser to set a course aside.
 - The fewest terms counts prerequisites alone, and not a term's workload or when courses are offered. The statement says so when 15 hours a term would take longer.
 - A degree is a list of required courses and a number of elective hours. It has no "one of these" choices or corequisites.

@@ -72,6 +72,8 @@ i.refuse { background: var(--refuse) }
 .course-cell small { display: block; color: var(--muted-foreground); font-size: .8rem; font-weight: 400 }
 .spending { width: 100%; min-width: 9rem }
 
+.unreadable { margin: 1rem 1rem 0 }
+
 .form-dialog { width: 38rem; max-width: calc(100vw - 1.5rem) }
 .form-dialog form { max-width: none }
 .form-dialog .apart { margin-inline-end: auto }
@@ -84,4 +86,4 @@ i.refuse { background: var(--refuse) }
 .toasts { --toasts-inset: auto auto 1rem 1rem }
 @media (max-width: 40rem) { .toasts { --toasts-inset: 4rem 1rem auto auto } }
 
-@media print { .shell > header, .toasts { display: none } }
+@media print { .shell > header, .unreadable, .toasts { display: none } }

@@ -1,4 +1,5 @@
 // The frame round every screen.
+import browser
 import icons { Icon }
 import widgets/dialog
 import widgets/toasts
@@ -45,6 +46,7 @@ view Page(screen: Screen = :decide) at "/" {
         <StudentMenu/>
       </div>
     </header>
+    if cabinet.unreadable is some(text) { <UnreadableNotice text={text}/> }
     // The key closes any form when the student changes, so it can't be saved to the wrong one.
     <Body key={cabinet.open.id} screen={screen}/>
     <keys.Help/>
@@ -61,6 +63,18 @@ view Body(screen: Screen) {
     :degree => <DegreeCourses/>
     :statement => <Statement/>
   }
+}
+
+view UnreadableNotice(text: Str) {
+  <div class="alert danger row unreadable" role="alert">
+    <p>
+      "The students that were saved in this browser can't be read, and any change here takes "
+      "their place. Keep a copy, since they may be mended."
+    </p>
+    <button on.click={Files.download(File([copy text], "unreadable-students.json"))}>
+      "Save what was there"
+    </button>
+  </div>
 }
 
 view ScreenIcon(screen: Screen) {

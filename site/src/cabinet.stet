@@ -23,6 +23,15 @@ pub live open = @folders.first_where(folder => folder.id == @wanted_id) else @fo
 pub live can_undo = @history.can_undo()
 pub live can_redo = @history.can_redo()
 
+// What was saved, if it couldn't be read. It's held here since the next change saves over it.
+pub var unreadable: Text? = none
+
+task hold_unreadable {
+  run while @store.is_unreadable
+
+  @unreadable = Storage.get(:local, "students")
+}
+
 fn first_visit() -> Saved {
   Saved { folders: [Folder { id: 1, file: sample.casefile() }], next_id: 2, last_opened: 1 }
 }

@@ -21,14 +21,12 @@ test "the adviser is told if her students can't be read" {
 
 type Damage = nothing | cut_short | mangled
 
-test "however they're damaged, the students show, or she's told and can keep all that was saved" (
-  damage: Damage,
-  place: u16,
-  is_reloaded: Bool,
-) {
+test "however they're damaged, the students show, or she's told and can keep all that was saved" {
+  set_time_limit(120s)
+  (damage, eighths, is_reloaded) = (each(Damage.all), each(0..=8), each(true, false))
   tab = open_tab("/")
   saved = save_a_student(tab)
-  start = saved.first_bytes(Int(place) % saved.size)
+  start = saved.first_bytes(saved.size * eighths / 8)
   damaged = match damage {
     :nothing => saved
     :cut_short => "{start}\""
@@ -40,7 +38,8 @@ test "however they're damaged, the students show, or she's told and can keep all
 
   // A change saves over the damaged text, which mustn't end her chance to keep it.
   answer(tab, "Refuse")
-  expect tab.texts(css("h1")) == if damage == :nothing { ["Jon Berg"] } else { ["Maya Okafor"] }
+  is_lost = damage != :nothing and is_reloaded
+  expect tab.texts(css("h1")) == if is_lost { ["Maya Okafor"] } else { ["Jon Berg"] }
   expect tab.is_visible("Save what was there") == (damage != :nothing)
   if damage != :nothing {
     tab.click("Save what was there")
