@@ -98,7 +98,8 @@ fn candidates(ledger: Ledger, course: Course) -> List<Question> {
           not takes_both(ledger, course, first, related[later])
         })
 
-      if pair(ledger, course, first, second) is some(both)
+      if teach_enough(course, first, second)
+          and pair(ledger, course, first, second) is some(both)
           and needs_help(ledger, course, first, both)
           and needs_help(ledger, course, second, both) {
         found.push(both)
@@ -113,6 +114,14 @@ fn candidates(ledger: Ledger, course: Course) -> List<Question> {
 
 fn has_enough_topics(question: Question, course: Course) -> Bool {
   question.gaps.size * 2 <= course.topics.size
+}
+
+// Sharing out a pair's hours is slow, and one common topic relates every course to every other.
+fn teach_enough(course: Course, one: PastCourse, other: PastCourse) -> Bool {
+  claim result == (untaught(course, one, other) * 2 <= course.topics.size)
+
+  taught = course.topics.count(topic => topic.is_among(one.topics) or topic.is_among(other.topics))
+  taught * 2 >= course.topics.size
 }
 
 fn has_enough_hours(question: Question, course: Course) -> Bool {
