@@ -7,6 +7,17 @@ A page for an adviser who has to decide which of a transfer student's past cours
     stet prove          # proves the claims
     stet release        # writes the site to site/dist
 
+## Questions for the owner
+
+The brief doesn't settle these. Each says what the page does today, and what it could do.
+
+- **Should "WR121" and "WR 121" be one course?** They're two, so a course that's entered both ways has its hours twice. Codes could ignore spaces and hyphens, but then "CS 1-01" and "CS 10-1" would be one.
+- **Should a removed course's verdicts pass to a course that's added with its code?** They do, and the page says so. That lets a transcript be pasted again, but an unrelated course gets the credit too. The page could ask each question afresh.
+- **Should a grant hold if the required course's hours are then raised?** It does, even from 3 to 12, and the difference goes to electives. It could lapse, as it does for a new topic.
+- **Should reopening a verdict bring back a lapsed one that was waiting for its course or hours?** It does, and the page says so. The older one could wait to be confirmed.
+- **Should leaving a form ask first?** Escape, Back or a reload closes it, and what was typed in it is lost.
+- **Is the browser's ordinary storage safe enough?** A browser that's killed can lose its last minute of changes. A store that outlasts a crash would need the saved students moved to it.
+
 ## Using it
 
 It opens with a made-up student.
@@ -26,7 +37,7 @@ These are proved, in site/src/rules/. Every proof stops at the values that those
 - **A verdict on a match holds only if its question listed every required topic that the past courses lack.** When two spellings are the same topic is only tested.
 - **A verdict on any question in the queue takes effect, and disturbs no other.** It drops an earlier verdict only if that had lapsed and is about the same course and parts. Reopening or discarding a verdict removes that one and no other. Crediting all the leftovers at once is only tested.
 - **A verdict stays lapsed only while it would break a rule** alongside those in force. A new verdict is put ahead of all the lapsed ones, and when two can't both hold, the one that's ahead does. Editing or removing a course loses no verdict or note, and changes no verdict's hours or its record of the gaps that were shown.
-- **A course whose code is corrected has just the verdicts that it had.** That they stay in force is only tested.
+- **A course whose code is corrected has just the verdicts that it had.** That a sound correction is accepted, that those verdicts stay in force, and that other courses keep theirs, are only tested.
 - **The fewest terms is exact.** There's a plan that short in which each course left follows its prerequisites, and there's no shorter one. A grant never makes it longer.
 - **The queue is in order of the terms that each match would save,** and that's just how far the fewest terms falls if it's granted. Breaking ties is only tested.
 - **The queue leaves nothing out.** A course that has no verdict in force is asked about if one past course or two could stand for it, as set out below, unless it carries a mere 0.01 hours. An accepted past course with hours left is part of some question. Which match is best, which comes next after one is turned down, and that a poor one isn't proposed, are only tested.
@@ -36,7 +47,7 @@ These are proved, in site/src/rules/. Every proof stops at the values that those
 
 These are checked as the page runs: saved or opened data is turned away if it repeats a code, has a loop of prerequisites or has hours out of range, a verdict is turned away if its question has changed since it was shown, and a form is turned away if another tab has changed what it was opened on.
 
-The rest is only tested: all that the page shows and says, the other effects of an edit, saving and Undo. rules/histories.tests makes up small students, gives verdicts, and adds, changes and removes their courses. After each step it compares the verdicts, the queue and the figures with a plain model, rules/model.tests.
+The rest is only tested: all that the page shows and says, the other effects of an edit, notes that have no verdict yet, saving and Undo. rules/histories.tests makes up small students, gives verdicts, and adds, changes and removes their courses. After each step it compares the verdicts, the queue and the figures with a plain model, rules/model.tests.
 
 ## Where the brief was silent
 
