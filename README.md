@@ -7,17 +7,6 @@ A page for an adviser who has to decide which of a transfer student's past cours
     stet prove          # proves the claims
     stet release        # writes the site to site/dist
 
-## Questions for the owner
-
-The brief doesn't settle these. Each says what the page does today, and what it could do.
-
-- **Should "WR121" and "WR 121" be one course?** They're two, so a course that's entered both ways has its hours twice. Codes could ignore spaces and hyphens, but then "CS 1-01" and "CS 10-1" would be one.
-- **Should a removed course's verdicts pass to a course that's added with its code?** They do, and the page says so. That lets a transcript be pasted again, but an unrelated course gets the credit too. The page could ask each question afresh.
-- **Should a grant hold if the required course's hours are then raised?** It does, even from 3 to 12, and the difference goes to electives. It could lapse, as it does for a new topic.
-- **Should reopening a verdict bring back a lapsed one that was waiting for its course or hours?** It does, and the page says so. The older one could wait to be confirmed.
-- **Should leaving a form ask first?** Escape, Back or a reload closes it, and what was typed in it is lost.
-- **Is the browser's ordinary storage safe enough?** A browser that's killed can lose its last minute of changes. A store that outlasts a crash would need the saved students moved to it.
-
 ## Using it
 
 It opens with a made-up student.
@@ -58,12 +47,16 @@ The rest is only tested: all that the page shows and says, the other effects of 
 - A grant that's short of hours meets the requirement, but credits only the hours that there are. The difference is added to the electives.
 - A granted course counts as done even if its prerequisite isn't. That prerequisite is still required, but no longer holds up what follows.
 - If a change would make a verdict break a rule, the verdict lapses and the page says why. It holds again once that's put right, unless a later verdict has taken its place.
-  - If its course or its hours have gone to another verdict, it stays in the log with its note, and comes back if they're freed.
+  - If its course or its hours have gone to another verdict, it stays in the log with its note, and comes back if they're freed. So reopening a verdict may bring back an older one, and the page says so.
   - If its own question is answered again, it's dropped, and the page says so.
   - A new verdict builds on all those that are in force then, so from then on they too come before any that was lapsed.
 - A note is kept in the browser as it's typed, and goes back to its question if its verdict is reopened. Until it has a verdict, Undo leaves it alone, and it isn't in the student's saved file.
 - A verdict names its courses by their codes. It follows a corrected code, and one on a removed course applies to a course that's later added with that code. A course that's already listed can't take that code until those verdicts are discarded.
-- In a paste, semicolons and line breaks separate the items of a list, and a comma is part of its item. The whole paste is refused if a cell is under an unknown heading, or if a row with commas between its cells has too few of them.
+- In a paste, semicolons and line breaks separate the items of a list, and a comma is part of its item. With tabs between the cells, a quote mark is an ordinary character unless its cell begins with one.
+  - The page names every unknown heading that has a filled cell, and the adviser goes on without those columns or returns to her text. Nothing is added until she chooses, and she's asked afresh each time.
+  - The whole paste is refused if a required heading is missing, if a cell has no heading, or if a row with commas between its cells has too few of them.
+- Escape asks before it closes a form in which something was changed. Cancel, Back and a reload don't ask.
+- Students are kept in the browser's ordinary storage, so a browser that's killed can lose its last minute of changes.
 - If the saved students can't be read, the page says so and opens with the sample. It offers what was saved as a file, until it's reloaded after a change.
 - Grades are shown and not judged. It's for the adviser to set a course aside.
 - The fewest terms counts prerequisites alone, and not a term's workload or when courses are offered. The statement says so when 15 hours a term would take longer.
