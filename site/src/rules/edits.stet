@@ -12,6 +12,18 @@ pub data Stale {}
 // A removed course's verdicts still name this code, and would pass to a course that took it over.
 pub data HasVerdicts { code: Code }
 
+// Adds all these past courses, or none.
+pub fn add_past(edit file: Casefile, added: [PastCourse]) {
+  claim identical(file, Casefile { ..old file, transcript: file.transcript })
+  claim if fails {
+    identical(file, old file)
+  } else {
+    file.transcript.courses == (old file).transcript.courses + added
+  }
+
+  file.transcript = Transcript.of(copy file.transcript.courses + added)
+}
+
 // Adds a past course, or puts it in the place of the one that's `replaced`, which has to be just as
 // the adviser saw it. If that corrects its code, the rulings follow.
 pub fn put_past(edit file: Casefile, course: PastCourse, replaced: PastCourse?) {
@@ -82,6 +94,18 @@ pub fn remove_past(edit file: Casefile, seen: PastCourse) {
   ) catch _ {
     panic("removing a course can't repeat a code")
   }
+}
+
+// Adds all these courses to the degree, or none.
+pub fn add_courses(edit file: Casefile, added: [Course]) {
+  claim identical(file, Casefile { ..old file, degree: file.degree })
+  claim if fails {
+    identical(file, old file)
+  } else {
+    file.degree.courses.size == (old file).degree.courses.size + added.size
+  }
+
+  file.degree = file.degree.with_courses(copy file.degree.courses + added)
 }
 
 // As `put_past`, for a course of the degree. The courses that need it follow a new code too.

@@ -2,8 +2,9 @@
 import widgets/toasts
 import ../desk
 import ../rules/degree { Flaw }
+import ../rules/edits
 import ../rules/sheets { Unreadable }
-import ../rules/transcript { RepeatedCode, Transcript }
+import ../rules/transcript { RepeatedCode }
 import ../words
 import ./form_parts { FormDialog }
 
@@ -52,12 +53,12 @@ fn add_courses(target: Target, text: Str) -> Int {
   match target {
     :transcript => {
       added = sheets.read_past_courses(text)
-      desk.change(file => file.transcript = Transcript.of(copy file.transcript.courses + added))
+      desk.change(file => edits.add_past(edit file, added))
       added.size
     }
     :degree => {
       added = sheets.read_courses(text)
-      desk.change(file => file.degree = file.degree.with_courses(copy file.degree.courses + added))
+      desk.change(file => edits.add_courses(edit file, added))
       added.size
     }
   }
