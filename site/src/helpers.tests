@@ -28,3 +28,23 @@ pub fn paste_courses(tab: BrowserTab, rows: Str) {
   tab.type("Rows", rows)
   tab.click("Add these")
 }
+
+// Opens the form for a new course, and saves it. `hours_field` is the label of its hours.
+pub fn add_course(tab: BrowserTab, code: Str, title: Str, hours_field: Str, amount: Str) {
+  tab.click("Add a course")
+  tab.type("Code", code)
+  tab.type("Title", title)
+  tab.type(hours_field, amount)
+  tab.click("Save")
+}
+
+pub fn correct(tab: BrowserTab, code: Str, field: Str, text: Str) {
+  tab.click("Edit {code}")
+  tab.type(field, text)
+  tab.click("Save")
+}
+
+pub fn remove(tab: BrowserTab, code: Str) {
+  tab.click("Edit {code}")
+  tab.click("Remove")
+}
