@@ -97,6 +97,8 @@ pub fn Degree.find(self, code: Str) -> read Course? {
   @courses.first_where(course => course.code == code)
 }
 
+pub fn Degree.codes(self) -> List<Code> { @courses.map(course => course.code) }
+
 pub fn Degree.total_hours(self) -> Hours {
   claim result - @elective_hours == @courses.sum(course => course.hours)
 

@@ -2,7 +2,7 @@
 // rulings' rules, since the ledger checks those afresh.
 import ./casefile { Casefile }
 import ./degree { Course, Flaw }
-import ./names { Code }
+import ./names { Code, code_key }
 import ./rulings { Draw, Ruling }
 import ./transcript { PastCourse, Transcript }
 
@@ -14,6 +14,7 @@ pub data HasVerdicts { code: Code }
 
 // Adds all these past courses, or none.
 pub fn add_past(edit file: Casefile, added: [PastCourse]) {
+  claim adds_no_repeat((old file).transcript.codes(), file.transcript.codes())
   claim identical(file, Casefile { ..old file, transcript: file.transcript })
   claim if fails {
     identical(file, old file)
@@ -27,6 +28,7 @@ pub fn add_past(edit file: Casefile, added: [PastCourse]) {
 // Adds a past course, or puts it in the place of the one that's `replaced`, which has to be just as
 // the adviser saw it. If that corrects its code, the rulings follow.
 pub fn put_past(edit file: Casefile, course: PastCourse, replaced: PastCourse?) {
+  claim adds_no_repeat((old file).transcript.codes(), file.transcript.codes())
   claim if fails { identical(file, old file) } else { file.transcript.courses.has(course) }
 
   // A correction never lists a course a second time, or undoes a change that the adviser hasn't
@@ -98,6 +100,7 @@ pub fn remove_past(edit file: Casefile, seen: PastCourse) {
 
 // Adds all these courses to the degree, or none.
 pub fn add_courses(edit file: Casefile, added: [Course]) {
+  claim adds_no_repeat((old file).degree.codes(), file.degree.codes())
   claim identical(file, Casefile { ..old file, degree: file.degree })
   claim if fails {
     identical(file, old file)
@@ -110,6 +113,7 @@ pub fn add_courses(edit file: Casefile, added: [Course]) {
 
 // As `put_past`, for a course of the degree. The courses that need it follow a new code too.
 pub fn put_course(edit file: Casefile, course: Course, replaced: Course?) {
+  claim adds_no_repeat((old file).degree.codes(), file.degree.codes())
   claim if fails { identical(file, old file) }
   claim are_kept(old file.rulings, file.rulings)
   claim if succeeds and replaced is some(seen) {
@@ -166,6 +170,15 @@ pub fn remove_course(edit file: Casefile, seen: Course) {
   file.degree = file.degree.with_courses(courses) catch _ {
     panic("removing a course can't make a loop")
   }
+}
+
+// Whether no course is listed twice, however it's spelled, beyond any repeats that it was saved with.
+spec fn adds_no_repeat(before: [Code], after: [Code]) -> Bool {
+  every code in after { times_listed(code, after) <= max(1, times_listed(code, before)) }
+}
+
+spec fn times_listed(code: Code, codes: [Code]) -> Int {
+  codes.count(other => code_key(other) == code_key(code))
 }
 
 // Whether each ruling still has its place, its verdict and its note, and is still the record of the

@@ -10,15 +10,18 @@ import ./drafts { Drafts }
 import ./edits
 import ./hours { CourseHours, Hours }
 import ./matching { HandMatch }
-import ./model { Asked, Given, Local, Match, Model, Past, granted_by, terms_to_finish }
+import ./model {
+  Asked, Given, Local, Match, Model, Past, are_same, as_listed, granted_by, terms_to_finish,
+}
 import ./names { topics_from }
 import ./requirements
 import ./rulings { Question, Ruling, Verdict }
 import ./transcript { PastCourse, Transcript }
 import ./upsets
 
-const past_codes: List<Text> = ["P", "Q", "R", "S", "T"]
-const local_codes: List<Text> = ["A", "B", "C", "D", "E"]
+const past_codes: List<Text> = ["P 1", "Q 1", "R 1", "S 1", "T 1"]
+const local_codes: List<Text> = ["A 1", "B 1", "C 1", "D 1", "E 1"]
+const spacings: List<Text> = [" ", "-", ""]
 const subjects: List<Text> = ["w", "x", "y", "z"]
 const amounts: List<Int> = [50, 100, 200, 299, 300, 400, 450, 600]
 
@@ -31,7 +34,7 @@ const steps: List<Step> =
 // Below this many, every change adds a course, or a history would dwindle to nothing.
 const fewest_courses = 3
 
-type Change = add | remove | code | hours | topics | prerequisites | calendar | acceptance
+type Change = add | paste | remove | code | hours | topics | prerequisites | calendar | acceptance
 
 type History { file: Casefile, model: Model, rng: random.Rng }
 
@@ -62,8 +65,23 @@ fn History.new(seed: Int) -> History {
     history.change_local(:add)
   }
 
+  if history.pick([true, false, false]) { history.list_twice() }
   history
 }
+
+// No edit lists a course under two spellings, but a student may have been saved with them.
+fn History.list_twice(edit self) {
+  (past, local) = (copy @model.pasts[0], copy @model.locals[0])
+  (past_code, local_code) = ("-{past.code}", "-{local.code}")
+  @model.pasts.push(Past { ..past, code: past_code })
+  @model.locals.push(Local { ..local, code: local_code })
+  past_twin = PastCourse { ..@past_course(past.code), code: past_code }
+  local_twin = Course { ..@local_course(local.code), code: local_code }
+  @file.transcript = Transcript.of(copy @file.transcript.courses + [past_twin])
+  @file.degree = @file.degree.with_courses(copy @file.degree.courses + [local_twin])
+}
+
+fn History.respell(edit self, code: Str) -> Text { code.replace(" ", @pick(spacings)) }
 
 fn History.pick<T: Copy + Owned>(edit self, choices: [T]) -> T { choices[@rng.below(choices.size)] }
 
@@ -95,7 +113,9 @@ fn History.take(edit self, step: Step) {
       _ = @model.verdicts.remove(position)
     }
     :match_by_hand => {
-      (course, first, other) = (@pick(local_codes), @pick(past_codes), @pick(past_codes))
+      course = as_listed(@pick(local_codes), @file.degree.codes())
+      first = as_listed(@pick(past_codes), @file.transcript.codes())
+      other = as_listed(@pick(past_codes), @file.transcript.codes())
       second: Text? = if first == other { none } else { other }
       @file.hand_matches.push(HandMatch { course, first, second })
       @model.by_hand.push((course, if first == other { [first] } else { [first, other] }))
@@ -143,27 +163,34 @@ fn History.local_course(self, code: Str) -> Course {
   @file.degree.find(code) else panic("it's lost")
 }
 
-fn History.change_past(edit self, change: Change) {
+fn History.fresh_past(edit self) -> Past {
   code = @pick(past_codes)
-  fresh = Past {
-    code,
+  Past {
+    code: @respell(code),
     earned: @pick(amounts),
     is_quarter: @pick([true, false]),
     topics: @some_of(subjects),
     is_accepted: true,
   }
+}
 
+fn History.change_past(edit self, change: Change) {
+  fresh = @fresh_past()
   if change == :add or @model.pasts.size < fewest_courses { return @put_past(fresh, none) }
 
   past = @pick(copy @model.pasts)
   match change {
+    :paste => {
+      other = @fresh_past()
+      @paste_pasts([fresh, other])
+    }
     :remove => {
       edits.remove_past(edit @file, @past_course(past.code))
       @model.pasts.retain(it => it.code != past.code)
     }
     :code => {
       before = @standing()
-      @put_past(Past { ..past, code }, past.code)
+      @put_past(Past { ..past, code: fresh.code }, past.code)
       expect @standing() == before
     }
     :hours => @put_past(Past { ..past, earned: fresh.earned }, past.code)
@@ -177,42 +204,50 @@ fn History.change_past(edit self, change: Change) {
 }
 
 fn History.put_past(edit self, past: Past, replaced: Text?) {
-  course = PastCourse {
-    code: past.code,
-    title: "",
-    earned: course_hours(past.earned),
-    calendar: if past.is_quarter { :quarter } else { :semester },
-    // Past courses spell their topics in capitals, which has to make no difference.
-    topics: topics_from(past.topics.map(topic => topic.upper_ascii())),
-    is_accepted: past.is_accepted,
-  }
-
   var is_done = true
   seen = replaced.map(code => @past_course(code))
-  edits.put_past(edit @file, course, seen) catch _ { is_done = false }
+  edits.put_past(edit @file, past_course_of(past), seen) catch _ { is_done = false }
   expect is_done == @model.put_past(past, replaced)
 }
 
-fn History.change_local(edit self, change: Change) {
-  code = @pick(local_codes)
-  fresh = Local {
-    code,
-    hours: @pick(amounts),
-    topics: @some_of(subjects),
-    needs: @some_of(@model.locals.map(local => local.code)),
+// A paste does what adding each of its rows would, or nothing if any would be refused.
+fn History.paste_pasts(edit self, pasts: [Past]) {
+  var model = copy @model, is_allowed = true, is_done = true
+  for past in pasts { is_allowed = is_allowed and model.put_past(past, none) }
+  edits.add_past(edit @file, pasts.map(past_course_of)) catch _ { is_done = false }
+  expect is_done == is_allowed
+  if is_allowed { @model = model }
+}
+
+fn History.fresh_local(edit self) -> Local {
+  listed = @model.locals.map(local => local.code)
+  var needs = @some_of(listed)
+  for edit needed in needs {
+    // The rules leave open which of two saved spellings a third one means.
+    if listed.count(other => are_same(other, needed)) == 1 { needed = @respell(needed) }
   }
 
+  code = @pick(local_codes)
+  Local { code: @respell(code), hours: @pick(amounts), topics: @some_of(subjects), needs }
+}
+
+fn History.change_local(edit self, change: Change) {
+  fresh = @fresh_local()
   if change == :add or @model.locals.size < fewest_courses { return @put_local(fresh, none) }
 
   local = @pick(copy @model.locals)
   match change {
+    :paste => {
+      other = @fresh_local()
+      @paste_locals([fresh, other])
+    }
     :remove => {
       edits.remove_course(edit @file, @local_course(local.code))
       @model.remove_local(local.code)
     }
     :code => {
       before = @standing()
-      @put_local(Local { ..local, code }, local.code)
+      @put_local(Local { ..local, code: fresh.code }, local.code)
       expect @standing() == before
     }
     :hours => @put_local(Local { ..local, hours: fresh.hours }, local.code)
@@ -223,18 +258,18 @@ fn History.change_local(edit self, change: Change) {
 }
 
 fn History.put_local(edit self, local: Local, replaced: Text?) {
-  course = Course {
-    code: local.code,
-    title: "",
-    hours: course_hours(local.hours),
-    topics: topics_from(local.topics),
-    prerequisites: local.needs,
-  }
-
   var is_done = true
   seen = replaced.map(code => @local_course(code))
-  edits.put_course(edit @file, course, seen) catch _ { is_done = false }
+  edits.put_course(edit @file, course_of(local), seen) catch _ { is_done = false }
   expect is_done == @model.put_local(local, replaced)
+}
+
+fn History.paste_locals(edit self, locals: [Local]) {
+  var model = copy @model, is_allowed = true, is_done = true
+  for local in locals { is_allowed = is_allowed and model.put_local(local, none) }
+  edits.add_courses(edit @file, locals.map(course_of)) catch _ { is_done = false }
+  expect is_done == is_allowed
+  if is_allowed { @model = model }
 }
 
 fn History.compare(self) {
@@ -288,6 +323,28 @@ fn History.compare_queue(self, granted: [Text]) {
   last = entries[entries.size - leftovers.size..].map(entry => asked_of(entry.question))
   expect entries.count(entry => entry.question.course is none) == leftovers.size
   expect last.flat_map(asked => asked.draws).sorted() == leftovers.sorted()
+}
+
+fn past_course_of(past: Past) -> PastCourse {
+  PastCourse {
+    code: past.code,
+    title: "",
+    earned: course_hours(past.earned),
+    calendar: if past.is_quarter { :quarter } else { :semester },
+    // Past courses spell their topics in capitals, which has to make no difference.
+    topics: topics_from(past.topics.map(topic => topic.upper_ascii())),
+    is_accepted: past.is_accepted,
+  }
+}
+
+fn course_of(local: Local) -> Course {
+  Course {
+    code: local.code,
+    title: "",
+    hours: course_hours(local.hours),
+    topics: topics_from(local.topics),
+    prerequisites: local.needs,
+  }
 }
 
 fn course_hours(hundredths: Int) -> CourseHours {

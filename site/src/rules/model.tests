@@ -132,7 +132,7 @@ pub fn terms_to_finish(locals: [Local], granted: [Text]) -> Int? {
 
 // Returns false if the change is refused.
 pub fn Model.put_past(edit self, past: Past, replaced: Text?) -> Bool {
-  if past.code != replaced and @pasts.any(it => it.code == past.code) { return false }
+  if @pasts.any(it => is_repeat(past.code, replaced, it.code)) { return false }
   is_new_code = replaced is not none and past.code != replaced
   if is_new_code and @verdicts.any(given => given.asked.parts().has(past.code)) { return false }
   @pasts = @pasts.filter(it => it.code != replaced) + [past]
@@ -150,16 +150,17 @@ pub fn Model.put_past(edit self, past: Past, replaced: Text?) -> Bool {
 
 // Returns false if the change is refused.
 pub fn Model.put_local(edit self, local: Local, replaced: Text?) -> Bool {
-  if local.code != replaced and @locals.any(it => it.code == local.code) { return false }
+  if @locals.any(it => is_repeat(local.code, replaced, it.code)) { return false }
   old_code = replaced else local.code
   if local.code != old_code and @verdicts.any(given => given.asked.course == local.code) {
     return false
   }
 
-  locals = (@locals.filter(it => it.code != replaced) + [local]).map(it => Local {
-    ..it,
-    needs: it.needs.map(code => renamed(code, old_code, local.code)),
-  })
+  var locals = @locals.filter(it => it.code != replaced) + [local]
+  codes = locals.map(it => it.code)
+  for edit other in locals {
+    other.needs = other.needs.map(code => as_listed(renamed(code, old_code, local.code), codes))
+  }
 
   if terms_to_finish(locals, []) is none { return false }
 
@@ -175,6 +176,20 @@ pub fn Model.put_local(edit self, local: Local, replaced: Text?) -> Bool {
 pub fn Model.remove_local(edit self, code: Str) {
   @locals.retain(local => local.code != code)
   for edit local in @locals { local.needs.retain(other => other != code) }
+}
+
+pub fn are_same(one: Str, other: Str) -> Bool {
+  one.replace(" ", "").replace("-", "") == other.replace(" ", "").replace("-", "")
+}
+
+// A course may keep or respell its own code, even if it was saved beside another spelling of that.
+fn is_repeat(code: Str, replaced: Text?, listed: Str) -> Bool {
+  if listed == replaced { return false }
+  if replaced is some(own) and are_same(own, code) { listed == code } else { are_same(listed, code) }
+}
+
+pub fn as_listed(code: Text, codes: [Text]) -> Text {
+  if codes.has(code) { code } else { codes.first_where(it => are_same(it, code)) else code }
 }
 
 fn renamed(code: Str, old_code: Str, new_code: Str) -> Text {

@@ -8,6 +8,18 @@ pub type Code = Text
 // if there's nothing to read.
 pub fn tidy_code(typed: Str) -> Code { unicode.nfc(unicode.upper(legible(typed))) }
 
+// Two codes are the same if their keys are, which ignores spaces, hyphens and dashes. Verdicts and
+// prerequisites still name a course just as it's listed, since a student who was saved with two
+// spellings of one code has to keep them apart.
+pub fn code_key(code: Str) -> Text {
+  unicode.nfc(unicode.split_where(tidy_code(code), c => c == ' ' or is_dash(c)).join(""))
+}
+
+// Unicode's other dashes are the swung dash and the minus signs.
+fn is_dash(c: Char) -> Bool {
+  unicode.category(c) == :dash_punctuation or c is '⁓' | '⁻' | '₋' | '−'
+}
+
 // Removes the spaces round a text, and leaves just one between its words.
 pub fn tidy(typed: Str) -> Text { unicode.words(typed).join(" ") }
 

@@ -3,6 +3,8 @@ import ./sheets
 // Every space that Unicode has, apart from those that end a line.
 const spaces = " \t\u{a0}\u{1680}\u{2000}\u{2001}\u{2002}\u{2003}\u{2004}\u{2005}\u{2006}\u{2007}\u{2008}\u{2009}\u{200a}\u{202f}\u{205f}\u{3000}"
 
+const dashes = "-\u{2010}\u{2011}\u{2012}\u{2013}\u{2014}\u{2015}\u{2212}\u{fe63}\u{ff0d}"
+
 // A soft hyphen, and the joiners, direction marks and selectors, none of which is drawn.
 const unseen =
   "\u{ad}\u{34f}\u{200b}\u{200c}\u{200d}\u{200e}\u{200f}\u{202c}\u{2060}\u{fe0f}\u{feff}"
@@ -37,6 +39,16 @@ fn respell(plain: Str, quirks: [Quirk]) -> Text {
 
 test "however a code is written, it's the same code" (quirks: List<Quirk>) {
   expect tidy_code(respell("ÉC 2", quirks)) == "ÉC 2"
+}
+
+test "spaces, hyphens and dashes make no difference to a code, and all else does" (
+  quirks: List<Quirk>,
+  gaps: (u8, u8),
+) {
+  fillers = "{spaces}{dashes}"
+  key = code_key(respell("É{one_of(fillers, gaps.0)}C2{one_of(fillers, gaps.1)}1", quirks))
+  expect key == code_key("ÉC 21")
+  for other in ["EC 21", "ÉC 2", "ÉC 21L", "ÉC 2.1", "ÉC 12"] { expect key != code_key(other) }
 }
 
 test "however a topic is written, it's the same topic and no other" (quirks: List<Quirk>) {

@@ -51,6 +51,8 @@ pub fn Transcript.find(self, code: Str) -> read PastCourse? {
   @courses.first_where(course => course.code == code)
 }
 
+pub fn Transcript.codes(self) -> List<Code> { @courses.map(course => course.code) }
+
 pub fn Transcript.accepts(self, code: Str) -> Bool {
   claim every course in @courses { course.code != code or result == course.is_accepted }
   claim if result {
