@@ -4,7 +4,7 @@ import ./casefile { Casefile }
 import ./degree { Course, Flaw }
 import ./names { Code, code_key }
 import ./rulings { Draw, Ruling }
-import ./transcript { PastCourse, Transcript }
+import ./transcript { PastCourse, RepeatedCode, Transcript }
 
 // What a form was opened on has since been changed or removed, as by another tab.
 pub data Stale {}
@@ -22,8 +22,17 @@ pub fn add_past(edit file: Casefile, added: [PastCourse]) {
     file.transcript.courses == (old file).transcript.courses + added
   }
 
+  check_new_past(file, added.map(course => course.code))
   file.transcript = Transcript.of(copy file.transcript.courses + added)
 }
+
+// Fails unless past courses are free to take these codes.
+fn check_new_past(file: Casefile, codes: [Code]) {
+  if names.first_repeat(file.transcript.codes(), codes) is some(code) { fail RepeatedCode { code } }
+}
+
+// Another spelling of a course's own code isn't new.
+fn is_new_code(code: Code, own: Code?) -> Bool { code_key(code) != own.map(it => code_key(it)) }
 
 // Adds a past course, or puts it in the place of the one that's `replaced`, which has to be just as
 // the adviser saw it. If that corrects its code, the rulings follow.
@@ -54,6 +63,7 @@ pub fn put_past(edit file: Casefile, course: PastCourse, replaced: PastCourse?) 
     none => courses.push(course)
   }
 
+  if is_new_code(course.code, replaced?.code) { check_new_past(file, [course.code]) }
   transcript = Transcript.of(courses)
   if replaced is some(seen) and seen.code != course.code {
     if file.rulings.any(ruling => ruling.question.parts().has(course.code)) {
@@ -108,7 +118,19 @@ pub fn add_courses(edit file: Casefile, added: [Course]) {
     file.degree.courses.size == (old file).degree.courses.size + added.size
   }
 
-  file.degree = file.degree.with_courses(copy file.degree.courses + added)
+  check_new_courses(file, added.map(course => course.code))
+  file.degree = file.degree.with_courses(with_listed_prerequisites(copy file.degree.courses + added))
+}
+
+// Fails unless courses of the degree are free to take these codes.
+fn check_new_courses(file: Casefile, codes: [Code]) {
+  if names.first_repeat(file.degree.codes(), codes) is some(code) { fail Flaw.repeated(code) }
+}
+
+// Spells each prerequisite as its own course does.
+fn with_listed_prerequisites(courses: [Course]) -> List<Course> {
+  codes = courses.map(course => course.code)
+  courses.map(it => Course { ..it, prerequisites: names.all_as_listed(it.prerequisites, codes) })
 }
 
 // As `put_past`, for a course of the degree. The courses that need it follow a new code too.
@@ -134,6 +156,7 @@ pub fn put_course(edit file: Casefile, course: Course, replaced: Course?) {
     none => courses.push(course)
   }
 
+  if is_new_code(course.code, replaced?.code) { check_new_courses(file, [course.code]) }
   old_code = replaced?.code else course.code
   if course.code != replaced?.code and file.degree.find(course.code) is not none {
     fail Flaw.repeated(course.code)
@@ -148,7 +171,7 @@ pub fn put_course(edit file: Casefile, course: Course, replaced: Course?) {
       other.prerequisites.map(code => if code == old_code { course.code } else { code })
   }
 
-  file.degree = file.degree.with_courses(courses)
+  file.degree = file.degree.with_courses(with_listed_prerequisites(courses))
   for edit ruling in file.rulings {
     if ruling.question.course == old_code { ruling.question.course = course.code }
   }

@@ -185,7 +185,11 @@ pub fn are_same(one: Str, other: Str) -> Bool {
 // A course may keep or respell its own code, even if it was saved beside another spelling of that.
 fn is_repeat(code: Str, replaced: Text?, listed: Str) -> Bool {
   if listed == replaced { return false }
-  if replaced is some(own) and are_same(own, code) { listed == code } else { are_same(listed, code) }
+  if replaced is some(own) and are_same(own, code) {
+    listed == code
+  } else {
+    are_same(listed, code)
+  }
 }
 
 pub fn as_listed(code: Text, codes: [Text]) -> Text {

@@ -20,6 +20,39 @@ fn is_dash(c: Char) -> Bool {
   unicode.category(c) == :dash_punctuation or c is '⁓' | '⁻' | '₋' | '−'
 }
 
+// The first code that adding these would repeat, as it's spelled the first time.
+pub fn first_repeat(listed: [Code], added: [Code]) -> Code? {
+  codes = listed + added
+  keys = codes.map(code => code_key(code))
+  for at in listed.size..codes.size {
+    if keys[..at].find(keys[at]) is some(earlier) { return codes[earlier] }
+  }
+
+  none
+}
+
+// Spells a code as it's listed, if it is. Where two spellings are listed, each stands for itself.
+pub fn as_listed(typed: Code, listed: [Code]) -> Code {
+  if listed.has(typed) { return typed }
+  (code, key) = (tidy_code(typed), code_key(typed))
+  if listed.has(code) {
+    code
+  } else {
+    listed.first_where(other => code_key(other) == key) else code
+  }
+}
+
+// Spells each code as it's listed, and leaves out blanks and repeats.
+pub fn all_as_listed(codes: [Code], listed: [Code]) -> List<Code> {
+  var found = List<Code>()
+  for typed in codes {
+    code = as_listed(typed, listed)
+    if not code.is_empty() and not found.has(code) { found.push(code) }
+  }
+
+  found
+}
+
 // Removes the spaces round a text, and leaves just one between its words.
 pub fn tidy(typed: Str) -> Text { unicode.words(typed).join(" ") }
 

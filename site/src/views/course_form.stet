@@ -88,12 +88,13 @@ pub view CourseForm(original: Course?, on.close) {
 
 view PrerequisitesField(edit codes: List<Code>, own_code: Code?) {
   var search = ""
+  live listed = desk.file.degree.codes()
   live options = desk.file.degree.courses
     .filter(course => course.code != own_code)
     .map(course => Option { value: course.code, label: "{course.code} {course.title}" })
 
   // Enter picks the first of these, so a whole code offers no course but its own.
-  live offered = if desk.file.degree.find(names.tidy_code(@search)) is some(typed) {
+  live offered = if desk.file.degree.find(names.as_listed(@search, @listed)) is some(typed) {
     @options.filter(option => option.value == typed.code)
   } else {
     @options.filter(option => text_search.contains(option.label, @search))
@@ -108,17 +109,7 @@ view PrerequisitesField(edit codes: List<Code>, own_code: Code?) {
       chosen={@codes.map(code => Option { value: code, label: code })}
       options={@offered}
       on.search={@search = value}
-      on.change={@codes = codes_of(value)}
+      on.change={@codes = names.all_as_listed(value.map(option => option.value), @listed)}
     />
   </div>
-}
-
-fn codes_of(chosen: [Option]) -> List<Code> {
-  var codes = List<Code>()
-  for option in chosen {
-    code = desk.file.degree.find(option.value)?.code else names.tidy_code(option.value)
-    if not code.is_empty() and not codes.has(code) { codes.push(code) }
-  }
-
-  codes
 }
