@@ -1,4 +1,25 @@
-import test_tabs { BrowserTab, css, wait }
+import test_tabs { BrowserTab, css, open_tab, wait }
+
+// A file that the first version of the page saved. It's the sample, with ENGL 101 granted from
+// WR 121, and WR121 added and given general credit.
+pub const old_student: Str = embed "version_1_student.json"
+
+pub type Source = file | browser
+
+// Opens a saved student, and shows Decide.
+pub fn open_saved(student: Str, source: Source) -> BrowserTab {
+  tab = open_tab("/")
+  match source {
+    :file => open_file(tab, student)
+    :browser => {
+      folders = `{"folders":[{"id":1,"file":` + student + `}],"next_id":2,"last_opened":1}`
+      tab.store(:local, "students", folders)
+      tab.reload()
+    }
+  }
+
+  tab
+}
 
 // Gives a verdict on the question that's showing, and waits until the page will take another.
 pub fn answer(tab: BrowserTab, verdict: Str) {
@@ -21,6 +42,13 @@ pub fn question(tab: BrowserTab) -> Text { tab.texts(css(".question h2")).join("
 pub fn pick(tab: BrowserTab, item: Str) {
   tab.click("Students")
   tab.click(item)
+}
+
+pub fn open_file(tab: BrowserTab, bytes: [u8]) {
+  pick(tab, "New student…")
+  tab.add_file("saved.json", "application/json", bytes)
+  tab.type(css("input[type=file]"), "saved.json")
+  wait(1s)
 }
 
 pub fn paste_courses(tab: BrowserTab, rows: Str) {

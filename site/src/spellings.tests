@@ -1,6 +1,8 @@
 // Codes that differ only in spaces, hyphens or dashes are the same code.
 import test_tabs { BrowserTab, css, open_tab }
-import ./helpers { add_course, correct, decide, figures, paste_courses }
+import ./helpers {
+  Source, add_course, correct, decide, figures, old_student, open_saved, paste_courses, remove,
+}
 
 with test_tabs
 
@@ -71,4 +73,56 @@ test "a typed prerequisite finds its course, and is listed once" {
 
   tab.press_in("Title", "enter")
   expect prerequisites_of(tab, "ENGL 302") == ["ENGL 101, DS 491"]
+}
+
+// The codes that are warned of, which Decide and the statement have to agree on. It ends on Decide.
+fn warnings(tab: BrowserTab) -> List<Text> {
+  tab.click("Statement")
+  shown = tab.texts(css(".sheet .repeat"))
+  tab.click("Decide")
+  expect tab.texts(css(".repeat")) == shown
+  shown.map(text => copy text.cut_text(" may be one course").0)
+}
+
+test "a student saved with both spellings opens as before, with a warning until one goes" {
+  tab = open_saved(old_student, each(Source.all))
+  expect warnings(tab) == ["WR 121 and WR121 on the transcript"]
+  expect figures(tab) == ["8", "5.66 of 37.98", "114.34 of 120"]
+  tab.click("Transcript")
+  remove(tab, "WR121")
+  expect warnings(tab).is_empty() and figures(tab)[1] == "3 of 35.32"
+  expect tab.is_visible("Reopen: Granted ENGL 101 from WR 121")
+}
+
+test "that student can still be edited, but can't gain a third spelling" {
+  tab = open_saved(old_student, :browser)
+  tab.click("Transcript")
+  correct(tab, "WR 121", "Grade", "B")
+  correct(tab, "WR121", "Code", "WR-121")
+  paste_courses(tab, "code,title,hours,calendar\nBI 211,Cells,1,semester")
+  add_course(tab, "W R121", "Writing", "Hours earned", "4")
+  expect tab.is_visible("WR 121 is already on the transcript.")
+  tab.click("Cancel")
+  expect warnings(tab) == ["WR 121 and WR-121 on the transcript"]
+
+  tab.click("Transcript")
+  correct(tab, "WR-121", "Code", "WR 122")
+  expect warnings(tab).is_empty() and figures(tab)[1] == "5.66 of 38.98"
+}
+
+test "two spellings in a saved degree are warned of too" {
+  tab = open_saved(old_student.replace("PHIL 215", "MATH141"), :browser)
+  expect warnings(tab)[1..] == ["MATH 141 and MATH141 in the degree"]
+  tab.click("Degree")
+  correct(tab, "MATH 141", "Title", "Calculus")
+  correct(tab, "MATH141", "Code", "PHIL 215")
+  expect prerequisites_of(tab, "MATH 142") == ["MATH 141"]
+  expect warnings(tab) == ["WR 121 and WR121 on the transcript"]
+}
+
+test "the warning is printed with the statement" {
+  tab = open_saved(old_student, :browser)
+  tab.click("Statement")
+  tab.set_printing(true)
+  expect tab.is_visible(css(".repeat")) and not tab.is_visible("Print")
 }

@@ -31,6 +31,13 @@ pub fn first_repeat(listed: [Code], added: [Code]) -> Code? {
   none
 }
 
+// The spellings of each code that's listed more than once.
+pub fn repeats(listed: [Code]) -> List<List<Code>> {
+  var spellings = Map<Text, List<Code>>()
+  for code in listed { spellings.get_or_insert(code_key(code), []).push(code) }
+  spellings.values().filter(codes => codes.size > 1)
+}
+
 // Spells a code as it's listed, if it is. Where two spellings are listed, each stands for itself.
 pub fn as_listed(typed: Code, listed: [Code]) -> Code {
   if listed.has(typed) { return typed }
@@ -102,6 +109,7 @@ pub fn list_topics(topics: [Topic]) -> Text {
 }
 
 expect tidy_code("  math   141 ") == "MATH 141"
+expect repeats(["A 1", "B 1", "A1", "C 1", "B-1", "A-1"]) == [["A 1", "A1", "A-1"], ["B 1", "B-1"]]
 expect Topic("chain  RULE").is_among([Topic("Limits"), Topic(" Chain\u{a0}rule")])
 expect not Topic("Chain").is_among([Topic("Chain rule")])
 expect list_topics(topics_from(["Limits", " ", "limits", "Series"])) == "Limits, Series"

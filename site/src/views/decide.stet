@@ -9,6 +9,7 @@ import ./chain_map { ChainMap }
 import ./progress { Progress }
 import ./question_card { QuestionCard }
 import ./queue_list { QueueList }
+import ./repeat_warnings { RepeatWarnings }
 import ./verdict_log { VerdictLog }
 
 pub view Decide() {
@@ -25,6 +26,7 @@ pub view Decide() {
       </div>
       <Figures/>
     </header>
+    <RepeatWarnings/>
     if desk.file.degree.courses.is_empty() {
       <Missing what="The degree has no courses yet">
         <a class="button primary" href="/?screen=degree">"Add required courses"</a>

@@ -5,6 +5,7 @@ import ../rules/chains
 import ../rules/hours
 import ../rules/requirements
 import ../words
+import ./repeat_warnings { RepeatWarnings }
 import ./statement_tables { AccountTable, CreditTable }
 
 pub view Statement() {
@@ -19,6 +20,7 @@ pub view Statement() {
     </div>
     <article class="panel sheet">
       <Letterhead/>
+      <RepeatWarnings/>
       <Totals/>
       <section>
         <h2>"Credit awarded"</h2>

@@ -1,5 +1,5 @@
 import test_tabs { BrowserTab, css, open_tab, role, wait }
-import ../helpers { answer, figures, paste_courses, pick, question }
+import ../helpers { answer, figures, open_file, paste_courses, pick, question }
 
 with test_tabs
 
@@ -7,13 +7,6 @@ fn start_student(tab: BrowserTab, name: Str) {
   pick(tab, "New student…")
   tab.type("Name", name)
   tab.click("Start")
-}
-
-fn open_file(tab: BrowserTab, bytes: [u8]) {
-  pick(tab, "New student…")
-  tab.add_file("saved.json", "application/json", bytes)
-  tab.type(css("input[type=file]"), "saved.json")
-  wait(1s)
 }
 
 test "a new student gets the degree and none of the verdicts, and Undo stays with its student" {
