@@ -42,7 +42,7 @@ The rest is only tested: all that the page shows and says, the other effects of 
 
 - Every topic of a local course is required. Topics match by their wording, ignoring case, the width and number of spaces, and characters that aren't drawn. The page knows no synonyms.
 - Codes match in the same way, and those that differ only in spaces, hyphens or dashes are the same code: on the transcript, in the degree and among prerequisites. So "CS 1-01" and "CS 10-1" can't be two courses. A code is shown with the spaces and hyphens that its course was given, and can be corrected to another spelling of itself.
-  - A student who was saved with two spellings keeps both courses, each with its own verdicts, and can still be edited. Decide and the statement warn that they may be one course, until one is removed or given another code.
+  - A student who was saved with two spellings keeps both courses, each with its own verdicts, and can still be edited. Decide and the statement warn that they may be one course, until one is removed or given another code. If one is removed from the degree, the courses that needed it need the other, unless that makes a loop.
 - A match is proposed if it has half the topics and three quarters of the hours. Each part has to bring at least one of those topics and some hours, and a pair is proposed only if each part needs the other. Each local course shows its best match, and the next best after that one is turned down.
 - A match spends only the hours that it needs, so one past course can help with two local ones. Hours that no match in the queue draws on are asked about last.
 - General credit fills electives. Refusing a match leaves its hours free, and refusing leftover hours writes them off.

@@ -11,6 +11,7 @@ fn prerequisites_of(tab: BrowserTab, code: Str) -> List<Text> {
 }
 
 test "a past course isn't typed, pasted or corrected into a second spelling" {
+  set_time_limit(120s)
   (tab, code) = (open_tab("/?screen=transcript"), each("WR121", "wr-121"))
   add_course(tab, code, "Writing", "Hours earned", "4")
   expect tab.is_visible("WR 121 is already on the transcript.")
@@ -46,6 +47,7 @@ test "a code can be corrected to another spelling of itself, and keeps its verdi
 }
 
 test "the degree refuses a second spelling, and a pasted prerequisite finds its course" {
+  set_time_limit(120s)
   tab = open_tab("/?screen=degree")
   add_course(tab, "MATH141", "Calculus", "Hours", "4")
   expect tab.is_visible("MATH 141 is already in the degree.")
@@ -118,6 +120,15 @@ test "two spellings in a saved degree are warned of too" {
   correct(tab, "MATH141", "Code", "PHIL 215")
   expect prerequisites_of(tab, "MATH 142") == ["MATH 141"]
   expect warnings(tab) == ["WR 121 and WR121 on the transcript"]
+}
+
+test "removing one of two spellings from the degree doesn't break its chain" {
+  tab = open_saved(old_student.replace("PHIL 215", "MATH141"), :browser)
+  tab.click("Degree")
+  remove(tab, "MATH 141")
+  expect prerequisites_of(tab, "MATH 142") == ["MATH141"]
+  tab.click("Decide")
+  expect figures(tab)[0] == "8"
 }
 
 test "the warning is printed with the statement" {

@@ -1,7 +1,7 @@
 // Changes to a student's past courses and to their degree. None of them has to look after the
 // rulings' rules, since the ledger checks those afresh.
 import ./casefile { Casefile }
-import ./degree { Course, Flaw }
+import ./degree { Course, Degree, Flaw }
 import ./names { Code, code_key }
 import ./rulings { Draw, Ruling }
 import ./transcript { PastCourse, RepeatedCode, Transcript }
@@ -181,18 +181,32 @@ pub fn put_course(edit file: Casefile, course: Course, replaced: Course?) {
   }
 }
 
-// The courses that needed this one no longer do.
+// The courses that needed this one no longer do, unless it's also listed in another spelling.
 pub fn remove_course(edit file: Casefile, seen: Course) {
   claim succeeds == (old file).degree.courses.has(seen)
   claim identical(file, Casefile { ..old file, degree: file.degree })
 
   if not file.degree.courses.has(seen) { fail Stale {} }
+  followers = file.degree.courses.filter(course => course.prerequisites.has(seen.code))
   var courses = file.degree.courses.filter(course => course.code != seen.code)
   for edit course in courses { course.prerequisites.retain(other => other != seen.code) }
 
   file.degree = file.degree.with_courses(courses) catch _ {
     panic("removing a course can't make a loop")
   }
+
+  twin = names.first_repeat(file.degree.codes(), [seen.code]) else return
+  for course in followers { add_prerequisite(edit file.degree, course.code, twin) }
+}
+
+// Does nothing if that would make a loop.
+fn add_prerequisite(edit degree: Degree, code: Code, needed: Code) {
+  var courses = copy degree.courses
+  for edit course in courses {
+    if course.code == code { course.prerequisites.push(needed) }
+  }
+
+  degree = degree.with_courses(with_listed_prerequisites(courses)) catch _ { return }
 }
 
 // Whether no course is listed twice, however it's spelled, beyond any repeats that it was saved with.

@@ -175,7 +175,14 @@ pub fn Model.put_local(edit self, local: Local, replaced: Text?) -> Bool {
 
 pub fn Model.remove_local(edit self, code: Str) {
   @locals.retain(local => local.code != code)
+  followers = @locals.map(local => local.needs.has(code))
   for edit local in @locals { local.needs.retain(other => other != code) }
+  twin = copy (@locals.first_where(local => are_same(local.code, code)) else return).code
+  for at, did_follow in followers {
+    if not did_follow { continue }
+    @locals[at].needs.push(twin)
+    if terms_to_finish(@locals, []) is none { _ = @locals[at].needs.pop() }
+  }
 }
 
 pub fn are_same(one: Str, other: Str) -> Bool {
