@@ -22,6 +22,9 @@ pub fn add_past(edit file: Casefile, added: [PastCourse]) {
     file.transcript.courses == (old file).transcript.courses + added
   }
 
+  // A new course starts with no verdicts.
+  claim if succeeds { every course in added { no_verdict_draws_on(course.code, file.rulings) } }
+
   check_new_past(file, added.map(course => course.code))
   file.transcript = Transcript.of(copy file.transcript.courses + added)
 }
@@ -49,7 +52,8 @@ pub fn put_past(edit file: Casefile, course: PastCourse, replaced: PastCourse?) 
 
   claim are_kept(old file.rulings, file.rulings)
 
-  // A corrected course has just the verdicts that it had.
+  // A new course has no verdicts, and a corrected one has just those that it had.
+  claim if succeeds and replaced is none { no_verdict_draws_on(course.code, file.rulings) }
   claim if succeeds and replaced is some(seen) {
     every at in 0..file.rulings.size {
       file.rulings[at].question.draws.map(draw => draw.from == course.code)
@@ -118,6 +122,9 @@ pub fn add_courses(edit file: Casefile, added: [Course]) {
     file.degree.courses.size == (old file).degree.courses.size + added.size
   }
 
+  // A new course starts with no verdicts.
+  claim if succeeds { every course in added { no_verdict_is_for(course.code, file.rulings) } }
+
   check_new_courses(file, added.map(course => course.code))
   file.degree = file.degree.with_courses(with_listed_prerequisites(copy file.degree.courses + added))
 }
@@ -143,6 +150,7 @@ pub fn put_course(edit file: Casefile, course: Course, replaced: Course?) {
       and (old file).degree.courses.has(seen)
   }
 
+  claim if succeeds and replaced is none { no_verdict_is_for(course.code, file.rulings) }
   claim if succeeds and replaced is some(seen) {
     every at in 0..file.rulings.size {
       (file.rulings[at].question.course == course.code)
@@ -216,6 +224,18 @@ spec fn adds_no_repeat(before: [Code], after: [Code]) -> Bool {
 
 spec fn times_listed(code: Code, codes: [Code]) -> Int {
   codes.count(other => code_key(other) == code_key(code))
+}
+
+spec fn no_verdict_draws_on(code: Code, rulings: [Ruling]) -> Bool {
+  every ruling in rulings {
+    every draw in ruling.question.draws { code_key(draw.from) != code_key(code) }
+  }
+}
+
+spec fn no_verdict_is_for(code: Code, rulings: [Ruling]) -> Bool {
+  every ruling in rulings {
+    if ruling.question.course is some(named) { code_key(named) != code_key(code) }
+  }
 }
 
 // Whether each ruling still has its place, its verdict and its note, and is still the record of the

@@ -120,8 +120,13 @@ fn History.take(edit self, step: Step) {
       @file.hand_matches.push(HandMatch { course, first, second })
       @model.by_hand.push((course, if first == other { [first] } else { [first, other] }))
     }
-    :change_past => @change_past(@pick(Change.all))
-    :change_local => @change_local(@pick(Change.all))
+    :change_past | :change_local => {
+      (change, before) = (@pick(Change.all), @file.ledger())
+      if step == :change_past { @change_past(change) } else { @change_local(change) }
+
+      // A new course brings no verdict into force, whatever the model says.
+      if change is :add | :paste { expect @file.ledger().in_force == before.in_force }
+    }
   }
 }
 
