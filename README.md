@@ -53,7 +53,7 @@ The rest is only tested: all that the page shows and says, the other effects of 
   - If its own question is answered again, it's dropped, and the page says so.
   - A new verdict builds on all those that are in force then, so from then on they too come before any that was lapsed.
 - A note is kept in the browser as it's typed, and goes back to its question if its verdict is reopened. Until it has a verdict, Undo leaves it alone, and it isn't in the student's saved file.
-- A verdict names its courses by their codes. It follows a corrected code, and one on a removed course applies to a course that's later added with that code. A course that's already listed can't take that code until those verdicts are discarded.
+- A verdict names its courses by their codes. It follows a corrected code. While a removed course's verdicts still name its code, no course can be added or corrected to any spelling of it, whether typed or pasted. Undoing the removal restores the course and its verdicts.
 - In a paste, semicolons and line breaks separate the items of a list, and a comma is part of its item. With tabs between the cells, a quote mark is an ordinary character unless its cell begins with one.
   - The page names every unknown heading that has a filled cell, and the adviser goes on without those columns or returns to her text. Nothing is added until she chooses, and she's asked afresh each time.
   - The whole paste is refused if a required heading is missing, if a cell has no heading, or if a row with commas between its cells has too few of them.

@@ -32,6 +32,10 @@ pub fn add_past(edit file: Casefile, added: [PastCourse]) {
 // Fails unless past courses are free to take these codes.
 fn check_new_past(file: Casefile, codes: [Code]) {
   if names.first_repeat(file.transcript.codes(), codes) is some(code) { fail RepeatedCode { code } }
+
+  for ruling in file.rulings {
+    if names.first_among(ruling.question.parts(), codes) is some(code) { fail HasVerdicts { code } }
+  }
 }
 
 // Another spelling of a course's own code isn't new.
@@ -132,6 +136,9 @@ pub fn add_courses(edit file: Casefile, added: [Course]) {
 // Fails unless courses of the degree are free to take these codes.
 fn check_new_courses(file: Casefile, codes: [Code]) {
   if names.first_repeat(file.degree.codes(), codes) is some(code) { fail Flaw.repeated(code) }
+
+  named = file.rulings.filter_map(ruling => ruling.question.course)
+  if names.first_among(named, codes) is some(code) { fail HasVerdicts { code } }
 }
 
 // Spells each prerequisite as its own course does.

@@ -133,8 +133,8 @@ pub fn terms_to_finish(locals: [Local], granted: [Text]) -> Int? {
 // Returns false if the change is refused.
 pub fn Model.put_past(edit self, past: Past, replaced: Text?) -> Bool {
   if @pasts.any(it => is_repeat(past.code, replaced, it.code)) { return false }
-  is_new_code = replaced is not none and past.code != replaced
-  if is_new_code and @verdicts.any(given => given.asked.parts().has(past.code)) { return false }
+  named = @verdicts.flat_map(given => given.asked.parts())
+  if named.any(code => is_repeat(past.code, replaced, code)) { return false }
   @pasts = @pasts.filter(it => it.code != replaced) + [past]
   old_code = replaced else return true
   for edit given in @verdicts {
@@ -151,11 +151,10 @@ pub fn Model.put_past(edit self, past: Past, replaced: Text?) -> Bool {
 // Returns false if the change is refused.
 pub fn Model.put_local(edit self, local: Local, replaced: Text?) -> Bool {
   if @locals.any(it => is_repeat(local.code, replaced, it.code)) { return false }
-  old_code = replaced else local.code
-  if local.code != old_code and @verdicts.any(given => given.asked.course == local.code) {
-    return false
-  }
+  named = @verdicts.filter_map(given => given.asked.course)
+  if named.any(code => is_repeat(local.code, replaced, code)) { return false }
 
+  old_code = replaced else local.code
   var locals = @locals.filter(it => it.code != replaced) + [local]
   codes = locals.map(it => it.code)
   for edit other in locals {

@@ -31,6 +31,12 @@ pub fn first_repeat(listed: [Code], added: [Code]) -> Code? {
   none
 }
 
+// The first of these codes that's also among the others, in any spelling.
+pub fn first_among(codes: [Code], others: [Code]) -> Code? {
+  keys = others.map(other => code_key(other))
+  codes.first_where(code => keys.has(code_key(code)))
+}
+
 // The spellings of each code that's listed more than once.
 pub fn repeats(listed: [Code]) -> List<List<Code>> {
   var spellings = Map<Text, List<Code>>()

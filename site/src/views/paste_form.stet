@@ -2,7 +2,7 @@
 import widgets/toasts
 import ../desk
 import ../rules/degree { Flaw }
-import ../rules/edits
+import ../rules/edits { HasVerdicts }
 import ../rules/sheets { Unreadable }
 import ../rules/transcript { RepeatedCode }
 import ../words
@@ -23,6 +23,7 @@ pub view PasteForm(target: Target, on.close) {
         Unreadable(unreadable) => unreadable.message
         RepeatedCode(repeated) => "{repeated.code} would be on the transcript twice."
         Flaw(flaw) => words.flaw(flaw)
+        HasVerdicts(taken) => words.has_verdicts(taken.code)
       }
 
       return
