@@ -246,11 +246,12 @@ spec fn no_verdict_is_for(code: Code, rulings: [Ruling]) -> Bool {
 }
 
 // Whether each ruling still has its place, its verdict and its note, and is still the record of the
-// gaps that the adviser saw and the hours that she gave.
+// gaps and hours that the adviser saw, and the hours that she gave.
 spec fn are_kept(before: [Ruling], after: [Ruling]) -> Bool {
   after.size == before.size and every at in 0..before.size {
     after[at].verdict == before[at].verdict
       and after[at].note == before[at].note
+      and after[at].question.course_hours == before[at].question.course_hours
       and after[at].question.gaps == before[at].question.gaps
       and after[at].question.draws.map(draw => draw.hours)
         == before[at].question.draws.map(draw => draw.hours)

@@ -317,6 +317,7 @@ fn History.compare_queue(self, granted: [Text]) {
     expect found.size == min(best.size, 1)
     entry = found.first() else continue
     asked = asked_of(entry.question)
+    expect asked.course_hours == local.hours
     expect best.has(Match { parts: asked.parts(), hours: asked.hours(), gaps: asked.gaps })
     expect terms_to_finish(@model.locals, granted + [local.code]) == @terms() - entry.terms_saved
     matched += asked.parts()
@@ -359,6 +360,7 @@ fn course_hours(hundredths: Int) -> CourseHours {
 fn asked_of(question: Question) -> Asked {
   Asked {
     course: question.course,
+    course_hours: question.course_hours.units,
     draws: question.draws.map(draw => (draw.from, draw.hours.units)),
     gaps: question.gaps.map(topic => topic.name),
   }

@@ -32,6 +32,8 @@ pub type Ledger {
   claim every ruling in @in_force { are_accepted(ruling.question, @transcript) }
   // Every required topic that the parts lack was in the question that the adviser answered.
   claim every ruling in @in_force { is_fair(ruling.question, @transcript, @degree) }
+  // No course is granted that has more hours than the adviser saw.
+  claim every ruling in @in_force { grants_no_more_than_seen(ruling, @degree) }
   // No course is granted twice.
   claim every course in @degree.courses {
     @in_force.count(ruling => ruling.grants(course.code)) <= 1
@@ -77,6 +79,12 @@ pub spec fn is_fair(question: Question, transcript: Transcript, degree: Degree) 
     course.code == code and question.hours() <= course.hours and every topic in course.topics {
       transcript.teaches(question.parts(), topic) or topic.is_among(question.gaps)
     }
+  }
+}
+
+spec fn grants_no_more_than_seen(ruling: Ruling, degree: Degree) -> Bool {
+  every course in degree.courses {
+    if ruling.grants(course.code) { course.hours <= ruling.question.course_hours }
   }
 }
 

@@ -204,7 +204,7 @@ fn share(wanted: Hours, lead_has: Hours, other_has: Hours) -> (Hours, Hours) {
 
 fn ask(ledger: Ledger, course: Course, take draws: List<Draw>) -> Question {
   gaps = missing_topics(course, draws.map(draw => draw.from), ledger.transcript)
-  Question { course: course.code, draws, gaps }
+  Question { course: course.code, course_hours: course.hours, draws, gaps }
 }
 
 pub fn available(ledger: Ledger, past: PastCourse) -> Hours {
@@ -219,6 +219,7 @@ fn shared_topics(past: PastCourse, course: Course) -> Int {
 // are there to be had.
 pub spec fn is_offer(ledger: Ledger, course: Course, question: Question) -> Bool {
   question.course == course.code
+    and question.course_hours == course.hours
     and question.hours() <= course.hours
     and can_be_paid(ledger, question)
     and question.gaps == missing_topics(course, question.parts(), ledger.transcript)

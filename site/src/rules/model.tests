@@ -4,7 +4,7 @@ import ./rulings { Verdict }
 
 pub data Past { code: Text, earned: Int, is_quarter: Bool, topics: List<Text>, is_accepted: Bool }
 pub data Local { code: Text, hours: Int, topics: List<Text>, needs: List<Text> }
-pub data Asked { course: Text?, draws: List<(Text, Int)>, gaps: List<Text> }
+pub data Asked { course: Text?, course_hours: Int, draws: List<(Text, Int)>, gaps: List<Text> }
 pub data Given { asked: Asked, verdict: Verdict, note: Text }
 
 // A match, without how its hours are shared between its parts, which the rules leave open.
@@ -45,7 +45,12 @@ fn Model.allows(self, verdicts: [Given]) -> Bool {
   granted = granted_by(verdicts)
   granted.size == Set.of(granted).size
     and @pasts.all(past => verdicts.sum(given => given.takes(past.code)) <= past.worth())
-    and verdicts.all(given => @is_sound(given.asked))
+    and verdicts.all(given => @is_sound(given.asked) and not @is_outgrown(given))
+}
+
+fn Model.is_outgrown(self, given: Given) -> Bool {
+  given.verdict == :grant
+    and @locals.any(it => it.code == given.asked.course and it.hours > given.asked.course_hours)
 }
 
 fn Model.is_sound(self, asked: Asked) -> Bool {

@@ -11,6 +11,8 @@ pub data Draw { from: Code, hours: CourseHours }
 pub data Question {
   // The local course that's proposed. It's none for leftover hours, which match nothing.
   course: Code?,
+  // The hours that the local course had when this was asked. It's 0 if there's no such course.
+  course_hours: Hours = 0,
   // The hours that it would spend, with a draw for each part of the match.
   draws: List<Draw>,
   // The course's topics that none of the parts has.
@@ -19,7 +21,7 @@ pub data Question {
 
 pub type Verdict = grant | general | refuse
 
-// A ruling keeps its question as it was put, so it's on record which gaps the adviser saw.
+// A ruling keeps its question as it was put, so it's on record which gaps and hours the adviser saw.
 pub data Ruling { question: Question, verdict: Verdict, note: Text = "" }
   where verdict != :grant or question.course is not none, "only a course can be granted"
 
