@@ -47,6 +47,8 @@ The rest is only tested: all that the page shows and says, the other effects of 
 - A match spends only the hours that it needs, so one past course can help with two local ones. Hours that no match in the queue draws on are asked about last.
 - General credit fills electives. Refusing a match leaves its hours free, and refusing leftover hours writes them off.
 - A grant that's short of hours meets the requirement, but credits only the hours that there are. The difference is added to the electives.
+- A grant lapses while its course has more hours than when it was granted. Raised hours don't affect general credit or refusals.
+  - A grant that was saved before the page recorded those hours is taken as given for the hours that its course was saved with. If it had lapsed because its course was lowered, it's taken as given for the hours that it drew, so that it can still come back.
 - A granted course counts as done even if its prerequisite isn't. That prerequisite is still required, but no longer holds up what follows.
 - If a change would make a verdict break a rule, the verdict lapses and the page says why. It holds again once that's put right, unless a later verdict has taken its place.
   - If its course or its hours have gone to another verdict, it stays in the log with its note, and comes back if they're freed. So reopening a verdict may bring back an older one, and the page says so.

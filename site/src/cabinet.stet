@@ -8,7 +8,7 @@ import ./sample
 pub data Folder { key id: Int, file: Casefile }
 
 data Saved { folders: List<Folder>, next_id: Int, last_opened: Int } where folders.size >= 1
-Saved is Json
+Saved is Json { is_saved = true }
 
 var history = undo.History<Casefile>.new(max_steps: 200)
 

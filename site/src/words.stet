@@ -61,6 +61,7 @@ pub fn objection(reason: Objection) -> Text {
     :not_in_degree(course) => "{course} is no longer in the degree"
     :already_granted(course) => "{course} has been granted another way"
     :too_many_hours(course) => "{course} now has fewer hours"
+    :hours_raised(course) => "{course} has more hours than when it was granted"
     :unseen_gap(topic) => "“{topic.name}” is a gap that wasn't shown"
   }
 }

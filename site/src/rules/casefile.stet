@@ -19,7 +19,40 @@ pub data Casefile {
   hand_matches: List<HandMatch> = [],
 }
 
-pub Casefile is Json
+pub Casefile is Json {
+  is_saved = true
+  version = 2
+
+  // An old verdict is taken as given for the hours that its course was saved with. If it drew more
+  // than those, the course has been lowered since, and had at least as many as it drew.
+  fn upgrade(take old: CasefileV1) -> Casefile {
+    for edit ruling in old.rulings {
+      course = old.degree.find(ruling.question.course else continue) else continue
+      ruling.question.course_hours = max(course.hours, ruling.question.hours())
+    }
+
+    Casefile {
+      student: old.student,
+      school: old.school,
+      transcript: old.transcript,
+      degree: old.degree,
+      rulings: old.rulings,
+      hand_matches: old.hand_matches,
+    }
+  }
+}
+
+// A student as they were saved before a question recorded its course's hours.
+data CasefileV1 {
+  student: Text,
+  school: Text,
+  transcript: Transcript,
+  degree: Degree,
+  rulings: List<Ruling> = [],
+  hand_matches: List<HandMatch> = [],
+}
+
+pub CasefileV1 is Json
 
 // The question was answered or changed after it was shown, as by another tab.
 pub data OutOfDate {}

@@ -14,6 +14,7 @@ pub type Objection =
   | not_in_degree(course: Code)
   | already_granted(course: Code)
   | too_many_hours(course: Code)
+  | hours_raised(course: Code)
   | unseen_gap(topic: Topic)
 
 pub data Lapse { ruling: Ruling, objection: Objection }
@@ -52,6 +53,7 @@ pub spec fn could_join(
 ) -> Bool {
   are_accepted(ruling.question, transcript)
     and is_fair(ruling.question, transcript, degree)
+    and grants_no_more_than_seen(ruling, degree)
     and (every past in transcript.courses {
       ruling.spent_from(past.code) + others.sum(other => other.spent_from(past.code))
         <= past.converted()
@@ -131,6 +133,7 @@ fn Ledger.objection_to(self, ruling: Ruling) -> Objection? {
   course = @degree.find(code) else return :not_in_degree(code)
   if ruling.grants(code) and @is_granted(code) { return :already_granted(code) }
   if question.hours() > course.hours { return :too_many_hours(code) }
+  if ruling.grants(code) and course.hours > question.course_hours { return :hours_raised(code) }
   for topic in missing_topics(course, question.parts(), @transcript) {
     if not topic.is_among(question.gaps) { return :unseen_gap(topic) }
   }

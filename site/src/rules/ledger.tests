@@ -11,7 +11,13 @@ pub fn local(code: Str, hours: CourseHours, topics: [Text], after: List<Code> = 
 }
 
 fn ruling(verdict: Verdict, course: Code?, draws: [(Code, CourseHours)]) -> Ruling {
-  question = Question { course, draws: draws.map(((from, hours)) => Draw { from, hours }) }
+  course_hours = biology().find(course else "")?.hours else 0
+  question = Question {
+    course,
+    course_hours,
+    draws: draws.map(((from, hours)) => Draw { from, hours }),
+  }
+
   Ruling { question, verdict }
 }
 
@@ -73,4 +79,11 @@ test "a grant has to fit a course that's still needed" {
   expect objections(ledger_of([ecology, ecology])) == [:already_granted("BIO 2")]
   expect objections(ledger_of([ruling(:grant, "BIO 2", [("B", 3)])])) == [:too_many_hours("BIO 2")]
   expect objections(ledger_of([ruling(:grant, "ART", [("B", 3)])])) == [:not_in_degree("ART")]
+}
+
+test "only a grant lapses when its course has gained hours" {
+  var given = ruling(each(Verdict.all), "BIO 2", [("B", 1)])
+  given.question.course_hours = each(1.99, 2, 2.01)
+  is_outgrown = given.verdict == :grant and given.question.course_hours == 1.99
+  expect objections(ledger_of([given])) == if is_outgrown { [:hours_raised("BIO 2")] } else { [] }
 }

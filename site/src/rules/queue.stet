@@ -67,6 +67,9 @@ pub fn queue_for(ledger: Ledger, by_hand: [HandMatch]) -> List<Entry> {
 pub spec fn is_open(ledger: Ledger, question: Question) -> Bool {
   matching.can_be_paid(ledger, question)
     and is_fair(question, ledger.transcript, ledger.degree)
+    and (every course in ledger.degree.courses {
+      question.course != course.code or question.course_hours == course.hours
+    })
     and if question.course is some(code) { not ledger.is_granted(code) }
 }
 
