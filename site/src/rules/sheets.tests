@@ -69,6 +69,26 @@ test "what a spreadsheet writes is read back whole, whatever the order of its co
   ]
 }
 
+test "with tabs, a quote mark inside a title is kept" {
+  courses = read_courses("code\ttitle\thours\nED 210\tThe \"New\" Math\t3")
+  expect courses[0].title == `The "New" Math`
+}
+
+test "with tabs, any cell that doesn't begin with a quote mark is read as it's written" (
+  picks: List<u8>,
+) {
+  pieces: List<Text> = [`"`, `"`, " ", "a", ","]
+  cell = "{each("a", " ")}{picks.map(pick => pieces[pick % pieces.size]).join("")}"
+  courses = read_courses("code\tarea\ttitle\thours\nA\t{cell}\t\"B \"\"C\"\"\"\t3\nD\t{cell}\tE\t3")
+  expect courses.map(course => (course.area, course.title))
+    == [(names.tidy(cell), `B "C"`), (names.tidy(cell), "E")]
+}
+
+test "a stray quote mark is refused with commas, or if its cell begins with one" {
+  expect read_courses("code,title,hours\nED 210,The \"New\" Math,3") fails Unreadable { .. }
+  expect read_courses("code\ttitle\thours\nED 210\t\"New Math\t3") fails Unreadable { .. }
+}
+
 test "a mistake is named with its row" {
   headings = "code,title,hours,calendar\nA,First,3,quarter\n"
   expect problem_with("") == "Paste a row of headings, and then a row for each course."
