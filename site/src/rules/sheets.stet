@@ -41,7 +41,8 @@ pub fn read_courses(text: Str) -> List<Course> {
 
 fn read_rows(text: Str, known: [Column], needed: [Column]) -> List<Row> {
   has_tabs = text.trim().cut('\n').0.has('\t')
-  lines = read_lines(text, if has_tabs { '\t' } else { ',' }) catch e {
+  strict = if has_tabs { allow_inner_quotes(text) } else { text }
+  lines = read_lines(strict, if has_tabs { '\t' } else { ',' }) catch e {
     fail Unreadable { message: "That can't be read: {e}." }
   }
 
@@ -65,6 +66,13 @@ fn read_rows(text: Str, known: [Column], needed: [Column]) -> List<Row> {
 
     row
   })
+}
+
+// Rewrites cells that have tabs between them, so that a quote mark is an ordinary character unless
+// its cell begins with one. `repair` won't allow one that follows only spaces, so a form feed takes
+// the last space's place, and is tidied back into one later.
+fn allow_inner_quotes(text: Str) -> Text {
+  csv.repair(text.replace(` "`, "\u{c}\""), '\t', csv.Leniency { quotes: :allow_bare })
 }
 
 // Returns the number and the cells of each line that isn't blank.

@@ -124,6 +124,7 @@ test "a cell that wouldn't be read is refused" {
 
 test "an empty column does no harm, whatever its heading" {
   expect problem_with("code,title,hours,calendar,notes,\nA,First,3,quarter,,") == "none"
+  expect problem_with("code\ttitle\thours\tcalendar\t\nA\tFirst\t3\tquarter\t\" \"") == "none"
 }
 
 test "a row that leaves out a comma is refused, so a prerequisite can't become an area" {
