@@ -74,6 +74,8 @@ fn legible(typed: Str) -> Text {
   tidy(unicode.split_where(typed, unicode.is_default_ignorable).join(""))
 }
 
+pub fn looks_blank(typed: Str) -> Bool { legible(typed).is_empty() }
+
 // Two topics are the same if their keys are, which ignores case, spacing and what isn't drawn.
 pub type Topic { pub readonly name: Text, pub readonly key: Text }
 

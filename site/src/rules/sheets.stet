@@ -1,5 +1,5 @@
 // Reads courses that are pasted from a spreadsheet or a CSV file. The first row names the columns,
-// which may be in any order. A cell that wouldn't be read is refused, and never passed over.
+// which may be in any order. A cell is passed over only if its heading is in `left_out`.
 import csv
 import unicode
 import ./degree { Course }
@@ -9,27 +9,31 @@ import ./transcript { PastCourse }
 
 pub data Unreadable { message: Text }
 
+// The paste has cells under these headings, and the adviser hasn't agreed to leave them all out.
+pub data UnknownHeadings { headings: List<Text>, known: List<Text> }
+
 type Column = code | title | hours | calendar | grade | area | topics | prerequisites
 
 const past_columns: List<Column> = [:code, :title, :hours, :calendar, :grade, :topics]
 const degree_columns: List<Column> = [:code, :title, :hours, :area, :prerequisites, :topics]
 
-// The rows are numbered as a spreadsheet has them.
-type Row { number: Int, cells: Map<Column, Text> }
+// The rows are numbered as a spreadsheet has them. `unknown` has the headings of any other cells.
+type Row { number: Int, cells: Map<Column, Text>, unknown: List<Text> = [] }
 
-pub fn read_past_courses(text: Str) -> List<PastCourse> {
-  read_rows(text, past_columns, [:code, :title, :hours, :calendar]).map(row => PastCourse {
-    code: row.code(),
-    title: row.required(:title),
-    earned: row.hours(),
-    calendar: row.calendar(),
-    grade: row.optional(:grade),
-    topics: names.topics_from(row.list(:topics)),
-  })
+pub fn read_past_courses(text: Str, left_out: [Text] = []) -> List<PastCourse> {
+  read_rows(text, past_columns, [:code, :title, :hours, :calendar], left_out)
+    .map(row => PastCourse {
+      code: row.code(),
+      title: row.required(:title),
+      earned: row.hours(),
+      calendar: row.calendar(),
+      grade: row.optional(:grade),
+      topics: names.topics_from(row.list(:topics)),
+    })
 }
 
-pub fn read_courses(text: Str) -> List<Course> {
-  read_rows(text, degree_columns, [:code, :title, :hours]).map(row => Course {
+pub fn read_courses(text: Str, left_out: [Text] = []) -> List<Course> {
+  read_rows(text, degree_columns, [:code, :title, :hours], left_out).map(row => Course {
     code: row.code(),
     title: row.required(:title),
     hours: row.hours(),
@@ -39,7 +43,14 @@ pub fn read_courses(text: Str) -> List<Course> {
   })
 }
 
-fn read_rows(text: Str, known: [Column], needed: [Column]) -> List<Row> {
+fn read_rows(text: Str, known: [Column], needed: [Column], left_out: [Text]) -> List<Row> {
+  // No column is left out unless the adviser agreed to that.
+  claim if succeeds {
+    every row in result {
+      every heading in row.unknown { left_out.has(heading) }
+    }
+  }
+
   has_tabs = text.trim().cut('\n').0.has('\t')
   strict = if has_tabs { allow_inner_quotes(text) } else { text }
   lines = read_lines(strict, if has_tabs { '\t' } else { ',' }) catch e {
@@ -55,7 +66,7 @@ fn read_rows(text: Str, known: [Column], needed: [Column]) -> List<Row> {
     fail Unreadable { message: "The first row has no “{column.name}” heading." }
   }
 
-  lines[1..].map(((number, cells)) => {
+  rows = lines[1..].map(((number, cells)) => {
     row = row_of(number, known, headings, cells)
 
     // A spreadsheet keeps each cell in its column. With commas, one that's left out would move the
@@ -66,6 +77,19 @@ fn read_rows(text: Str, known: [Column], needed: [Column]) -> List<Row> {
 
     row
   })
+
+  if rows.any(row => row.unknown.any(heading => not left_out.has(heading))) {
+    var unknown = List<Text>()
+    for heading in headings {
+      if not unknown.has(heading) and rows.any(row => row.unknown.has(heading)) {
+        unknown.push(heading)
+      }
+    }
+
+    fail UnknownHeadings { headings: unknown, known: known.map(column => copy column.name) }
+  }
+
+  rows
 }
 
 // Rewrites cells that have tabs between them, so that a quote mark is an ordinary character unless
@@ -86,13 +110,20 @@ fn read_lines(text: Str, separator: csv.Separator) -> List<(Int, List<Text>)> {
 }
 
 fn row_of(number: Int, known: [Column], headings: [Text], cells: [Text]) -> Row {
-  // No cell is dropped: each is kept under its own heading, and that's one of the known ones.
+  // No cell is dropped unnoticed: each is kept under its own heading if that's a known one, and
+  // otherwise its heading is noted.
   claim if succeeds {
     every at in 0..cells.size {
       cells[at].is_blank()
-        or (at < headings.size and any column in known {
-          column.name == headings[at] and result.cells.get(column) == cells[at]
-        })
+        or (at < headings.size
+          and not names.looks_blank(headings[at])
+          and if any column in known { column.name == headings[at] } {
+            any column in known {
+              column.name == headings[at] and result.cells.get(column) == cells[at]
+            }
+          } else {
+            result.unknown.has(headings[at])
+          })
     }
   }
 
@@ -100,10 +131,10 @@ fn row_of(number: Int, known: [Column], headings: [Text], cells: [Text]) -> Row 
   for at, cell in cells {
     if cell.is_blank() { continue }
     heading = headings.get(at) else fail row.problem("has more cells than there are headings")
-    if heading.is_empty() { fail row.problem("has a cell with no heading") }
+    if names.looks_blank(heading) { fail row.problem("has a cell with no heading") }
     column = known.first_where(it => it.name == heading) else {
-      choices = known.map(it => it.name).join(", ")
-      fail row.problem("has a cell under “{heading}”, which isn't one of these: {choices}")
+      row.unknown.push(heading)
+      continue
     }
 
     if row.cells.has(column) { fail row.problem("has two cells under “{heading}”") }

@@ -1,7 +1,13 @@
 import random
 
 fn problem_with(text: Str) -> Text {
-  _ = read_past_courses(text) catch e { return e.message }
+  _ = read_past_courses(text) catch e {
+    return match e {
+      Unreadable(unreadable) => unreadable.message
+      UnknownHeadings(unknown) => "asks about {unknown.headings.join(", ")}"
+    }
+  }
+
   "none"
 }
 
@@ -109,17 +115,59 @@ test "blank lines count toward a row's number, as they do in a spreadsheet" {
     == "Row 5 has no title."
 }
 
-test "a cell that wouldn't be read is refused" {
-  known = "code, title, hours, calendar, grade, topics"
-  expect problem_with("code,title,hours,calendar,topic\nA,First,3,quarter,Limits")
-    == "Row 2 has a cell under “topic”, which isn't one of these: {known}."
-  expect problem_with("code,title,hours,calendar,prerequisites\nA,First,3,quarter,B")
-    == "Row 2 has a cell under “prerequisites”, which isn't one of these: {known}."
+test "each unknown heading that has a filled cell is named, once" {
+  headings = "code,title,hours,calendar"
+  expect problem_with("{headings},topic\nA,First,3,quarter,Limits") == "asks about topic"
+  expect problem_with("{headings},prerequisites\nA,First,3,quarter,B") == "asks about prerequisites"
+  expect problem_with(
+    "{headings},Term,room,note,note\nA,A,3,quarter,,,x,y\nB,B,3,quarter,Fall, ,,z"
+  ) == "asks about term, note"
+  expect read_courses("{headings}\nA,First,3,quarter") fails UnknownHeadings { .. }
+}
+
+type Extra = term | room | instructor
+
+test "a paste is read just when all its filled unknown columns were agreed to" (
+  first: List<Extra>,
+  second: List<Extra>,
+  agreed: List<Extra>,
+) {
+  var text = "code,term,room,instructor,title,hours"
+  for filled in [first, second] {
+    cells = Extra.all.map(extra => if filled.has(extra) { "x" } else { "" })
+    text.add("\nA,{cells.join(",")},First,3")
+  }
+
+  used = Extra.all.filter(extra => first.has(extra) or second.has(extra))
+  courses = read_courses(
+    text,
+    left_out: agreed.map(it => copy it.name),
+  ) catch UnknownHeadings(unknown) {
+    expect used.any(extra => not agreed.has(extra))
+    expect unknown.headings == used.map(extra => copy extra.name)
+    return
+  }
+
+  expect used.all(extra => agreed.has(extra))
+  expect courses == read_courses("code,title,hours\nA,First,3\nA,First,3")
+}
+
+test "a missing heading is refused, whatever was agreed to" {
+  for text in [
+    "code,title,credits\nA,First,3",
+    "code,title,hours,credits,\nA,First,3,3,x",
+    "code,title,hours,\u{200b}\nA,First,3,x",
+  ] {
+    expect read_courses(text) fails Unreadable { .. }
+    expect read_courses(text, left_out: ["credits", ""]) fails Unreadable { .. }
+  }
+}
+
+test "a cell with no heading of its own is refused" {
   expect problem_with("code\ttitle\thours\tcalendar\t\nA\tFirst\t3\tquarter\tLimits")
     == "Row 2 has a cell with no heading."
   expect problem_with("code,title,hours,calendar,topics,topics\nA,First,3,quarter,Limits,Sums")
     == "Row 2 has two cells under “topics”."
-  expect read_courses("code,title,hours,calendar\nA,First,3,quarter") fails Unreadable { .. }
 }
 
 test "an empty column does no harm, whatever its heading" {

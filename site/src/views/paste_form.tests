@@ -1,5 +1,5 @@
-import test_tabs { css, open_tab }
-import ../helpers { choose, figures, paste_courses, question }
+import test_tabs { BrowserTab, css, open_tab, wait }
+import ../helpers { choose, figures, paste_courses, pick, question }
 
 with test_tabs
 
@@ -28,12 +28,13 @@ test "if any row is wrong, none is added, and the text stays to be corrected" {
   expect tab.is_disabled("Undo")
 }
 
-test "a misspelled heading is refused, so its prerequisite isn't lost" {
+test "a misspelled heading is named, so its prerequisite isn't lost" {
   tab = open_tab("/?screen=degree")
   paste_courses(tab, "code,title,hours,prerequisite\nDS 499,Thesis,3,DS 491")
   expect tab.is_visible(
-    "Row 2 has a cell under “prerequisite”, which isn't one of these: code, title, hours, area, prerequisites, topics."
+    "Nothing under “prerequisite” would be kept. The page knows these headings: code, title, hours, area, prerequisites, topics."
   )
+  tab.click("Back to the text")
   tab.type("Rows", "code,title,hours,prerequisites\nDS 499,Thesis,3,DS 491")
   tab.click("Add these")
   tab.click("Decide")
@@ -87,4 +88,50 @@ test "a topic with a thin space or a soft hyphen isn't a gap" {
   )
   tab.click("Decide")
   expect tab.texts(css(".entry")).has("ART 100 Meets a requirement ART 131")
+}
+
+const registrars_sheet =
+  "code,title,hours,calendar,term,instructor\nED 210,Teaching,3,semester,Fall 2025,Staff"
+
+fn asks_about(tab: BrowserTab, headings: Str) -> Bool {
+  tab.has_text(css("body"), "Nothing under {headings} would be kept.")
+}
+
+test "unknown columns are named, and nothing is added until the adviser goes on" {
+  (separator, title) = each((",", "Teaching"), ("\t", `The "New" Math`))
+  tab = open_tab("/?screen=transcript")
+  paste_courses(tab, registrars_sheet.replace(",", separator).replace("Teaching", title))
+  expect asks_about(tab, "“term” and “instructor”") and tab.stored(:local, "students") is none
+  tab.click("Add the rest")
+  expect tab.is_visible("Maya Okafor has 13 past courses, worth 38.32 hours here.")
+  expect tab.texts(css(".course-cell")).has("ED 210 {title}") and tab.count(css("dialog")) == 0
+}
+
+test "she's asked afresh whether she went back, or went on and was refused" {
+  tab = open_tab("/?screen=transcript")
+  repeated = registrars_sheet.replace("ED 210", "WR121")
+  paste_courses(tab, repeated)
+  choice = each("Back to the text", "Add the rest")
+  tab.click(choice)
+  expect tab.value("Rows") == repeated
+  expect tab.is_visible("WR 121 would be on the transcript twice.") == (choice == "Add the rest")
+  tab.type("Rows", registrars_sheet)
+  tab.click("Add these")
+  expect asks_about(tab, "“term” and “instructor”") and tab.stored(:local, "students") is none
+}
+
+test "a second press of Enter doesn't agree for her" {
+  tab = open_tab("/?screen=transcript")
+  paste_courses(tab, registrars_sheet)
+  tab.press("enter")
+  expect tab.value("Rows") == registrars_sheet and tab.stored(:local, "students") is none
+}
+
+test "the question goes if another tab deletes its student" {
+  (first, second) = (open_tab("/?screen=transcript"), open_tab("/"))
+  paste_courses(first, registrars_sheet)
+  pick(second, "Delete this student…")
+  second.click("Delete")
+  wait(1s)
+  expect first.count(css("dialog")) == 0
 }
