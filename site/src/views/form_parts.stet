@@ -6,7 +6,7 @@ import ../rules/names { Topic }
 
 const most_suggestions = 6
 
-// A click outside doesn't close it, since that would lose what has been typed.
+// A click outside doesn't close it, since that would lose what has been typed. Escape asks first.
 pub view FormDialog(
   title: Str,
   problem: Text?,
@@ -16,8 +16,23 @@ pub view FormDialog(
   on.save,
   on.close,
 ) {
-  <dialog.AlertDialog aria-label={title} class="form-dialog" on.close={on.close()}>
-    <form on.submit={on.save()}>
+  // This goes by the fields' events, since no var has a half-typed topic, or hours that are no
+  // number.
+  var is_changed = false
+  var is_asking = false
+
+  fn close_or_ask() {
+    if @is_changed { @is_asking = true } else { on.close() }
+  }
+
+  // Both dialogs keep Escape from the browser, which would send a repeated one to both at once.
+  <dialog.AlertDialog
+    aria-label={title}
+    class="form-dialog"
+    on.keydown.escape.prevent={close_or_ask()}
+    on.close={close_or_ask()}
+  >
+    <form on.submit={on.save()} on.input={@is_changed = true} on.change={@is_changed = true}>
       <h2>{title}</h2>
       children()
       if problem is some(message) { <p class="alert danger" role="alert">{message}</p> }
@@ -27,6 +42,26 @@ pub view FormDialog(
         <button class="primary">{accept}</button>
       </footer>
     </form>
+  </dialog.AlertDialog>
+  if @is_asking {
+    <ConfirmClosing on.stay={@is_asking = false} on.discard={on.close()}/>
+  }
+}
+
+view ConfirmClosing(on.stay, on.discard) {
+  <dialog.AlertDialog
+    aria-label="Close without saving?"
+    on.keydown.escape.prevent={on.stay()}
+    on.close={on.stay()}
+  >
+    <div class="stack">
+      <h2>"Close without saving?"</h2>
+      <p>"What you've changed in this form will be lost."</p>
+      <div class="row">
+        <button on.click={on.stay()}>"Keep editing"</button>
+        <button class="danger" on.click={on.discard()}>"Discard changes"</button>
+      </div>
+    </div>
   </dialog.AlertDialog>
 }
 

@@ -55,3 +55,103 @@ test "a list gains just what's typed into it, however the typing ends" {
     }
   }
 }
+
+// Each form, and something to enter in it.
+table Form    | screen: Str  | opener: Str              | field: Str    | entry: Str {
+  past        | "transcript" | "Add a course"           | "Title"       | "Welding"
+  course      | "degree"     | "Edit CS 240"            | "Hours"       | "4.25"
+  paste       | "degree"     | "Paste courses"          | "Rows"        | "code"
+  details     | "degree"     | "Name and electives"     | "Name"        | "B.A."
+  by_hand     | "decide"     | "Match by hand"          | "Past course" | "ART 131 Drawing"
+  new_student | "decide"     | "New student…"           | "Name"        | "Jon"
+  student     | "decide"     | "Change name or school…" | "Name"        | "Jon"
+}
+
+const asking = "Close without saving?"
+
+fn open_form(tab: BrowserTab, form: Form) {
+  if form is :new_student | :student { tab.click("Students") }
+  tab.click(form.opener)
+}
+
+test "Escape closes an untouched form, and asks about a changed one" {
+  set_time_limit(120s)
+  form = each(Form.all)
+  tab = open_tab("/?screen={form.screen}")
+  open_form(tab, form)
+  tab.press("escape")
+  expect tab.count(css("dialog")) == 0
+
+  open_form(tab, form)
+  tab.type(form.field, form.entry)
+  entered = tab.value(form.field)
+  tab.press("escape")
+  expect tab.is_visible(asking)
+  tab.click("Keep editing")
+  expect tab.value(form.field) == entered
+  tab.press("escape")
+  tab.click("Discard changes")
+  expect tab.count(css("dialog")) == 0 and tab.stored(:local, "students") is none
+}
+
+test "Cancel, Back and a reload don't ask" {
+  set_time_limit(120s)
+  tab = open_tab("/")
+  tab.click("Transcript")
+  tab.click("Add a course")
+  tab.type("Title", "Welding")
+  match each(0..3) {
+    0 => tab.click("Cancel")
+    1 => tab.back()
+    else => tab.reload()
+  }
+
+  expect tab.count(css("dialog")) == 0
+}
+
+type ListChange = half_type | remove_chip | pick
+
+test "Escape asks after any change to a list" {
+  set_time_limit(120s)
+  tab = open_tab("/?screen=degree")
+  tab.click("Edit CS 240")
+  match each(ListChange.all) {
+    :half_type => {
+      tab.type("Required topics", "Index")
+      tab.press("escape")  // This closes just the suggestions.
+      expect not tab.is_visible(asking)
+    }
+    :remove_chip => tab.click("Remove: SQL")
+    :pick => {
+      tab.press_in("Prerequisites", "down")
+      tab.click("MATH 141 Calculus I")
+      tab.focus("Title")
+    }
+  }
+
+  tab.press("escape")
+  expect tab.is_visible(asking)
+}
+
+test "moving through a form's fields isn't a change" {
+  tab = open_tab("/?screen=degree")
+  tab.click("Edit CS 240")
+  for field in ["Hours", "Prerequisites", "Required topics", "Title"] { tab.focus(field) }
+  tab.press("escape")
+  expect tab.count(css("dialog")) == 0
+}
+
+// A browser won't let a page hold a dialog open against Escape after Escape. Measuring the field
+// makes this run in Chromium.
+test "however often Escape is pressed, what was typed stays" {
+  tab = open_tab("/?screen=transcript")
+  tab.click("Add a course")
+  tab.type("Title", "Welding")
+  for count in 1..=6 {
+    tab.press("escape")
+    expect tab.is_visible(asking) == (count % 2 == 1)
+  }
+
+  expect tab.bounding_box(css("dialog .double input")).width > 0.0
+    and tab.value("Title") == "Welding"
+}
