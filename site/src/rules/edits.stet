@@ -2,7 +2,7 @@
 // rulings' rules, since the ledger checks those afresh.
 import ./casefile { Casefile }
 import ./degree { Course, Degree, Flaw }
-import ./names { Code, code_key }
+import ./names { Code, adds_no_repeat, code_key }
 import ./rulings { Draw, Ruling }
 import ./transcript { PastCourse, RepeatedCode, Transcript }
 
@@ -23,22 +23,30 @@ pub fn add_past(edit file: Casefile, added: [PastCourse]) {
   }
 
   // A new course starts with no verdicts.
-  claim if succeeds { every course in added { no_verdict_draws_on(course.code, file.rulings) } }
+  claim if succeeds {
+    every course in added { no_verdict_draws_on(course.code, file.rulings) }
+  }
 
   check_new_past(file, added.map(course => course.code))
+  proof names.adding_repeats_nothing(file.transcript.codes(), added.map(course => course.code))
   file.transcript = Transcript.of(copy file.transcript.courses + added)
 }
 
 // Fails unless past courses are free to take these codes.
 fn check_new_past(file: Casefile, codes: [Code]) {
+  claim if succeeds { names.are_new(codes, file.transcript.codes()) }
+  claim if succeeds {
+    every code in codes { no_verdict_draws_on(code, file.rulings) }
+  }
+
   if names.first_repeat(file.transcript.codes(), codes) is some(code) { fail RepeatedCode { code } }
 
-  for ruling in file.rulings {
-    if names.first_among(ruling.question.parts(), codes) is some(code) { fail HasVerdicts { code } }
-  }
+  named = file.rulings.flat_map(ruling => ruling.question.parts())
+  if names.first_among(named, codes) is some(code) { fail HasVerdicts { code } }
 }
 
-// Another spelling of a course's own code isn't new.
+// Another spelling of a course's own code isn't new. It's refused only if another course or its
+// verdicts have that very spelling, as they may in a student who was saved with both.
 fn is_new_code(code: Code, own: Code?) -> Bool { code_key(code) != own.map(it => code_key(it)) }
 
 // Adds a past course, or puts it in the place of the one that's `replaced`, which has to be just as
@@ -72,6 +80,14 @@ pub fn put_past(edit file: Casefile, course: PastCourse, replaced: PastCourse?) 
   }
 
   if is_new_code(course.code, replaced?.code) { check_new_past(file, [course.code]) }
+  prove adds_no_repeat(file.transcript.codes(), courses.map(it => it.code)) by {
+    if replaced is some(seen) and file.transcript.courses.find(seen) is some(at) {
+      names.replacing_repeats_nothing(file.transcript.codes(), at, course.code)
+    } else {
+      names.adding_repeats_nothing(file.transcript.codes(), [course.code])
+    }
+  }
+
   transcript = Transcript.of(courses)
   if replaced is some(seen) and seen.code != course.code {
     if file.rulings.any(ruling => ruling.question.parts().has(course.code)) {
@@ -127,24 +143,43 @@ pub fn add_courses(edit file: Casefile, added: [Course]) {
   }
 
   // A new course starts with no verdicts.
-  claim if succeeds { every course in added { no_verdict_is_for(course.code, file.rulings) } }
+  claim if succeeds {
+    every course in added { no_verdict_is_for(course.code, file.rulings) }
+  }
 
   check_new_courses(file, added.map(course => course.code))
-  file.degree = file.degree.with_courses(with_listed_prerequisites(copy file.degree.courses + added))
+  proof names.adding_repeats_nothing(file.degree.codes(), added.map(course => course.code))
+  file.degree = relisted(file.degree, copy file.degree.courses + added)
 }
 
 // Fails unless courses of the degree are free to take these codes.
 fn check_new_courses(file: Casefile, codes: [Code]) {
+  claim if succeeds { names.are_new(codes, file.degree.codes()) }
+  claim if succeeds {
+    every code in codes { no_verdict_is_for(code, file.rulings) }
+  }
+
   if names.first_repeat(file.degree.codes(), codes) is some(code) { fail Flaw.repeated(code) }
 
   named = file.rulings.filter_map(ruling => ruling.question.course)
   if names.first_among(named, codes) is some(code) { fail HasVerdicts { code } }
 }
 
-// Spells each prerequisite as its own course does.
-fn with_listed_prerequisites(courses: [Course]) -> List<Course> {
+// Returns the degree with these courses, and each prerequisite spelled as its own course is.
+fn relisted(degree: Degree, courses: [Course]) -> Degree {
+  claim if succeeds {
+    is_permutation(result.codes(), courses.map(course => course.code))
+  }
+
+  claim if succeeds and adds_no_repeat(degree.codes(), courses.map(course => course.code)) {
+    adds_no_repeat(degree.codes(), result.codes())
+  }
+
   codes = courses.map(course => course.code)
-  courses.map(it => Course { ..it, prerequisites: names.all_as_listed(it.prerequisites, codes) })
+  degree.with_courses(courses.map(it => Course {
+    ..it,
+    prerequisites: names.all_as_listed(it.prerequisites, codes),
+  }))
 }
 
 // As `put_past`, for a course of the degree. The courses that need it follow a new code too.
@@ -172,6 +207,14 @@ pub fn put_course(edit file: Casefile, course: Course, replaced: Course?) {
   }
 
   if is_new_code(course.code, replaced?.code) { check_new_courses(file, [course.code]) }
+  prove adds_no_repeat(file.degree.codes(), courses.map(it => it.code)) by {
+    if replaced is some(seen) and file.degree.courses.find(seen) is some(at) {
+      names.replacing_repeats_nothing(file.degree.codes(), at, course.code)
+    } else {
+      names.adding_repeats_nothing(file.degree.codes(), [course.code])
+    }
+  }
+
   old_code = replaced?.code else course.code
   if course.code != replaced?.code and file.degree.find(course.code) is not none {
     fail Flaw.repeated(course.code)
@@ -181,12 +224,14 @@ pub fn put_course(edit file: Casefile, course: Course, replaced: Course?) {
     fail HasVerdicts { code: course.code }
   }
 
+  spec codes = courses.map(it => it.code)
   for edit other in courses {
     other.prerequisites =
       other.prerequisites.map(code => if code == old_code { course.code } else { code })
   }
 
-  file.degree = file.degree.with_courses(with_listed_prerequisites(courses))
+  prove courses.map(it => it.code) == codes
+  file.degree = relisted(file.degree, courses)
   for edit ruling in file.rulings {
     if ruling.question.course == old_code { ruling.question.course = course.code }
   }
@@ -221,16 +266,7 @@ fn add_prerequisite(edit degree: Degree, code: Code, needed: Code) {
     if course.code == code { course.prerequisites.push(needed) }
   }
 
-  degree = degree.with_courses(with_listed_prerequisites(courses)) catch _ { return }
-}
-
-// Whether no course is listed twice, however it's spelled, beyond any repeats that it was saved with.
-spec fn adds_no_repeat(before: [Code], after: [Code]) -> Bool {
-  every code in after { times_listed(code, after) <= max(1, times_listed(code, before)) }
-}
-
-spec fn times_listed(code: Code, codes: [Code]) -> Int {
-  codes.count(other => code_key(other) == code_key(code))
+  degree = relisted(degree, courses) catch _ { return }
 }
 
 spec fn no_verdict_draws_on(code: Code, rulings: [Ruling]) -> Bool {

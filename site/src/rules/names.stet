@@ -22,10 +22,13 @@ fn is_dash(c: Char) -> Bool {
 
 // The first code that adding these would repeat, as it's spelled the first time.
 pub fn first_repeat(listed: [Code], added: [Code]) -> Code? {
+  claim (result is none) == are_new(added, listed)
+
   codes = listed + added
   keys = codes.map(code => code_key(code))
-  for at in listed.size..codes.size {
-    if keys[..at].find(keys[at]) is some(earlier) { return codes[earlier] }
+  for code in added {
+    key = code_key(code)
+    if keys.count(other => other == key) > 1 { return first_among(codes, [code]) }
   }
 
   none
@@ -33,6 +36,10 @@ pub fn first_repeat(listed: [Code], added: [Code]) -> Code? {
 
 // The first of these codes that's also among the others, in any spelling.
 pub fn first_among(codes: [Code], others: [Code]) -> Code? {
+  claim (result is none) == every code in codes {
+    every other in others { code_key(code) != code_key(other) }
+  }
+
   keys = others.map(other => code_key(other))
   codes.first_where(code => keys.has(code_key(code)))
 }
@@ -114,6 +121,36 @@ pub fn split_topics(text: Str) -> List<Topic> {
 pub fn list_topics(topics: [Topic]) -> Text {
   separator = if topics.any(topic => topic.name.has(',')) { "; " } else { ", " }
   topics.map(topic => topic.name).join(separator)
+}
+
+// Whether no course is listed twice, however it's spelled, beyond any repeats that it had before.
+pub spec fn adds_no_repeat(before: [Code], after: [Code]) -> Bool {
+  every code in after {
+    times_listed(code, after) <= max(1, times_listed(code, before))
+  }
+}
+
+pub spec fn are_new(added: [Code], listed: [Code]) -> Bool {
+  every code in added { times_listed(code, listed + added) <= 1 }
+}
+
+spec fn times_listed(code: Code, codes: [Code]) -> Int {
+  codes.count(other => code_key(other) == code_key(code))
+}
+
+pub proof fn adding_repeats_nothing(listed: [Code], added: [Code]) {
+  require are_new(added, listed)
+  claim adds_no_repeat(listed, listed + added)
+
+  prove every code in listed {
+    times_listed(code, added) == 0 or times_listed(code, listed + added) <= 1
+  }
+}
+
+pub proof fn replacing_repeats_nothing(listed: [Code], at: Int, code: Code) {
+  require 0 <= at < listed.size
+  require code_key(code) == code_key(listed[at]) or are_new([code], listed)
+  claim adds_no_repeat(listed, listed.with_item_at(at, code))
 }
 
 expect tidy_code("  math   141 ") == "MATH 141"

@@ -21,7 +21,8 @@ pub data Question {
 
 pub type Verdict = grant | general | refuse
 
-// A ruling keeps its question as it was put, so it's on record which gaps and hours the adviser saw.
+// A ruling keeps its question as it was put, so it's on record which gaps and hours the adviser
+// saw.
 pub data Ruling { question: Question, verdict: Verdict, note: Text = "" }
   where verdict != :grant or question.course is not none, "only a course can be granted"
 
