@@ -21,22 +21,25 @@ It opens with a made-up student.
 These are proved, in site/src/rules/. Every proof stops at the values that those files work out. That the page passes them the open student, and draws what they return in the right place, is only tested.
 
 - **No past hour is spent twice.** The verdicts in force never take more from a past course than it's worth, however they share it out. No course is granted twice.
+- **No entry, paste or correction lists a course twice,** on the transcript or in the degree. A student who was saved with two spellings of a code gains no more of them. When two spellings are the same code, and that a sound entry is accepted, are only tested.
+- **A course that's added starts with no verdicts,** and a refused entry or paste adds nothing.
+- **No grant is in force for a course that has more hours than its question showed.** The hours that an old saved grant is taken to be for are only tested.
 - **Converted hours never exceed those earned.** A quarter hour is two thirds of a semester hour, rounded down to a hundredth for each course. The total credited is just what the verdicts in force gave, and never more than the accepted courses are worth.
 - **A combined match holds only while all its parts are accepted.** So does any other verdict.
 - **A verdict on a match holds only if its question listed every required topic that the past courses lack.** When two spellings are the same topic is only tested.
 - **A verdict on any question in the queue takes effect, and disturbs no other.** It drops an earlier verdict only if that had lapsed and is about the same course and parts. Reopening or discarding a verdict removes that one and no other. Crediting all the leftovers at once is only tested.
-- **A verdict stays lapsed only while it would break a rule** alongside those in force. A new verdict is put ahead of all the lapsed ones, and when two can't both hold, the one that's ahead does. Editing or removing a course loses no verdict or note, and changes no verdict's hours or its record of the gaps that were shown.
+- **A verdict stays lapsed only while it would break a rule** alongside those in force. A new verdict is put ahead of all the lapsed ones, and when two can't both hold, the one that's ahead does. Editing or removing a course loses no verdict or note, and changes no verdict's hours or its record of the gaps and hours that were shown.
 - **A course whose code is corrected has just the verdicts that it had.** That a sound correction is accepted, that those verdicts stay in force, and that other courses keep theirs, are only tested.
 - **The fewest terms is exact.** There's a plan that short in which each course left follows its prerequisites, and there's no shorter one. A grant never makes it longer.
 - **The queue is in order of the terms that each match would save,** and that's just how far the fewest terms falls if it's granted. Breaking ties is only tested.
 - **The queue leaves nothing out.** A course that has no verdict in force is asked about if one past course or two could stand for it, as set out below, unless it carries a mere 0.01 hours. An accepted past course with hours left is part of some question. Which match is best, which comes next after one is turned down, and that a poor one isn't proposed, are only tested.
 - **Each past hour is in one column of the statement, and it's the right one:** toward courses, general credit, no credit or undecided, as its verdict says.
 - **The hours credited and the hours still to earn add up to at least the degree.** If any electives are still asked for, they add up to it exactly. General credit never stands in for a required course.
-- **A pasted row keeps every cell under a heading that the page knows, or is refused.** Splitting the text into cells, and making a course of them, are only tested.
+- **A pasted row keeps every cell under a heading that the page knows, and leaves out another only if its heading was agreed to.** Splitting the text into cells, making a course of them, and asking the adviser are only tested.
 
 These are checked as the page runs: saved or opened data is turned away if it repeats a code, has a loop of prerequisites or has hours out of range, a verdict is turned away if its question has changed since it was shown, and a form is turned away if another tab has changed what it was opened on.
 
-The rest is only tested: all that the page shows and says, the other effects of an edit, notes that have no verdict yet, saving and Undo. rules/histories.tests makes up small students, gives verdicts, and adds, changes and removes their courses. After each step it compares the verdicts, the queue and the figures with a plain model, rules/model.tests.
+The rest is only tested: all that the page shows and says, the other effects of an edit, notes that have no verdict yet, saving, reading old files and Undo. rules/histories.tests makes up small students, gives verdicts, and adds, pastes, changes and removes their courses. After each step it compares the verdicts, the queue and the figures with a plain model, rules/model.tests.
 
 ## Where the brief was silent
 
@@ -59,7 +62,7 @@ The rest is only tested: all that the page shows and says, the other effects of 
 - In a paste, semicolons and line breaks separate the items of a list, and a comma is part of its item. With tabs between the cells, a quote mark is an ordinary character unless its cell begins with one.
   - The page names every unknown heading that has a filled cell, and the adviser goes on without those columns or returns to her text. Nothing is added until she chooses, and she's asked afresh each time.
   - The whole paste is refused if a required heading is missing, if a cell has no heading, or if a row with commas between its cells has too few of them.
-- Escape asks before it closes a form in which something was changed. Cancel, Back and a reload don't ask.
+- Escape asks before it closes a form in which something was changed, even if it was changed back. Staying keeps what was typed, apart from hours that aren't a valid number. Cancel, the browser's Back and a reload don't ask.
 - Students are kept in the browser's ordinary storage, so a browser that's killed can lose its last minute of changes.
 - If the saved students can't be read, the page says so and opens with the sample. It offers what was saved as a file, until it's reloaded after a change.
 - Grades are shown and not judged. It's for the adviser to set a course aside.
@@ -75,4 +78,5 @@ It uses Stet's look, data tables, dialogs, toasts, menus, tooltips, shortcuts, M
 - widgets/tabs, since the screens are links, which Back and a reload follow.
 - extra/tree_view and extra/zoomable for the map. A course can have several prerequisites, so it isn't a tree, and the map scrolls so that its text stays one size.
 - extra/diff_view for the topics, since it compares texts in order, and a match compares sets from up to three courses.
+- dialog.confirm for the question that Escape asks, since Chromium sends a repeated Escape to the form behind it too, which asks again.
 - extra/sortable and extra/panes, since the rules order the queue, and nothing needs resizing.

@@ -141,8 +141,7 @@ test "moving through a form's fields isn't a change" {
   expect tab.count(css("dialog")) == 0
 }
 
-// A browser won't let a page hold a dialog open against Escape after Escape. Measuring the field
-// makes this run in Chromium.
+// Measuring the field makes this run in Chromium, which treats a repeated Escape differently.
 test "however often Escape is pressed, what was typed stays" {
   tab = open_tab("/?screen=transcript")
   tab.click("Add a course")
