@@ -152,6 +152,16 @@ test "a paste is read just when all its filled unknown columns were agreed to" (
   expect courses == read_courses("code,title,hours\nA,First,3\nA,First,3")
 }
 
+test "a course between two ditto marks isn't left out along with their column" {
+  text = "code\ttitle\thours\tterm\nA\tFirst\t3\tFall\nB\tSecond\t3\t\"\nC\tThird\t3\t\""
+  expect read_courses(text, left_out: ["term"]) fails Unreadable {
+    message: "Row 3 has a quote mark under “term” that takes in the next row.",
+  }
+
+  two_lines = "code\ttitle\thours\tterm\nA\tFirst\t3\t\"Fall\n2025\""
+  expect read_courses(two_lines, left_out: ["term"]).size == 1
+}
+
 test "a missing heading is refused, whatever was agreed to" {
   for text in [
     "code,title,credits\nA,First,3",
