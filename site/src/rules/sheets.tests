@@ -162,6 +162,18 @@ test "a course between two ditto marks isn't left out along with their column" {
   expect read_courses(two_lines, left_out: ["term"]).size == 1
 }
 
+test "whatever a left-out column holds, every course is read or the paste is refused" {
+  is_first = each(true, false)
+  var text = if is_first { "term\tcode\ttitle\thours" } else { "code\ttitle\thours\tterm" }
+  for code in ["A", "B", "C"] {
+    cell = each("", "x", `"`, `"x`, `x"`, `"x"`)
+    text.add(if is_first { "\n{cell}\t{code}\tT\t3" } else { "\n{code}\tT\t3\t{cell}" })
+  }
+
+  courses = read_courses(text, left_out: ["term"]) catch Unreadable(_) { return }
+  expect courses.map(course => course.code) == ["A", "B", "C"]
+}
+
 test "a missing heading is refused, whatever was agreed to" {
   for text in [
     "code,title,credits\nA,First,3",
