@@ -61,7 +61,7 @@ The rest is only tested: all that the page shows and says, the other effects of 
 - A verdict names its courses by their codes. It follows a corrected code. While a removed course's verdicts still name its code, no course can be added or corrected to any spelling of it, whether typed or pasted. Undoing the removal restores the course and its verdicts.
 - In a paste, semicolons and line breaks separate the items of a list, and a comma is part of its item. With tabs between the cells, a quote mark is an ordinary character unless its cell begins with one.
   - The page names every unknown heading that has a filled cell, and the adviser goes on without those columns or returns to her text. Nothing is added until she chooses, and she's asked afresh each time.
-  - The whole paste is refused if a required heading is missing, if a cell has no heading, or if a row with commas between its cells has too few of them.
+  - The whole paste is refused if a required heading is missing, if a cell has no heading, or if a row with commas between its cells has too few of them. So is one in which an unknown column has a quoted cell with both a tab and a line break, since two ditto marks can hide a course that way.
 - Escape asks before it closes a form in which something was changed, even if it was changed back. Staying keeps what was typed, apart from hours that aren't a valid number. Cancel, the browser's Back and a reload don't ask.
 - Students are kept in the browser's ordinary storage, so a browser that's killed can lose its last minute of changes.
 - If the saved students can't be read, the page says so and opens with the sample. It offers what was saved as a file, until it's reloaded after a change.

@@ -133,6 +133,11 @@ fn row_of(number: Int, known: [Column], headings: [Text], cells: [Text]) -> Row 
     heading = headings.get(at) else fail row.problem("has more cells than there are headings")
     if names.looks_blank(heading) { fail row.problem("has a cell with no heading") }
     column = known.first_where(it => it.name == heading) else {
+      // Two ditto marks read as one quoted cell, and the rows in it would be left out unseen.
+      if cell.has('\n') and cell.has('\t') {
+        fail row.problem("has a quote mark under “{heading}” that takes in the next row")
+      }
+
       row.unknown.push(heading)
       continue
     }
