@@ -16,6 +16,17 @@ It opens with a made-up student.
 - **Statement** is the result, to print: the credit awarded, where each past hour went, what's left, and the fewest terms.
 - **Students** starts another student, and saves or opens one as a file. Each has their own copy of the degree.
 
+## The transfer policy
+
+A degree has a policy, which is saved, copied and undone with it. Its three settings are the lowest grade for any credit, the lowest grade for a grant, and a cap from 0 to 999 semester hours. One that's left empty bars nothing, and the sample and students who were saved without a policy have all three empty.
+
+- **Grades** run from A+ down to D−, whatever their case, spaces or kind of dash. P, S and CR meet any lowest grade for credit, and none for a grant. Anything else, such as F, W, 3.7 or a blank, meets neither.
+  - A course that misses the lowest grade for credit is treated as set aside, though its Accepted switch stays as it is.
+  - One that misses only the lowest grade for a grant is part of no match, and its hours are asked about as leftovers. General credit and refusals on it stand.
+  - A verdict that a grade rules out lapses, and comes back like any other.
+- **An exception** excuses one past course from both lowest grades, and needs a reason, which is on the statement. It follows a corrected code, and ends if the course is given a different grade. It overrides neither setting aside nor the cap.
+- **The cap** never blocks a question or makes a verdict lapse, but the hours credited stop at it. Those over it come out of general credit first, from the past course that was added last and working back, and then out of grants in the same way. A granted course is still met, and its hours over the cap are made up in electives.
+
 ## The rules that it keeps
 
 These are proved, in site/src/rules/. Every proof stops at the values that those files work out. That the page passes them the open student, and draws what they return in the right place, is only tested.
@@ -65,7 +76,6 @@ The rest is only tested: all that the page shows and says, the other effects of 
 - Escape asks before it closes a form in which something was changed, even if it was changed back. Staying keeps what was typed, apart from hours that aren't a valid number. Cancel, the browser's Back and a reload don't ask.
 - Students are kept in the browser's ordinary storage, so a browser that's killed can lose its last minute of changes.
 - If the saved students can't be read, the page says so and opens with the sample. It offers what was saved as a file, until it's reloaded after a change.
-- Grades are shown and not judged. It's for the adviser to set a course aside.
 - The fewest terms counts prerequisites alone, and not a term's workload or when courses are offered. The statement says so when 15 hours a term would take longer.
 - A degree is a list of required courses and a number of elective hours. It has no "one of these" choices or corequisites.
 
