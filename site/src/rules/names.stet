@@ -16,7 +16,7 @@ pub fn code_key(code: Str) -> Text {
 }
 
 // Unicode's other dashes are the swung dash and the minus signs.
-fn is_dash(c: Char) -> Bool {
+pub fn is_dash(c: Char) -> Bool {
   unicode.category(c) == :dash_punctuation or c is '⁓' | '⁻' | '₋' | '−'
 }
 
