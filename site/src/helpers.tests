@@ -76,3 +76,14 @@ pub fn remove(tab: BrowserTab, code: Str) {
   tab.click("Edit {code}")
   tab.click("Remove")
 }
+
+// Saves all three settings, and shows Decide.
+pub fn set_policy(tab: BrowserTab, credit: Str = "None", grant: Str = "None", cap: Str = "") {
+  tab.click("Degree")
+  tab.click("Transfer policy")
+  tab.type("Lowest grade for credit", credit)
+  tab.type("Lowest grade for a grant", grant)
+  tab.type("Cap in semester hours", cap)
+  tab.click("Save")
+  tab.click("Decide")
+}

@@ -3,6 +3,7 @@ import ./rules/casefile { Casefile }
 import ./rules/degree { Flaw }
 import ./rules/hours
 import ./rules/ledger { Objection }
+import ./rules/policy { Policy }
 import ./rules/queue { Entry }
 import ./rules/rulings { Question, Ruling, Verdict }
 import ./rules/upsets { Upset }
@@ -26,6 +27,13 @@ expect [series(["A"]), series(["A", "B"]), series(["A", "B", "C"])]
 
 pub fn route(file: Casefile) -> Text {
   if file.school.is_empty() { file.degree.name } else { "{file.school} → {file.degree.name}" }
+}
+
+pub fn policy(limits: Policy) -> Text {
+  credit = limits.lowest_for_credit?.label else "none"
+  grant = limits.lowest_for_grant?.label else "none"
+  cap = limits.cap.map(most => hours.phrase(most)) else "none"
+  "Lowest grade for credit: {credit}. Lowest grade for a grant: {grant}. Cap: {cap}."
 }
 
 pub fn parts(question: Question) -> Text { question.parts().join(" + ") }

@@ -2,6 +2,7 @@
 import json { Json }
 import ./hours { CourseHours, Hours }
 import ./names { Code, Topic }
+import ./policy { Policy }
 
 pub type ElectiveHours = Hours where 0 <= it <= 999, "must be from 0 to 999"
 
@@ -21,6 +22,7 @@ pub type Degree {
   // The hours that it asks for beyond its courses, which general credit can fill.
   pub elective_hours: ElectiveHours,
   pub readonly courses: List<Course>,
+  pub policy: Policy = Policy {},
 }
   // allow(slow-guard): A degree has a few dozen courses.
   claim every later in 0..@courses.size {
@@ -47,9 +49,9 @@ pub fn Degree.new(name: Str, elective_hours: ElectiveHours) -> Degree {
 
 // Returns this degree with these courses in place of its own. They may be in any order.
 pub fn Degree.with_courses(self, courses: [Course]) -> Degree {
-  claim if succeeds { is_permutation(result.courses, courses) }
+  claim if succeeds { is_permutation(result.courses, courses) and result.policy == @policy }
 
-  var degree = Degree(@name, @elective_hours)
+  var degree = Degree { ..self, courses: [] }
   var waiting: List<Course> = courses
   while not waiting.is_empty() {
     invariant is_permutation(degree.courses + waiting, courses)

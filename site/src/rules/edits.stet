@@ -134,6 +134,7 @@ pub fn remove_past(edit file: Casefile, seen: PastCourse) {
 
 // Adds all these courses to the degree, or none.
 pub fn add_courses(edit file: Casefile, added: [Course]) {
+  claim file.degree.policy == (old file).degree.policy
   claim adds_no_repeat((old file).degree.codes(), file.degree.codes())
   claim identical(file, Casefile { ..old file, degree: file.degree })
   claim if fails {
@@ -184,6 +185,7 @@ fn relisted(degree: Degree, courses: [Course]) -> Degree {
 
 // As `put_past`, for a course of the degree. The courses that need it follow a new code too.
 pub fn put_course(edit file: Casefile, course: Course, replaced: Course?) {
+  claim file.degree.policy == (old file).degree.policy
   claim adds_no_repeat((old file).degree.codes(), file.degree.codes())
   claim if fails { identical(file, old file) }
   claim are_kept(old file.rulings, file.rulings)
@@ -243,6 +245,7 @@ pub fn put_course(edit file: Casefile, course: Course, replaced: Course?) {
 
 // The courses that needed this one no longer do, unless it's also listed in another spelling.
 pub fn remove_course(edit file: Casefile, seen: Course) {
+  claim file.degree.policy == (old file).degree.policy
   claim succeeds == (old file).degree.courses.has(seen)
   claim identical(file, Casefile { ..old file, degree: file.degree })
 

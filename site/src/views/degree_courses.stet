@@ -12,11 +12,12 @@ import ../words
 import ./course_form { CourseForm }
 import ./form_parts { FormDialog }
 import ./paste_form { PasteForm }
+import ./policy_form { PolicyForm }
 
 data Row { code: Code, area: Text, hours: Hours, prerequisites: Text, term: Int }
 Row is fields.Fields
 
-type Open = nothing | paste | form(Course?) | details
+type Open = nothing | paste | form(Course?) | details | policy
 
 pub view DegreeCourses() {
   var open = Open.nothing
@@ -30,9 +31,11 @@ pub view DegreeCourses() {
           "{@program.courses.size.with_noun("required course", "required courses")} and "
           "{hours.phrase(@program.elective_hours)} of electives make {hours.phrase(@program.total_hours())}."
         </p>
+        <p class="policy">{words.policy(@program.policy)}</p>
       </div>
       <div class="row">
         <button on.click={@open = :details}>"Name and electives"</button>
+        <button on.click={@open = :policy}>"Transfer policy"</button>
         <button on.click={@open = :paste}>
           <Icon name={icons.clipboard_paste}/>"Paste courses"
         </button>
@@ -51,6 +54,7 @@ pub view DegreeCourses() {
         on.close={@open = :nothing}
       />
       :details => <DetailsForm on.close={@open = :nothing}/>
+      :policy => <PolicyForm on.close={@open = :nothing}/>
     }
   </main>
 }

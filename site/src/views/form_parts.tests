@@ -57,14 +57,15 @@ test "a list gains just what's typed into it, however the typing ends" {
 }
 
 // Each form, and something to enter in it.
-table Form    | screen: Str  | opener: Str              | field: Str    | entry: Str {
-  past        | "transcript" | "Add a course"           | "Title"       | "Welding"
-  course      | "degree"     | "Edit CS 240"            | "Hours"       | "4.25"
-  paste       | "degree"     | "Paste courses"          | "Rows"        | "code"
-  details     | "degree"     | "Name and electives"     | "Name"        | "B.A."
-  by_hand     | "decide"     | "Match by hand"          | "Past course" | "ART 131 Drawing"
-  new_student | "decide"     | "New student…"           | "Name"        | "Jon"
-  student     | "decide"     | "Change name or school…" | "Name"        | "Jon"
+table Form    | screen: Str  | opener: Str              | field: Str              | entry: Str {
+  past        | "transcript" | "Add a course"           | "Title"                 | "Welding"
+  course      | "degree"     | "Edit CS 240"            | "Hours"                 | "4.25"
+  paste       | "degree"     | "Paste courses"          | "Rows"                  | "code"
+  details     | "degree"     | "Name and electives"     | "Name"                  | "B.A."
+  policy      | "degree"     | "Transfer policy"        | "Cap in semester hours" | "ten"
+  by_hand     | "decide"     | "Match by hand"          | "Past course"           | "ART 131 Drawing"
+  new_student | "decide"     | "New student…"           | "Name"                  | "Jon"
+  student     | "decide"     | "Change name or school…" | "Name"                  | "Jon"
 }
 
 const asking = "Close without saving?"
