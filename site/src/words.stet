@@ -3,7 +3,8 @@ import ./rules/casefile { Casefile }
 import ./rules/degree { Flaw }
 import ./rules/hours
 import ./rules/ledger { Objection }
-import ./rules/policy { Policy }
+import ./rules/names
+import ./rules/policy { Hold, Policy }
 import ./rules/queue { Entry }
 import ./rules/rulings { Question, Ruling, Verdict }
 import ./rules/upsets { Upset }
@@ -62,9 +63,20 @@ pub fn ruling(given: Ruling) -> Text {
   }
 }
 
+pub fn hold(found: Hold) -> Text {
+  purpose = if found.bar == :credit { "credit" } else { "a grant" }
+  lowest = "the lowest grade for {purpose} ({found.lowest.label})"
+  if names.looks_blank(found.grade) {
+    "{found.code} has no grade to meet {lowest}"
+  } else {
+    "{found.code} is graded {found.grade}, which doesn't meet {lowest}"
+  }
+}
+
 pub fn objection(reason: Objection) -> Text {
   match reason {
     :not_accepted(part) => "{part} is no longer accepted"
+    :held_back(found) => hold(found)
     :overdrawn(part) => "{part} no longer has the hours"
     :not_in_degree(course) => "{course} is no longer in the degree"
     :already_granted(course) => "{course} has been granted another way"

@@ -14,14 +14,14 @@ pub fn account_for(ledger: Ledger, past: PastCourse) -> Account {
   claim if ledger.transcript.courses.has(past) {
     result.granted == drawn_under(:grant, ledger.in_force, past.code)
       and result.general == drawn_under(:general, ledger.in_force, past.code)
-      and result.undecided == if past.is_accepted { ledger.free(past) } else { 0 }
+      and result.undecided == if ledger.degree.policy.counts(past) { ledger.free(past) } else { 0 }
   }
 
   claim if ledger.transcript.courses.has(past) {
     result.granted >= 0 and result.general >= 0 and result.no_credit >= 0 and result.undecided >= 0
   }
 
-  if not past.is_accepted {
+  if not ledger.degree.policy.counts(past) {
     return Account { granted: 0, general: 0, no_credit: past.converted(), undecided: 0 }
   }
 

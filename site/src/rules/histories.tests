@@ -8,12 +8,14 @@ import ./chains
 import ./degree { Course, Degree }
 import ./drafts { Drafts }
 import ./edits
+import ./grades { Letter }
 import ./hours { CourseHours, Hours }
 import ./matching { HandMatch }
 import ./model {
   Asked, Given, Local, Match, Model, Past, are_same, as_listed, granted_by, terms_to_finish,
 }
 import ./names { topics_from }
+import ./policy { Policy }
 import ./requirements
 import ./rulings { Question, Ruling, Verdict }
 import ./transcript { PastCourse, Transcript }
@@ -24,8 +26,19 @@ const local_codes: List<Text> = ["A 1", "B 1", "C 1", "D 1", "E 1"]
 const spacings: List<Text> = [" ", "-", ""]
 const subjects: List<Text> = ["w", "x", "y", "z"]
 const amounts: List<Int> = [50, 100, 200, 299, 300, 400, 450, 600]
+const typed_grades: List<Text> = ["A", "a", "A+", "B", "b -", "B−", "C", "D-", "P", "cr", "F", ""]
 
-type Step = answer | credit_leftovers | take_back | match_by_hand | change_past | change_local
+// Most histories should still have matches, so a setting is often empty.
+const lowest_grades: List<Letter?> = [none, none, none, :b, :b_minus, :d_minus]
+
+type Step =
+  | answer
+  | credit_leftovers
+  | take_back
+  | match_by_hand
+  | change_past
+  | change_local
+  | set_policy
 
 // Answers are the likeliest, so that the other steps have verdicts to upset.
 const steps: List<Step> =
@@ -34,7 +47,17 @@ const steps: List<Step> =
 // Below this many, every change adds a course, or a history would dwindle to nothing.
 const fewest_courses = 3
 
-type Change = add | paste | remove | code | hours | topics | prerequisites | calendar | acceptance
+type Change =
+  | add
+  | paste
+  | remove
+  | code
+  | hours
+  | topics
+  | prerequisites
+  | calendar
+  | acceptance
+  | grade
 
 type History { file: Casefile, model: Model, rng: random.Rng }
 
@@ -120,6 +143,7 @@ fn History.take(edit self, step: Step) {
       @file.hand_matches.push(HandMatch { course, first, second })
       @model.by_hand.push((course, if first == other { [first] } else { [first, other] }))
     }
+    :set_policy => @set_policy()
     :change_past | :change_local => {
       (change, before) = (@pick(Change.all), @file.ledger())
       if step == :change_past { @change_past(change) } else { @change_local(change) }
@@ -128,6 +152,13 @@ fn History.take(edit self, step: Step) {
       if change is :add | :paste { expect @file.ledger().in_force == before.in_force }
     }
   }
+}
+
+fn History.set_policy(edit self) {
+  (lowest_for_credit, lowest_for_grant) = (@pick(lowest_grades), @pick(lowest_grades))
+  @file.degree.policy = Policy { lowest_for_credit, lowest_for_grant }
+  @model.lowest_for_credit = lowest_for_credit.map(letter => copy letter.label)
+  @model.lowest_for_grant = lowest_for_grant.map(letter => copy letter.label)
 }
 
 // A verdict has to take effect, disturb no other, and save the terms that its question promised.
@@ -174,6 +205,7 @@ fn History.fresh_past(edit self) -> Past {
     code: @respell(code),
     earned: @pick(amounts),
     is_quarter: @pick([true, false]),
+    grade: @pick(typed_grades),
     topics: @some_of(subjects),
     is_accepted: true,
   }
@@ -200,6 +232,7 @@ fn History.change_past(edit self, change: Change) {
     }
     :hours => @put_past(Past { ..past, earned: fresh.earned }, past.code)
     :topics => @put_past(Past { ..past, topics: fresh.topics }, past.code)
+    :grade => @put_past(Past { ..past, grade: fresh.grade }, past.code)
     :calendar => @put_past(Past { ..past, is_quarter: not past.is_quarter }, past.code)
     else => {
       @file.transcript.set_accepted(past.code, not past.is_accepted)
@@ -291,7 +324,7 @@ fn History.compare(self) {
       verdict => holding.filter(it => it.verdict == verdict).sum(it => it.takes(past.code))
     )
     expect (account.granted.units, account.general.units) == (spent[0], spent[1])
-    expect account.no_credit.units == if past.is_accepted { spent[2] } else { past.worth() }
+    expect account.no_credit.units == if @model.counts(past.code) { spent[2] } else { past.worth() }
     expect account.undecided.units == @model.free(past.code)
   }
 
@@ -337,6 +370,7 @@ fn past_course_of(past: Past) -> PastCourse {
     title: "",
     earned: course_hours(past.earned),
     calendar: if past.is_quarter { :quarter } else { :semester },
+    grade: past.grade,
     // Past courses spell their topics in capitals, which has to make no difference.
     topics: topics_from(past.topics.map(topic => topic.upper_ascii())),
     is_accepted: past.is_accepted,

@@ -5,11 +5,13 @@
 import ./degree { Degree }
 import ./hours { Hours }
 import ./names { Code, Topic }
+import ./policy { Hold, Policy, meets_credit, meets_grant }
 import ./rulings { Draw, Question, Ruling, Verdict, missing_topics }
 import ./transcript { PastCourse, Transcript }
 
 pub type Objection =
   | not_accepted(part: Code)
+  | held_back(Hold)
   | overdrawn(part: Code)
   | not_in_degree(course: Code)
   | already_granted(course: Code)
@@ -31,6 +33,10 @@ pub type Ledger {
   }
   // A match holds only while all its parts are accepted.
   claim every ruling in @in_force { are_accepted(ruling.question, @transcript) }
+  // No verdict is in force on a grade that the policy rules out.
+  claim every ruling in @in_force {
+    grades_allow(ruling.question, ruling.verdict == :grant, @transcript, @degree.policy)
+  }
   // Every required topic that the parts lack was in the question that the adviser answered.
   claim every ruling in @in_force { is_fair(ruling.question, @transcript, @degree) }
   // No course is granted that has more hours than the adviser saw.
@@ -52,6 +58,7 @@ pub spec fn could_join(
   degree: Degree,
 ) -> Bool {
   are_accepted(ruling.question, transcript)
+    and grades_allow(ruling.question, ruling.verdict == :grant, transcript, degree.policy)
     and is_fair(ruling.question, transcript, degree)
     and grants_no_more_than_seen(ruling, degree)
     and (every past in transcript.courses {
@@ -72,6 +79,20 @@ pub spec fn holding(rulings: [Ruling], transcript: Transcript, degree: Degree) -
 
 pub spec fn are_accepted(question: Question, transcript: Transcript) -> Bool {
   every draw in question.draws { transcript.accepts(draw.from) }
+}
+
+// Each part meets the lowest grade for credit, and for a grant it meets both.
+pub spec fn grades_allow(
+  question: Question,
+  is_grant: Bool,
+  transcript: Transcript,
+  policy: Policy,
+) -> Bool {
+  every past in transcript.courses {
+    if any draw in question.draws { draw.from == past.code } {
+      meets_credit(policy, past) and if is_grant { meets_grant(policy, past) }
+    }
+  }
 }
 
 // A match is for a course of the degree, gives no more than that course's hours, and hides no gap.
@@ -125,6 +146,7 @@ fn Ledger.objection_to(self, ruling: Ruling) -> Objection? {
   }
 
   prove are_accepted(question, @transcript)
+  if @hold_against(ruling) is some(hold) { return :held_back(hold) }
   for past in @transcript.courses {
     if ruling.spent_from(past.code) > @free(past) { return :overdrawn(past.code) }
   }
@@ -139,6 +161,19 @@ fn Ledger.objection_to(self, ruling: Ruling) -> Objection? {
   }
 
   prove is_fair(question, @transcript, @degree)
+  none
+}
+
+fn Ledger.hold_against(self, ruling: Ruling) -> Hold? {
+  claim (result is none)
+    == grades_allow(ruling.question, ruling.verdict == :grant, @transcript, @degree.policy)
+
+  for past in @transcript.courses {
+    if not ruling.question.draws.any(draw => draw.from == past.code) { continue }
+    hold = @degree.policy.hold_on(past) else continue
+    if hold.bar == :credit or ruling.verdict == :grant { return hold }
+  }
+
   none
 }
 

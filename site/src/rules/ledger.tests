@@ -87,3 +87,21 @@ test "only a grant lapses when its course has gained hours" {
   is_outgrown = given.verdict == :grant and given.question.course_hours == 1.99
   expect objections(ledger_of([given])) == if is_outgrown { [:hours_raised("BIO 2")] } else { [] }
 }
+
+test "a grade that's too low for a grant stops only a grant, and one too low for credit stops all" {
+  (verdict, grade) = (each(Verdict.all), each("B", "C", "D"))
+  var degree = biology()
+  degree.policy = Policy { lowest_for_credit: :c, lowest_for_grant: :b }
+  transcript = Transcript.of([
+    PastCourse { ..past("A", 2, ["cells"]), grade: "A" },
+    PastCourse { ..past("B", 3, ["genes"]), grade },
+  ])
+
+  expected: List<Objection> = match (grade, verdict) {
+    ("D", _) => [:held_back(Hold { code: "B", grade, bar: :credit, lowest: :c })]
+    ("C", :grant) => [:held_back(Hold { code: "B", grade, bar: :grant, lowest: :b })]
+    else => []
+  }
+
+  expect objections(Ledger.of(transcript, degree, [Ruling { ..combined(), verdict }])) == expected
+}

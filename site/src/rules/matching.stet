@@ -1,7 +1,7 @@
 // Finds the past courses, alone or in pairs, that could stand for a local one.
 import ./degree { Course }
 import ./hours { CourseHours, Hours }
-import ./ledger { Ledger, are_accepted }
+import ./ledger { Ledger, are_accepted, grades_allow }
 import ./names { Code }
 import ./rulings { Draw, Question, missing_topics }
 import ./transcript { PastCourse }
@@ -45,7 +45,8 @@ pub fn best_match(ledger: Ledger, course: Course, by_hand: [HandMatch]) -> Quest
     .min_by(question => (question.gaps.size, question.draws.size, -question.hours().units))
 }
 
-// It's none if the course is granted, the match has had its verdict, or a part has nothing to give.
+// It's none if the course is granted, the match has had its verdict, or a part has nothing to give
+// or is held back by its grade.
 pub fn question_for(ledger: Ledger, wanted: HandMatch) -> Question? {
   claim if result is some(question) {
     every course in ledger.degree.courses {
@@ -207,8 +208,9 @@ fn ask(ledger: Ledger, course: Course, take draws: List<Draw>) -> Question {
   Question { course: course.code, course_hours: course.hours, draws, gaps }
 }
 
+// The hours that a past course can bring to a match.
 pub fn available(ledger: Ledger, past: PastCourse) -> Hours {
-  if past.is_accepted { ledger.free(past) } else { 0 }
+  if ledger.degree.policy.may_match(past) { ledger.free(past) } else { 0 }
 }
 
 fn shared_topics(past: PastCourse, course: Course) -> Int {
@@ -226,9 +228,11 @@ pub spec fn is_offer(ledger: Ledger, course: Course, question: Question) -> Bool
 }
 
 pub spec fn can_be_paid(ledger: Ledger, question: Question) -> Bool {
-  are_accepted(question, ledger.transcript) and every past in ledger.transcript.courses {
-    question.hours_from(past.code) <= ledger.free(past)
-  }
+  are_accepted(question, ledger.transcript)
+    and grades_allow(question, question.course is not none, ledger.transcript, ledger.degree.policy)
+    and every past in ledger.transcript.courses {
+      question.hours_from(past.code) <= ledger.free(past)
+    }
 }
 
 // Whether two past courses teach half of the course's topics, and have three quarters of its hours
@@ -247,7 +251,7 @@ spec fn could_stand_for(
 }
 
 spec fn contributes(ledger: Ledger, course: Course, past: PastCourse) -> Bool {
-  past.is_accepted
+  ledger.degree.policy.may_match(past)
     and ledger.free(past) > 0
     and any topic in course.topics { topic.is_among(past.topics) }
 }

@@ -2,7 +2,15 @@
 // counts in hundredths of an hour, and must call none of the code that it checks.
 import ./rulings { Verdict }
 
-pub data Past { code: Text, earned: Int, is_quarter: Bool, topics: List<Text>, is_accepted: Bool }
+pub data Past {
+  code: Text,
+  earned: Int,
+  is_quarter: Bool,
+  grade: Text,
+  topics: List<Text>,
+  is_accepted: Bool,
+}
+
 pub data Local { code: Text, hours: Int, topics: List<Text>, needs: List<Text> }
 pub data Asked { course: Text?, course_hours: Int, draws: List<(Text, Int)>, gaps: List<Text> }
 pub data Given { asked: Asked, verdict: Verdict, note: Text }
@@ -16,6 +24,27 @@ pub data Model {
   electives: Int,
   verdicts: List<Given> = [],
   by_hand: List<(Text, List<Text>)> = [],
+  lowest_for_credit: Text? = none,
+  lowest_for_grant: Text? = none,
+}
+
+const worst_first: List<Text> = ["D-", "D", "D+", "C-", "C", "C+", "B-", "B", "B+", "A-", "A", "A+"]
+
+fn plain(grade: Str) -> Text { grade.upper_ascii().replace(" ", "").replace("−", "-") }
+
+fn Past.meets(self, lowest: Text?, passes: [Text]) -> Bool {
+  from = worst_first.find(plain(lowest else return true)) else panic("it's a letter")
+  (worst_first[from..] + passes).has(plain(@grade))
+}
+
+pub fn Model.counts(self, code: Str) -> Bool {
+  @pasts.any(it => {
+    it.code == code and it.is_accepted and it.meets(@lowest_for_credit, ["P", "S", "CR"])
+  })
+}
+
+fn Model.is_grantable(self, code: Str) -> Bool {
+  @pasts.any(it => it.code == code and it.meets(@lowest_for_grant, []))
 }
 
 pub fn Past.worth(self) -> Int {
@@ -46,6 +75,7 @@ fn Model.allows(self, verdicts: [Given]) -> Bool {
   granted.size == Set.of(granted).size
     and @pasts.all(past => verdicts.sum(given => given.takes(past.code)) <= past.worth())
     and verdicts.all(given => @is_sound(given.asked) and not @is_outgrown(given))
+    and verdicts.all(it => it.verdict != :grant or it.asked.parts().all(part => @is_grantable(part)))
 }
 
 fn Model.is_outgrown(self, given: Given) -> Bool {
@@ -54,8 +84,7 @@ fn Model.is_outgrown(self, given: Given) -> Bool {
 }
 
 fn Model.is_sound(self, asked: Asked) -> Bool {
-  accepted = @pasts.filter(past => past.is_accepted).map(past => past.code)
-  if not asked.parts().all(part => accepted.has(part)) { return false }
+  if not asked.parts().all(part => @counts(part)) { return false }
   code = asked.course else return true
   local = @locals.first_where(it => it.code == code) else return false
   asked.hours() <= local.hours and @gaps(local, asked.parts()).all(gap => asked.gaps.has(gap))
@@ -79,12 +108,13 @@ pub fn Model.give(edit self, given: Given) {
 }
 
 pub fn Model.free(self, code: Str) -> Int {
-  past = @pasts.first_where(it => it.code == code and it.is_accepted) else return 0
+  past = @pasts.first_where(it => it.code == code and @counts(code)) else return 0
   past.worth() - @sort_out().0.sum(given => given.takes(code))
 }
 
-// It's none if the match has had its verdict, or a part has nothing to give.
+// It's none if the match has had its verdict, or a part has nothing to give or too low a grade.
 fn Model.match_of(self, local: Local, parts: [Text]) -> Match? {
+  if not parts.all(part => @is_grantable(part)) { return none }
   sorted = parts.sorted()
   has_verdict =
     @sort_out().0.any(given => given.asked.course == local.code and given.asked.parts() == sorted)

@@ -42,9 +42,9 @@ pub fn queue_for(ledger: Ledger, by_hand: [HandMatch]) -> List<Entry> {
     }
   }
 
-  // No hour is forgotten: an accepted course that has any left is part of some question.
+  // No hour is forgotten: a course that counts and has any left is part of some question.
   claim every past in ledger.transcript.courses {
-    if past.is_accepted and ledger.free(past) > 0 {
+    if ledger.degree.policy.counts(past) and ledger.free(past) > 0 {
       any entry in result { entry.question.parts().has(past.code) }
     }
   }
@@ -103,7 +103,8 @@ pub proof fn saving_is_real(before: Ledger, grant: Ruling, after: Ledger) {
 fn leftovers(ledger: Ledger, matches: [Question]) -> List<Question> {
   ledger.transcript.courses.filter_map(past => {
     if matches.any(question => question.parts().has(past.code)) { return none }
-    hours = try CourseHours.of(matching.available(ledger, past))
+    if not ledger.degree.policy.counts(past) { return none }
+    hours = try CourseHours.of(ledger.free(past))
     some(Question { course: none, draws: [Draw { from: past.code, hours }] })
   })
 }
