@@ -70,6 +70,7 @@ i.refuse { background: var(--refuse) }
 
 .course-cell { padding-block: .35rem; overflow-wrap: anywhere }
 .course-cell small { display: block; color: var(--muted-foreground); font-size: .8rem; font-weight: 400 }
+.course-cell p { margin-top: .25rem; font-size: .8rem; font-weight: 400 }
 .spending { width: 100%; min-width: 9rem }
 
 .unreadable { margin: 1rem 1rem 0 }

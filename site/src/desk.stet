@@ -3,17 +3,23 @@ import widgets/toasts
 import ./cabinet
 import ./rules/casefile { Casefile }
 import ./rules/chains
+import ./rules/names { Code }
+import ./rules/policy { Hold }
 import ./rules/queue
 import ./rules/requirements
 import ./rules/upsets
 import ./words
 
 pub live file = cabinet.open.file
+pub live holds: List<Hold> = @file.transcript.courses.filter_map(past => @file.degree.policy.hold_on(past))
 pub live ledger = @file.ledger()
 pub live entries = queue.queue_for(@ledger, @file.hand_matches)
 pub live outstanding = requirements.outstanding(@ledger)
 pub live terms = chains.fewest_terms(@file.degree, @ledger.granted())
 pub live terms_without_credit = chains.fewest_terms(@file.degree, [])
+
+// Why the policy holds back one of these past courses, if it does.
+pub fn hold_among(codes: [Code]) -> Hold? { @holds.first_where(hold => codes.has(hold.code)) }
 
 // Changes the file, and tells the adviser of any ruling that this upsets.
 pub fn change<E>(make_change: pure fn(edit Casefile) fails E) fails E {

@@ -37,6 +37,18 @@ pub fn decide(tab: BrowserTab, code: Str, verdict: Str) {
 // The fewest terms, the hours credited and the hours still to earn.
 pub fn figures(tab: BrowserTab) -> List<Text> { tab.texts(css(".figures dd")) }
 
+// The figures, which a reload mustn't change.
+pub fn lasting_figures(tab: BrowserTab) -> List<Text> {
+  shown = figures(tab)
+  tab.reload()
+  expect figures(tab) == shown
+  shown
+}
+
+pub fn rows(tab: BrowserTab, table: Str) -> List<Text> {
+  tab.texts(css("{table} tbody tr:has(td + td)"))
+}
+
 pub fn question(tab: BrowserTab) -> Text { tab.texts(css(".question h2")).join("") }
 
 pub fn pick(tab: BrowserTab, item: Str) {

@@ -1,7 +1,7 @@
 // A grant holds only while its course has no more hours than the adviser saw.
 import test_tabs { BrowserTab, css, open_tab, wait }
 import ./helpers {
-  Source, choose, correct, decide, figures, old_student, open_file, open_saved, pick,
+  Source, choose, correct, decide, figures, lasting_figures, old_student, open_file, open_saved, pick,
 }
 
 with test_tabs
@@ -10,14 +10,6 @@ fn set_hours(tab: BrowserTab, code: Str, amount: Str) {
   tab.click("Degree")
   correct(tab, code, "Hours", amount)
   tab.click("Decide")
-}
-
-// The figures, which a reload mustn't change.
-fn lasting_figures(tab: BrowserTab) -> List<Text> {
-  shown = figures(tab)
-  tab.reload()
-  expect figures(tab) == shown
-  shown
 }
 
 test "a grant lapses while its course has more hours, and can be given again for those" {

@@ -73,6 +73,10 @@ pub fn hold(found: Hold) -> Text {
   }
 }
 
+pub fn held_back(found: Hold) -> Text {
+  "{if found.bar == :credit { "No credit" } else { "No grant" }}, because {hold(found)}."
+}
+
 pub fn objection(reason: Objection) -> Text {
   match reason {
     :not_accepted(part) => "{part} is no longer accepted"

@@ -14,6 +14,10 @@ pub data Policy {
   cap: Cap? = none,
 }
 
+pub fn Policy.checks_grades(self) -> Bool {
+  @lowest_for_credit is not none or @lowest_for_grant is not none
+}
+
 pub type Bar = credit | grant
 
 // Why a past course is held back: its grade doesn't meet the lowest one for credit, or for a grant.

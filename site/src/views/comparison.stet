@@ -7,6 +7,7 @@ import ../rules/hours { Hours }
 import ../rules/names { Topic }
 import ../rules/rulings { Question }
 import ../rules/transcript { PastCourse }
+import ../words
 
 pub view Comparison(question: Question, course: Course?) {
   <div class="comparison">
@@ -20,7 +21,7 @@ pub view Comparison(question: Question, course: Course?) {
     if course is some(local) {
       <LocalCourse question={question} course={local}/>
     } else {
-      <NoMatch/>
+      <NoMatch question={question}/>
     }
   </div>
 }
@@ -44,7 +45,7 @@ view Part(number: Int, past: PastCourse, drawn: Hours, wanted: List<Topic>) {
       "{hours.figure(past.earned)} {past.calendar.name} "
       if past.earned == 1 { "hour" } else { "hours" }
       if past.calendar == :quarter { ", worth {hours.figure(past.converted())} here" }
-      if not past.grade.is_empty() { " · Grade {past.grade}" }
+      if names.looks_blank(past.grade) { " · No grade" } else { " · Grade {past.grade}" }
     </p>
     <div class="bar" aria-hidden="true">
       <i class="spent" style.flex-grow={(past.converted() - @free).units}></i>
@@ -60,11 +61,14 @@ view Part(number: Int, past: PastCourse, drawn: Hours, wanted: List<Topic>) {
   </section>
 }
 
-view NoMatch() {
+view NoMatch(question: Question) {
   live leftovers = desk.entries.count(entry => entry.question.course is none)
 
   <section class="local unmatched">
     <p class="eyebrow">"No open match"</p>
+    if desk.hold_among(question.parts()) is some(hold) {
+      <p class="held warning">{words.held_back(hold)}</p>
+    }
     <p>
       "No match in the queue draws on these hours. General credit counts them toward electives, "
       "and refusing writes them off."

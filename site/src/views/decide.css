@@ -4,6 +4,9 @@
 .figures small { color: var(--muted-foreground); font: 400 .85rem var(--font-sans) }
 .figures .lead dd { color: var(--primary-text) }
 
+.unchecked { display: flex; gap: .5rem; margin-block: -.35rem; color: var(--warning); font-size: .875rem }
+.unchecked :global(svg) { flex: none; margin-top: .15em }
+
 .bench { display: grid; grid-template-columns: 17.5rem minmax(0, 1fr) 16rem; gap: 1rem; min-height: 29rem }
 
 .ending { display: grid; place-content: center; justify-items: center; gap: .8rem; padding-block: 2.5rem; text-align: center }

@@ -26,6 +26,15 @@ pub view Decide() {
       </div>
       <Figures/>
     </header>
+    if not desk.file.degree.policy.checks_grades() {
+      <p class="unchecked">
+        <Icon name={icons.info}/>
+        <span>
+          "Grades aren't being checked. " <a href="/?screen=degree">"Set a lowest grade"</a>
+          " in the degree's transfer policy."
+        </span>
+      </p>
+    }
     <RepeatWarnings/>
     if desk.file.degree.courses.is_empty() {
       <Missing what="The degree has no courses yet">

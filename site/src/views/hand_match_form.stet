@@ -3,6 +3,7 @@ import ../desk
 import ../review
 import ../rules/matching { HandMatch }
 import ../rules/names { Code }
+import ../words
 import ./form_parts { FormDialog }
 
 pub view HandMatchForm(on.close) {
@@ -22,6 +23,8 @@ pub view HandMatchForm(on.close) {
       @problem = "Choose a past course, and the course that it might count as."
     } else if @first == @second {
       @problem = "The two past courses have to be different."
+    } else if desk.hold_among(wanted.parts()) is some(hold) {
+      @problem = words.held_back(hold)
     } else if review.propose(wanted) {
       on.close()
     } else {
@@ -39,6 +42,7 @@ pub view HandMatchForm(on.close) {
     <p class="muted">
       "Use this when two syllabuses word the same thing differently. "
       "You'll see the hours and any gaps before you give a verdict."
+      if not desk.holds.is_empty() { " Courses that the policy holds back aren't listed." }
     </p>
     <label>"Past course" <PastSelect code={edit @first} blank="Choose one"/></label>
     <label>"Together with" <PastSelect code={edit @second} blank="No other course"/></label>
@@ -56,7 +60,8 @@ pub view HandMatchForm(on.close) {
 
 fn leftover_in_view() -> Code? {
   question = (try review.current).question
-  if question.course is none { question.parts().first() } else { none }
+  is_listed = desk.hold_among(question.parts()) is none
+  if question.course is none and is_listed { question.parts().first() } else { none }
 }
 
 view PastSelect(edit code: Code, blank: Str) {

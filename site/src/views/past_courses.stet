@@ -7,6 +7,7 @@ import ../rules/accounts
 import ../rules/hours { Hours }
 import ../rules/names { Code }
 import ../rules/transcript { PastCourse }
+import ../words
 import ./past_course_form { PastCourseForm }
 import ./paste_form { PasteForm }
 
@@ -78,6 +79,9 @@ view CourseTable(on.edit: PastCourse) {
       match field {
         "code" => <div class="course-cell">
           <b>{past.code}</b> " {past.title} " <small>{row.topics}</small>
+          if desk.hold_among([copy past.code]) is some(hold) {
+            <p class="held warning"><span class="badge warning">"Held back"</span> " {words.held_back(hold)}"</p>
+          }
         </div>
         "grade" => "{past.grade}"
         "converted" => <Worth past={past}/>

@@ -27,6 +27,7 @@ pub view Statement() {
         <CreditTable/>
       </section>
       <Refusals/>
+      <TransferPolicy/>
       <section>
         <h2>"Where each past hour went"</h2>
         <AccountTable/>
@@ -79,6 +80,18 @@ view Refusals() {
         </li>
       }
     </ul>
+  </section>
+}
+
+view TransferPolicy() {
+  <section>
+    <h2>"Transfer policy"</h2>
+    <p class="policy">{words.policy(desk.file.degree.policy)}</p>
+    if not desk.holds.is_empty() {
+      <ul class="holds">
+        for hold in desk.holds key hold.code { <li>{words.held_back(hold)}</li> }
+      </ul>
+    }
   </section>
 }
 

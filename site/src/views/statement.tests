@@ -1,11 +1,7 @@
-import test_tabs { BrowserTab, css, open_tab }
-import ../helpers { answer, choose, decide, figures }
+import test_tabs { css, open_tab }
+import ../helpers { answer, choose, decide, figures, rows }
 
 with test_tabs
-
-fn rows(tab: BrowserTab, table: Str) -> List<Text> {
-  tab.texts(css("{table} tbody tr:has(td + td)"))
-}
 
 test "before any verdict, the statement is a draft that awards nothing" {
   tab = open_tab("/?screen=statement")
@@ -45,10 +41,10 @@ test "a whole review ends in a statement that accounts for every hour" {
     "General credit WR 121 (3) 3.00 Not counted as ENGL 101.",
   ]
   accounts = rows(tab, ".accounts")
-  expect accounts[1] == "MTH 252 Integral Calculus 5 quarter 3.33 1.34 1.99 – –"
+  expect accounts[1] == "MTH 252 Integral Calculus A− 5 quarter 3.33 1.34 1.99 – –"
   expect accounts[10..] == [
-    "SP 111 Speech, summer session 3 semester 3.00 – – 3.00 –",
-    "PHL 202 Ethics, summer session 3 semester 3.00 – – 3.00 –",
+    "SP 111 Speech, summer session B 3 semester 3.00 – – 3.00 –",
+    "PHL 202 Ethics, summer session C− 3 semester 3.00 – – 3.00 –",
   ]
   expect tab.texts(css(".refusals li")) == [
     "Set aside PHL 202, Ethics, summer session",
@@ -77,11 +73,11 @@ test "each figure on the statement is under its own heading" {
     "Fewest terms 6",
   ]
   expect tab.texts(css(".accounts thead th"))
-    == ["Past course", "Earned", "Worth", "Courses", "General", "No credit", "Undecided"]
+    == ["Past course", "Grade", "Earned", "Worth", "Courses", "General", "No credit", "Undecided"]
   accounts = rows(tab, ".accounts")
-  expect accounts[1] == "MTH 252 Integral Calculus 5 quarter 3.33 0.67 – – 2.66"
+  expect accounts[1] == "MTH 252 Integral Calculus A− 5 quarter 3.33 0.67 – – 2.66"
   expect accounts[8..10] == [
-    "WR 121 Academic Writing 4.5 quarter 3.00 – 3.00 – –",
-    "ART 131 Drawing 3 quarter 2.00 – – 2.00 –",
+    "WR 121 Academic Writing A− 4.5 quarter 3.00 – 3.00 – –",
+    "ART 131 Drawing A 3 quarter 2.00 – – 2.00 –",
   ]
 }

@@ -13,6 +13,7 @@ CreditRow is fields.Fields
 
 data AccountRow {
   course: Text,
+  grade: Text,
   earned: Text,
   converted: Hours,
   granted: Hours,
@@ -73,6 +74,7 @@ pub view AccountTable() {
   live rows = desk.file.transcript.courses.map(past => account_row(past))
   live columns = [
     column("course", "Past course", sortable: false, cell_class: "wrap"),
+    column("grade", "Grade", sortable: false, width: 68, cell_class: "wrap"),
     column("earned", "Earned", sortable: false, width: 116),
     column("converted", "Worth", sortable: false, width: 88),
     column("granted", "Courses", sortable: false, width: 88),
@@ -91,7 +93,7 @@ pub view AccountTable() {
   >
     view cell(row, field) {
       text = @table.cell_text(row, field)
-      if text == "0.00" { <span class="muted">"–"</span> } else { {text} }
+      if text == "0.00" and field != "grade" { <span class="muted">"–"</span> } else { {text} }
     }
   </data_table.Table>
 }
@@ -100,6 +102,7 @@ fn account_row(past: PastCourse) -> AccountRow {
   account = accounts.account_for(desk.ledger, past)
   AccountRow {
     course: "{past.code} {past.title}",
+    grade: if names.looks_blank(past.grade) { "None" } else { past.grade },
     earned: "{hours.figure(past.earned)} {past.calendar.name}",
     converted: past.converted(),
     granted: account.granted,
