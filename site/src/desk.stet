@@ -11,7 +11,10 @@ import ./rules/upsets
 import ./words
 
 pub live file = cabinet.open.file
-pub live holds: List<Hold> = @file.transcript.courses.filter_map(past => @file.degree.policy.hold_on(past))
+
+pub live holds: List<Hold> =
+  @file.transcript.courses.filter_map(past => @file.degree.policy.hold_on(past))
+
 pub live ledger = @file.ledger()
 pub live entries = queue.queue_for(@ledger, @file.hand_matches)
 pub live outstanding = requirements.outstanding(@ledger)

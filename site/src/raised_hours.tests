@@ -1,7 +1,8 @@
 // A grant holds only while its course has no more hours than the adviser saw.
 import test_tabs { BrowserTab, css, open_tab, wait }
 import ./helpers {
-  Source, choose, correct, decide, figures, lasting_figures, old_student, open_file, open_saved, pick,
+  Source, choose, correct, decide, figures, lasting_figures, old_student, open_file, open_saved,
+  pick,
 }
 
 with test_tabs

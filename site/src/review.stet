@@ -79,7 +79,8 @@ pub fn reopen(ruling: Ruling) {
   id = queue.id_of(ruling.question)
   if desk.entries.first_where(entry => entry.id() == id) is some(entry) {
     choose(entry.question)
-  } else if ruling.question.course is not none and desk.hold_among(ruling.question.parts()) is some(hold) {
+  } else if ruling.question.course is not none
+      and desk.hold_among(ruling.question.parts()) is some(hold) {
     toasts.show("Taken back. It can't be matched again, because {words.hold(hold)}.", duration: 8s)
   } else {
     toasts.show(

@@ -7,6 +7,7 @@ import ./rules/names
 import ./rules/policy { Hold, Policy }
 import ./rules/queue { Entry }
 import ./rules/rulings { Question, Ruling, Verdict }
+import ./rules/transcript { PastCourse }
 import ./rules/upsets { Upset }
 
 pub const stale = "This was changed in another tab. Cancel, and open it again to see how."
@@ -60,6 +61,14 @@ pub fn ruling(given: Ruling) -> Text {
     (:refuse, some(code)) => "Refused {parts(question)} as {code}"
     (:refuse, none) => "Refused {amount} of {parts(question)}"
     else => "Gave {amount} of general credit for {parts(question)}"
+  }
+}
+
+pub fn graded(past: PastCourse) -> Text {
+  if names.looks_blank(past.grade) {
+    "{past.code}, with no grade"
+  } else {
+    "{past.code}, graded {past.grade}"
   }
 }
 

@@ -49,7 +49,9 @@ pub fn Degree.new(name: Str, elective_hours: ElectiveHours) -> Degree {
 
 // Returns this degree with these courses in place of its own. They may be in any order.
 pub fn Degree.with_courses(self, courses: [Course]) -> Degree {
-  claim if succeeds { is_permutation(result.courses, courses) and result.policy == @policy }
+  claim if succeeds {
+    is_permutation(result.courses, courses) and result.policy == @policy
+  }
 
   var degree = Degree { ..self, courses: [] }
   var waiting: List<Course> = courses

@@ -2,9 +2,10 @@
 // rulings' rules, since the ledger checks those afresh.
 import ./casefile { Casefile }
 import ./degree { Course, Degree, Flaw }
+import ./grades { grade_key }
 import ./names { Code, adds_no_repeat, code_key }
 import ./rulings { Draw, Ruling }
-import ./transcript { PastCourse, RepeatedCode, Transcript }
+import ./transcript { PastCourse, Reason, RepeatedCode, Transcript }
 
 // What a form was opened on has since been changed or removed, as by another tab.
 pub data Stale {}
@@ -53,7 +54,19 @@ fn is_new_code(code: Code, own: Code?) -> Bool { code_key(code) != own.map(it =>
 // the adviser saw it. If that corrects its code, the rulings follow.
 pub fn put_past(edit file: Casefile, course: PastCourse, replaced: PastCourse?) {
   claim adds_no_repeat((old file).transcript.codes(), file.transcript.codes())
-  claim if fails { identical(file, old file) } else { file.transcript.courses.has(course) }
+  claim if fails { identical(file, old file) }
+
+  // It's listed as it was entered, and has an exception only if it had one for the same grade.
+  claim if succeeds {
+    file.transcript.courses.has(PastCourse {
+      ..course,
+      exception: if replaced is some(seen) and grade_key(seen.grade) == grade_key(course.grade) {
+        seen.exception
+      } else {
+        none
+      },
+    })
+  }
 
   // A correction never lists a course a second time, or undoes a change that the adviser hasn't
   // seen.
@@ -73,10 +86,12 @@ pub fn put_past(edit file: Casefile, course: PastCourse, replaced: PastCourse?) 
     }
   }
 
+  keeps_grade = replaced.map(seen => grade_key(seen.grade)) == grade_key(course.grade)
+  listed = PastCourse { ..course, exception: if keeps_grade { replaced?.exception } else { none } }
   var courses = copy file.transcript.courses
   match replaced {
-    some(seen) => courses[courses.find(seen) else fail Stale {}] = course
-    none => courses.push(course)
+    some(seen) => courses[courses.find(seen) else fail Stale {}] = listed
+    none => courses.push(listed)
   }
 
   if is_new_code(course.code, replaced?.code) { check_new_past(file, [course.code]) }
@@ -113,6 +128,21 @@ fn rename_past(edit file: Casefile, old_code: Str, new_code: Str) {
     if wanted.first == old_code { wanted.first = new_code }
     if wanted.second == old_code { wanted.second = new_code }
   }
+}
+
+// Excuses a past course from the lowest grades, or with no reason withdraws that. The course has to
+// be just as the adviser saw it, so that she never excuses a grade that she hasn't seen.
+pub fn set_exception(edit file: Casefile, seen: PastCourse, reason: Reason?) {
+  claim succeeds == (old file).transcript.courses.has(seen)
+  claim identical(file, Casefile { ..old file, transcript: file.transcript })
+  claim file.transcript.courses == (old file).transcript.courses.map(past => if past == seen {
+    PastCourse { ..past, exception: reason }
+  } else {
+    past
+  })
+
+  if not file.transcript.courses.has(seen) { fail Stale {} }
+  file.transcript.set_exception(seen.code, reason)
 }
 
 pub fn remove_past(edit file: Casefile, seen: PastCourse) {

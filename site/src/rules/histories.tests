@@ -18,7 +18,7 @@ import ./names { topics_from }
 import ./policy { Policy }
 import ./requirements
 import ./rulings { Question, Ruling, Verdict }
-import ./transcript { PastCourse, Transcript }
+import ./transcript { PastCourse, Reason, Transcript }
 import ./upsets
 
 const past_codes: List<Text> = ["P 1", "Q 1", "R 1", "S 1", "T 1"]
@@ -58,6 +58,7 @@ type Change =
   | calendar
   | acceptance
   | grade
+  | exception
 
 type History { file: Casefile, model: Model, rng: random.Rng }
 
@@ -233,6 +234,13 @@ fn History.change_past(edit self, change: Change) {
     :hours => @put_past(Past { ..past, earned: fresh.earned }, past.code)
     :topics => @put_past(Past { ..past, topics: fresh.topics }, past.code)
     :grade => @put_past(Past { ..past, grade: fresh.grade }, past.code)
+    :exception => {
+      reason = if past.is_excused { none } else { Reason.of("Petition") }
+      edits.set_exception(edit @file, @past_course(past.code), reason)
+      for edit other in @model.pasts {
+        if other.code == past.code { other.is_excused = not past.is_excused }
+      }
+    }
     :calendar => @put_past(Past { ..past, is_quarter: not past.is_quarter }, past.code)
     else => {
       @file.transcript.set_accepted(past.code, not past.is_accepted)
@@ -319,6 +327,7 @@ fn History.compare(self) {
 
   expect ledger.transcript.courses.size == @model.pasts.size
   for past in @model.pasts {
+    expect (@past_course(past.code).exception is not none) == past.is_excused
     account = accounts.account_for(ledger, @past_course(past.code))
     spent = Verdict.all.map(
       verdict => holding.filter(it => it.verdict == verdict).sum(it => it.takes(past.code))

@@ -9,6 +9,7 @@ pub data Past {
   grade: Text,
   topics: List<Text>,
   is_accepted: Bool,
+  is_excused: Bool = false,
 }
 
 pub data Local { code: Text, hours: Int, topics: List<Text>, needs: List<Text> }
@@ -34,7 +35,7 @@ fn plain(grade: Str) -> Text { grade.upper_ascii().replace(" ", "").replace("−
 
 fn Past.meets(self, lowest: Text?, passes: [Text]) -> Bool {
   from = worst_first.find(plain(lowest else return true)) else panic("it's a letter")
-  (worst_first[from..] + passes).has(plain(@grade))
+  @is_excused or (worst_first[from..] + passes).has(plain(@grade))
 }
 
 pub fn Model.counts(self, code: Str) -> Bool {
@@ -75,7 +76,9 @@ fn Model.allows(self, verdicts: [Given]) -> Bool {
   granted.size == Set.of(granted).size
     and @pasts.all(past => verdicts.sum(given => given.takes(past.code)) <= past.worth())
     and verdicts.all(given => @is_sound(given.asked) and not @is_outgrown(given))
-    and verdicts.all(it => it.verdict != :grant or it.asked.parts().all(part => @is_grantable(part)))
+    and verdicts.all(
+      it => it.verdict != :grant or it.asked.parts().all(part => @is_grantable(part))
+    )
 }
 
 fn Model.is_outgrown(self, given: Given) -> Bool {
@@ -170,7 +173,9 @@ pub fn Model.put_past(edit self, past: Past, replaced: Text?) -> Bool {
   if @pasts.any(it => is_repeat(past.code, replaced, it.code)) { return false }
   named = @verdicts.flat_map(given => given.asked.parts())
   if named.any(code => is_repeat(past.code, replaced, code)) { return false }
-  @pasts = @pasts.filter(it => it.code != replaced) + [past]
+  is_excused =
+    @pasts.any(it => it.code == replaced and it.is_excused and plain(it.grade) == plain(past.grade))
+  @pasts = @pasts.filter(it => it.code != replaced) + [Past { ..past, is_excused }]
   old_code = replaced else return true
   for edit given in @verdicts {
     for edit draw in given.asked.draws { draw.0 = renamed(draw.0, old_code, past.code) }

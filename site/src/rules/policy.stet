@@ -29,6 +29,7 @@ pub fn Policy.hold_on(self, past: PastCourse) -> Hold? {
   claim (result is none) == (meets_credit(self, past) and meets_grant(self, past))
   claim if result is some(hold) { hold.code == past.code and hold.grade == past.grade }
 
+  if past.exception is not none { return none }
   if @lowest_for_credit is some(lowest) {
     grade = grade_of(past.grade)
     if grade != :pass and not grade.reaches(lowest) {
@@ -56,6 +57,7 @@ pub fn Policy.may_match(self, past: PastCourse) -> Bool {
 }
 
 pub spec fn meets_credit(policy: Policy, past: PastCourse) -> Bool {
+  if past.exception is not none { return true }
   lowest = policy.lowest_for_credit else return true
   match grade_of(past.grade) {
     :letter(letter) => Int(letter) <= Int(lowest)
@@ -65,6 +67,7 @@ pub spec fn meets_credit(policy: Policy, past: PastCourse) -> Bool {
 }
 
 pub spec fn meets_grant(policy: Policy, past: PastCourse) -> Bool {
+  if past.exception is not none { return true }
   lowest = policy.lowest_for_grant else return true
   match grade_of(past.grade) {
     :letter(letter) => Int(letter) <= Int(lowest)

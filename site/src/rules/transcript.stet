@@ -3,6 +3,8 @@ import json { Json }
 import ./hours { Calendar, CourseHours, Hours }
 import ./names { Code, Topic }
 
+pub type Reason = Text where not names.looks_blank(it), "can't be blank"
+
 pub data PastCourse {
   key code: Code,
   title: Text,
@@ -12,6 +14,8 @@ pub data PastCourse {
   topics: List<Topic> = [],
   // The adviser can set a whole course aside, as for a low grade or an unofficial transcript.
   is_accepted: Bool = true,
+  // Why the adviser has excused it from the policy's lowest grades, if she has.
+  exception: Reason? = none,
 }
 
 // What the course is worth in semester hours.
@@ -80,6 +84,11 @@ pub fn Transcript.set_accepted(edit self, code: Str, is_accepted: Bool) {
 
   position = @courses.find_where(course => course.code == code) else return
   @courses[position].is_accepted = is_accepted
+}
+
+pub fn Transcript.set_exception(edit self, code: Str, reason: Reason?) {
+  position = @courses.find_where(course => course.code == code) else return
+  @courses[position].exception = reason
 }
 
 // The calendar that most of the courses are on, which a new one is likely to be on too.

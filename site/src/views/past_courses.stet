@@ -8,13 +8,14 @@ import ../rules/hours { Hours }
 import ../rules/names { Code }
 import ../rules/transcript { PastCourse }
 import ../words
+import ./exception_form { ExceptionForm }
 import ./past_course_form { PastCourseForm }
 import ./paste_form { PasteForm }
 
 data Row { code: Code, title: Text, topics: Text, grade: Text, converted: Hours }
 Row is fields.Fields
 
-type Open = nothing | paste | form(PastCourse?)
+type Open = nothing | paste | form(PastCourse?) | exception(PastCourse)
 
 pub view PastCourses() {
   var open = Open.nothing
@@ -37,7 +38,9 @@ pub view PastCourses() {
         </button>
       </div>
     </header>
-    <div class="panel"><CourseTable on.edit={@open = :form(value)}/></div>
+    <div class="panel">
+      <CourseTable on.edit={@open = :form(value)} on.excuse={@open = :exception(value)}/>
+    </div>
     match @open {
       :nothing => {}
       :paste => <PasteForm target={:transcript} on.close={@open = :nothing}/>
@@ -46,11 +49,12 @@ pub view PastCourses() {
         original={original}
         on.close={@open = :nothing}
       />
+      :exception(past) => <ExceptionForm key={past.code} past={past} on.close={@open = :nothing}/>
     }
   </main>
 }
 
-view CourseTable(on.edit: PastCourse) {
+view CourseTable(on.edit: PastCourse, on.excuse: PastCourse) {
   live rows = desk.file.transcript.courses.map(past => Row {
     code: past.code,
     title: past.title,
@@ -59,14 +63,17 @@ view CourseTable(on.edit: PastCourse) {
     converted: past.converted(),
   })
 
+  live shows_exceptions = desk.file.degree.policy.checks_grades()
+    or desk.file.transcript.courses.any(past => past.exception is not none)
   live columns = [
     column("code", "Course", cell_class: "wrap"),
     column("grade", "Grade", width: 90),
     column("converted", "Hours", width: 110),
     column("spending", "Where they went", width: 300, cell_class: "wrap", has_data: false),
     column("accepted", "Accepted", width: 100, has_data: false),
+    column("exception", "Exception", width: 100, has_data: false),
     data_table.actions_column("Edit"),
-  ]
+  ].filter(it => it.field != "exception" or @shows_exceptions)
   live table = data_table.table(@rows, row => row.code, @columns, is_paged: false)
 
   <data_table.Table
@@ -80,7 +87,12 @@ view CourseTable(on.edit: PastCourse) {
         "code" => <div class="course-cell">
           <b>{past.code}</b> " {past.title} " <small>{row.topics}</small>
           if desk.hold_among([copy past.code]) is some(hold) {
-            <p class="held warning"><span class="badge warning">"Held back"</span> " {words.held_back(hold)}"</p>
+            <p class="held warning">
+              <span class="badge warning">"Held back"</span> " {words.held_back(hold)}"
+            </p>
+          }
+          if past.exception is some(reason) {
+            <p class="excused"><span class="badge">"Exception"</span> " {reason}"</p>
           }
         </div>
         "grade" => "{past.grade}"
@@ -93,6 +105,13 @@ view CourseTable(on.edit: PastCourse) {
           checked={past.is_accepted}
           on.change={desk.set_accepted(past.code, checked)}
         />
+        "exception" => <button
+          class="small ghost"
+          aria-label="{if past.exception is none { "Add an" } else { "Change the" }} exception for {past.code}"
+          on.click={on.excuse(past)}
+        >
+          if past.exception is none { "Add" } else { "Change" }
+        </button>
         else => <button class="ghost icon" aria-label="Edit {past.code}" on.click={on.edit(past)}>
           <Icon name={icons.pencil}/>
         </button>

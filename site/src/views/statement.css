@@ -13,7 +13,8 @@ section > small, .load { color: var(--muted-foreground) }
 
 .sheet :global(td) { white-space: pre-line }
 
-.refusals, .holds { margin: 0; padding-inline-start: 1.2rem }
+.refusals, .holds, .exceptions { margin: 0; padding-inline-start: 1.2rem }
+.holds, .exceptions { overflow-wrap: anywhere }
 .terms { display: grid; grid-template-columns: repeat(auto-fill, minmax(13rem, 1fr)); gap: .6rem; font-size: .875rem }
 .terms > li { padding: .6rem .8rem; border: 1px solid var(--border); border-radius: var(--radius) }
 

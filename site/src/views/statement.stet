@@ -84,12 +84,22 @@ view Refusals() {
 }
 
 view TransferPolicy() {
+  live excused = desk.file.transcript.courses.filter(past => past.exception is not none)
+
   <section>
     <h2>"Transfer policy"</h2>
     <p class="policy">{words.policy(desk.file.degree.policy)}</p>
     if not desk.holds.is_empty() {
       <ul class="holds">
         for hold in desk.holds key hold.code { <li>{words.held_back(hold)}</li> }
+      </ul>
+    }
+    if not @excused.is_empty() {
+      <ul class="exceptions">
+        for past in @excused {
+          reason = past.exception else continue
+          <li>"Exception for {words.graded(past)}: {reason}"</li>
+        }
       </ul>
     }
   </section>

@@ -1,0 +1,113 @@
+// An exception excuses one past course from both lowest grades.
+import test_tabs { BrowserTab, css, open_tab, wait }
+import ./helpers { correct, decide, figures, lasting_figures, open_file, pick, set_policy }
+
+with test_tabs
+
+const reason_field = "Reason for the statement"
+
+fn excuse(tab: BrowserTab, code: Str, reason: Str) {
+  tab.click("Transcript")
+  tab.click("Add an exception for {code}")
+  tab.type(reason_field, reason)
+  tab.click("Save")
+}
+
+// The fewest terms and the hours credited.
+fn standing(tab: BrowserTab) -> List<Text> {
+  tab.click("Decide")
+  lasting_figures(tab)[..2].map(figure => copy figure.cut(' ').0)
+}
+
+fn on_statement(tab: BrowserTab) -> List<Text> {
+  tab.click("Statement")
+  tab.texts(css(".exceptions li"))
+}
+
+fn change(tab: BrowserTab, code: Str, field: Str, text: Str) {
+  tab.click("Transcript")
+  correct(tab, code, field, text)
+}
+
+test "an exception brings a grant back, follows a corrected code, and ends with its grade" {
+  set_time_limit(120s)
+  tab = open_tab("/")
+  decide(tab, "MATH 142", "Grant")
+  decide(tab, "COMM 110", "General credit")
+  expect standing(tab) == ["6", "7"]
+  set_policy(tab, grant: "A−")
+  expect standing(tab) == ["8", "3"]
+  expect tab.texts(css(".lapsed small")) == [
+    "Lapsed, because MTH 253 is graded B+, which doesn't meet the lowest grade for a grant (A−).",
+  ]
+
+  excuse(tab, "MTH 253", "")
+  expect tab.is_visible("An exception needs a reason.")
+  tab.type(reason_field, "Petition approved")
+  tab.click("Save")
+  expect tab.texts(css(".excused")) == ["Exception Petition approved"]
+  expect standing(tab) == ["6", "7"]
+  expect on_statement(tab) == ["Exception for MTH 253, graded B+: Petition approved"]
+  expect not tab.has_text(css(".holds"), "MTH 253")
+
+  change(tab, "MTH 253", "Code", "MTH 253H")
+  change(tab, "MTH 253H", "Grade", "b +")
+  expect standing(tab) == ["6", "7"]
+  change(tab, "MTH 253H", "Grade", "B")
+  expect tab.is_visible("The exception for MTH 253H has ended, because its grade has changed.")
+  expect standing(tab) == ["8", "3"] and on_statement(tab).is_empty()
+  set_policy(tab, grant: "B")
+  expect standing(tab) == ["6", "7"]
+}
+
+test "an exception lifts both lowest grades, doesn't override setting aside, and can be withdrawn" {
+  set_time_limit(120s)
+  tab = open_tab("/")
+  set_policy(tab, credit: "C", grant: "B")
+  excuse(tab, "PHL 202", "Petition approved")
+  tab.click("Decide")
+  decide(tab, "PHIL 215", "Grant")
+  tab.click("Transcript")
+  tab.click("Accept PHL 202")
+  expect standing(tab)[1] == "0"
+  tab.click("Accept PHL 202 again")
+  expect figures(tab)[1] == "3 of 35.32"
+
+  tab.click("Transcript")
+  tab.click("Change the exception for PHL 202")
+  expect tab.value(reason_field) == "Petition approved"
+  tab.click("Withdraw")
+  expect standing(tab)[1] == "0" and on_statement(tab).is_empty()
+}
+
+test "a saved file has its exceptions, and one whose reason looks blank is turned away" {
+  set_time_limit(120s)
+  tab = open_tab("/")
+  set_policy(tab, credit: "C")
+  excuse(tab, "PHL 202", " \u{200b} ")
+  expect tab.is_visible("An exception needs a reason.")
+  tab.type(reason_field, "Petition approved")
+  tab.click("Save")
+  pick(tab, "Save to a file")
+  saved = tab.downloads()[0].body
+
+  other = open_tab("/", browser: "colleague")
+  open_file(other, saved)
+  expect other.is_visible("11 to decide")
+  expect on_statement(other) == ["Exception for PHL 202, graded C−: Petition approved"]
+  open_file(other, saved.replace("Petition approved", " "))
+  expect other.is_visible("That isn't a file that this page saved, or it's damaged.")
+}
+
+test "a form that's left open doesn't excuse a grade that another tab has changed" {
+  set_time_limit(120s)
+  (first, second) = (open_tab("/"), open_tab("/"))
+  set_policy(first, credit: "C")
+  first.click("Transcript")
+  first.click("Add an exception for PHL 202")
+  change(second, "PHL 202", "Grade", "F")
+  wait(1s)
+  first.type(reason_field, "A near miss")
+  first.click("Save")
+  expect first.has_text(css("dialog"), "in another tab") and on_statement(second).is_empty()
+}
