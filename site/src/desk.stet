@@ -1,6 +1,7 @@
 // The open student's file, and all that follows from it.
 import widgets/toasts
 import ./cabinet
+import ./rules/accounts { accounts_of }
 import ./rules/casefile { Casefile }
 import ./rules/chains
 import ./rules/names { Code }
@@ -17,6 +18,7 @@ pub live holds: List<Hold> =
 
 pub live ledger = @file.ledger()
 pub live entries = queue.queue_for(@ledger, @file.hand_matches)
+pub live accounts = accounts_of(@ledger)
 pub live outstanding = requirements.outstanding(@ledger)
 pub live terms = chains.fewest_terms(@file.degree, @ledger.granted())
 pub live terms_without_credit = chains.fewest_terms(@file.degree, [])

@@ -4,9 +4,45 @@ import ./ledger { Ledger }
 import ./rulings { Ruling, Verdict }
 import ./transcript { PastCourse }
 
-pub data Account { granted: Hours, general: Hours, no_credit: Hours, undecided: Hours }
+pub data Account {
+  granted: Hours,
+  general: Hours,
+  no_credit: Hours,
+  undecided: Hours,
+  // Hours that were given, but are over the cap, and so aren't in `granted` or `general`.
+  granted_over: Hours = 0,
+  general_over: Hours = 0,
+}
 
-pub fn account_for(ledger: Ledger, past: PastCourse) -> Account {
+pub fn Account.over_cap(self) -> Hours { @granted_over + @general_over }
+
+// An account for each past course, in the order that the courses were added.
+pub fn accounts_of(ledger: Ledger) -> List<Account> {
+  given = ledger.transcript.courses.map(past => before_cap(ledger, past))
+  granted = first_hours(given.map(account => account.granted), ledger.toward_courses())
+  general = first_hours(given.map(account => account.general), ledger.general_credit())
+  List.filled_by(given.size, at => Account {
+    ..given[at],
+    granted: granted[at],
+    general: general[at],
+    granted_over: given[at].granted - granted[at],
+    general_over: given[at].general - general[at],
+  })
+}
+
+// Keeps as much of each amount in turn as there's room for.
+fn first_hours(amounts: [Hours], room: Hours) -> List<Hours> {
+  var kept = List<Hours>(), left = room
+  for amount in amounts {
+    part = min(amount, left)
+    kept.push(part)
+    left -= part
+  }
+
+  kept
+}
+
+fn before_cap(ledger: Ledger, past: PastCourse) -> Account {
   // Each hour is in just one place.
   claim result.granted + result.general + result.no_credit + result.undecided == past.converted()
 

@@ -15,7 +15,7 @@ import ./model {
   Asked, Given, Local, Match, Model, Past, are_same, as_listed, granted_by, terms_to_finish,
 }
 import ./names { topics_from }
-import ./policy { Policy }
+import ./policy { Cap, Policy }
 import ./requirements
 import ./rulings { Question, Ruling, Verdict }
 import ./transcript { PastCourse, Reason, Transcript }
@@ -30,6 +30,7 @@ const typed_grades: List<Text> = ["A", "a", "A+", "B", "b -", "B−", "C", "D-",
 
 // Most histories should still have matches, so a setting is often empty.
 const lowest_grades: List<Letter?> = [none, none, none, :b, :b_minus, :d_minus]
+const caps: List<Cap?> = [none, none, 0, 1, 2.99, 5, 8]
 
 type Step =
   | answer
@@ -157,7 +158,9 @@ fn History.take(edit self, step: Step) {
 
 fn History.set_policy(edit self) {
   (lowest_for_credit, lowest_for_grant) = (@pick(lowest_grades), @pick(lowest_grades))
-  @file.degree.policy = Policy { lowest_for_credit, lowest_for_grant }
+  cap = @pick(caps)
+  @file.degree.policy = Policy { lowest_for_credit, lowest_for_grant, cap }
+  @model.cap = cap.map(most => most.units)
   @model.lowest_for_credit = lowest_for_credit.map(letter => copy letter.label)
   @model.lowest_for_grant = lowest_for_grant.map(letter => copy letter.label)
 }
@@ -172,11 +175,13 @@ fn History.answer(edit self) {
   ruling = Ruling { question: entry.question, verdict, note: "note {@rng.below(100)}" }
 
   ((holding_before, lapsed_before), terms_before) = (@model.sort_out(), @terms())
-  before = @file.ledger()
+  (before, over_before) = (@file.ledger(), @model.over_cap().values().sum())
   @file.decide(ruling)
   @model.give(given_of(ruling))
   expect @file.ledger().in_force.map(given_of) == holding_before + [given_of(ruling)]
   expect terms_before - @terms() == if verdict == :grant { entry.terms_saved } else { 0 }
+  expect @model.over_cap().values().sum() - over_before
+    == if verdict == :refuse { 0 } else { before.would_exceed_cap(entry.question.hours()).units }
 
   // The adviser is told of each lapsed verdict that it replaces.
   replaced = upsets.between(before, @file.ledger())
@@ -325,23 +330,29 @@ fn History.compare(self) {
   expect ledger.lapses.map(lapse => given_of(lapse.ruling)) == lapsed
   expect holding.all(given => Set.of(given.asked.parts()).size == given.asked.draws.size)
 
-  expect ledger.transcript.courses.size == @model.pasts.size
-  for past in @model.pasts {
+  expect ledger.transcript.codes() == @model.pasts.map(past => past.code)
+  (found, over) = (accounts.accounts_of(ledger), @model.over_cap())
+  for at, past in @model.pasts {
     expect (@past_course(past.code).exception is not none) == past.is_excused
-    account = accounts.account_for(ledger, @past_course(past.code))
+    account = found[at]
     spent = Verdict.all.map(
       verdict => holding.filter(it => it.verdict == verdict).sum(it => it.takes(past.code))
     )
-    expect (account.granted.units, account.general.units) == (spent[0], spent[1])
+    expect account.granted_over.units == over.get((:grant, past.code))
+    expect account.general_over.units == over.get((:general, past.code))
+    expect (account.granted + account.granted_over).units == spent[0]
+    expect (account.general + account.general_over).units == spent[1]
     expect account.no_credit.units == if @model.counts(past.code) { spent[2] } else { past.worth() }
     expect account.undecided.units == @model.free(past.code)
   }
 
   granted = granted_by(holding)
-  credited = holding.filter(it => it.verdict != :refuse).sum(it => it.asked.hours())
+  credited = @model.given() - over.values().sum()
   whole_degree = @model.locals.sum(local => local.hours) + @model.electives
   still_to_take = @model.locals.filter(it => not granted.has(it.code)).sum(local => local.hours)
   expect ledger.credited().units == credited
+  expect ledger.toward_courses() == found.sum(account => account.granted)
+  expect ledger.general_credit() == found.sum(account => account.general)
   expect requirements.outstanding(ledger).hours().units
     == max(still_to_take, whole_degree - credited)
   expect @terms() == terms_to_finish(@model.locals, granted)

@@ -210,7 +210,27 @@ pub fn Ledger.hours_given(self, verdict: Verdict) -> Hours {
 }
 
 pub fn Ledger.credited(self) -> Hours {
-  // The student is never credited with more than they earned in the courses that are accepted.
+  // It's the lesser of the cap and what the verdicts gave.
+  claim result == if @degree.policy.cap is some(cap) { min(@given(), cap) } else { @given() }
+
+  @degree.policy.within_cap(@given())
+}
+
+// The hours over the cap come out of general credit first, so grants have the first call on it.
+pub fn Ledger.toward_courses(self) -> Hours { @degree.policy.within_cap(@hours_given(:grant)) }
+
+pub fn Ledger.general_credit(self) -> Hours { @credited() - @toward_courses() }
+
+pub fn Ledger.over_cap(self) -> Hours { @given() - @credited() }
+
+// How many more hours would be over the cap if these were given too.
+pub fn Ledger.would_exceed_cap(self, more: Hours) -> Hours {
+  more - (@degree.policy.within_cap(@given() + more) - @credited())
+}
+
+// The hours that the verdicts gave, whether or not they're within the cap.
+pub fn Ledger.given(self) -> Hours {
+  // The student is never given more than they earned in the courses that are accepted.
   claim result
     <= @transcript.courses.sum(past => if past.is_accepted { past.converted() } else { 0 })
   claim result <= @transcript.courses.sum(past => past.earned)
@@ -230,6 +250,13 @@ pub fn Ledger.credited(self) -> Hours {
 
   prove @hours_given(:grant) + @hours_given(:general) <= @in_force.sum(ruling => ruling.spent())
   @hours_given(:grant) + @hours_given(:general)
+}
+
+// What a question says that it would put over the cap is just what credit on it does.
+pub proof fn excess_is_real(before: Ledger, credit: Ruling, after: Ledger) {
+  require credit.verdict != :refuse
+  require identical(after.degree, before.degree) and after.in_force == before.in_force + [credit]
+  claim before.would_exceed_cap(credit.question.hours()) == after.over_cap() - before.over_cap()
 }
 
 // If a new ruling goes after those in force and before any that have lapsed, it holds along with

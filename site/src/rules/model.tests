@@ -27,6 +27,7 @@ pub data Model {
   by_hand: List<(Text, List<Text>)> = [],
   lowest_for_credit: Text? = none,
   lowest_for_grant: Text? = none,
+  cap: Int? = none,
 }
 
 const worst_first: List<Text> = ["D-", "D", "D+", "C-", "C", "C+", "B-", "B", "B+", "A-", "A", "A+"]
@@ -115,6 +116,27 @@ pub fn Model.free(self, code: Str) -> Int {
   past.worth() - @sort_out().0.sum(given => given.takes(code))
 }
 
+pub fn Model.given(self) -> Int {
+  @sort_out().0.filter(it => it.verdict != :refuse).sum(it => it.asked.hours())
+}
+
+// The hours over the cap, by the verdict and the past course that they come out of.
+pub fn Model.over_cap(self) -> Map<(Verdict, Text), Int> {
+  holding = @sort_out().0
+  var excess = if @cap is some(most) { max(0, @given() - most) } else { 0 }
+  var over = Map<(Verdict, Text), Int>()
+  for verdict in [Verdict.general, :grant] {
+    for past in @pasts.reversed() {
+      taken =
+        min(excess, holding.filter(it => it.verdict == verdict).sum(it => it.takes(past.code)))
+      over[(verdict, past.code)] = taken
+      excess -= taken
+    }
+  }
+
+  over
+}
+
 // It's none if the match has had its verdict, or a part has nothing to give or too low a grade.
 fn Model.match_of(self, local: Local, parts: [Text]) -> Match? {
   if not parts.all(part => @is_grantable(part)) { return none }
@@ -175,8 +197,13 @@ pub fn Model.put_past(edit self, past: Past, replaced: Text?) -> Bool {
   if named.any(code => is_repeat(past.code, replaced, code)) { return false }
   is_excused =
     @pasts.any(it => it.code == replaced and it.is_excused and plain(it.grade) == plain(past.grade))
-  @pasts = @pasts.filter(it => it.code != replaced) + [Past { ..past, is_excused }]
-  old_code = replaced else return true
+  listed = Past { ..past, is_excused }
+  old_code = replaced else {
+    @pasts.push(listed)
+    return true
+  }
+
+  @pasts = @pasts.map(it => if it.code == old_code { listed } else { it })
   for edit given in @verdicts {
     for edit draw in given.asked.draws { draw.0 = renamed(draw.0, old_code, past.code) }
   }

@@ -18,6 +18,11 @@ pub fn Policy.checks_grades(self) -> Bool {
   @lowest_for_credit is not none or @lowest_for_grant is not none
 }
 
+// How many of these hours can be credited.
+pub fn Policy.within_cap(self, given: Hours) -> Hours {
+  if @cap is some(most) { min(given, most) } else { given }
+}
+
 pub type Bar = credit | grant
 
 // Why a past course is held back: its grade doesn't meet the lowest one for credit, or for a grant.

@@ -10,7 +10,8 @@ pub data Area { key name: Text, courses: List<Course> }
 
 pub data Outstanding {
   courses: List<Course>,
-  // The hours by which granted courses fell short. They have to be made up with electives.
+  // The hours by which granted courses fell short or were over the cap. They have to be made up
+  // with electives.
   shortfall: Hours,
   // The elective hours that general credit hasn't filled, including that shortfall.
   elective_hours: Hours,
@@ -42,8 +43,8 @@ pub fn outstanding(ledger: Ledger) -> Outstanding {
   courses = ledger.degree.courses.filter(course => not ledger.is_granted(course.code))
   hours_excused =
     ledger.degree.courses.sum(course => course.hours) - courses.sum(course => course.hours)
-  shortfall = hours_excused - ledger.hours_given(:grant)
-  elective_hours = max(0, ledger.degree.elective_hours + shortfall - ledger.hours_given(:general))
+  shortfall = hours_excused - ledger.toward_courses()
+  elective_hours = max(0, ledger.degree.elective_hours + shortfall - ledger.general_credit())
   Outstanding { courses, shortfall, elective_hours }
 }
 

@@ -3,7 +3,7 @@ import fields
 import icons { Icon }
 import extra/data_table { column }
 import ../desk
-import ../rules/accounts
+import ../rules/accounts { Account }
 import ../rules/hours { Hours }
 import ../rules/names { Code }
 import ../rules/transcript { PastCourse }
@@ -82,7 +82,8 @@ view CourseTable(on.edit: PastCourse, on.excuse: PastCourse) {
     empty="Add the courses that the student has taken."
   >
     view cell(row, field) {
-      past = desk.file.transcript.find(row.code) else return
+      at = desk.file.transcript.courses.find_where(it => it.code == row.code) else return
+      past = desk.file.transcript.courses[at]
       match field {
         "code" => <div class="course-cell">
           <b>{past.code}</b> " {past.title} " <small>{row.topics}</small>
@@ -97,7 +98,7 @@ view CourseTable(on.edit: PastCourse, on.excuse: PastCourse) {
         </div>
         "grade" => "{past.grade}"
         "converted" => <Worth past={past}/>
-        "spending" => <Spending past={past}/>
+        "spending" => <Spending past={past} account={desk.accounts[at]}/>
         "accepted" => <input
           type="checkbox"
           role="switch"
@@ -127,22 +128,21 @@ view Worth(past: PastCourse) {
   </div>
 }
 
-view Spending(past: PastCourse) {
-  live account = accounts.account_for(desk.ledger, past)
-  live uses = uses_of(past)
+view Spending(past: PastCourse, account: Account) {
+  live uses = uses_of(past, account)
 
   <div class="course-cell spending">
     <div class="bar" aria-hidden="true">
-      <i class="grant" style.flex-grow={@account.granted.units}></i>
-      <i class="general" style.flex-grow={@account.general.units}></i>
-      <i class="refuse" style.flex-grow={@account.no_credit.units}></i>
-      <i style.flex-grow={@account.undecided.units}></i>
+      <i class="grant" style.flex-grow={account.granted.units}></i>
+      <i class="general" style.flex-grow={account.general.units}></i>
+      <i class="refuse" style.flex-grow={account.no_credit.units}></i>
+      <i style.flex-grow={account.undecided.units}></i>
     </div>
     <small>{@uses.join(", ")}</small>
   </div>
 }
 
-fn uses_of(past: PastCourse) -> List<Text> {
+fn uses_of(past: PastCourse, account: Account) -> List<Text> {
   var uses = List<Text>()
   for ruling in desk.ledger.in_force {
     spent = ruling.spent_from(past.code)
@@ -151,7 +151,6 @@ fn uses_of(past: PastCourse) -> List<Text> {
     }
   }
 
-  account = accounts.account_for(desk.ledger, past)
   if account.general > 0 { uses.push("{hours.figure(account.general)} general") }
   if account.no_credit > 0 { uses.push("{hours.figure(account.no_credit)} no credit") }
   if account.undecided > 0 { uses.push("{hours.figure(account.undecided)} undecided") }

@@ -55,10 +55,10 @@ view Letterhead() {
 view Totals() {
   <dl class="totals">
     <div>
-      <dt>"Hours toward courses"</dt><dd>{hours.figure(desk.ledger.hours_given(:grant))}</dd>
+      <dt>"Hours toward courses"</dt><dd>{hours.figure(desk.ledger.toward_courses())}</dd>
     </div>
     <div>
-      <dt>"Hours of general credit"</dt><dd>{hours.figure(desk.ledger.hours_given(:general))}</dd>
+      <dt>"Hours of general credit"</dt><dd>{hours.figure(desk.ledger.general_credit())}</dd>
     </div>
     <div><dt>"Hours still to earn"</dt><dd>{hours.figure(desk.outstanding.hours())}</dd></div>
     <div><dt>"Fewest terms"</dt><dd>"{desk.terms}"</dd></div>

@@ -2,7 +2,7 @@
 import fields
 import extra/data_table { column }
 import ../desk
-import ../rules/accounts
+import ../rules/accounts { Account }
 import ../rules/hours { Hours }
 import ../rules/names
 import ../rules/rulings { Ruling }
@@ -71,7 +71,10 @@ fn credit_row(position: Int, ruling: Ruling) -> CreditRow {
 }
 
 pub view AccountTable() {
-  live rows = desk.file.transcript.courses.map(past => account_row(past))
+  live rows = List.filled_by(
+    desk.accounts.size,
+    at => account_row(desk.file.transcript.courses[at], desk.accounts[at]),
+  )
   live columns = [
     column("course", "Past course", sortable: false, cell_class: "wrap"),
     column("grade", "Grade", sortable: false, width: 68, cell_class: "wrap"),
@@ -98,8 +101,7 @@ pub view AccountTable() {
   </data_table.Table>
 }
 
-fn account_row(past: PastCourse) -> AccountRow {
-  account = accounts.account_for(desk.ledger, past)
+fn account_row(past: PastCourse, account: Account) -> AccountRow {
   AccountRow {
     course: "{past.code} {past.title}",
     grade: if names.looks_blank(past.grade) { "None" } else { past.grade },
