@@ -64,6 +64,7 @@ h1, h2, h3, p { margin: 0 }
 .dot { display: inline-block; flex: none; width: .6rem; height: .6rem; border-radius: 50% }
 i.grant { background: var(--grant) }
 i.general { background: var(--general) }
+i.over-cap { background: repeating-linear-gradient(135deg, var(--general) 0 2px, transparent 2px 5px) }
 i.refuse { background: var(--refuse) }
 
 .bar { display: flex; height: .5rem; margin-block: .4rem; overflow: hidden; border-radius: 1rem; background: var(--accent) }

@@ -1,11 +1,13 @@
 import test_tabs { css, open_tab }
-import ./helpers { answer, figures }
+import ./helpers { answer, figures, set_policy }
 
 with test_tabs
 
 test "every screen fits a phone" {
+  set_time_limit(120s)
   tab = open_tab("/")
   tab.resize(360, 740)
+  if each(false, true) { set_policy(tab, credit: "C", grant: "B", cap: "2.5") }
   answer(tab, "Grant")
   for screen in Screen.all {
     tab.click(screen.label)
@@ -14,10 +16,13 @@ test "every screen fits a phone" {
 }
 
 test "on paper, the statement has no buttons, and its tables fit" {
+  set_time_limit(120s)
   tab = open_tab("/")
+  if each(false, true) { set_policy(tab, credit: "C", grant: "B", cap: "2.5") }
   answer(tab, "Grant")
   tab.click("Statement")
   expect tab.is_visible("Print") and tab.is_visible("Undo")
+  expect not tab.overflows_horizontally(css(".accounts"))
   tab.resize(720, 1000)
   tab.set_printing(true)
   expect not tab.is_visible("Print") and not tab.is_visible("Undo")

@@ -60,7 +60,7 @@ test "an exception brings a grant back, follows a corrected code, and ends with 
   expect standing(tab) == ["6", "7"]
 }
 
-test "an exception lifts both lowest grades, doesn't override setting aside, and can be withdrawn" {
+test "an exception lifts both lowest grades, overrides no setting aside or cap, and can be withdrawn" {
   set_time_limit(120s)
   tab = open_tab("/")
   set_policy(tab, credit: "C", grant: "B")
@@ -72,6 +72,8 @@ test "an exception lifts both lowest grades, doesn't override setting aside, and
   expect standing(tab)[1] == "0"
   tab.click("Accept PHL 202 again")
   expect figures(tab)[1] == "3 of 35.32"
+  set_policy(tab, credit: "C", grant: "B", cap: "2")
+  expect figures(tab)[1] == "2 of 35.32"
 
   tab.click("Transcript")
   tab.click("Change the exception for PHL 202")

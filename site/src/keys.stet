@@ -2,6 +2,7 @@
 import widgets/dialog
 import widgets/shortcuts { Command }
 import ./cabinet
+import ./desk
 import ./review
 import ./rules/names
 import ./rules/rulings { Verdict }
@@ -49,9 +50,15 @@ action decide_by_key(verdict: Verdict) {
   if verdict == :grant and question.course is none { return }
   if question.course is some(code) and not question.gaps.is_empty() {
     student = cabinet.open.id
+    var detail = "Required, but not covered: {names.list_topics(question.gaps)}"
+    if verdict != :refuse
+        and words.cap_warning(desk.ledger, "Credit", question.hours()) is some(warning) {
+      detail.add(". {warning}")
+    }
+
     has_seen_gaps = await dialog.confirm(
       "{code} from {words.parts(question)}",
-      detail: "Required, but not covered: {names.list_topics(question.gaps)}",
+      detail: detail,
       accept: words.verdict(verdict),
     )
 

@@ -1,8 +1,8 @@
 // The sentences that more than one part of the page uses.
 import ./rules/casefile { Casefile }
 import ./rules/degree { Flaw }
-import ./rules/hours
-import ./rules/ledger { Objection }
+import ./rules/hours { Hours }
+import ./rules/ledger { Ledger, Objection }
 import ./rules/names
 import ./rules/policy { Hold, Policy }
 import ./rules/queue { Entry }
@@ -62,6 +62,15 @@ pub fn ruling(given: Ruling) -> Text {
     (:refuse, none) => "Refused {amount} of {parts(question)}"
     else => "Gave {amount} of general credit for {parts(question)}"
   }
+}
+
+// Warns that `giving` would put some hours over the cap, unless it wouldn't.
+pub fn cap_warning(ledger: Ledger, giving: Str, amount: Hours) -> Text? {
+  excess = ledger.would_exceed_cap(amount)
+  if excess == 0 { return none }
+  noun = if excess == 1 { "hour" } else { "hours" }
+  more = if ledger.over_cap() > 0 { "more " } else { "" }
+  "{giving} would put {hours.figure(excess)} {more}{noun} over the cap."
 }
 
 pub fn graded(past: PastCourse) -> Text {

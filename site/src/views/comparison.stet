@@ -62,7 +62,8 @@ view Part(number: Int, past: PastCourse, drawn: Hours, wanted: List<Topic>) {
 }
 
 view NoMatch(question: Question) {
-  live leftovers = desk.entries.count(entry => entry.question.course is none)
+  live leftovers = desk.entries.filter(entry => entry.question.course is none)
+  live spare = @leftovers.sum(entry => entry.question.hours())
 
   <section class="local unmatched">
     <p class="eyebrow">"No open match"</p>
@@ -74,10 +75,13 @@ view NoMatch(question: Question) {
       "and refusing writes them off."
     </p>
     <div class="row">
-      if @leftovers > 1 {
+      if @leftovers.size > 1 {
         <button class="small" on.click={review.credit_leftovers()}>
-          "General credit for all {@leftovers} leftovers"
+          "General credit for all {@leftovers.size} leftovers"
         </button>
+        if words.cap_warning(desk.ledger, "All {@leftovers.size}", @spare) is some(warning) {
+          <small class="warning">{warning}</small>
+        }
       }
     </div>
   </section>

@@ -113,5 +113,17 @@ view Figures() {
         <small>" of {hours.figure(desk.file.degree.total_hours())}"</small>
       </dd>
     </div>
+    if desk.file.degree.policy.cap is some(cap) {
+      <div>
+        <dt>"Cap used"</dt>
+        <dd>
+          {hours.figure(desk.ledger.credited())}
+          <small>
+            " of {hours.figure(cap)}"
+            if desk.ledger.over_cap() > 0 { ", and {hours.figure(desk.ledger.over_cap())} over" }
+          </small>
+        </dd>
+      </div>
+    }
   </dl>
 }

@@ -107,7 +107,7 @@ view CourseTable(on.edit: PastCourse, on.excuse: PastCourse) {
           on.change={desk.set_accepted(past.code, checked)}
         />
         "exception" => <button
-          class="small ghost"
+          class="small"
           aria-label="{if past.exception is none { "Add an" } else { "Change the" }} exception for {past.code}"
           on.click={on.excuse(past)}
         >
@@ -135,6 +135,7 @@ view Spending(past: PastCourse, account: Account) {
     <div class="bar" aria-hidden="true">
       <i class="grant" style.flex-grow={account.granted.units}></i>
       <i class="general" style.flex-grow={account.general.units}></i>
+      <i class="over-cap" style.flex-grow={account.over_cap().units}></i>
       <i class="refuse" style.flex-grow={account.no_credit.units}></i>
       <i style.flex-grow={account.undecided.units}></i>
     </div>
@@ -151,7 +152,15 @@ fn uses_of(past: PastCourse, account: Account) -> List<Text> {
     }
   }
 
+  if account.granted_over > 0 {
+    uses.push("of which {hours.figure(account.granted_over)} over the cap")
+  }
+
   if account.general > 0 { uses.push("{hours.figure(account.general)} general") }
+  if account.general_over > 0 {
+    uses.push("{hours.figure(account.general_over)} over the cap")
+  }
+
   if account.no_credit > 0 { uses.push("{hours.figure(account.no_credit)} no credit") }
   if account.undecided > 0 { uses.push("{hours.figure(account.undecided)} undecided") }
   uses

@@ -29,6 +29,7 @@ view AreaRow(area: Area) {
 
 view Electives() {
   live shortfall = desk.outstanding.shortfall
+  live over_cap = desk.accounts.sum(account => account.granted_over)
   live needed = desk.file.degree.elective_hours + @shortfall
   live filled = @needed - desk.outstanding.elective_hours
 
@@ -38,8 +39,11 @@ view Electives() {
     <div class="track" aria-hidden="true">
       <i style.width="{@filled.units * 100 / @needed.units}%"></i>
     </div>
-    if @shortfall > 0 {
-      <small>"Includes {hours.figure(@shortfall)} that grants fell short by"</small>
+    if @shortfall > @over_cap {
+      <small>"Includes {hours.figure(@shortfall - @over_cap)} that grants fell short by"</small>
+    }
+    if @over_cap > 0 {
+      <small>"Includes {hours.figure(@over_cap)} that grants put over the cap"</small>
     }
   </li>
 }

@@ -14,9 +14,9 @@
 .cautions { display: grid; gap: .25rem; font-size: .875rem }
 .cautions li { display: flex; gap: .5rem; padding-inline: .7rem; color: var(--muted-foreground) }
 .cautions :global(svg) { flex: none; margin-top: .15em }
-.cautions :is(.gaps, .covered) { padding-block: .45rem; border-radius: var(--radius) }
+.cautions :is(.gaps, .covered, .excess) { padding-block: .45rem; border-radius: var(--radius) }
 .cautions .covered { background: var(--success-soft); color: var(--success) }
-.cautions .gaps { background: var(--warning-soft); color: var(--warning) }
+.cautions :is(.gaps, .excess) { background: var(--warning-soft); color: var(--warning) }
 
 footer { display: flex; flex-wrap: wrap; gap: .5rem; margin-top: auto }
 footer input { flex: 1 1 14rem; width: auto; min-width: 0 }

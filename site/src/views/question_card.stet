@@ -27,6 +27,11 @@ pub view QuestionCard(entry: Entry) {
     </header>
     <Comparison question={@question} course={@course}/>
     if @course is some(local) { <Cautions entry={entry} course={local}/> }
+    if words.cap_warning(desk.ledger, "Credit", @question.hours()) is some(warning) {
+      <ul class="bare cautions">
+        <li class="excess"><Icon name={icons.triangle_alert}/><span>{warning}</span></li>
+      </ul>
+    }
     <footer>
       <input
         aria-label="Note"

@@ -12,6 +12,7 @@ section > small, .load { color: var(--muted-foreground) }
 .totals div:last-child dd { color: var(--primary-text) }
 
 .sheet :global(td) { white-space: pre-line }
+.sheet :global(td.grade) { overflow-wrap: anywhere }
 
 .refusals, .holds, .exceptions { margin: 0; padding-inline-start: 1.2rem }
 .holds, .exceptions { overflow-wrap: anywhere }

@@ -4,8 +4,8 @@ import extra/data_table { column }
 import ../desk
 import ../rules/accounts { Account }
 import ../rules/hours { Hours }
-import ../rules/names
-import ../rules/rulings { Ruling }
+import ../rules/names { Code }
+import ../rules/rulings { Ruling, Verdict }
 import ../rules/transcript { PastCourse }
 
 data CreditRow { id: Text, counts_as: Text, from: Text, hours: Hours, remarks: Text }
@@ -18,6 +18,7 @@ data AccountRow {
   converted: Hours,
   granted: Hours,
   general: Hours,
+  over_cap: Hours,
   no_credit: Hours,
   undecided: Hours,
 }
@@ -25,10 +26,7 @@ data AccountRow {
 AccountRow is fields.Fields
 
 pub view CreditTable() {
-  live credits = desk.ledger.in_force
-    .filter(ruling => ruling.verdict != :refuse)
-    .sorted_by(ruling => (ruling.verdict == :general, ruling.question.course else ""))
-  live rows = List.filled_by(@credits.size, at => credit_row(at, @credits[at]))
+  live rows = credit_rows(:grant) + credit_rows(:general)
   live columns = [
     column("counts_as", "Counts as", sortable: false, width: 210, cell_class: "wrap"),
     column("from", "From", sortable: false, width: 160, cell_class: "wrap"),
@@ -44,6 +42,37 @@ pub view CreditTable() {
     class="credits"
   />
 }
+
+// The credit of one kind, less any that's over the cap, so that it adds up to that kind's total.
+fn credit_rows(verdict: Verdict) -> List<CreditRow> {
+  credits = desk.ledger.in_force
+    .filter(ruling => ruling.verdict == verdict)
+    .sorted_by(ruling => ruling.question.course else "")
+  var rows = List.filled_by(credits.size, at => credit_row(at, credits[at]))
+  var over = List<(Code, Hours)>()
+  for at, account in desk.accounts {
+    amount = if verdict == :grant { account.granted_over } else { account.general_over }
+    if amount > 0 { over.push((desk.file.transcript.courses[at].code, amount)) }
+  }
+
+  if not over.is_empty() {
+    rows.push(CreditRow {
+      id: "{verdict.name} over the cap",
+      counts_as: "Over the cap",
+      from: over.map(((code, amount)) => source(code, amount)).join("\n"),
+      hours: -over.sum(it => it.1),
+      remarks: if verdict == :grant {
+        "Taken from grants. Their courses are still met."
+      } else {
+        "Taken from general credit."
+      },
+    })
+  }
+
+  rows
+}
+
+fn source(code: Str, amount: Hours) -> Text { "{code} ({hours.figure(amount)})" }
 
 fn credit_row(position: Int, ruling: Ruling) -> CreditRow {
   question = ruling.question
@@ -62,9 +91,9 @@ fn credit_row(position: Int, ruling: Ruling) -> CreditRow {
 
   if not ruling.note.is_empty() { remarks.push(ruling.note) }
   CreditRow {
-    id: "{position}",
+    id: "{ruling.verdict.name} {position}",
     counts_as,
-    from: question.draws.map(draw => "{draw.from} ({hours.figure(draw.hours)})").join("\n"),
+    from: question.draws.map(draw => source(draw.from, draw.hours)).join("\n"),
     hours: question.hours(),
     remarks: remarks.join(" "),
   }
@@ -77,14 +106,15 @@ pub view AccountTable() {
   )
   live columns = [
     column("course", "Past course", sortable: false, cell_class: "wrap"),
-    column("grade", "Grade", sortable: false, width: 68, cell_class: "wrap"),
-    column("earned", "Earned", sortable: false, width: 116),
-    column("converted", "Worth", sortable: false, width: 88),
-    column("granted", "Courses", sortable: false, width: 88),
-    column("general", "General", sortable: false, width: 88),
-    column("no_credit", "No credit", sortable: false, width: 88),
+    column("grade", "Grade", sortable: false, width: 64, cell_class: "grade"),
+    column("earned", "Earned", sortable: false, width: 104),
+    column("converted", "Worth", sortable: false, width: 64),
+    column("granted", "Courses", sortable: false, width: 76),
+    column("general", "General", sortable: false, width: 76),
+    column("over_cap", "Over cap", sortable: false, width: 80),
+    column("no_credit", "No credit", sortable: false, width: 80),
     column("undecided", "Undecided", sortable: false, width: 96),
-  ]
+  ].filter(it => it.field != "over_cap" or desk.file.degree.policy.cap is not none)
   live table = data_table.table(@rows, row => row.course, @columns, is_paged: false)
 
   <data_table.Table
@@ -109,6 +139,7 @@ fn account_row(past: PastCourse, account: Account) -> AccountRow {
     converted: past.converted(),
     granted: account.granted,
     general: account.general,
+    over_cap: account.over_cap(),
     no_credit: account.no_credit,
     undecided: account.undecided,
   }
