@@ -78,14 +78,17 @@ i.refuse { background: var(--refuse) }
 
 .form-dialog { width: 38rem; max-width: calc(100vw - 1.5rem) }
 .form-dialog form { max-width: none }
+.choices { justify-content: end }
 .form-dialog .apart { margin-inline-end: auto }
 .fields { display: grid; grid-template-columns: repeat(3, minmax(0, 1fr)); align-items: end; gap: .9rem .75rem }
 .fields .double { grid-column: span 2 }
 .fields :is(input, select) { width: 100%; min-width: 0 }
 .field { display: grid; gap: .35rem }
 
-/* Toasts keep away from the buttons for the next verdict. */
-.toasts { --toasts-inset: auto auto 1rem 1rem }
+/* Toasts keep away from the map's first columns, and from the buttons for the next verdict.
+   A wide screen has room for them beside the question, under the requirements. */
+.toasts { --toasts-inset: 3.75rem auto auto calc(50% - 16rem) }
+@media (width > 76rem) { .toasts { --toasts-inset: auto 1rem 1rem auto; max-width: 17rem } }
 @media (max-width: 40rem) { .toasts { --toasts-inset: 4rem 1rem auto auto } }
 
 @media print { .shell > header, .unreadable, .toasts { display: none } }

@@ -1,4 +1,4 @@
-import test_tabs { BrowserTab, css, open_tab }
+import test_tabs { BoundingBox, BrowserTab, css, open_tab }
 import ../helpers { answer, decide, question }
 
 with test_tabs
@@ -41,4 +41,23 @@ test "requirements follow each verdict" {
     == ["1 of 6", "0 of 9", "0 of 2", "1 of 4", "3 of 50.67 hours"]
   expect tab.texts(css(".progress small"))
     == ["MATH 241", "ENGL 101", "Includes 0.67 that grants fell short by"]
+}
+
+fn overlap(a: BoundingBox, b: BoundingBox) -> Bool {
+  a.x < b.x + b.width and b.x < a.x + a.width and a.y < b.y + b.height and b.y < a.y + a.height
+}
+
+test "a verdict's toast covers neither the map's first columns nor the buttons for the next verdict" {
+  set_time_limit(120s)
+  (width, height) = each((1920, 1080), (1440, 900), (1280, 720), (820, 1180))
+  tab = open_tab("/")
+  tab.resize(width, height)
+  answer(tab, "Grant")
+  expect tab.has_text(css(".toasts"), "Granted MATH 142")
+  for other in [
+    css(".column:nth-child(1)"), css(".column:nth-child(2)"), css(".column:nth-child(3)"),
+    css(".question > footer"),
+  ] {
+    expect not overlap(tab.bounding_box(css(".toasts")), tab.bounding_box(other))
+  }
 }

@@ -24,3 +24,10 @@
   .figures small { display: block }
   .bench { grid-template-columns: minmax(0, 1fr); min-height: 0 }
 }
+
+@media (max-width: 30rem) {
+  .figures { row-gap: .25rem }
+  .cap { display: flex; align-items: baseline; gap: .5rem; width: 100% }
+  .figures .cap dd { font-size: 1.2rem }
+  .figures .cap small { display: inline }
+}

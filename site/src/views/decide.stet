@@ -114,7 +114,7 @@ view Figures() {
       </dd>
     </div>
     if desk.file.degree.policy.cap is some(cap) {
-      <div>
+      <div class="cap">
         <dt>"Cap used"</dt>
         <dd>
           {hours.figure(desk.ledger.credited())}

@@ -109,3 +109,14 @@ test "the bars are drawn to the hours that they stand for" {
   expect share(tab, "tr:has([aria-label='Edit MTH 252']) .bar", ".grant") == 20.0
   expect share(tab, "tr:has([aria-label='Edit SP 111']) .bar", ".general") == 100.0
 }
+
+test "on a phone, a code in the question's heading stays on one line" {
+  set_time_limit(120s)
+  tab = open_tab("/")
+  for width in 280..=420 by 20 {
+    tab.resize(width, 800)
+    heights =
+      ["MTH 252", "MTH 253"].map(code => tab.bounding_box(css("h2 .code", text: code)).height)
+    expect heights.all(height => height < 40.0)
+  }
+}

@@ -57,7 +57,7 @@ view ConfirmClosing(on.stay, on.discard) {
     <div class="stack">
       <h2>"Close without saving?"</h2>
       <p>"What you've changed in this form will be lost."</p>
-      <div class="row">
+      <div class="row choices">
         <button on.click={on.stay()}>"Keep editing"</button>
         <button class="danger" on.click={on.discard()}>"Discard changes"</button>
       </div>

@@ -155,3 +155,12 @@ test "however often Escape is pressed, what was typed stays" {
   expect tab.bounding_box(css("dialog .double input")).width > 0.0
     and tab.value("Title") == "Welding"
 }
+
+test "the buttons under Escape's question are on the right" {
+  tab = open_tab("/?screen=transcript")
+  tab.click("Add a course")
+  tab.type("Title", "Welding")
+  tab.press("escape")
+  (last, text) = (tab.bounding_box("Discard changes"), tab.bounding_box(css("h2", text: asking)))
+  expect (last.x + last.width).round() == (text.x + text.width).round()
+}

@@ -9,6 +9,10 @@
 .question > :global(:not(footer)) { animation: arrive .35s ease-out }
 .question > .heading { align-items: center; margin: 0 }
 .question h2 { font-size: 1.35rem }
+
+/* A code stays on one line, unless it's longer than a whole line. */
+.code { display: inline-block; overflow-wrap: anywhere }
+
 .effect { padding: .2rem .7rem; font-size: .85rem }
 
 .cautions { display: grid; gap: .25rem; font-size: .875rem }

@@ -6,7 +6,7 @@ import ../rules/degree { Course }
 import ../rules/hours
 import ../rules/names { Topic }
 import ../rules/queue { Entry }
-import ../rules/rulings { Verdict }
+import ../rules/rulings { Question, Verdict }
 import ../words
 import ./comparison { Comparison }
 
@@ -18,9 +18,9 @@ pub view QuestionCard(entry: Entry) {
     <header class="heading">
       <h2>
         if @course is some(local) {
-          "Does {words.parts(@question)} count as {local.title}?"
+          "Does " <Parts question={@question}/> " count as {local.title}?"
         } else {
-          "What should the rest of {words.parts(@question)} count for?"
+          "What should the rest of " <Parts question={@question}/> " count for?"
         }
       </h2>
       <Effect entry={entry}/>
@@ -46,6 +46,13 @@ pub view QuestionCard(entry: Entry) {
       }
     </footer>
   </article>
+}
+
+view Parts(question: Question) {
+  for at, part in question.parts() key at {
+    if at > 0 { " + " }
+    <span class="code">{part}</span>
+  }
 }
 
 view Effect(entry: Entry) {
