@@ -72,7 +72,9 @@ pub fn Casefile.decide(edit self, ruling: Ruling) {
   }
 
   // Those in force are ahead of the rest, so one that comes back can't push any of them out.
-  claim if succeeds { @rulings.starts_with(@ledger().in_force) }
+  claim if succeeds {
+    @rulings.starts_with((old self).ledger().in_force + [ruling])
+  }
 
   // No verdict is lost, nor its note, unless it had lapsed and this answers its question again.
   claim every earlier in old @rulings {
@@ -88,6 +90,11 @@ pub fn Casefile.decide(edit self, ruling: Ruling) {
 fn Casefile.record(edit self, ruling: Ruling) {
   claim if queue.is_open((old self).ledger(), ruling.question) {
     @ledger().in_force == (old self).ledger().in_force + [ruling]
+  }
+
+  claim @rulings.has(ruling) and @rulings.starts_with((old self).ledger().in_force + [ruling])
+  claim every earlier in old @rulings {
+    @rulings.has(earlier) or is_replaced(old self, earlier, ruling)
   }
 
   ledger = @ledger()

@@ -288,7 +288,7 @@ proof fn holding_is_settled(rulings: [Ruling], transcript: Transcript, degree: D
 }
 
 // The hours spent come to the same total by ruling as by past course.
-proof fn spending_adds_up(rulings: [Ruling], transcript: Transcript) {
+pub proof fn spending_adds_up(rulings: [Ruling], transcript: Transcript) {
   require every ruling in rulings { are_accepted(ruling.question, transcript) }
   claim rulings.sum(ruling => ruling.spent())
     == transcript.courses.sum(past => rulings.sum(ruling => ruling.spent_from(past.code)))
