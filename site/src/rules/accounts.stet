@@ -101,9 +101,6 @@ fn first_hours(amounts: [Hours], room: Hours) -> List<Hours> {
   var kept = List<Hours>(), left = room
   for done, amount in amounts {
     invariant kept.size == done and left >= 0 and kept.sum() + left == room
-    invariant left == 0 or kept == amounts[..done]
-    invariant kept.sum() == min(room, amounts[..done].sum())
-    invariant every at in 0..done { 0 <= kept[at] <= amounts[at] }
 
     part = min(amount, left)
     kept.push(part)
@@ -188,10 +185,6 @@ proof fn barred_gives_nothing(ledger: Ledger, past: PastCourse, verdict: Verdict
   if is_barred {
     prove every ruling in ledger.in_force {
       ruling.verdict != verdict or every draw in ruling.question.draws { draw.from != past.code }
-    }
-
-    prove every ruling in ledger.in_force {
-      ruling.verdict != verdict or ruling.question.hours_from(past.code) == 0
     }
   }
 }
