@@ -33,6 +33,7 @@ fn queue(tab: BrowserTab) -> (List<Text>, List<Text>) {
 fn offered(tab: BrowserTab) -> List<Text> {
   tab.click("Match by hand")
   tab.texts(css("dialog label:first-of-type option"))[1..]
+    .map(it => it.words().list()[..2].join(" "))
 }
 
 test "a course below the lowest grade for credit is asked nothing, and gets no credit" {
@@ -90,8 +91,7 @@ test "a course below the lowest grade for a grant is a leftover, and can't be ma
   expect tab.texts(css(".held")) == [
     "No grant, because MTH 253 is graded B+, which doesn't meet the lowest grade for a grant (A−).",
   ]
-  expect offered(tab).map(it => it.cut(' ').0) == ["MTH", "MTH", "CIS", "PH", "WR", "ART"]
-  expect not tab.has_text(css("dialog"), "MTH 253")
+  expect offered(tab) == ["MTH 251", "MTH 252", "CIS 161", "PH 214", "WR 121", "ART 131"]
   tab.type("Might count as", "MATH 142 Calculus II")
   tab.click("Compare them")
   expect tab.is_visible("Choose a past course, and the course that it might count as.")
@@ -112,7 +112,7 @@ test "F, W, a number and a blank get no credit, and a pass gets only general cre
     """)
   tab.click("Decide")
   expect queue(tab).1 == ["ART 131", "MUS 110"]
-  expect offered(tab).last() == "PHL 202 Ethics, summer session"
+  expect offered(tab).last() == "PHL 202"
   tab.click("Cancel")
   choose(tab, "MUS 110")
   answer(tab, "General credit for all 2 leftovers")
