@@ -12,8 +12,8 @@ A page for an adviser who has to decide which of a transfer student's past cours
 It opens with a made-up student.
 
 - **Decide** shows one match at a time, with its hours and any required topics that it lacks. Grant it, give general credit or refuse. The requirements and the map of prerequisite chains follow each verdict. You can reopen a verdict, set a past course aside, or propose a match by hand. `?` lists the keys.
-- **Transcript** and **Degree** are where courses are typed in, or pasted from a spreadsheet.
-- **Statement** is the result, to print: the credit awarded, where each past hour went, what's left, and the fewest terms.
+- **Transcript** and **Degree** are where courses are typed in, or pasted from a spreadsheet. Degree also has the transfer policy, and Transcript marks the courses that it holds back, and takes exceptions.
+- **Statement** is the result, to print: the credit awarded, the policy with what it held back and its exceptions, where each past hour went, what's left, and the fewest terms.
 - **Students** starts another student, and saves or opens one as a file. Each has their own copy of the degree.
 
 ## The transfer policy
@@ -35,7 +35,11 @@ These are proved, in site/src/rules/. Every proof stops at the values that those
 - **No entry, paste or correction lists a course twice,** on the transcript or in the degree. A student who was saved with two spellings of a code gains no more of them. When two spellings are the same code, and that a sound entry is accepted, are only tested.
 - **A course that's added starts with no verdicts,** and a refused entry or paste adds nothing.
 - **No grant is in force for a course that has more hours than its question showed.** The hours that an old saved grant is taken to be for are only tested.
-- **Converted hours never exceed those earned.** A quarter hour is two thirds of a semester hour, rounded down to a hundredth for each course. The total credited is just what the verdicts in force gave, and never more than the accepted courses are worth.
+- **Converted hours never exceed those earned.** A quarter hour is two thirds of a semester hour, rounded down to a hundredth for each course. The verdicts in force never give more than the accepted courses are worth.
+- **No verdict is in force on a grade that the policy rules out, unless that course has an exception.** Without one, a course that misses the lowest grade for credit is in no question, and one that misses the lowest for a grant is in no match. Reading a typed grade, the order of the letters, and that the statement lists each exception are only tested.
+- **An exception goes to just the course that the adviser saw,** and a correction keeps it only if the grade is the same. When two spellings are the same grade is only tested.
+- **The hours credited are the lesser of the cap and what the verdicts in force gave.** The rest come out of general credit before any grant, and out of later courses on the transcript before earlier ones. What a question would put over the cap is just what credit on it does. That a corrected course keeps its place in that order, and the deductions under "Credit awarded", are only tested.
+- **Adding, correcting or removing a required course leaves the policy as it was.**
 - **A combined match holds only while all its parts are accepted.** So does any other verdict.
 - **A verdict on a match holds only if its question listed every required topic that the past courses lack.** When two spellings are the same topic is only tested.
 - **A verdict on any question in the queue takes effect, and disturbs no other.** It drops an earlier verdict only if that had lapsed and is about the same course and parts. Reopening or discarding a verdict removes that one and no other. Crediting all the leftovers at once is only tested.
@@ -43,21 +47,21 @@ These are proved, in site/src/rules/. Every proof stops at the values that those
 - **A course whose code is corrected has just the verdicts that it had.** That a sound correction is accepted, that those verdicts stay in force, and that other courses keep theirs, are only tested.
 - **The fewest terms is exact.** There's a plan that short in which each course left follows its prerequisites, and there's no shorter one. A grant never makes it longer.
 - **The queue is in order of the terms that each match would save,** and that's just how far the fewest terms falls if it's granted. Breaking ties is only tested.
-- **The queue leaves nothing out.** A course that has no verdict in force is asked about if one past course or two could stand for it, as set out below, unless it carries a mere 0.01 hours. An accepted past course with hours left is part of some question. Which match is best, which comes next after one is turned down, and that a poor one isn't proposed, are only tested.
-- **Each past hour is in one column of the statement, and it's the right one:** toward courses, general credit, no credit or undecided, as its verdict says.
+- **The queue leaves nothing out.** A course that has no verdict in force is asked about if one past course or two could stand for it, as set out below, unless it carries a mere 0.01 hours. An accepted past course with hours left is part of some question, unless it misses the lowest grade for credit. Which match is best, which comes next after one is turned down, and that a poor one isn't proposed, are only tested.
+- **Each past hour is in one column of the statement, and it's the right one:** toward courses, general credit, over the cap, no credit or undecided, as its verdict and the policy say. The first two add up to the totals.
 - **The hours credited and the hours still to earn add up to at least the degree.** If any electives are still asked for, they add up to it exactly. General credit never stands in for a required course.
 - **A pasted row keeps every cell under a heading that the page knows, and leaves out another only if its heading was agreed to.** Splitting the text into cells, making a course of them, and asking the adviser are only tested.
 
-These are checked as the page runs: saved or opened data is turned away if it repeats a code, has a loop of prerequisites or has hours out of range, a verdict is turned away if its question has changed since it was shown, and a form is turned away if another tab has changed what it was opened on.
+These are checked as the page runs: saved or opened data is turned away if it repeats a code, has a loop of prerequisites, has hours or a cap out of range or has an exception with no reason, a verdict is turned away if its question has changed since it was shown, and a form is turned away if another tab has changed what it was opened on.
 
-The rest is only tested: all that the page shows and says, the other effects of an edit, notes that have no verdict yet, saving, reading old files and Undo. rules/histories.tests makes up small students, gives verdicts, and adds, pastes, changes and removes their courses. After each step it compares the verdicts, the queue and the figures with a plain model, rules/model.tests.
+The rest is only tested: all that the page shows and says, the other effects of an edit, notes that have no verdict yet, saving, reading old files and Undo. rules/histories.tests makes up small students, gives verdicts, sets policies and exceptions, and adds, pastes, changes and removes their courses. After each step it compares the verdicts, the queue and the figures with a plain model, rules/model.tests.
 
 ## Where the brief was silent
 
 - Every topic of a local course is required. Topics match by their wording, ignoring case, the width and number of spaces, and characters that aren't drawn. The page knows no synonyms.
 - Codes match in the same way, and those that differ only in spaces, hyphens or dashes are the same code: on the transcript, in the degree and among prerequisites. So "CS 1-01" and "CS 10-1" can't be two courses. A code is shown with the spaces and hyphens that its course was given, and can be corrected to another spelling of itself.
   - A student who was saved with two spellings keeps both courses, each with its own verdicts, and can still be edited. Decide and the statement warn that they may be one course, until one is removed or given another code. If one is removed from the degree, the courses that needed it need the other, unless that makes a loop.
-- A match is proposed if it has half the topics and three quarters of the hours. Each part has to bring at least one of those topics and some hours, and a pair is proposed only if each part needs the other. Each local course shows its best match, and the next best after that one is turned down.
+- A match is proposed if it has half the topics and three quarters of the hours. Each part has to meet the policy and bring at least one of those topics and some hours, and a pair is proposed only if each part needs the other. Each local course shows its best match, and the next best after that one is turned down.
 - A match spends only the hours that it needs, so one past course can help with two local ones. Hours that no match in the queue draws on are asked about last.
 - General credit fills electives. Refusing a match leaves its hours free, and refusing leftover hours writes them off.
 - A grant that's short of hours meets the requirement, but credits only the hours that there are. The difference is added to the electives.
@@ -76,12 +80,16 @@ The rest is only tested: all that the page shows and says, the other effects of 
 - Escape asks before it closes a form in which something was changed, even if it was changed back. Staying keeps what was typed, apart from hours that aren't a valid number. Cancel, the browser's Back and a reload don't ask.
 - Students are kept in the browser's ordinary storage, so a browser that's killed can lose its last minute of changes.
 - If the saved students can't be read, the page says so and opens with the sample. It offers what was saved as a file, until it's reloaded after a change.
+- An exception can be given to any past course while a lowest grade is set. It stays, and is on the statement, even when it's no longer needed. Respelling its grade, as from "B+" to "b +", keeps it. Once it has ended, only Undo or a new exception brings it back, and changing the grade back doesn't.
+- The two lowest grades are independent. If the one for credit is the higher, a course that misses it gets nothing. With only the one for a grant set, an F can still be given general credit.
+- The cap can have hundredths, as other hours can. A corrected course keeps its place in the order that the courses were added.
+- A key gives its verdict without a further question about the cap, though the question that it asks about gaps mentions it.
 - The fewest terms counts prerequisites alone, and not a term's workload or when courses are offered. The statement says so when 15 hours a term would take longer.
 - A degree is a list of required courses and a number of elective hours. It has no "one of these" choices or corequisites.
 
 ## The code
 
-site/src/rules/ has no vars or views. Start with ledger.stet, which works out afresh which verdicts are in force, and then read matching.stet, queue.stet, chains.stet and casefile.stet. cabinet.stet saves the students, notes.stet the notes that have no verdict yet, desk.stet derives the figures, review.stet takes the verdicts, and views/ draws it all.
+site/src/rules/ has no vars or views. Start with ledger.stet, which works out afresh which verdicts are in force, and then read policy.stet, matching.stet, queue.stet, chains.stet, accounts.stet and casefile.stet. cabinet.stet saves the students, notes.stet the notes that have no verdict yet, desk.stet derives the figures, review.stet takes the verdicts, and views/ draws it all.
 
 It uses Stet's look, data tables, dialogs, toasts, menus, tooltips, shortcuts, MultiSelect, file button, undo and icons. These parts might have fitted, and were left:
 
