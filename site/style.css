@@ -85,10 +85,13 @@ i.refuse { background: var(--refuse) }
 .fields :is(input, select) { width: 100%; min-width: 0 }
 .field { display: grid; gap: .35rem }
 
-/* Toasts keep away from the map's first columns, and from the buttons for the next verdict.
-   A wide screen has room for them beside the question, under the requirements. */
-.toasts { --toasts-inset: 3.75rem auto auto calc(50% - 16rem) }
-@media (width > 76rem) { .toasts { --toasts-inset: auto 1rem 1rem auto; max-width: 17rem } }
+/* Toasts keep away from the buttons for the next verdict, and those at the end of each row. Where
+   there's a map they go to the top, and on a wide screen they start in the header's empty middle. */
+.toasts { --toasts-inset: auto auto 1rem 1rem }
+:where(body:has(.map)) .toasts { --toasts-inset: 3.75rem auto auto calc(50% - 16rem) }
+@media (width > 76rem) {
+  :where(body:has(.map)) .toasts { --toasts-inset: 0 auto auto max(40rem, 50% - 4.5rem); max-width: 20rem }
+}
 @media (max-width: 40rem) { .toasts { --toasts-inset: 4rem 1rem auto auto } }
 
 @media print { .shell > header, .unreadable, .toasts { display: none } }

@@ -47,17 +47,14 @@ fn overlap(a: BoundingBox, b: BoundingBox) -> Bool {
   a.x < b.x + b.width and b.x < a.x + a.width and a.y < b.y + b.height and b.y < a.y + a.height
 }
 
-test "a verdict's toast covers neither the map's first columns nor the buttons for the next verdict" {
+test "a verdict's toast keeps clear of the map, the next verdict's buttons and the header's" {
   set_time_limit(120s)
-  (width, height) = each((1920, 1080), (1440, 900), (1280, 720), (820, 1180))
+  (width, height) = each((1920, 1080), (1440, 900), (1220, 720), (820, 1180))
   tab = open_tab("/")
   tab.resize(width, height)
   answer(tab, "Grant")
   expect tab.has_text(css(".toasts"), "Granted MATH 142")
-  for other in [
-    css(".column:nth-child(1)"), css(".column:nth-child(2)"), css(".column:nth-child(3)"),
-    css(".question > footer"),
-  ] {
+  for other in [css(".map"), css(".question > footer"), css(".shell nav"), css(".tools")] {
     expect not overlap(tab.bounding_box(css(".toasts")), tab.bounding_box(other))
   }
 }
