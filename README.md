@@ -16,6 +16,16 @@ It opens with a made-up student.
 - **Statement** is the result, to print: the credit awarded, the policy with what it held back and its exceptions, where each past hour went, what's left, and the fewest terms.
 - **Students** starts another student, and saves or opens one as a file. Each has their own copy of the degree.
 
+## Pasting a transcript
+
+A pasted row whose code is on the transcript, in any spelling, updates that course. Other rows are added at the end, and need a title, hours and a calendar. On Degree, a paste only adds.
+
+- Each filled cell replaces the title, hours, calendar, grade or whole list of topics. An empty cell or a missing column leaves that as it was. A cell that only looks empty counts as empty, and so does a list with no topic in it.
+- An updated course keeps its code's spelling, its place, its verdicts and notes, and its Accepted switch. Its verdicts lapse and come back as usual. It keeps its exception too, unless it's given a different grade, which ends an exception however it's entered. The page says so.
+- The page says how many courses were added and names those that changed, or says that nothing did. One Undo takes back the whole paste.
+- A paste that has two rows for one course is refused, even if they agree.
+- If a student was saved with two spellings of a code, a row updates the course that's spelled as it is. A third spelling is refused, since it could mean either.
+
 ## The transfer policy
 
 A degree has a policy, which is saved, copied and undone with it. Its three settings are the lowest grade for any credit, the lowest grade for a grant, and a cap from 0 to 999 semester hours. One that's left empty bars nothing, and the sample and students who were saved without a policy have all three empty.
@@ -75,8 +85,8 @@ The rest is only tested: all that the page shows and says, the other effects of 
 - A note is kept in the browser as it's typed, and goes back to its question if its verdict is reopened. Until it has a verdict, Undo leaves it alone, and it isn't in the student's saved file.
 - A verdict names its courses by their codes. It follows a corrected code. While a removed course's verdicts still name its code, no course can be added or corrected to any spelling of it, whether typed or pasted. Undoing the removal restores the course and its verdicts.
 - In a paste, semicolons and line breaks separate the items of a list, and a comma is part of its item. With tabs between the cells, a quote mark is an ordinary character unless its cell begins with one.
-  - The page names every unknown heading that has a filled cell, and the adviser goes on without those columns or returns to her text. Nothing is added until she chooses, and she's asked afresh each time.
-  - The whole paste is refused if a required heading is missing, if a cell has no heading, or if a row with commas between its cells has too few of them. So is one in which an unknown column has a quoted cell with both a tab and a line break, since two ditto marks can hide a course that way.
+  - The page names every unknown heading that has a filled cell, and the adviser goes on without those columns or returns to her text. Nothing changes until she chooses, and she's asked afresh each time.
+  - The whole paste is refused if a heading that one of its rows needs is missing, if a cell has no heading, or if a row with commas between its cells has too few of them. So is one in which an unknown column has a quoted cell with both a tab and a line break, since two ditto marks can hide a course that way.
 - Escape asks before it closes a form in which something was changed, even if it was changed back. Staying keeps what was typed, apart from hours that aren't a valid number. Cancel, the browser's Back and a reload don't ask.
 - Students are kept in the browser's ordinary storage, so a browser that's killed can lose its last minute of changes.
 - If the saved students can't be read, the page says so and opens with the sample. It offers what was saved as a file, until it's reloaded after a change.
