@@ -61,7 +61,7 @@ test "what looks blank is no topic, and no code" (quirks: List<Quirk>) {
   blank = respell("", quirks)
   expect topics_from([copy blank]).is_empty()
   expect sheets.read_courses("code,title,hours\n{blank},Art,3") fails _
-  expect sheets.read_past_courses("code,title,hours,calendar\n{blank},Art,3,quarter") fails _
+  expect sheets.read_past_rows("code,title,hours,calendar\n{blank},Art,3,quarter") fails _
 }
 
 test "a code or a topic that's saved and entered again is unchanged" (typed: Text) {

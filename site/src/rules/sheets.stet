@@ -4,7 +4,7 @@ import csv
 import unicode
 import ./degree { Course }
 import ./hours { Calendar, CourseHours, Hours }
-import ./names { Code }
+import ./names { Code, Topic, code_key }
 import ./transcript { PastCourse }
 
 pub data Unreadable { message: Text }
@@ -20,16 +20,50 @@ const degree_columns: List<Column> = [:code, :title, :hours, :area, :prerequisit
 // The rows are numbered as a spreadsheet has them. `unknown` has the headings of any other cells.
 type Row { number: Int, cells: Map<Column, Text>, unknown: List<Text> = [] }
 
-pub fn read_past_courses(text: Str, left_out: [Text] = []) -> List<PastCourse> {
-  read_rows(text, past_columns, [:code, :title, :hours, :calendar], left_out)
-    .map(row => PastCourse {
-      code: row.code(),
-      title: row.required(:title),
-      earned: row.hours(),
-      calendar: row.calendar(),
-      grade: row.optional(:grade),
-      topics: names.topics_from(row.list(:topics)),
+// What a row says of a past course. A detail is none if its cell is empty or its column is missing.
+pub data PastRow {
+  number: Int,
+  code: Code,
+  title: Text? = none,
+  earned: CourseHours? = none,
+  calendar: Calendar? = none,
+  grade: Text? = none,
+  topics: List<Topic>? = none,
+}
+
+// `listed` has the codes that are on the transcript already.
+pub fn read_past_rows(text: Str, listed: [Code] = [], left_out: [Text] = []) -> List<PastRow> {
+  read_rows(text, past_columns, [:code, :title, :hours, :calendar], left_out, listed: listed)
+    .map(row => {
+      topics = names.topics_from(row.list(:topics))
+      PastRow {
+        number: row.number,
+        code: row.code(),
+        title: if row.is_filled(:title) { row.optional(:title) } else { none },
+        earned: if row.is_filled(:hours) { row.hours() } else { none },
+        calendar: if row.is_filled(:calendar) { row.calendar() } else { none },
+        grade: if row.is_filled(:grade) { row.optional(:grade) } else { none },
+        topics: if topics.is_empty() { none } else { topics },
+      }
     })
+}
+
+pub fn PastRow.new_course(self) -> PastCourse {
+  PastCourse {
+    code: @code,
+    title: @title else fail cannot_add(@number, @code, :title),
+    earned: @earned else fail cannot_add(@number, @code, :hours),
+    calendar: @calendar else fail cannot_add(@number, @code, :calendar),
+    grade: @grade else "",
+    topics: @topics else [],
+  }
+}
+
+// It names the code, since the row may have been meant to update a course, and be mistyped.
+fn cannot_add(number: Int, code: Str, missing: Column) -> Unreadable {
+  Unreadable {
+    message: "Row {number} has no {missing.name}, and {code} isn't on the transcript yet.",
+  }
 }
 
 pub fn read_courses(text: Str, left_out: [Text] = []) -> List<Course> {
@@ -43,7 +77,13 @@ pub fn read_courses(text: Str, left_out: [Text] = []) -> List<Course> {
   })
 }
 
-fn read_rows(text: Str, known: [Column], needed: [Column], left_out: [Text]) -> List<Row> {
+fn read_rows(
+  text: Str,
+  known: [Column],
+  needed: [Column],
+  left_out: [Text],
+  listed: [Code] = [],
+) -> List<Row> {
   // No column is left out unless the adviser agreed to that.
   claim if succeeds {
     every row in result {
@@ -62,7 +102,8 @@ fn read_rows(text: Str, known: [Column], needed: [Column], left_out: [Text]) -> 
   }
 
   headings = lines[0].1.map(cell => unicode.lower(names.tidy(cell)))
-  if needed.first_where(column => not headings.any(it => it == column.name)) is some(column) {
+  missing = needed.first_where(column => not headings.any(it => it == column.name))
+  if missing is some(column) and (column == :code or listed.is_empty()) {
     fail Unreadable { message: "The first row has no “{column.name}” heading." }
   }
 
@@ -77,6 +118,14 @@ fn read_rows(text: Str, known: [Column], needed: [Column], left_out: [Text]) -> 
 
     row
   })
+
+  // Only a row for a course that's already listed can do without a needed column.
+  if missing is some(column) {
+    keys = listed.map(code => code_key(code))
+    for row in rows {
+      if not keys.has(code_key(row.code())) { fail cannot_add(row.number, row.code(), column) }
+    }
+  }
 
   if rows.any(row => row.unknown.any(heading => not left_out.has(heading))) {
     var unknown = List<Text>()
@@ -152,6 +201,8 @@ fn row_of(number: Int, known: [Column], headings: [Text], cells: [Text]) -> Row 
 fn Row.problem(self, what: Str) -> Unreadable { Unreadable { message: "Row {@number} {what}." } }
 
 fn Row.optional(self, column: Column) -> Text { names.tidy(@cells.get(column) else "") }
+
+fn Row.is_filled(self, column: Column) -> Bool { not names.looks_blank(@optional(column)) }
 
 fn Row.required(self, column: Column) -> Text {
   if not @cells.has(column) { fail @problem("has no {column.name}") }

@@ -1,5 +1,9 @@
 import random
 
+fn read_past_courses(text: Str) -> List<PastCourse> {
+  read_past_rows(text).map(row => row.new_course())
+}
+
 fn problem_with(text: Str) -> Text {
   _ = read_past_courses(text) catch e {
     return match e {
@@ -99,7 +103,8 @@ test "a mistake is named with its row" {
   headings = "code,title,hours,calendar\nA,First,3,quarter\n"
   expect problem_with("") == "Paste a row of headings, and then a row for each course."
   expect problem_with("code,title,hours\nA,First,3") == "The first row has no “calendar” heading."
-  expect problem_with(headings + "B,,3,quarter") == "Row 3 has no title."
+  expect problem_with(headings + "B,,3,quarter")
+    == "Row 3 has no title, and B isn't on the transcript yet."
   expect problem_with(headings + "B,Second,3,year")
     == "Row 3 needs “semester” or “quarter” as its calendar."
   expect problem_with(headings + "B,Second,3,quarter,x")
@@ -110,9 +115,27 @@ test "a mistake is named with its row" {
   }
 }
 
+test "a cell that's empty, or only looks it, gives no detail" {
+  blank = each("", " ", "\u{a0}", "\u{200b}")
+  text = "code,title,hours,calendar,grade,topics\na 1,{blank},{blank},{blank},{blank},{blank};"
+  expect read_past_rows(text) == [PastRow { number: 2, code: "A 1" }]
+}
+
+test "only a row for a listed course can do without a column, and nothing is asked first" {
+  expect read_past_rows("code,grade\na-1,B", listed: ["A 1"])
+    == [PastRow { number: 2, code: "A-1", grade: "B" }]
+  expect read_past_rows(
+    "code,title,credits,calendar\nA 1,First,3,quarter\nB 1,Second,3,quarter",
+    listed: ["A 1"],
+  ) fails Unreadable { message: "Row 3 has no hours, and B 1 isn't on the transcript yet." }
+  expect read_past_rows("title,grade\nFirst,B", listed: ["A 1"]) fails Unreadable {
+    message: "The first row has no “code” heading.",
+  }
+}
+
 test "blank lines count toward a row's number, as they do in a spreadsheet" {
   expect problem_with("code,title,hours,calendar\n\nA,First,3,quarter\n\nB,,3,quarter")
-    == "Row 5 has no title."
+    == "Row 5 has no title, and B isn't on the transcript yet."
 }
 
 test "each unknown heading that has a filled cell is named, once" {

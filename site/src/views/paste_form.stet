@@ -77,7 +77,7 @@ pub view PasteForm(target: Target, on.close) {
 fn add_courses(target: Target, text: Str, left_out: [Text]) -> Int {
   match target {
     :transcript => {
-      added = sheets.read_past_courses(text, left_out: left_out)
+      added = sheets.read_past_rows(text, left_out: left_out).map(row => row.new_course())
       desk.change(file => edits.add_past(edit file, added))
       added.size
     }
