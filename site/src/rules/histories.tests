@@ -9,15 +9,17 @@ import ./degree { Course, Degree }
 import ./drafts { Drafts }
 import ./edits
 import ./grades { Letter }
-import ./hours { CourseHours, Hours }
+import ./hours { Calendar, CourseHours, Hours }
 import ./matching { HandMatch }
 import ./model {
-  Asked, Given, Local, Match, Model, Past, are_same, as_listed, granted_by, terms_to_finish,
+  Asked, Given, Local, Match, Model, Past, Pasted, are_same, as_listed, granted_by, terms_to_finish,
 }
 import ./names { topics_from }
+import ./pastes
 import ./policy { Cap, Policy }
 import ./requirements
 import ./rulings { Question, Ruling, Verdict }
+import ./sheets { PastRow }
 import ./transcript { PastCourse, Reason, Transcript }
 import ./upsets
 
@@ -150,8 +152,11 @@ fn History.take(edit self, step: Step) {
       (change, before) = (@pick(Change.all), @file.ledger())
       if step == :change_past { @change_past(change) } else { @change_local(change) }
 
-      // A new course brings no verdict into force, whatever the model says.
-      if change is :add | :paste { expect @file.ledger().in_force == before.in_force }
+      // A new course brings no verdict into force, whatever the model says. An updated one may.
+      are_unchanged = @file.transcript.courses.starts_with(before.transcript.courses)
+      if change == :add or (change == :paste and are_unchanged) {
+        expect @file.ledger().in_force == before.in_force
+      }
     }
   }
 }
@@ -224,8 +229,9 @@ fn History.change_past(edit self, change: Change) {
   past = @pick(copy @model.pasts)
   match change {
     :paste => {
-      other = @fresh_past()
-      @paste_pasts([fresh, other])
+      var rows = List<Pasted>()
+      for _ in 0..@pick([1, 2, 2, 3]) { rows.push(@fresh_row()) }
+      @paste_pasts(rows)
     }
     :remove => {
       edits.remove_past(edit @file, @past_course(past.code))
@@ -261,13 +267,34 @@ fn History.put_past(edit self, past: Past, replaced: Text?) {
   expect is_done == @model.put_past(past, replaced)
 }
 
-// A paste does what adding each of its rows would, or nothing if any would be refused.
-fn History.paste_pasts(edit self, pasts: [Past]) {
-  var model = copy @model, is_allowed = true, is_done = true
-  for past in pasts { is_allowed = is_allowed and model.put_past(past, none) }
-  edits.add_past(edit @file, pasts.map(past_course_of)) catch _ { is_done = false }
-  expect is_done == is_allowed
-  if is_allowed { @model = model }
+fn History.fresh_row(edit self) -> Pasted {
+  past = @fresh_past()
+  Pasted {
+    code: past.code,
+    earned: @maybe(past.earned),
+    is_quarter: @maybe(past.is_quarter),
+    grade: if past.grade.is_empty() { none } else { @maybe(past.grade) },
+    topics: if past.topics.is_empty() { none } else { @maybe(past.topics) },
+  }
+}
+
+fn History.maybe<T: Copy + Owned>(edit self, value: T) -> T? {
+  if @rng.below(4) == 0 { none } else { value }
+}
+
+// A refused paste changes nothing, and nor does one that's repeated.
+fn History.paste_pasts(edit self, pasted: [Pasted]) {
+  (rows, before) = (pasted.map(row_of), copy @file)
+  wanted = @model.after_paste(pasted)
+  pastes.paste_past(edit @file, rows) catch _ {
+    expect wanted is none and @file == before
+    return
+  }
+
+  @model = wanted else panic("the model refuses this paste")
+  once = copy @file
+  pastes.paste_past(edit @file, rows)
+  expect @file == once
 }
 
 fn History.fresh_local(edit self) -> Local {
@@ -333,7 +360,9 @@ fn History.compare(self) {
   expect ledger.transcript.codes() == @model.pasts.map(past => past.code)
   (found, over) = (accounts.accounts_of(ledger), @model.over_cap())
   for at, past in @model.pasts {
-    expect (@past_course(past.code).exception is not none) == past.is_excused
+    listed = @past_course(past.code)
+    expect (listed.exception is not none) == past.is_excused
+    expect PastCourse { ..listed, title: "", exception: none } == past_course_of(past)
     account = found[at]
     spent = Verdict.all.map(
       verdict => holding.filter(it => it.verdict == verdict).sum(it => it.takes(past.code))
@@ -394,6 +423,18 @@ fn past_course_of(past: Past) -> PastCourse {
     // Past courses spell their topics in capitals, which has to make no difference.
     topics: topics_from(past.topics.map(topic => topic.upper_ascii())),
     is_accepted: past.is_accepted,
+  }
+}
+
+fn row_of(row: Pasted) -> PastRow {
+  PastRow {
+    number: 2,
+    code: row.code,
+    title: "Pasted",
+    earned: row.earned.map(course_hours),
+    calendar: row.is_quarter.map(it => if it { Calendar.quarter } else { :semester }),
+    grade: row.grade,
+    topics: row.topics.map(topics => topics_from(topics.map(topic => topic.upper_ascii()))),
   }
 }
 

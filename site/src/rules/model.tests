@@ -12,6 +12,9 @@ pub data Past {
   is_excused: Bool = false,
 }
 
+// A pasted row, in which an empty cell is none.
+pub data Pasted { code: Text, earned: Int?, is_quarter: Bool?, grade: Text?, topics: List<Text>? }
+
 pub data Local { code: Text, hours: Int, topics: List<Text>, needs: List<Text> }
 pub data Asked { course: Text?, course_hours: Int, draws: List<(Text, Int)>, gaps: List<Text> }
 pub data Given { asked: Asked, verdict: Verdict, note: Text }
@@ -213,6 +216,33 @@ pub fn Model.put_past(edit self, past: Past, replaced: Text?) -> Bool {
   }
 
   true
+}
+
+// A paste does what typing in each of its rows would. It's none if the paste is refused.
+pub fn Model.after_paste(self, rows: [Pasted]) -> Model? {
+  var model = copy self, done = List<Text>()
+  for row in rows {
+    var found = model.pasts.filter(it => it.code == row.code)
+    if found.is_empty() { found = model.pasts.filter(it => are_same(it.code, row.code)) }
+    var past = copy found.first() else Past {
+      code: row.code,
+      earned: try row.earned,
+      is_quarter: try row.is_quarter,
+      grade: "",
+      topics: [],
+      is_accepted: true,
+    }
+
+    if row.earned is some(earned) { past.earned = earned }
+    if row.is_quarter is some(is_quarter) { past.is_quarter = is_quarter }
+    if row.grade is some(grade) { past.grade = grade }
+    if row.topics is some(topics) { past.topics = topics }
+    if found.size > 1 or done.has(past.code) { return none }
+    if not model.put_past(past, found.first()?.code) { return none }
+    done.push(past.code)
+  }
+
+  model
 }
 
 // Returns false if the change is refused.
