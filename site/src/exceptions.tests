@@ -1,17 +1,10 @@
 // An exception excuses one past course from both lowest grades.
 import test_tabs { BrowserTab, css, open_tab, wait }
-import ./helpers { correct, decide, figures, lasting_figures, open_file, pick, set_policy }
+import ./helpers { correct, decide, excuse, figures, lasting_figures, open_file, pick, set_policy }
 
 with test_tabs
 
 const reason_field = "Reason for the statement"
-
-fn excuse(tab: BrowserTab, code: Str, reason: Str) {
-  tab.click("Transcript")
-  tab.click("Add an exception for {code}")
-  tab.type(reason_field, reason)
-  tab.click("Save")
-}
 
 // The fewest terms and the hours credited.
 fn standing(tab: BrowserTab) -> List<Text> {

@@ -66,7 +66,7 @@ pub fn open_file(tab: BrowserTab, bytes: [u8]) {
 pub fn paste_courses(tab: BrowserTab, rows: Str) {
   tab.click("Paste courses")
   tab.type("Rows", rows)
-  tab.click("Add these")
+  tab.click(css(".form-dialog .primary"))
 }
 
 // Opens the form for a new course, and saves it. `hours_field` is the label of its hours.
@@ -98,4 +98,11 @@ pub fn set_policy(tab: BrowserTab, credit: Str = "None", grant: Str = "None", ca
   tab.type("Cap in semester hours", cap)
   tab.click("Save")
   tab.click("Decide")
+}
+
+pub fn excuse(tab: BrowserTab, code: Str, reason: Str) {
+  tab.click("Transcript")
+  tab.click("Add an exception for {code}")
+  tab.type("Reason for the statement", reason)
+  tab.click("Save")
 }

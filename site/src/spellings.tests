@@ -16,9 +16,8 @@ test "a past course isn't typed, pasted or corrected into a second spelling" {
   add_course(tab, code, "Writing", "Hours earned", "4")
   expect tab.is_visible("WR 121 is already on the transcript.")
   tab.click("Cancel")
-  paste_courses(tab, "code,title,hours,calendar\n{code},Writing,4,quarter")
-  expect tab.is_visible("WR 121 would be on the transcript twice.")
-  tab.click("Cancel")
+  paste_courses(tab, "code,title,hours,calendar\n{code},Writing,4.5,quarter")
+  expect tab.is_visible("Added no courses. Updated WR 121.")
   correct(tab, "ART 131", "Code", code)
   expect tab.is_visible("WR 121 is already on the transcript.")
   tab.click("Cancel")
@@ -102,6 +101,9 @@ test "that student can still be edited, but can't gain a third spelling" {
   correct(tab, "WR 121", "Grade", "B")
   correct(tab, "WR121", "Code", "WR-121")
   paste_courses(tab, "code,title,hours,calendar\nBI 211,Cells,1,semester")
+  paste_courses(tab, "code,grade\nW R121,C")
+  expect tab.is_visible("W R121 could be WR 121 or WR-121. Spell it as the one you mean.")
+  tab.click("Cancel")
   add_course(tab, "W R121", "Writing", "Hours earned", "4")
   expect tab.is_visible("WR 121 is already on the transcript.")
   tab.click("Cancel")

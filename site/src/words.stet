@@ -16,6 +16,10 @@ pub fn has_verdicts(code: Str) -> Text {
   "{code} was removed, and still has lapsed verdicts. Discard them under Decide to use its code."
 }
 
+pub fn exception_ended(code: Str) -> Text {
+  "The exception for {code} has ended, because its grade has changed."
+}
+
 pub fn terms(count: Int) -> Text { count.with_noun("term", "terms") }
 
 // Joins codes as a sentence would, as in "A, B and C".

@@ -1,9 +1,10 @@
-// The dialog in which many courses are added at once.
+// The dialog in which many courses are added or updated at once.
 import widgets/dialog
 import widgets/toasts
 import ../desk
 import ../rules/degree { Flaw }
 import ../rules/edits { HasVerdicts }
+import ../rules/pastes { Ambiguous, RepeatedRow }
 import ../rules/sheets { UnknownHeadings, Unreadable }
 import ../rules/transcript { RepeatedCode }
 import ../words
@@ -14,13 +15,26 @@ pub table Target | example: Str {
   degree         | "code,title,hours,area,prerequisites,topics\nBIO 101,Biology I,4,Science,,Cells; Genes"
 }
 
+table accept(target: Target) -> Str {
+  :transcript => "Add or update"
+  :degree     => "Add these"
+}
+
+table accept_the_rest(target: Target) -> Str {
+  :transcript => "Use the rest"
+  :degree     => "Add the rest"
+}
+
 pub view PasteForm(target: Target, on.close) {
   var text = ""
   var problem: Text? = none
   var waiting: (Text, UnknownHeadings)? = none
 
   fn save(rows: Str, left_out: [Text]) {
-    added = add_courses(target, rows, left_out) catch e {
+    match target {
+      :transcript => paste_past(rows, left_out)
+      :degree => add_courses(rows, left_out)
+    } catch e {
       @problem = match e {
         UnknownHeadings(unknown) => {
           @waiting = (copy rows, unknown)
@@ -28,6 +42,9 @@ pub view PasteForm(target: Target, on.close) {
         }
         Unreadable(unreadable) => unreadable.message
         RepeatedCode(repeated) => "{repeated.code} would be on the transcript twice."
+        RepeatedRow(repeated) => "{repeated.code} is in these rows twice."
+        Ambiguous(it) =>
+          "{it.code} could be {it.spellings.join(" or ")}. Spell it as the one you mean."
         Flaw(flaw) => words.flaw(flaw)
         HasVerdicts(taken) => words.has_verdicts(taken.code)
       }
@@ -35,7 +52,6 @@ pub view PasteForm(target: Target, on.close) {
       return
     }
 
-    toasts.show("Added {added.with_noun("course", "courses")}.", kind: :success)
     on.close()
   }
 
@@ -49,7 +65,7 @@ pub view PasteForm(target: Target, on.close) {
     agrees = await dialog.confirm(
       "Leave out {unknown.headings.size.with_noun("column", "columns")}?",
       detail: "Nothing under {named} would be kept. The page knows these headings: {unknown.known.join(", ")}.",
-      accept: "Add the rest",
+      accept: accept_the_rest(target),
       decline: "Back to the text",
       is_destructive: true,
     )
@@ -60,7 +76,7 @@ pub view PasteForm(target: Target, on.close) {
   <FormDialog
     title="Paste courses"
     problem={@problem}
-    accept="Add these"
+    accept={accept(target)}
     on.save={save(copy @text, [])}
     on.close={on.close()}
   >
@@ -68,23 +84,50 @@ pub view PasteForm(target: Target, on.close) {
       "Copy rows from a spreadsheet or a CSV file, with headings like these. "
       "Put semicolons or line breaks between the items of a list. A comma is part of its item."
     </p>
+    if target == :transcript {
+      <p class="muted">
+        "A row whose code is already on the transcript updates that course, and an empty cell "
+        "leaves its detail as it was. Any other row adds a course, and needs a title, hours and a "
+        "calendar."
+      </p>
+    }
     <pre>{target.example}</pre>
     <textarea aria-label="Rows" autofocus={true} spellcheck="false" value={edit @text}></textarea>
   </FormDialog>
 }
 
-// Adds all the courses or none, and returns how many there were.
-fn add_courses(target: Target, text: Str, left_out: [Text]) -> Int {
-  match target {
-    :transcript => {
-      added = sheets.read_past_rows(text, left_out: left_out).map(row => row.new_course())
-      desk.change(file => edits.add_past(edit file, added))
-      added.size
+// Takes all the rows or none, and says what they did.
+fn paste_past(text: Str, left_out: [Text]) {
+  before = copy desk.file.transcript
+  rows = sheets.read_past_rows(text, listed: before.codes(), left_out: left_out)
+  desk.change(file => pastes.paste_past(edit file, rows))
+
+  var updated = List<Text>()
+  for at, earlier in before.courses {
+    past = desk.file.transcript.courses[at]
+    if past != earlier { updated.push(past.code) }
+    if past.exception != earlier.exception {
+      toasts.show(words.exception_ended(past.code), kind: :warning, duration: 8s)
     }
-    :degree => {
-      added = sheets.read_courses(text, left_out: left_out)
-      desk.change(file => edits.add_courses(edit file, added))
-      added.size
-    }
+  }
+
+  added = desk.file.transcript.courses.size - before.courses.size
+  toasts.show(outcome(added, updated), kind: :success, duration: 8s)
+}
+
+// Adds all the courses to the degree, or none.
+fn add_courses(text: Str, left_out: [Text]) {
+  added = sheets.read_courses(text, left_out: left_out)
+  desk.change(file => edits.add_courses(edit file, added))
+  toasts.show(outcome(added.size, []), kind: :success)
+}
+
+fn outcome(added: Int, updated: [Text]) -> Text {
+  if added == 0 and updated.is_empty() { return "Nothing changed." }
+  count = if added == 0 { "no courses" } else { added.with_noun("course", "courses") }
+  if updated.is_empty() {
+    "Added {count}."
+  } else {
+    "Added {count}. Updated {words.series(updated)}."
   }
 }

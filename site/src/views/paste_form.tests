@@ -16,9 +16,9 @@ test "the dialogs' own examples can be pasted, and match each other" {
 
 test "if any row is wrong, none is added, and the text stays to be corrected" {
   tab = open_tab("/?screen=transcript")
-  rows = "code,title,hours,calendar\nBI 1,Biology,3,quarter\nwr 121,Writing,3,quarter"
+  rows = "code,title,hours,calendar\nBI 1,Biology,3,quarter\nwr 121,Writing,3,quarter\nWR121,,,"
   paste_courses(tab, rows)
-  expect tab.is_visible("WR 121 would be on the transcript twice.") and tab.value("Rows") == rows
+  expect tab.is_visible("WR 121 is in these rows twice.") and tab.value("Rows") == rows
   tab.click("Cancel")
 
   tab.click("Degree")
@@ -77,7 +77,7 @@ test "a topic with a comma can be typed in quotes, and then matches a pasted one
 test "a course isn't added again because its code has a narrow space" {
   tab = open_tab("/?screen=transcript")
   paste_courses(tab, "code,title,hours,calendar\nWR\u{202f}121,Academic Writing,4.5,quarter")
-  expect tab.is_visible("WR 121 would be on the transcript twice.")
+  expect tab.is_visible("Nothing changed.") and tab.is_disabled("Undo")
 }
 
 test "a topic with a thin space or a soft hyphen isn't a gap" {
@@ -102,21 +102,21 @@ test "unknown columns are named, and nothing is added until the adviser goes on"
   tab = open_tab("/?screen=transcript")
   paste_courses(tab, registrars_sheet.replace(",", separator).replace("Teaching", title))
   expect asks_about(tab, "“term” and “instructor”") and tab.stored(:local, "students") is none
-  tab.click("Add the rest")
+  tab.click("Use the rest")
   expect tab.is_visible("Maya Okafor has 13 past courses, worth 38.32 hours here.")
   expect tab.texts(css(".course-cell")).has("ED 210 {title}") and tab.count(css("dialog")) == 0
 }
 
 test "she's asked afresh whether she went back, or went on and was refused" {
   tab = open_tab("/?screen=transcript")
-  repeated = registrars_sheet.replace("ED 210", "WR121")
+  repeated = registrars_sheet + "\nED210,Teaching,3,semester,,"
   paste_courses(tab, repeated)
-  choice = each("Back to the text", "Add the rest")
+  choice = each("Back to the text", "Use the rest")
   tab.click(choice)
   expect tab.value("Rows") == repeated
-  expect tab.is_visible("WR 121 would be on the transcript twice.") == (choice == "Add the rest")
+  expect tab.is_visible("ED 210 would be on the transcript twice.") == (choice == "Use the rest")
   tab.type("Rows", registrars_sheet)
-  tab.click("Add these")
+  tab.click("Add or update")
   expect asks_about(tab, "“term” and “instructor”") and tab.stored(:local, "students") is none
 }
 
