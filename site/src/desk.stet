@@ -30,10 +30,17 @@ pub fn hold_among(codes: [Code]) -> Hold? { @holds.first_where(hold => codes.has
 pub fn change<E>(make_change: pure fn(edit Casefile) fails E) fails E {
   before = copy @ledger
   cabinet.change(make_change)
+  var restored = List<Text>()
   for upset in upsets.between(before, @ledger) {
-    kind: toasts.Kind = if upset is :restored(_) { :success } else { :warning }
-    toasts.show(words.upset(upset), kind: kind, duration: 8s)
+    if upset is :restored(_) {
+      restored.push(words.upset(upset))
+    } else {
+      toasts.show(words.upset(upset), kind: :warning, duration: 8s)
+    }
   }
+
+  // These share a toast, since only three that aren't warnings can show at once.
+  if not restored.is_empty() { toasts.show(restored.join(" "), kind: :success, duration: 8s) }
 }
 
 pub fn set_accepted(code: Str, is_accepted: Bool) {

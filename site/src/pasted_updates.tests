@@ -1,6 +1,6 @@
 // A pasted transcript updates the courses that are already there.
 import test_tabs { BrowserTab, css, open_tab, wait }
-import ./helpers { answer, choose, excuse, figures, paste_courses, set_policy }
+import ./helpers { answer, choose, decide, excuse, figures, paste_courses, set_policy }
 
 with test_tabs
 
@@ -78,6 +78,21 @@ test "a pasted grade makes a grant lapse, and another brings it back with its no
   tab.click("Decide")
   expect figures(tab)[..2] == ["6 down from 8", "4 of 35.32"]
   expect tab.has_text(css(".log"), "Syllabus seen.")
+}
+
+test "the page tells of every verdict that a paste brings back, however many" {
+  set_time_limit(120s)
+  tab = open_tab("/")
+  set_policy(tab, credit: "C")
+  for code in ["CS 101", "CS 102", "ENGL 101", "COMM 110"] { decide(tab, code, "Grant") }
+  parts = ["CIS 161", "CIS 162", "WR 121", "SP 111"]
+  for (grade, news) in [("I", "has lapsed"), ("A", "holds again")] {
+    wait(10s)
+    paste(tab, "code,grade / {parts.map(part => "{part},{grade}").join(" / ")}")
+    shown = tab.screen()
+    for part in parts { expect shown.contains("The verdict on {part} {news}") }
+    expect tab.is_visible("Added no courses. Updated CIS 161, CIS 162, WR 121 and SP 111.")
+  }
 }
 
 test "an updated course keeps its exception until its grade changes, and stays set aside" {
