@@ -86,11 +86,18 @@ i.refuse { background: var(--refuse) }
 .field { display: grid; gap: .35rem }
 
 /* Toasts keep away from the buttons for the next verdict, and those at the end of each row. Where
-   there's a map they go to the top, and on a wide screen they start in the header's empty middle. */
+   there's a map they go to the top, over the student's name and short of the figures. A verdict's
+   toast, whose kind is success, hides the last one's, and on a wide screen it fits in the header. */
 .toasts { --toasts-inset: auto auto 1rem 1rem }
-:where(body:has(.map)) .toasts { --toasts-inset: 3.75rem auto auto calc(50% - 16rem) }
+body:has(.map) .toast[data-kind=success] ~ [data-kind=success] { display: none }
+@media (width > 40rem) {
+  body:has(.map) .toasts { --toasts-inset: 2.75rem auto auto max(.25rem, 50% - 45rem); width: clamp(20rem, 100vw - 37rem, 44rem) }
+}
 @media (width > 76rem) {
-  :where(body:has(.map)) .toasts { --toasts-inset: 0 auto auto max(40rem, 50% - 4.5rem); max-width: 20rem }
+  body:has(.map) .toasts:not(:has(.toast:not([data-kind=success]))) {
+    --toasts-inset: 0 auto auto max(40rem, 50% - 4.5rem);
+    width: 20rem;
+  }
 }
 @media (max-width: 40rem) { .toasts { --toasts-inset: 4rem 1rem auto auto } }
 

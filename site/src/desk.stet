@@ -40,7 +40,7 @@ pub fn change<E>(make_change: pure fn(edit Casefile) fails E) fails E {
   }
 
   // These share a toast, since only three that aren't warnings can show at once.
-  if not restored.is_empty() { toasts.show(restored.join(" "), kind: :success, duration: 8s) }
+  if not restored.is_empty() { toasts.show(restored.join(" "), duration: 8s) }
 }
 
 pub fn set_accepted(code: Str, is_accepted: Bool) {

@@ -56,11 +56,10 @@ pub fn decide(question: Question, verdict: Verdict) {
   @chosen_id = none
   set_note(question, "")
   Window.focus("question")
-  if desk.terms < terms_before {
-    toasts.show("{words.ruling(ruling)}. Down to {words.terms(desk.terms)}.", kind: :success)
-  } else {
-    toasts.show("{words.ruling(ruling)}.", duration: 3s)
-  }
+
+  // Each hides the last, so all have to show for as long, or an old one would come back.
+  saving = if desk.terms < terms_before { " Down to {words.terms(desk.terms)}." } else { "" }
+  toasts.show("{words.ruling(ruling)}.{saving}", kind: :success)
 }
 
 pub fn credit_leftovers() {

@@ -1,5 +1,5 @@
-import test_tabs { BoundingBox, BrowserTab, css, open_tab }
-import ../helpers { answer, decide, question }
+import test_tabs { BoundingBox, BrowserTab, css, open_tab, wait }
+import ../helpers { answer, decide, question, set_policy }
 
 with test_tabs
 
@@ -57,4 +57,44 @@ test "a verdict's toast keeps clear of the map, the next verdict's buttons and t
   for other in [css(".map"), css(".question > footer"), css(".shell nav"), css(".tools")] {
     expect not overlap(tab.bounding_box(css(".toasts")), tab.bounding_box(other))
   }
+}
+
+test "quick verdicts leave the figures, the question's heading, the map and the buttons clear" {
+  set_time_limit(120s)
+  (width, height) = each((1280, 800), (1920, 1080), (1220, 800), (1160, 800), (820, 1180))
+  tab = open_tab("/")
+  tab.resize(width, height)
+  set_policy(tab, cap: "10")
+  for code in ["MATH 142", "CS 101", "ENGL 101"] {
+    decide(tab, code, "Grant")
+    expect tab.texts(css(".toast")).map(text => text.starts_with("Granted {code}")) == [true]
+    for other in [
+      css(".figures"), css(".question > header"), css(".question > footer"), css(".queue"),
+      css(".map"), css(".shell nav"), css(".tools"),
+    ] {
+      expect not overlap(tab.bounding_box(css(".toasts")), tab.bounding_box(other))
+    }
+  }
+
+  // No earlier toast comes back as the later ones go.
+  for _ in 0..12 {
+    expect tab.texts(css(".toast")).all(text => text.starts_with("Granted ENGL 101"))
+    wait(500ms)
+  }
+}
+
+test "a verdict's toast hides no other news, which keeps clear of the figures too" {
+  set_time_limit(120s)
+  tab = open_tab("/")
+  tab.resize(1280, 800)
+  set_policy(tab, cap: "10")
+  answer(tab, "Grant")
+  tab.click("MATH 141, term 1")
+  answer(tab, "Set MTH 252 aside")
+  answer(tab, "Grant")
+  shown = tab.texts(css(".toast"))
+  expect shown.size == 3
+    and shown[1].starts_with("Set MTH 252 aside")
+    and shown[2].contains("lapsed")
+  expect not overlap(tab.bounding_box(css(".toasts")), tab.bounding_box(css(".figures")))
 }

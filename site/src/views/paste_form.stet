@@ -112,7 +112,7 @@ fn paste_past(text: Str, left_out: [Text]) {
   }
 
   added = desk.file.transcript.courses.size - before.courses.size
-  toasts.show(outcome(added, updated), kind: :success, duration: 8s)
+  toasts.show(outcome(added, updated), duration: 8s)
 }
 
 // Adds all the courses to the degree, or none.
