@@ -302,7 +302,7 @@ fn add_prerequisite(edit degree: Degree, code: Code, needed: Code) {
   degree = relisted(degree, courses) catch _ { return }
 }
 
-spec fn no_verdict_draws_on(code: Code, rulings: [Ruling]) -> Bool {
+pub spec fn no_verdict_draws_on(code: Code, rulings: [Ruling]) -> Bool {
   every ruling in rulings {
     every draw in ruling.question.draws { code_key(draw.from) != code_key(code) }
   }

@@ -223,7 +223,10 @@ pub fn Model.after_paste(self, rows: [Pasted]) -> Model? {
   var model = copy self, done = List<Text>()
   for row in rows {
     var found = model.pasts.filter(it => it.code == row.code)
-    if found.is_empty() { found = model.pasts.filter(it => are_same(it.code, row.code)) }
+    if found.is_empty() {
+      found = model.pasts.filter(it => are_same(it.code, row.code))
+    }
+
     var past = copy found.first() else Past {
       code: row.code,
       earned: try row.earned,
