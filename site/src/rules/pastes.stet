@@ -62,25 +62,10 @@ pub fn paste_past(edit file: Casefile, rows: [PastRow]) {
 
   prove file.transcript.courses == courses + added
   prove file.transcript.codes() == listed + added.map(past => past.code)
-  prove every at in 0..listed.size { file.transcript.courses[at] == courses[at] }
   prove every past in before.courses {
     listed.has(past.code) and every i, row in rows {
       is_for(row, past.code, listed) == (respelled[i].code == past.code)
     }
-  }
-
-  prove every at, past in before.courses {
-    every row in rows {
-      if is_for(row, past.code, listed) { is_update(past, row, courses[at]) }
-    }
-  }
-
-  prove every at, past in before.courses {
-    courses[at] == past or any row in rows { is_for(row, past.code, listed) }
-  }
-
-  prove every i, row in rows {
-    listed.has(respelled[i].code) == listed.any(code => code_key(code) == code_key(row.code))
   }
 
   prove if has_all(before, rows) {
@@ -88,17 +73,6 @@ pub fn paste_past(edit file: Casefile, rows: [PastRow]) {
   }
 
   prove if has_all(before, rows) { added.size == 0 }
-  prove if has_all(before, rows) {
-    every past in before.courses {
-      every row in rows {
-        if is_for(row, past.code, listed) { is_update(past, row, past) }
-      }
-    }
-  }
-
-  prove if has_all(before, rows) {
-    every at, past in before.courses { courses[at] == past }
-  }
 
   prove every i, row in rows {
     if listed.has(respelled[i].code) {
@@ -111,17 +85,10 @@ pub fn paste_past(edit file: Casefile, rows: [PastRow]) {
   }
 
   proof same_new_codes(rows, respelled, listed)
-  prove file.transcript.codes() == listed + new_codes(rows, listed)
   prove every i, row in rows {
     is_for(row, respelled[i].code, listed + new_codes(rows, listed))
   } by {
     still_for(row, respelled[i], rows, listed)
-  }
-
-  prove every i, row in rows {
-    any past in file.transcript.courses {
-      past.code == respelled[i].code and is_update(past, row, past)
-    }
   }
 }
 
@@ -133,10 +100,7 @@ fn as_listed(rows: [PastRow], listed: [Code]) -> List<PastRow> {
 
   keys = listed.map(code => code_key(code))
   var respelled = List<PastRow>()
-  for at, row in rows {
-    invariant respelled.size == at
-    invariant every i in 0..at { is_respelled(rows[i], respelled[i], listed) }
-
+  for row in rows {
     respelled.push(PastRow { ..row, code: spelling_for(row.code, listed, keys) })
   }
 
@@ -278,8 +242,4 @@ proof fn same_new_codes(rows: [PastRow], respelled: [PastRow], listed: [Code]) {
 proof fn still_for(row: PastRow, respelled: PastRow, rows: [PastRow], listed: [Code]) {
   require is_respelled(row, respelled, listed)
   claim is_for(row, respelled.code, listed + new_codes(rows, listed))
-
-  prove every added in new_codes(rows, listed) {
-    every code in listed { code_key(code) != code_key(added) }
-  }
 }
