@@ -44,10 +44,12 @@ These are proved, in site/src/rules/. Every proof stops at the values that those
 - **No past hour is spent twice.** The verdicts in force never take more from a past course than it's worth, however they share it out. No course is granted twice.
 - **No entry, paste or correction lists a course twice,** on the transcript or in the degree. A student who was saved with two spellings of a code gains no more of them. When two spellings are the same code, and that a sound entry is accepted, are only tested.
 - **A course that's added starts with no verdicts,** and a refused entry or paste adds nothing.
+- **A paste changes no course that it doesn't list, and a refused one changes nothing.** A course that it lists gets each detail that its row gives, and keeps the rest: its spelling, place and Accepted switch, and its exception unless the grade is different. No verdict or note is rewritten, and the other rows go at the end, in order. Which cells count as filled, that a sound paste is accepted, and what the page says of it are only tested.
+- **Pasting the same rows a second time changes nothing.** That the second paste is accepted, and says so, is only tested.
 - **No grant is in force for a course that has more hours than its question showed.** The hours that an old saved grant is taken to be for are only tested.
 - **Converted hours never exceed those earned.** A quarter hour is two thirds of a semester hour, rounded down to a hundredth for each course. The verdicts in force never give more than the accepted courses are worth.
 - **No verdict is in force on a grade that the policy rules out, unless that course has an exception.** Without one, a course that misses the lowest grade for credit is in no question, and one that misses the lowest for a grant is in no match. Reading a typed grade, the order of the letters, and that the statement lists each exception are only tested.
-- **An exception goes to just the course that the adviser saw,** and a correction keeps it only if the grade is the same. When two spellings are the same grade is only tested.
+- **An exception goes to just the course that the adviser saw,** and a correction or a paste keeps it only if the grade is the same. When two spellings are the same grade is only tested.
 - **The hours credited are the lesser of the cap and what the verdicts in force gave.** The rest come out of general credit before any grant, and out of later courses on the transcript before earlier ones. What a question would put over the cap is just what credit on it does. That a corrected course keeps its place in that order, and the deductions under "Credit awarded", are only tested.
 - **Adding, correcting or removing a required course leaves the policy as it was.**
 - **A combined match holds only while all its parts are accepted.** So does any other verdict.
@@ -94,12 +96,13 @@ The rest is only tested: all that the page shows and says, the other effects of 
 - The two lowest grades are independent. If the one for credit is the higher, a course that misses it gets nothing. With only the one for a grant set, an F can still be given general credit.
 - The cap can have hundredths, as other hours can. A corrected course keeps its place in the order that the courses were added.
 - A key gives its verdict without a further question about the cap, though the question that it asks about gaps mentions it.
+- On Decide, only the latest verdict's toast shows, since the log has the rest. Other news goes over the student's name, to keep the figures clear. The verdicts that one change brings back share a toast.
 - The fewest terms counts prerequisites alone, and not a term's workload or when courses are offered. The statement says so when 15 hours a term would take longer.
 - A degree is a list of required courses and a number of elective hours. It has no "one of these" choices or corequisites.
 
 ## The code
 
-site/src/rules/ has no vars or views. Start with ledger.stet, which works out afresh which verdicts are in force, and then read policy.stet, matching.stet, queue.stet, chains.stet, accounts.stet and casefile.stet. cabinet.stet saves the students, notes.stet the notes that have no verdict yet, desk.stet derives the figures, review.stet takes the verdicts, and views/ draws it all.
+site/src/rules/ has no vars or views. Start with ledger.stet, which works out afresh which verdicts are in force, and then read policy.stet, matching.stet, queue.stet, chains.stet, accounts.stet, casefile.stet and pastes.stet. cabinet.stet saves the students, notes.stet the notes that have no verdict yet, desk.stet derives the figures, review.stet takes the verdicts, and views/ draws it all.
 
 It uses Stet's look, data tables, dialogs, toasts, menus, tooltips, shortcuts, MultiSelect, file button, undo and icons. These parts might have fitted, and were left:
 
