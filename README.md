@@ -39,34 +39,58 @@ A degree has a policy, which is saved, copied and undone with it. Its three sett
 
 ## The rules that it keeps
 
-These are proved, in site/src/rules/. Every proof stops at the values that those files work out. That the page passes them the open student, and draws what they return in the right place, is only tested.
+The rules below are proved, in site/src/rules/. A verdict is *in force* while it counts. It has *lapsed* if a later change has made it break a rule.
+
+The proofs share four gaps, which are only tested:
+
+- **The page.** That it gives the rules the open student, and all that it shows, says and asks.
+- **Reading what's typed or pasted.** That covers splitting a paste into rows and cells, telling which are filled, making courses of them, and reading and ranking grades. So it isn't proved that every pasted row is read as it was written, and two ditto marks (") in a column can lose one. See REVIEWS.md.
+- **Spelling.** When two spellings are the same code, topic or grade. A student who was saved with two spellings of one code has two courses as far as these rules go, and each can earn credit.
+- **Accepting good input.** That a sound entry, paste or correction isn't refused.
+
+### Hours
 
 - **No past hour is spent twice.** The verdicts in force never take more from a past course than it's worth, however they share it out. No course is granted twice.
-- **No entry, paste or correction lists a course twice,** on the transcript or in the degree. A student who was saved with two spellings of a code gains no more of them. When two spellings are the same code, and that a sound entry is accepted, are only tested.
-- **A course that's added starts with no verdicts,** and a refused entry or paste adds nothing.
-- **A paste changes no course that it doesn't list, and a refused one changes nothing.** A course that it lists gets each detail that its row gives, and keeps the rest: its spelling, place and Accepted switch, and its exception unless the grade is different. No verdict or note is rewritten, and the other rows go at the end, in order. Which cells count as filled, that a sound paste is accepted, and what the page says of it are only tested.
-- **Pasting the same rows a second time changes nothing.** That the second paste is accepted, and says so, is only tested.
-- **No grant is in force for a course that has more hours than its question showed.** The hours that an old saved grant is taken to be for are only tested.
 - **Converted hours never exceed those earned.** A quarter hour is two thirds of a semester hour, rounded down to a hundredth for each course. The verdicts in force never give more than the accepted courses are worth.
-- **No verdict is in force on a grade that the policy rules out, unless that course has an exception.** Without one, a course that misses the lowest grade for credit is in no question, and one that misses the lowest for a grant is in no match. Reading a typed grade, the order of the letters, and that the statement lists each exception are only tested.
-- **An exception goes to just the course that the adviser saw,** and a correction or a paste keeps it only if the grade is the same. When two spellings are the same grade is only tested.
-- **The hours credited are the lesser of the cap and what the verdicts in force gave.** The rest come out of general credit before any grant, and out of later courses on the transcript before earlier ones. What a question would put over the cap is just what credit on it does. That a corrected course keeps its place in that order, and the deductions under "Credit awarded", are only tested.
-- **Adding, correcting or removing a required course leaves the policy as it was.**
-- **A combined match holds only while all its parts are accepted.** So does any other verdict.
-- **A verdict on a match holds only if its question listed every required topic that the past courses lack.** When two spellings are the same topic is only tested.
-- **A verdict on any question in the queue takes effect, and disturbs no other.** It drops an earlier verdict only if that had lapsed and is about the same course and parts. Reopening or discarding a verdict removes that one and no other. Crediting all the leftovers at once is only tested.
-- **A verdict stays lapsed only while it would break a rule** alongside those in force. A new verdict is put ahead of all the lapsed ones, and when two can't both hold, the one that's ahead does. Editing or removing a course loses no verdict or note, and changes no verdict's hours or its record of the gaps and hours that were shown.
-- **A course whose code is corrected has just the verdicts that it had.** That a sound correction is accepted, that those verdicts stay in force, and that other courses keep theirs, are only tested.
-- **The fewest terms is exact.** There's a plan that short in which each course left follows its prerequisites, and there's no shorter one. A grant never makes it longer.
-- **The queue is in order of the terms that each match would save,** and that's just how far the fewest terms falls if it's granted. Breaking ties is only tested.
-- **The queue leaves nothing out.** A course that has no verdict in force is asked about if one past course or two could stand for it, as set out below, unless it carries a mere 0.01 hours. An accepted past course with hours left is part of some question, unless it misses the lowest grade for credit. Which match is best, which comes next after one is turned down, and that a poor one isn't proposed, are only tested.
+- **The hours credited are what the verdicts in force gave, up to the cap.** Hours over the cap come out of general credit before any grant, and out of later courses on the transcript before earlier ones. A question's figure for the hours that it would put over the cap is exact. That a course keeps its place in that order when it's edited in its form, and the deductions under "Credit awarded", are only tested.
 - **Each past hour is in one column of the statement, and it's the right one:** toward courses, general credit, over the cap, no credit or undecided, as its verdict and the policy say. The first two add up to the totals.
 - **The hours credited and the hours still to earn add up to at least the degree.** If any electives are still asked for, they add up to it exactly. General credit never stands in for a required course.
-- **A pasted row keeps every cell under a heading that the page knows, and leaves out another only if its heading was agreed to.** Splitting the text into cells, making a course of them, and asking the adviser are only tested.
 
-These are checked as the page runs: saved or opened data is turned away if it repeats a code, has a loop of prerequisites, has hours or a cap out of range or has an exception with no reason, a verdict is turned away if its question has changed since it was shown, and a form is turned away if another tab has changed what it was opened on.
+### Verdicts
 
-The rest is only tested: all that the page shows and says, the other effects of an edit, notes that have no verdict yet, saving, reading old files and Undo. rules/histories.tests makes up small students, gives verdicts, sets policies and exceptions, and adds, pastes, changes and removes their courses. After each step it compares the verdicts, the queue and the figures with a plain model, rules/model.tests.
+- **A combined match holds only while all its parts are accepted.** So does any other verdict.
+- **A verdict on a match holds only if its question listed every required topic that the past courses lack.**
+- **No grant is in force for a course that has more hours than its question showed.** For a grant that was saved before the page recorded those hours, working them out is only tested.
+- **No verdict is in force on a grade that the policy rules out, unless that course has an exception.** Without one, a course that misses the lowest grade for credit is in no question, and one that misses the lowest for a grant is in no match.
+- **An exception goes to just the course that the adviser saw.** A correction or a paste keeps it only if the grade is the same. That a course added by a paste starts without one is only tested.
+- **A verdict on any question in the queue takes effect, and those in force stay so.** The only verdict that it can drop is a lapsed one on the same match or leftover. Crediting all the leftovers at once is only tested.
+- **Reopening or discarding a verdict removes that one and no other.**
+- **A verdict stays lapsed only while it would break a rule** alongside those in force. When two can't both hold, the one that's ahead does, and a new verdict goes ahead of all the lapsed ones.
+
+### The queue and the terms
+
+- **The fewest terms is exact, going by prerequisites alone.** There's a plan that short in which each course left follows its prerequisites, and there's no shorter one. A grant never makes it longer.
+- **The queue is in order of the terms that each match would save,** and that's just how far the fewest terms falls if it's granted. Breaking ties is only tested.
+- **A required course that has no verdict in force is asked about, if the unspent hours of one past course or two could stand for it.** "Where the brief was silent" says what counts as a match. Hours that another verdict has spent, even on general credit, aren't offered. The proof leaves out a course of just 0.01 hours. Which match is best, which comes next after one is turned down, and that a poor one isn't proposed, are only tested.
+- **An accepted past course with hours left is part of some question,** unless it misses the lowest grade for credit.
+
+### Edits and pastes
+
+- **No entry, paste or correction lists a course twice,** on the transcript or in the degree. A student who was saved with two spellings of a code gains no more of them.
+- **A refused entry, paste or correction changes nothing.**
+- **A course that's added starts with no verdicts.**
+- **Editing or removing a course loses no verdict.** Each keeps its note, its hours, and its record of the gaps and hours that were shown.
+- **A course whose code is corrected has just the verdicts that it had.** That they stay in force, and that other courses keep theirs, are only tested.
+- **Adding, correcting or removing a required course leaves the policy as it was.**
+- **A paste on Transcript changes no course that it doesn't list.** One that it lists gets each detail that its row gives. It keeps its other details, its code's spelling, its place and its Accepted switch. No verdict is rewritten, and the other rows are added at the end, in order. That a paste on Degree leaves the other courses alone is only tested.
+- **Pasting the same rows on Transcript a second time changes nothing.**
+- **A pasted row keeps every cell under a heading that the page knows.** A cell under any other heading is left out only if the adviser agreed to that.
+
+### What isn't proved
+
+These are checked as the page runs: saved or opened data is turned away if it repeats a code in the same spelling, has a loop of prerequisites, has hours or a cap out of range or has an exception with no reason, a verdict is turned away if its question has changed since it was shown, and a form is turned away if another tab has changed what it was opened on.
+
+The rest is only tested: the other effects of an edit, notes that have no verdict yet, saving, reading old files and Undo. REVIEWS.md has three known bugs with notes. rules/histories.tests makes up small students, gives verdicts, sets policies and exceptions, and adds, pastes, changes and removes their courses. After each step it compares the verdicts, the queue and the figures with a plain model, rules/model.tests.
 
 ## Where the brief was silent
 
