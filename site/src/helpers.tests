@@ -69,6 +69,26 @@ pub fn paste_courses(tab: BrowserTab, rows: Str) {
   tab.click(css(".form-dialog .primary"))
 }
 
+// Pastes lines that are written with " / " between them.
+pub fn paste(tab: BrowserTab, lines: Str, screen: Str = "Transcript") {
+  tab.click(screen)
+  paste_courses(tab, lines.replace(" / ", "\n"))
+}
+
+pub fn has_courses(tab: BrowserTab, count: Int, worth: Str) -> Bool {
+  tab.is_visible("Maya Okafor has {count} past courses, worth {worth} hours here.")
+}
+
+// A course's code, title and topics, its grade, and its hours.
+pub fn details(tab: BrowserTab, code: Str) -> List<Text> {
+  tab.texts(css("tr:has([aria-label='Edit {code}']) > :nth-child(-n + 3)"))
+}
+
+pub fn questions(tab: BrowserTab) -> List<Text> {
+  tab.click("Decide")
+  tab.texts(css(".entry"))
+}
+
 // Opens the form for a new course, and saves it. `hours_field` is the label of its hours.
 pub fn add_course(tab: BrowserTab, code: Str, title: Str, hours_field: Str, amount: Str) {
   tab.click("Add a course")

@@ -1,27 +1,11 @@
 // A pasted transcript updates the courses that are already there.
-import test_tabs { BrowserTab, css, open_tab, wait }
-import ./helpers { answer, choose, decide, excuse, figures, paste_courses, set_policy }
+import test_tabs { css, open_tab, wait }
+import ./helpers {
+  answer, choose, decide, details, excuse, figures, has_courses, paste, paste_courses, questions,
+  set_policy,
+}
 
 with test_tabs
-
-fn paste(tab: BrowserTab, lines: Str) {
-  tab.click("Transcript")
-  paste_courses(tab, lines.replace(" / ", "\n"))
-}
-
-fn has_courses(tab: BrowserTab, count: Int, worth: Str) -> Bool {
-  tab.is_visible("Maya Okafor has {count} past courses, worth {worth} hours here.")
-}
-
-// A course's code, title and topics, its grade, and its hours.
-fn details(tab: BrowserTab, code: Str) -> List<Text> {
-  tab.texts(css("tr:has([aria-label='Edit {code}']) > :nth-child(-n + 3)"))
-}
-
-fn questions(tab: BrowserTab) -> List<Text> {
-  tab.click("Decide")
-  tab.texts(css(".entry"))
-}
 
 test "a final grade brings a question back, and leaves the course's other details" {
   set_time_limit(120s)
