@@ -197,6 +197,71 @@ test "whatever a left-out column holds, every course is read or the paste is ref
   expect courses.map(course => course.code) == ["A", "B", "C"]
 }
 
+// What someone may write in a cell, and what they mean by it. A slip means nothing that can be
+// read.
+table Cell          | written: Str | meant: Str? {
+  plain             | "x"          | "x"
+  empty             | ""           | ""
+  lines             | "\"x\ny\""   | "x y"
+  ends_in_a_break   | "\"x\ny\n\"" | "x y"
+  ends_in_a_comma   | `"x,"`       | "x,"
+  quotation         | `"""x"""`    | `"x"`
+  never_closed      | `"x`         | none
+  ditto             | `"`          | none
+  ditto_after_space | ` "`         | none
+  ditto_then_space  | "\"\u{a0}"   | none
+  ditto_in_quotes   | `""""`       | none
+  curly_ditto       | "”"          | none
+}
+
+test "every row is read as it was meant, or the paste is refused at its first ditto mark" (
+  seed: Int,
+  has_tabs: Bool,
+) {
+  var rng = random.new(seed)
+  var headings: List<Text> = ["code", "title", "hours", "area", "term", "topics"]
+  rng.shuffle(edit headings)
+
+  // A sheet has just a few kinds of cell, so that the same slip is often made twice.
+  kinds: List<Cell> = [:plain, :ditto] + List.filled_by(2, _ => Cell.all[rng.below(Cell.all.size)])
+  separator = if has_tabs { "\t" } else { "," }
+  var text = headings.join(separator), wanted = List<Course>(), slips = List<(Int, Cell)>()
+  for number in 2..=4 {
+    var cells = List<Text>(), course = Course { code: "C {number}", title: "T", hours: 3 }
+    for heading in headings {
+      cell = kinds[if rng.below(2) == 0 { 0 } else { rng.below(kinds.size) }]
+      cells.push(match heading {
+        "code" => course.code
+        "title" => course.title
+        "hours" => "3"
+        "topics" => ""
+        else => {
+          if cell.meant is none { slips.push((number, cell)) }
+          if heading == "area" { course.area = cell.meant else "" }
+          cell.written
+        }
+      })
+    }
+
+    text.add("\n{cells.join(separator)}")
+    wanted.push(course)
+  }
+
+  courses = read_courses(text, left_out: ["term"]) catch Unreadable(unreadable) {
+    (number, slip) = slips.first() else panic("a sound paste is refused: {text}")
+    if slip != :never_closed {
+      expect unreadable.message.starts_with("Row {number} has a quote mark alone")
+    }
+
+    return
+  }
+
+  expect courses.map(course => course.code) == wanted.map(course => course.code)
+
+  // On one line, a ditto mark that closes a quote can't be told from a quoted cell.
+  if slips.first() is not some((_, :never_closed)) { expect slips.is_empty() and courses == wanted }
+}
+
 test "a missing heading is refused, whatever was agreed to" {
   for text in [
     "code,title,credits\nA,First,3",
