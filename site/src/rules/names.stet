@@ -83,6 +83,15 @@ fn legible(typed: Str) -> Text {
 
 pub fn looks_blank(typed: Str) -> Bool { legible(typed).is_empty() }
 
+// The straight one, the four curly ones, the double prime and the wide one.
+const quote_marks = "\"“”„\u{201f}\u{2033}\u{ff02}"
+
+// Whether it's a lone quote mark or Unicode's ditto mark, which mean "the same as above".
+pub fn is_ditto(typed: Str) -> Bool {
+  mark = legible(typed)
+  mark.char_count() == 1 and (quote_marks.contains(mark) or mark == "\u{3003}")
+}
+
 // Two topics are the same if their keys are, which ignores case, spacing and what isn't drawn.
 pub type Topic { pub readonly name: Text, pub readonly key: Text }
 

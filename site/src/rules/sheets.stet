@@ -92,8 +92,10 @@ fn read_rows(
   }
 
   has_tabs = text.trim().cut('\n').0.has('\t')
-  strict = if has_tabs { allow_inner_quotes(text) } else { text }
-  lines = read_lines(strict, if has_tabs { '\t' } else { ',' }) catch e {
+  separator: csv.Separator = if has_tabs { '\t' } else { ',' }
+  marked = end_at_ditto(text, separator)
+  strict = if has_tabs { allow_inner_quotes(marked) } else { marked }
+  lines = read_lines(strict, separator) catch csv.ParseError(e) {
     fail Unreadable { message: "That can't be read: {e}." }
   }
 
@@ -141,6 +143,24 @@ fn read_rows(
   rows
 }
 
+// A ditto mark would open a quoted cell, and take in the rows up to the next one. So this ends the
+// text at the first, and curls it, and `read_lines` then sees it as a cell and refuses its row.
+fn end_at_ditto(text: Str, separator: csv.Separator) -> Text {
+  var at = 0, is_in_quotes = false
+  for line in text.split('\n') {
+    for piece in line.split(separator) {
+      if not is_in_quotes and names.is_ditto(piece) { return "{text.first_bytes(at)}”" }
+      if (is_in_quotes or piece.starts_with(`"`)) and piece.bytes.count(it => it == '"') % 2 == 1 {
+        is_in_quotes = not is_in_quotes
+      }
+
+      at += piece.size + 1
+    }
+  }
+
+  text
+}
+
 // Rewrites cells that have tabs between them, so that a quote mark is an ordinary character unless
 // its cell begins with one. `repair` won't allow one that follows only spaces, so a form feed takes
 // the last space's place, and is tidied back into one later.
@@ -152,10 +172,31 @@ fn allow_inner_quotes(text: Str) -> Text {
 fn read_lines(text: Str, separator: csv.Separator) -> List<(Int, List<Text>)> {
   var reader = csv.reader(text, separator), lines = List<(Int, List<Text>)>()
   while reader.next() {
-    if not reader.row.all(cell => cell.is_blank()) { lines.push((reader.row_number, reader.row)) }
+    number = reader.row_number
+    for at, cell in reader.row {
+      if names.is_ditto(cell) {
+        fail problem(number, "has a quote mark alone in a cell. Write out what it stands for")
+      }
+
+      if is_closed_by_ditto(cell, at, separator) {
+        fail problem(number, "has a quote mark that takes in the next row")
+      }
+    }
+
+    if not reader.row.all(cell => cell.is_blank()) { lines.push((number, reader.row)) }
   }
 
   lines
+}
+
+// Whether a quote that was left open in this column may have run on to a later row's ditto mark.
+// With commas, a mark in another column leaves too many cells or too few, which is refused anyway.
+fn is_closed_by_ditto(cell: Str, column: Int, separator: csv.Separator) -> Bool {
+  (_, some(last_line)) = cell.cut_last('\n') else return false
+  pieces = last_line.split(separator).list()
+  cell.has(separator)
+    and names.looks_blank(pieces[pieces.size - 1])
+    and (separator == '\t' or pieces.size - 1 == column)
 }
 
 fn row_of(number: Int, known: [Column], headings: [Text], cells: [Text]) -> Row {
@@ -182,7 +223,7 @@ fn row_of(number: Int, known: [Column], headings: [Text], cells: [Text]) -> Row 
     heading = headings.get(at) else fail row.problem("has more cells than there are headings")
     if names.looks_blank(heading) { fail row.problem("has a cell with no heading") }
     column = known.first_where(it => it.name == heading) else {
-      // Two ditto marks read as one quoted cell, and the rows in it would be left out unseen.
+      // Two stray quote marks make one quoted cell, and the rows in it would be left out unseen.
       if cell.has('\n') and cell.has('\t') {
         fail row.problem("has a quote mark under “{heading}” that takes in the next row")
       }
@@ -198,7 +239,9 @@ fn row_of(number: Int, known: [Column], headings: [Text], cells: [Text]) -> Row 
   row
 }
 
-fn Row.problem(self, what: Str) -> Unreadable { Unreadable { message: "Row {@number} {what}." } }
+fn problem(number: Int, what: Str) -> Unreadable { Unreadable { message: "Row {number} {what}." } }
+
+fn Row.problem(self, what: Str) -> Unreadable { problem(@number, what) }
 
 fn Row.optional(self, column: Column) -> Text { names.tidy(@cells.get(column) else "") }
 

@@ -84,13 +84,18 @@ test "with tabs, a quote mark inside a title is kept" {
   expect courses[0].title == `The "New" Math`
 }
 
-test "with tabs, any cell that doesn't begin with a quote mark is read as it's written" (
+test "with tabs, a cell that doesn't begin with a quote mark is read as written, unless it's one" (
   picks: List<u8>,
 ) {
   pieces: List<Text> = [`"`, `"`, " ", "a", ","]
   cell = "{each("a", " ")}{picks.map(pick => pieces[pick % pieces.size]).join("")}"
-  courses = read_courses("code\tarea\ttitle\thours\nA\t{cell}\t\"B \"\"C\"\"\"\t3\nD\t{cell}\tE\t3")
-  expect courses.map(course => (course.area, course.title))
+  text = "code\tarea\ttitle\thours\nA\t{cell}\t\"B \"\"C\"\"\"\t3\nD\t{cell}\tE\t3"
+  if cell.trim() == `"` {
+    expect read_courses(text) fails Unreadable { .. }
+    return
+  }
+
+  expect read_courses(text).map(course => (course.area, course.title))
     == [(names.tidy(cell), `B "C"`), (names.tidy(cell), "E")]
 }
 
@@ -178,6 +183,11 @@ test "a paste is read just when all its filled unknown columns were agreed to" (
 test "a course between two ditto marks isn't left out along with their column" {
   text = "code\ttitle\thours\tterm\nA\tFirst\t3\tFall\nB\tSecond\t3\t\"\nC\tThird\t3\t\""
   expect read_courses(text, left_out: ["term"]) fails Unreadable {
+    message: "Row 3 has a quote mark alone in a cell. Write out what it stands for.",
+  }
+
+  stray = "code\ttitle\thours\tterm\nA\tFirst\t3\tFall\nB\tSecond\t3\t\"x\nC\tThird\t3\tx\""
+  expect read_courses(stray, left_out: ["term"]) fails Unreadable {
     message: "Row 3 has a quote mark under “term” that takes in the next row.",
   }
 
@@ -260,6 +270,21 @@ test "every row is read as it was meant, or the paste is refused at its first di
 
   // On one line, a ditto mark that closes a quote can't be told from a quoted cell.
   if slips.first() is not some((_, :never_closed)) { expect slips.is_empty() and courses == wanted }
+}
+
+test "a ditto mark is named by its row, after blank lines and cells of several lines" {
+  text =
+    "code,topics\r\n\r\nA,\"Limits\r\nSums\"\r\nB,{each(`"`, "\u{3003}", "\"\nSums\"", `",x"`)}\r\n"
+  expect problem_with(text)
+    == "Row 4 has a quote mark alone in a cell. Write out what it stands for."
+}
+
+test "a ditto mark can't close a quote that an earlier row left open" {
+  text = "code,title,grade\nA,\"First,A\nB,\",F".replace(",", each(",", "\t"))
+  expect problem_with(text) == "Row 2 has a quote mark that takes in the next row."
+
+  courses = read_courses("code,title,hours,topics\nA,First,3,\"Rhythm, meter\nScales\n\"")
+  expect courses[0].topics.map(topic => topic.name) == ["Rhythm, meter", "Scales"]
 }
 
 test "a missing heading is refused, whatever was agreed to" {
