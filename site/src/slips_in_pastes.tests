@@ -56,3 +56,39 @@ test "a quoted cell with several lines is still taken" {
   choose(tab, "CS 102")
   expect tab.is_visible("Every required topic is covered.")
 }
+
+const too_many_in_row_2 =
+  "Row 2 has more cells than there are headings. Put quotes round a cell that has a comma."
+
+test "a comma in a title can't overwrite a grade" {
+  set_time_limit(120s)
+  tab = open_tab("/")
+  expect refusal(tab, "code,title,grade / SP 111,Speech, summer session,") == too_many_in_row_2
+  expect details(tab, "SP 111")[1] == "B"
+  paste(tab, `code,title,grade / SP 111,"Speech, summer session",`)
+  expect tab.is_visible("Nothing changed.")
+}
+
+test "a comma in a topic can't lose the required topics after it" {
+  set_time_limit(120s)
+  tab = open_tab("/")
+  topics = "Line; Perspective, linear; Figure drawing; Color"
+  lines = "code,title,hours,topics,area / ART 101,Drawing I,2,{topics},"
+  expect refusal(tab, lines, screen: "Degree") == too_many_in_row_2
+  paste(tab, lines.replace(topics, "\"{topics}\""), screen: "Degree")
+  expect tab.texts(css(".course-cell")).has("ART 101 Drawing I {topics}")
+  expect not questions(tab).any(entry => entry.starts_with("ART 101"))
+}
+
+test "prerequisites with a comma between them need quotes, and are then both kept" {
+  set_time_limit(120s)
+  tab = open_tab("/")
+  start = "code,title,hours,prerequisites,area / DS 499,Thesis,3,"
+  expect refusal(tab, start + "CS 101, DS 491,", screen: "Degree") == too_many_in_row_2
+  expect refusal(tab, start + `"CS 101, DS 999",`, screen: "Degree")
+    == "DS 499 needs DS 999, which isn't in the degree."
+  paste(tab, start + `"CS 101, DS 491",`, screen: "Degree")
+  expect tab.texts(css("tr:has([aria-label='Edit DS 499']) td:nth-child(4)")) == ["CS 101, DS 491"]
+  tab.click("Decide")
+  expect figures(tab) == ["9", "0 of 35.32", "123 of 123"]
+}
