@@ -319,6 +319,48 @@ test "a row that leaves out a comma is refused, so a prerequisite can't become a
   expect read_courses(headings + "DS 499,Thesis,3,,DS 491")[0].prerequisites == ["DS 491"]
 }
 
+test "with commas, a detail is under its own heading or its row is refused, whichever are empty" {
+  var headings: List<Text> = ["title", "grade", "topics"], cells = List<Text>()
+  for _ in 0..each(0..3) { headings = headings[1..] + headings[..1] }
+  for _ in headings { cells.push(each("", " ", "x", "x, y", "x,", `"x, y"`)) }
+  is_short = cells.all(cell => not cell.has(',')) and each(false, true)
+  if is_short { _ = cells.remove(each(0..3)) }
+  is_long = cells.any(cell => cell.has(',') and not cell.has('"'))
+
+  text = "code,{headings.join(",")}\n,,,,,,\nA,{cells.join(",")}"
+  rows = read_past_rows(text, listed: ["A"]) catch Unreadable(unreadable) {
+    expect is_short or is_long
+    expect unreadable.message.starts_with(
+      "Row 3 has {if is_long { "more" } else { "fewer" }} cells"
+    )
+    return
+  }
+
+  expect not is_short and not is_long and rows.size == 1
+  for at, heading in headings {
+    detail = match heading {
+      "title" => rows[0].title
+      "grade" => rows[0].grade
+      else => rows[0].topics.map(topics => names.list_topics(topics))
+    }
+
+    expect (detail else "") == cells[at].replace(`"`, "").trim()
+  }
+}
+
+test "prerequisites are read back, whatever is written between them" (picks: List<u8>) {
+  codes: List<Code> = ["A 1", "B 2", "C-3"]
+  between: List<Text> = [", ", ",", "; ", "\n", " ,, "]
+  var cell = "", wanted = List<Code>()
+  for pick in picks {
+    code = codes[pick % codes.size]
+    cell.add(if cell.is_empty() { code } else { between[pick % between.size] + code })
+    if not wanted.has(code) { wanted.push(code) }
+  }
+
+  expect read_courses("code,title,hours,prerequisites\nD,T,3,\"{cell}\"")[0].prerequisites == wanted
+}
+
 test "no text makes it panic" (text: Text) {
   _ = problem_with(text)
   _ = problem_with("code,title,hours,calendar,topics\n{text}")
