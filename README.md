@@ -44,7 +44,7 @@ The rules below are proved, in site/src/rules/. A verdict is *in force* while it
 The proofs share four gaps, which are only tested:
 
 - **The page.** That it gives the rules the open student, and all that it shows, says and asks.
-- **Reading what's typed or pasted.** That covers splitting a paste into rows and cells, telling which are filled, making courses of them, and reading and ranking grades. So it's tested, on made-up sheets, and not proved, that no ditto mark hides a row.
+- **Reading what's typed or pasted.** That covers splitting a paste into rows and cells, telling which are filled, making courses of them, and reading and ranking grades. So it's tested, on made-up sheets, and not proved, that no ditto mark hides a row and no stray comma moves a detail.
 - **Spelling.** When two spellings are the same code, topic or grade. A student who was saved with two spellings of one code has two courses as far as these rules go, and each can earn credit.
 - **Accepting good input.** That a sound entry, paste or correction isn't refused.
 
@@ -110,9 +110,9 @@ The rest is only tested: the other effects of an edit, notes that have no verdic
   - A new verdict builds on all those that are in force then, so from then on they too come before any that was lapsed.
 - A note is kept in the browser as it's typed, and goes back to its question if its verdict is reopened. Until it has a verdict, Undo leaves it alone, and it isn't in the student's saved file.
 - A verdict names its courses by their codes. It follows a corrected code. While a removed course's verdicts still name its code, no course can be added or corrected to any spelling of it, whether typed or pasted. Undoing the removal restores the course and its verdicts.
-- In a paste, semicolons and line breaks separate the items of a list, and a comma is part of its item. With tabs between the cells, a quote mark is an ordinary character unless its cell begins with one.
+- In a paste, semicolons and line breaks separate the items of a list. A comma is part of its topic, but separates prerequisites, unless the whole item is the code of a course in the degree or in the paste. With tabs between the cells, a quote mark is an ordinary character unless its cell begins with one.
   - The page names every unknown heading that has a filled cell, and the adviser goes on without those columns or returns to her text. Nothing changes until she chooses, and she's asked afresh each time.
-  - The whole paste is refused if a heading that one of its rows needs is missing, if a cell has no heading, or if a row with commas between its cells has too few of them. So is one in which an unknown column has a quoted cell with both a tab and a line break, since two stray quote marks can hide a course that way.
+  - The whole paste is refused if a heading that one of its rows needs is missing, if a cell has no heading, or if a row with commas between its cells has too few of them or too many, even empty ones. So is one in which an unknown column has a quoted cell with both a tab and a line break, since two stray quote marks can hide a course that way. Blank rows are skipped, and a row with tabs may end in empty cells.
   - It's refused, naming the row, if any cell is a ditto mark: a lone double quote mark, straight or curly, or 〃. The page doesn't guess what one repeats. Some quoted cells can't be told from one, and are refused too. They're those that begin with a line break or with the paste's tab or comma, and those of several lines that hold a tab or comma of that kind and whose closing quote stands where a ditto mark in a later row would.
 - Escape asks before it closes a form in which something was changed, even if it was changed back. Staying keeps what was typed, apart from hours that aren't a valid number. Cancel, the browser's Back and a reload don't ask.
 - Students are kept in the browser's ordinary storage, so a browser that's killed can lose its last minute of changes.

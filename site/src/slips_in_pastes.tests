@@ -92,3 +92,11 @@ test "prerequisites with a comma between them need quotes, and are then both kep
   tab.click("Decide")
   expect figures(tab) == ["9", "0 of 35.32", "123 of 123"]
 }
+
+test "a course whose code has a comma can still be a prerequisite" {
+  set_time_limit(120s)
+  tab = open_tab("/")
+  paste(tab, `code,title,hours / "LAB 1,2",Laboratory,1`, screen: "Degree")
+  paste(tab, `code,title,hours,prerequisites / LAB 3,Project,1,"lab 1, 2"`, screen: "Degree")
+  expect tab.texts(css("tr:has([aria-label='Edit LAB 3']) td:nth-child(4)")) == ["LAB 1,2"]
+}

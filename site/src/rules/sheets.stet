@@ -66,14 +66,17 @@ fn cannot_add(number: Int, code: Str, missing: Column) -> Unreadable {
   }
 }
 
-pub fn read_courses(text: Str, left_out: [Text] = []) -> List<Course> {
-  read_rows(text, degree_columns, [:code, :title, :hours], left_out).map(row => Course {
+// `listed` has the codes that are in the degree already.
+pub fn read_courses(text: Str, listed: [Code] = [], left_out: [Text] = []) -> List<Course> {
+  rows = read_rows(text, degree_columns, [:code, :title, :hours], left_out)
+  keys = (listed + rows.map(row => row.optional(:code))).map(code => code_key(code))
+  rows.map(row => Course {
     code: row.code(),
     title: row.required(:title),
     hours: row.hours(),
     area: row.optional(:area),
     topics: names.topics_from(row.list(:topics)),
-    prerequisites: row.codes(:prerequisites),
+    prerequisites: row.prerequisites(keys),
   })
 }
 
@@ -110,10 +113,16 @@ fn read_rows(
   }
 
   rows = lines[1..].map(((number, cells)) => {
-    row = row_of(number, known, headings, cells)
+    // A spreadsheet keeps each cell in its column. With commas, one too many or too few would move
+    // the rest under the wrong headings, even if the last is empty.
+    if not has_tabs and cells.size > headings.size {
+      fail problem(
+        number,
+        "has more cells than there are headings. Put quotes round a cell that has a comma",
+      )
+    }
 
-    // A spreadsheet keeps each cell in its column. With commas, one that's left out would move the
-    // rest under the wrong headings.
+    row = row_of(number, known, headings, cells)
     if not has_tabs and cells.size < headings.size {
       fail row.problem("has fewer cells than there are headings. Keep the comma for an empty one")
     }
@@ -274,11 +283,14 @@ fn Row.list(self, column: Column) -> List<Text> {
   cell.split(';').list().map(item => names.tidy(item)).filter(item => not item.is_empty())
 }
 
-fn Row.codes(self, column: Column) -> List<Code> {
+// Commas separate these too, unless the whole item is the code of a course, whose keys are given.
+fn Row.prerequisites(self, keys: [Text]) -> List<Code> {
   var codes = List<Code>()
-  for item in @list(column) {
-    code = names.tidy_code(item)
-    if not code.is_empty() and not codes.has(code) { codes.push(code) }
+  for item in @list(:prerequisites) {
+    written: List<Str> = if keys.has(code_key(item)) { [item] } else { item.split(',').list() }
+    for code in written.map(names.tidy_code) {
+      if not code.is_empty() and not codes.has(code) { codes.push(code) }
+    }
   }
 
   codes

@@ -28,7 +28,7 @@ test "a degree's prerequisites are tidied, and listed once" {
   expect courses[0].prerequisites == ["C 1", "C 2"]
 }
 
-test "a list is split at semicolons and line breaks, and not at commas" {
+test "topics are split at semicolons and line breaks, and not at commas" {
   courses = read_courses("code,title,hours,topics\nA,First,3,\"Rhythm, meter; Scales\r\nChords\"")
   expect courses[0].topics.map(topic => topic.name) == ["Rhythm, meter", "Scales", "Chords"]
 }
@@ -67,7 +67,7 @@ test "what a spreadsheet writes is read back whole, whatever the order of its co
   sheet.write_row(columns.map(column => column.0))
   sheet.write_row(columns.map(column => column.1))
 
-  expect read_courses(sheet.take_text()) == [
+  expect read_courses(sheet.take_text(), listed: spelled(Item.all)) == [
     Course {
       code: "MUS 1",
       title: "Theory; part 1, aural",
@@ -113,7 +113,7 @@ test "a mistake is named with its row" {
   expect problem_with(headings + "B,Second,3,year")
     == "Row 3 needs “semester” or “quarter” as its calendar."
   expect problem_with(headings + "B,Second,3,quarter,x")
-    == "Row 3 has more cells than there are headings."
+    == "Row 3 has more cells than there are headings. Put quotes round a cell that has a comma."
   for amount in ["0", "-3", "100", "three", "2.666"] {
     expect problem_with(headings + "B,Second,{amount},quarter")
       == "Row 3 needs hours from 0.01 to 99, such as 3 or 4.5."
@@ -346,6 +346,18 @@ test "with commas, a detail is under its own heading or its row is refused, whic
 
     expect (detail else "") == cells[at].replace(`"`, "").trim()
   }
+}
+
+test "with tabs, a row may end in empty cells that have no heading, but not in a filled one" {
+  text = "code\ttitle\thours\tcalendar\nA\tFirst\t3\tquarter\t\t "
+  expect problem_with(text) == "none"
+  expect problem_with(text + "x") == "Row 2 has more cells than there are headings."
+}
+
+test "a comma stays in a prerequisite that's a course's code, in the degree or in the paste" {
+  text = "code\ttitle\thours\tprerequisites\nD\tT\t3\ta,1; B, 2; C, 3\nB,2\tT\t3"
+  expect read_courses(text, listed: ["A, 1", "A", "1"])[0].prerequisites
+    == ["A,1", "B, 2", "C", "3"]
 }
 
 test "prerequisites are read back, whatever is written between them" (picks: List<u8>) {

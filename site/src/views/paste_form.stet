@@ -82,7 +82,8 @@ pub view PasteForm(target: Target, on.close) {
   >
     <p class="muted">
       "Copy rows from a spreadsheet or a CSV file, with headings like these. "
-      "Put semicolons or line breaks between the items of a list. A comma is part of its item."
+      "Put semicolons or line breaks between the items of a list. A comma is part of its topic"
+      if target == :degree { ", but separates prerequisites." } else { "." }
     </p>
     if target == :transcript {
       <p class="muted">
@@ -117,7 +118,7 @@ fn paste_past(text: Str, left_out: [Text]) {
 
 // Adds all the courses to the degree, or none.
 fn add_courses(text: Str, left_out: [Text]) {
-  added = sheets.read_courses(text, left_out: left_out)
+  added = sheets.read_courses(text, listed: desk.file.degree.codes(), left_out: left_out)
   desk.change(file => edits.add_courses(edit file, added))
   toasts.show(outcome(added.size, []), kind: :success)
 }
