@@ -1,4 +1,4 @@
-import test_tabs { css, open_tab }
+import test_tabs { BrowserTab, css, open_tab }
 import ../helpers { answer, choose, decide, figures, rows }
 
 with test_tabs
@@ -80,4 +80,38 @@ test "each figure on the statement is under its own heading" {
     "WR 121 Academic Writing A− 4.5 quarter 3.00 – 3.00 – –",
     "ART 131 Drawing A 3 quarter 2.00 – – 2.00 –",
   ]
+}
+
+const link = "https://registrar.example.edu/transfer/syllabi/2026/cascade_community_college/MTH253_sequences_and_series_fall_2025_final.pdf"
+
+// Letter paper is 720 pixels wide between its margins. Chromium shrinks a page that's any wider.
+table Medium | width: Int {
+  phone      | 390
+  tablet     | 816
+  laptop     | 1280
+  paper      | 720
+}
+
+fn show_on(tab: BrowserTab, medium: Medium) {
+  tab.resize(medium.width, 1000)
+  tab.set_printing(medium == :paper)
+}
+
+test "a long link is wrapped, and cuts nothing out of another remark" {
+  set_time_limit(120s)
+  condition =
+    "Approved by the chair of Computing on January 8, but only if she passes the placement test."
+  tab = open_tab("/")
+  for (code, note) in [("MATH 142", link), ("CS 201", condition)] {
+    choose(tab, code)
+    tab.type("Note", note)
+    answer(tab, "Grant")
+  }
+
+  tab.click("Statement")
+  for medium in Medium.all {
+    show_on(tab, medium)
+    expect tab.has_text(css(".credits"), link) and tab.has_text(css(".credits"), condition)
+    expect not tab.overflows_horizontally(css("html, .sheet, .credits, .credits td"))
+  }
 }
