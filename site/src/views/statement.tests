@@ -1,5 +1,7 @@
 import test_tabs { BrowserTab, css, open_tab }
-import ../helpers { answer, choose, decide, figures, rows }
+import ../helpers {
+  answer, choose, decide, excuse, figures, old_student, open_saved, rows, set_policy,
+}
 
 with test_tabs
 
@@ -113,5 +115,55 @@ test "a long link is wrapped, and cuts nothing out of another remark" {
     show_on(tab, medium)
     expect tab.has_text(css(".credits"), link) and tab.has_text(css(".credits"), condition)
     expect not tab.overflows_horizontally(css("html, .sheet, .credits, .credits td"))
+  }
+}
+
+// The statement of a student who has something in every part of it.
+fn fullest_statement() -> BrowserTab {
+  tab = open_saved(old_student, :browser)
+  set_policy(tab, credit: "C", grant: "B+", cap: "5")
+  for (code, verdict) in [
+    ("MATH 142", "Grant"), ("CS 101", "General credit"), ("CS 102", "Refuse"),
+  ] {
+    choose(tab, code)
+    tab.type("Note", "Typed")
+    answer(tab, verdict)
+  }
+
+  choose(tab, "ART 131")
+  answer(tab, "Set ART 131 aside")
+  excuse(tab, "SP 111", "Typed")
+  tab.click("Statement")
+  tab
+}
+
+test "whatever was typed, wherever, is on the statement whole and within the page" {
+  set_time_limit(120s)
+  tab = fullest_statement()
+  tab.resize(Medium.phone.width, 1000)
+  usual_width = tab.bounding_box(css(".accounts table")).width
+
+  // These are in its names, codes, titles, topics, grades, notes and reasons.
+  long = "W".repeat(150)
+  var saved = tab.stored(:local, "students") else ""
+  for word in [
+    "Maya", "Cascade", "Science", "MTH", "MATH", "ART", "WR", "CS", "Calculus", "Drawing", "Polar",
+    "C−", "Typed",
+  ] {
+    expect tab.has_text(css(".sheet"), word)
+    saved = saved.replace(word, word + long)
+  }
+
+  wanted = tab.texts(css(".sheet"))
+  tab.store(:local, "students", saved)
+  tab.reload()
+  expect tab.texts(css(".sheet")).map(text => text.replace(long, "")) == wanted
+
+  // In a narrow window the table of hours scrolls to its figures, but nothing typed may widen it.
+  expect tab.bounding_box(css(".accounts table")).width == usual_width
+  for medium in Medium.all {
+    show_on(tab, medium)
+    expect not tab.overflows_horizontally(css("html, .sheet, .credits, .sheet :is(h1, p, li, td)"))
+    expect medium is :phone | :tablet or not tab.overflows_horizontally(css(".accounts"))
   }
 }
