@@ -13,7 +13,7 @@ It opens with a made-up student.
 
 - **Decide** shows one match at a time, with its hours and any required topics that it lacks. Grant it, give general credit or refuse. The requirements and the map of prerequisite chains follow each verdict. You can reopen a verdict, set a past course aside, or propose a match by hand. `?` lists the keys.
 - **Transcript** and **Degree** are where courses are typed in, or pasted from a spreadsheet. Degree also has the transfer policy, and Transcript marks the courses that it holds back, and takes exceptions.
-- **Statement** is the result, to print: the credit awarded, the policy with what it held back and its exceptions, where each past hour went, what's left, and the fewest terms.
+- **Statement** is the result, to print: the credit awarded, the policy with what it held back and its exceptions, where each past hour went, what's left, and the fewest terms. Whatever was typed is on it whole, and a word that's too long for its line, such as a link, is broken to fit.
 - **Students** starts another student, and saves or opens one as a file. Each has their own copy of the degree.
 
 ## Pasting a transcript

@@ -24,6 +24,7 @@ h1, h2, h3, p { margin: 0 }
 
 .shell > header { padding-inline: max(clamp(.75rem, 2vw, 1.75rem), 50% - 44.25rem) }
 .tools { --gap: .15rem; flex-wrap: nowrap }
+@media (max-width: 54rem) { .students .wide-only { display: none } }
 .brand { font-family: var(--font-heading); font-size: 1.15rem }
 
 .screen {
