@@ -1,5 +1,5 @@
 import test_tabs { BrowserTab, css, open_tab, wait }
-import ./helpers { answer, choose, decide, pick }
+import ./helpers { answer, choose, decide, pick, rows }
 
 with test_tabs
 
@@ -9,6 +9,24 @@ test "a verdict that's reopened has its note again" {
   answer(tab, "Grant")
   answer(tab, "Reopen: Granted MATH 142 from MTH 252 + MTH 253")
   expect tab.value("Note") == "Syllabus seen"
+}
+
+test "a verdict that's undone has its note again, and Redo gives it with its note" {
+  set_time_limit(120s)
+  tab = open_tab("/")
+  tab.type("Note", "Syllabus seen")
+  answer(tab, "Refuse")
+  tab.click("Undo")
+  expect tab.value("Note") == "Syllabus seen"
+  tab.click("Redo")
+  expect tab.texts(css(".log p")) == ["Refused MTH 252 + MTH 253 as MATH 142 Syllabus seen"]
+  tab.click("Undo")
+  tab.reload()
+  answer(tab, "Grant")
+  tab.click("Statement")
+  expect rows(tab, ".credits") == [
+    "MATH 142 Calculus II MTH 252 (0.67) MTH 253 (3.33) 4.00 Not covered: Polar coordinates. Syllabus seen",
+  ]
 }
 
 test "crediting all the leftovers keeps the note on each" {
