@@ -1,4 +1,5 @@
-import test_tabs { BrowserTab, css, open_tab, wait }
+import random
+import test_tabs { BrowserTab, css, in_row, open_tab, wait }
 import ./helpers { answer, choose, decide, pick, rows }
 
 with test_tabs
@@ -111,6 +112,60 @@ test "whatever the adviser does meanwhile, each note ends up with its own verdic
     "Gave 2 hours of general credit for ART 131 On ART 131",
     "Granted PHYS 151 from PH 211 + PH 214 On PHYS 151",
   ]
+}
+
+type Step = give | credit_all | reopen | undo | redo | undo_by_key | redo_by_key | reload
+
+// Undoing is the likeliest, and a reload the least, since that ends Undo.
+const steps: List<Step> =
+  Step.all + [:give, :give, :give, :reopen, :undo, :undo, :undo, :redo, :redo]
+
+fn is_asked(tab: BrowserTab, code: Str) -> Bool { tab.texts(css(".entry b")).any(it => it == code) }
+
+fn click_if_enabled(tab: BrowserTab, button: Str) {
+  if tab.is_enabled(button) { tab.click(button) }
+}
+
+test "through any verdicts, reopenings, Undos and Redos, each note is in just one place, once" {
+  set_time_limit(120s)
+  var rng = random.new(each(0..6))
+  tab = open_tab("/")
+  decide(tab, "COMM 110", "Refuse")
+  tab.reload()
+  codes: List<Text> = ["PHYS 151", "ART 131", "SP 111"]
+  for code in codes {
+    choose(tab, code)
+    tab.type("Note", "On {code}")
+  }
+
+  for _ in 0..30 {
+    code = codes[rng.below(codes.size)]
+    match steps[rng.below(steps.size)] {
+      :give => if is_asked(tab, code) {
+        decide(tab, code, if code == "PHYS 151" { "Grant" } else { "Refuse" })
+      }
+      :credit_all => if is_asked(tab, "ART 131") and is_asked(tab, "SP 111") {
+        decide(tab, "ART 131", "General credit for all 2 leftovers")
+      }
+      :reopen => if not is_asked(tab, code) { answer(tab, in_row("On {code}", css("button"))) }
+      :undo => click_if_enabled(tab, "Undo")
+      :redo => click_if_enabled(tab, "Redo")
+      :undo_by_key => tab.press_in("Help", "ctrl+z")
+      :redo_by_key => tab.press_in("Help", "ctrl+shift+z")
+      :reload => tab.reload()
+    }
+
+    (waiting, given) = (tab.stored(:local, "notes") else "", tab.texts(css(".log small")))
+    for other in codes {
+      note = "On {other}"
+      if is_asked(tab, other) {
+        choose(tab, other)
+        expect tab.value("Note") == note
+      } else {
+        expect given.count(it => it == note) == 1 and not waiting.contains(note)
+      }
+    }
+  }
 }
 
 test "a note is kept only until it has its verdict, or its student is deleted" {
