@@ -108,7 +108,7 @@ The rest is only tested: the other effects of an edit, notes that have no verdic
   - If its course or its hours have gone to another verdict, it stays in the log with its note, and comes back if they're freed. So reopening a verdict may bring back an older one, and the page says so.
   - If its own question is answered again, it's dropped, and the page says so.
   - A new verdict builds on all those that are in force then, so from then on they too come before any that was lapsed.
-- A note is kept in the browser as it's typed, and goes back to its question if its verdict is reopened. Until it has a verdict, Undo leaves it alone, and it isn't in the student's saved file.
+- A note is kept in the browser as it's typed, and goes back to its question if its verdict is reopened or undone, ahead of anything that was typed there since. Redo gives the verdict with the note that it had, and anything else that was typed waits on the question. Until a note has a verdict, Undo leaves it alone, and it isn't in the student's saved file.
 - A verdict names its courses by their codes. It follows a corrected code. While a removed course's verdicts still name its code, no course can be added or corrected to any spelling of it, whether typed or pasted. Undoing the removal restores the course and its verdicts.
 - In a paste, semicolons and line breaks separate the items of a list. A comma is part of its topic, but separates prerequisites, unless the whole item is the code of a course in the degree or in the paste. With tabs between the cells, a quote mark is an ordinary character unless its cell begins with one.
   - The page names every unknown heading that has a filled cell, and the adviser goes on without those columns or returns to her text. Nothing changes until she chooses, and she's asked afresh each time.

@@ -5,6 +5,7 @@ import widgets/dialog
 import widgets/toasts
 import widgets/tooltips
 import ./cabinet
+import ./desk
 import ./keys
 import ./views/decide { Decide }
 import ./views/degree_courses { DegreeCourses }
@@ -92,7 +93,7 @@ view UndoButtons() {
     aria-label="Undo"
     data-tip="Undo"
     disabled={not cabinet.can_undo}
-    on.click={cabinet.undo_change()}
+    on.click={desk.undo()}
   >
     <Icon name={icons.undo_2}/>
   </button>
@@ -101,7 +102,7 @@ view UndoButtons() {
     aria-label="Redo"
     data-tip="Redo"
     disabled={not cabinet.can_redo}
-    on.click={cabinet.redo_change()}
+    on.click={desk.redo()}
   >
     <Icon name={icons.redo_2}/>
   </button>

@@ -3,6 +3,7 @@ import json { Json }
 import storage
 import extra/undo
 import ./rules/casefile { Casefile }
+import ./rules/drafts { Handover }
 import ./sample
 
 pub data Folder { key id: Int, file: Casefile }
@@ -10,7 +11,11 @@ pub data Folder { key id: Int, file: Casefile }
 data Saved { folders: List<Folder>, next_id: Int, last_opened: Int } where folders.size >= 1
 Saved is Json { is_saved = true }
 
-var history = undo.History<Casefile>.new(max_steps: 200)
+// The open file at one time, and what the change that led to it did with the notes.
+data Version { file: Casefile, handover: Handover }
+
+var history = undo.History<Version>.new(max_steps: 200)
+var last_handover = Handover {}
 
 // After another tab's change, Undo would erase it.
 live store = storage.slot("students", first_visit(), on.outside_change: @history.clear())
@@ -66,23 +71,36 @@ pub fn delete(id: Int) {
 }
 
 // Changes the open file, as one step that can be undone.
-pub fn change<E>(make_change: pure fn(edit Casefile) fails E) fails E {
-  before = copy @open.file
+pub fn change<E>(make_change: pure fn(edit Casefile) fails E, handover: Handover) fails E {
+  before = current_version()
   write(make_change)
-  if @open.file != before { @history.record(before) }
+  if @open.file == before.file { return }
+  @history.record(before)
+  @last_handover = handover
 }
 
-pub fn undo_change() {
-  var file = copy @open.file
-  if @history.undo(edit file) { put_back(file) }
+// These two return what has to be done with the notes, or none if there's no step to take.
+pub fn undo_change() -> Handover? {
+  var version = current_version()
+  if not @history.undo(edit version) { return none }
+  undone = @last_handover.reversed()
+  put_back(version)
+  undone
 }
 
-pub fn redo_change() {
-  var file = copy @open.file
-  if @history.redo(edit file) { put_back(file) }
+pub fn redo_change() -> Handover? {
+  var version = current_version()
+  if not @history.redo(edit version) { return none }
+  put_back(version)
+  version.handover
 }
 
-fn put_back(version: Casefile) { write(file => file = copy version) }
+fn current_version() -> Version { Version { file: @open.file, handover: @last_handover } }
+
+fn put_back(version: Version) {
+  write(file => file = copy version.file)
+  @last_handover = version.handover
+}
 
 fn write<E>(make_change: pure fn(edit Casefile) fails E) fails E {
   id = @open.id

@@ -1,9 +1,11 @@
 // The open student's file, and all that follows from it.
 import widgets/toasts
 import ./cabinet
+import ./notes
 import ./rules/accounts { accounts_of }
 import ./rules/casefile { Casefile }
 import ./rules/chains
+import ./rules/drafts { Handover }
 import ./rules/names { Code }
 import ./rules/policy { Hold }
 import ./rules/queue
@@ -26,10 +28,11 @@ pub live terms_without_credit = chains.fewest_terms(@file.degree, [])
 // Why the policy holds back one of these past courses, if it does.
 pub fn hold_among(codes: [Code]) -> Hold? { @holds.first_where(hold => codes.has(hold.code)) }
 
-// Changes the file, and tells the adviser of any ruling that this upsets.
-pub fn change<E>(make_change: pure fn(edit Casefile) fails E) fails E {
+// Changes the file, moves the notes, and tells the adviser of any ruling that this upsets.
+pub fn change<E>(make_change: pure fn(edit Casefile) fails E, handover: Handover = Handover {}) fails E {
   before = copy @ledger
-  cabinet.change(make_change)
+  cabinet.change(make_change, handover)
+  notes.hand_over(handover)
   var restored = List<Text>()
   for upset in upsets.between(before, @ledger) {
     if upset is :restored(_) {
@@ -42,6 +45,10 @@ pub fn change<E>(make_change: pure fn(edit Casefile) fails E) fails E {
   // These share a toast, since only three that aren't warnings can show at once.
   if not restored.is_empty() { toasts.show(restored.join(" "), duration: 8s) }
 }
+
+pub fn undo() { notes.hand_over(cabinet.undo_change() else return) }
+
+pub fn redo() { notes.hand_over(cabinet.redo_change() else return) }
 
 pub fn set_accepted(code: Str, is_accepted: Bool) {
   change(it => it.transcript.set_accepted(code, is_accepted))

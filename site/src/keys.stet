@@ -34,8 +34,8 @@ pub fn press(event: KeyEvent, is_deciding: Bool) {
     // A key that's held down would run through the whole queue.
     :decide(verdict) => if not event.repeat { decide_by_key(verdict) }
     :move(steps) => review.move_by(steps)
-    :undo => cabinet.undo_change()
-    :redo => cabinet.redo_change()
+    :undo => desk.undo()
+    :redo => desk.redo()
     :help => show_help()
   }
 }

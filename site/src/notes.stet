@@ -3,7 +3,7 @@
 import json { Json }
 import storage
 import ./cabinet
-import ./rules/drafts { Drafts }
+import ./rules/drafts { Drafts, Handover }
 
 data Saved { by_student: Map<Int, Drafts> = Map() }
 Saved is Json
@@ -16,6 +16,10 @@ pub live drafts = @store.value.by_student.get(cabinet.open.id) else Drafts {}
 pub fn change(make_change: pure fn(edit Drafts)) {
   id = cabinet.open.id
   @store.change(saved => make_change(edit saved.by_student.get_or_insert(id, Drafts {})))
+}
+
+pub fn hand_over(handover: Handover) {
+  if handover != Handover {} { change(it => it.hand_over(handover)) }
 }
 
 pub fn forget(student: Int) {

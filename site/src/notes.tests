@@ -168,6 +168,40 @@ test "through any verdicts, reopenings, Undos and Redos, each note is in just on
   }
 }
 
+test "Undo and Redo move a note only with its verdict, and not with a corrected code" {
+  set_time_limit(120s)
+  tab = open_tab("/")
+  tab.type("Note", "Syllabus seen")
+  answer(tab, "Refuse")
+  correct_code(tab, "Transcript", "MTH 253")
+  for button in ["Undo", "Redo", "Undo"] {
+    tab.click(button)
+    expect not (tab.stored(:local, "notes") else "").contains("Syllabus")
+  }
+
+  tab.click("Undo")
+  expect tab.value("Note") == "Syllabus seen"
+}
+
+test "a verdict that replaced a lapsed one is undone with its own note alone" {
+  tab = open_tab("/")
+  tab.type("Note", "First")
+  answer(tab, "Grant")
+  saved = tab.stored(:local, "students") else ""
+  tab.store(:local, "students", saved.replace("Taylor series\",\"Conic", "Conic"))
+  tab.reload()
+  choose(tab, "MATH 142")
+  tab.type("Note", "Second")
+  answer(tab, "Grant")
+  for _ in 0..2 {
+    expect tab.texts(css(".log small")) == ["Second"]
+    tab.click("Undo")
+    choose(tab, "MATH 142")
+    expect tab.value("Note") == "Second" and tab.texts(css(".lapsed small"))[0] == "First"
+    tab.click("Redo")
+  }
+}
+
 test "a note is kept only until it has its verdict, or its student is deleted" {
   tab = open_tab("/")
   tab.type("Note", "Private")

@@ -2,6 +2,7 @@
 import widgets/toasts
 import ./desk
 import ./notes
+import ./rules/drafts { Handover }
 import ./rules/matching { HandMatch }
 import ./rules/queue
 import ./rules/rulings { Question, Ruling, Verdict }
@@ -44,17 +45,20 @@ fn may_act() -> Bool {
   true
 }
 
+fn ruling_on(question: Question, verdict: Verdict) -> Ruling {
+  Ruling { question, verdict, note: note_on(question).trim() }
+}
+
 pub fn decide(question: Question, verdict: Verdict) {
   if not may_act() { return }
-  ruling = Ruling { question, verdict, note: note_on(question).trim() }
+  ruling = ruling_on(question, verdict)
   terms_before = desk.terms
-  desk.change(file => file.decide(ruling)) catch _ {
+  desk.change(file => file.decide(ruling), handover: Handover { given: [ruling] }) catch _ {
     toasts.show("That question has changed. Please look at it again.", kind: :warning)
     return
   }
 
   @chosen_id = none
-  set_note(question, "")
   Window.focus("question")
 
   // Each hides the last, so all have to show for as long, or an old one would come back.
@@ -66,15 +70,14 @@ pub fn credit_leftovers() {
   if not may_act() { return }
   drafts = copy notes.drafts
   leftovers = desk.entries.map(entry => entry.question).filter(it => it.course is none)
-  desk.change(file => file.credit_leftovers(drafts))
-  for question in leftovers { set_note(question, "") }
+  given = leftovers.map(question => ruling_on(question, :general))
+  desk.change(file => file.credit_leftovers(drafts), handover: Handover { given })
 }
 
 // Takes a ruling back, and puts its question in front of the adviser if it can be asked again.
 pub fn reopen(ruling: Ruling) {
   if not may_act() { return }
-  desk.change(file => file.take_back(ruling))
-  notes.change(it => it.restore(ruling.question, ruling.note))
+  desk.change(file => file.take_back(ruling), handover: Handover { taken_back: [ruling] })
   id = queue.id_of(ruling.question)
   if desk.entries.first_where(entry => entry.id() == id) is some(entry) {
     choose(entry.question)

@@ -1,11 +1,17 @@
 // One student's notes that have been typed, and not yet given with a verdict.
 import ./names { Code }
-import ./rulings { Question }
+import ./rulings { Question, Ruling }
 
 // A note stays with its course and parts while the question's hours or gaps change.
 pub data Draft { course: Code?, parts: List<Code>, note: Text }
 
 pub data Drafts { all: List<Draft> = [] }
+
+// The verdicts that a change gives, which take their notes from their questions, and those that it
+// takes back, whose notes return there.
+pub data Handover { given: List<Ruling> = [], taken_back: List<Ruling> = [] }
+
+pub fn Handover.reversed(self) -> Handover { Handover { given: @taken_back, taken_back: @given } }
 
 fn Draft.is_about(self, question: Question) -> Bool {
   @course == question.course and @parts.sorted() == question.parts().sorted()
@@ -22,10 +28,21 @@ pub fn Drafts.set(edit self, question: Question, note: Str) {
   }
 }
 
-// Puts a reopened verdict's note ahead of whatever has been typed on its question since.
-pub fn Drafts.restore(edit self, question: Question, note: Str) {
+pub fn Drafts.hand_over(edit self, handover: Handover) {
+  for ruling in handover.given { @release(ruling.question, ruling.note) }
+  for ruling in handover.taken_back { @restore(ruling.question, ruling.note) }
+}
+
+// Puts a verdict's note ahead of whatever has been typed on its question since.
+fn Drafts.restore(edit self, question: Question, note: Str) {
   typed = @note_on(question)
   if not typed.contains(note) { @set(question, "{note} {typed}".trim()) }
+}
+
+// Takes a verdict's note off its question, and leaves whatever else was typed before a Redo.
+fn Drafts.release(edit self, question: Question, note: Str) {
+  typed = "{@note_on(question).trim()} "
+  if typed.strip_prefix("{note} ") is some(rest) { @set(question, rest.trim()) }
 }
 
 pub fn Drafts.rename_past(edit self, old_code: Str, new_code: Str) {
@@ -48,4 +65,23 @@ test "a reopened verdict's note joins what's been typed, and only once" {
   drafts.set(question, "Ask again.")
   for _ in 0..2 { drafts.restore(question, "Syllabus seen.") }
   expect drafts.note_on(question) == "Syllabus seen. Ask again."
+}
+
+test "what's typed between an Undo and a Redo is there after the next Undo, with the note once" {
+  question = Question { course: none, draws: [rulings.Draw { from: "P", hours: 1 }] }
+  verdict = Handover { given: [Ruling { question, verdict: :refuse, note: "Seen" }] }
+  (typed, wanted) = each(
+    ("", "Seen"),
+    ("Seen twice", "Seen twice"),
+    ("Seen, twice", "Seen, twice"),
+    ("Ask. Seen", "Ask. Seen"),
+    ("Ask.", "Seen Ask."),
+  )
+  var drafts = Drafts {}
+  drafts.set(question, typed)
+  for _ in 0..2 {
+    drafts.hand_over(verdict)
+    drafts.hand_over(verdict.reversed())
+    expect drafts.note_on(question) == wanted
+  }
 }
