@@ -26,7 +26,7 @@ import ./upsets
 const past_codes: List<Text> = ["P 1", "Q 1", "R 1", "S 1", "T 1"]
 const local_codes: List<Text> = ["A 1", "B 1", "C 1", "D 1", "E 1"]
 const spacings: List<Text> = [" ", "-", ""]
-const subjects: List<Text> = ["w", "x", "y", "z"]
+const subjects: List<Text> = ["w", "x's", "y-z", `"z"`]
 const amounts: List<Int> = [50, 100, 200, 299, 300, 400, 450, 600]
 const typed_grades: List<Text> = ["A", "a", "A+", "B", "b -", "B−", "C", "D-", "P", "cr", "F", ""]
 
@@ -413,6 +413,11 @@ fn History.compare_queue(self, granted: [Text]) {
   expect last.flat_map(asked => asked.draws).sorted() == leftovers.sorted()
 }
 
+// Past courses have their topics in capitals and with curly marks, which has to make no difference.
+fn as_taught(topic: Text) -> Text {
+  topic.upper_ascii().replace("'", "’").replace("-", "–").replace(`"Z"`, "“Z”")
+}
+
 fn past_course_of(past: Past) -> PastCourse {
   PastCourse {
     code: past.code,
@@ -420,8 +425,7 @@ fn past_course_of(past: Past) -> PastCourse {
     earned: course_hours(past.earned),
     calendar: if past.is_quarter { :quarter } else { :semester },
     grade: past.grade,
-    // Past courses spell their topics in capitals, which has to make no difference.
-    topics: topics_from(past.topics.map(topic => topic.upper_ascii())),
+    topics: topics_from(past.topics.map(as_taught)),
     is_accepted: past.is_accepted,
   }
 }
@@ -434,7 +438,7 @@ fn row_of(row: Pasted) -> PastRow {
     earned: row.earned.map(course_hours),
     calendar: row.is_quarter.map(it => if it { Calendar.quarter } else { :semester }),
     grade: row.grade,
-    topics: row.topics.map(topics => topics_from(topics.map(topic => topic.upper_ascii()))),
+    topics: row.topics.map(topics => topics_from(topics.map(as_taught))),
   }
 }
 

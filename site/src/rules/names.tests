@@ -57,6 +57,21 @@ test "however a topic is written, it's the same topic and no other" (quirks: Lis
   expect not topic.is_among([Topic("E T"), Topic("ÉT"), Topic("É"), Topic("É T S")])
 }
 
+const apostrophes = "'‘’\u{201a}\u{201b}\u{2bc}\u{2032}\u{ff07}"
+const double_quotes = "\"“”„\u{201f}\u{2033}\u{ff02}"
+
+test "two topics match just when their marks are of one kind, and each keeps its own" {
+  kinds: List<Str> = [apostrophes, double_quotes, dashes, " ", ".", "s"]
+  (one, other) = (each(0..kinds.size), each(0..kinds.size))
+  for mark in kinds[one].chars {
+    topic = Topic("a{mark}b{mark}c")
+    expect topic.name == "a{mark}b{mark}c" and not topic.is_among([Topic("abc")])
+    for other_mark in kinds[other].chars {
+      expect topic.is_among([Topic("A{other_mark}B{other_mark}C")]) == (one == other)
+    }
+  }
+}
+
 test "what looks blank is no topic, and no code" (quirks: List<Quirk>) {
   blank = respell("", quirks)
   expect topics_from([copy blank]).is_empty()
