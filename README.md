@@ -94,7 +94,7 @@ The rest is only tested: the other effects of an edit, notes that have no verdic
 
 ## Where the brief was silent
 
-- Every topic of a local course is required. Topics match by their wording, ignoring case, the width and number of spaces, and characters that aren't drawn. The page knows no synonyms.
+- Every topic of a local course is required. Topics match by their wording, ignoring case, the width and number of spaces, and characters that aren't drawn. Curly and straight apostrophes match each other, as do curly and straight quote marks, and hyphens and dashes. Each topic is shown as it was written. A saved verdict that had lapsed over such a difference comes back like any other. The page knows no synonyms.
 - Codes match in the same way, and those that differ only in spaces, hyphens or dashes are the same code: on the transcript, in the degree and among prerequisites. So "CS 1-01" and "CS 10-1" can't be two courses. A code is shown with the spaces and hyphens that its course was given, and can be corrected to another spelling of itself.
   - A student who was saved with two spellings keeps both courses, each with its own verdicts, and can still be edited. Decide and the statement warn that they may be one course, until one is removed or given another code. If one is removed from the degree, the courses that needed it need the other, unless that makes a loop.
 - A match is proposed if it has half the topics and three quarters of the hours. Each part has to meet the policy and bring at least one of those topics and some hours, and a pair is proposed only if each part needs the other. Each local course shows its best match, and the next best after that one is turned down.

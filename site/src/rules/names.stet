@@ -83,8 +83,9 @@ fn legible(typed: Str) -> Text {
 
 pub fn looks_blank(typed: Str) -> Bool { legible(typed).is_empty() }
 
-// The straight one, the four curly ones, the double prime and the wide one.
+// Each has the straight mark, the curly ones, a prime and a wide one.
 const quote_marks = "\"“”„\u{201f}\u{2033}\u{ff02}"
+const apostrophes = "'‘’\u{201a}\u{201b}\u{2bc}\u{2032}\u{ff07}"
 
 // Whether it's a lone quote mark or Unicode's ditto mark, which mean "the same as above".
 pub fn is_ditto(typed: Str) -> Bool {
@@ -92,12 +93,36 @@ pub fn is_ditto(typed: Str) -> Bool {
   mark.char_count() == 1 and (quote_marks.contains(mark) or mark == "\u{3003}")
 }
 
-// Two topics are the same if their keys are, which ignores case, spacing and what isn't drawn.
+// Two topics are the same if their keys are, which ignores case, spacing, what isn't drawn, and the
+// shape of apostrophes, quote marks and dashes.
 pub type Topic { pub readonly name: Text, pub readonly key: Text }
 
 pub fn Topic.new(typed: Str) -> Topic {
   name = tidy(typed)
-  Topic { name, key: unicode.name_key(legible(name)) }
+  Topic { name, key: straighten(wording(name)) }
+}
+
+fn wording(name: Str) -> Text { unicode.name_key(legible(name)) }
+
+// Undoes what a word processor does to apostrophes, quote marks and hyphens.
+fn straighten(typed: Str) -> Text {
+  var plain = ""
+  for c in typed.chars {
+    plain.push_char(match c {
+      ' '..='~' => c
+      _ if apostrophes.contains("{c}") => '\''
+      _ if quote_marks.contains("{c}") => '"'
+      _ if is_dash(c) => '-'
+      else => c
+    })
+  }
+
+  plain
+}
+
+// Whether they're the same topic, and have the very same punctuation too.
+pub fn Topic.is_worded_as(self, other: Topic) -> Bool {
+  @key == other.key and wording(@name) == wording(other.name)
 }
 
 // A topic is saved as its name alone, so a file can't give it the key of another.

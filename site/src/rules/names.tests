@@ -57,11 +57,11 @@ test "however a topic is written, it's the same topic and no other" (quirks: Lis
   expect not topic.is_among([Topic("E T"), Topic("ÉT"), Topic("É"), Topic("É T S")])
 }
 
-const apostrophes = "'‘’\u{201a}\u{201b}\u{2bc}\u{2032}\u{ff07}"
+const single_quotes = "'‘’\u{201a}\u{201b}\u{2bc}\u{2032}\u{ff07}"
 const double_quotes = "\"“”„\u{201f}\u{2033}\u{ff02}"
 
 test "two topics match just when their marks are of one kind, and each keeps its own" {
-  kinds: List<Str> = [apostrophes, double_quotes, dashes, " ", ".", "s"]
+  kinds: List<Str> = [single_quotes, double_quotes, dashes, " ", ".", "s"]
   (one, other) = (each(0..kinds.size), each(0..kinds.size))
   for mark in kinds[one].chars {
     topic = Topic("a{mark}b{mark}c")

@@ -94,7 +94,7 @@ pub view TopicsField(label: Str, edit topics: List<Topic>, known: List<Topic>) {
 fn suggestions(typed: Str, known: [Topic], chosen: [Topic]) -> List<Topic> {
   wanted = Topic(unquoted(typed.trim()))
   if wanted.name.is_empty() or wanted.is_among(chosen) { return [] }
-  first = known.first_where(topic => topic.key == wanted.key) else wanted
+  first = known.first_where(topic => topic.is_worded_as(wanted)) else wanted
   similar = known.map(topic => topic.name).filter(name => text_search.contains(name, wanted.name))
   var found = names.topics_from([copy first.name] + similar)
   found.truncate(most_suggestions)
