@@ -1,5 +1,5 @@
 import test_tabs { BoundingBox, BrowserTab, css, open_tab, wait }
-import ../helpers { answer, decide, question, set_policy }
+import ../helpers { answer, choose, decide, paste, question, set_policy }
 
 with test_tabs
 
@@ -97,4 +97,34 @@ test "a verdict's toast hides no other news, which keeps clear of the figures to
     and shown[1].starts_with("Set MTH 252 aside")
     and shown[2].contains("lapsed")
   expect not overlap(tab.bounding_box(css(".toasts")), tab.bounding_box(css(".figures")))
+}
+
+// The parts of Decide that no toast may cover.
+const kept_clear = ".figures, .question h2, .question > footer button, .entry"
+
+fn lapse_by_paste(tab: BrowserTab, codes: [Text], lines: Str) {
+  for code in codes { decide(tab, code, "Grant") }
+  paste(tab, lines)
+  tab.click("Decide")
+}
+
+test "three lapses are all told, clear of the figures, the question, the queue and the map" {
+  set_time_limit(120s)
+  tab = open_tab("/")
+  tab.resize(1280, 800)
+  set_policy(tab, credit: "C")
+  lapse_by_paste(
+    tab,
+    ["ENGL 101", "CS 101", "COMM 110"],
+    "code,grade / WR 121,F / CIS 161,W / SP 111,D",
+  )
+  for part in ["WR 121", "CIS 161", "SP 111"] {
+    expect tab.has_text(css(".toasts"), "The verdict on {part} has lapsed")
+  }
+
+  list = tab.bounding_box(css(".toasts"))
+  for toast in tab.bounding_boxes(css(".toast")) {
+    expect toast.y + toast.height <= min(list.y + list.height, 800.0)
+    expect not tab.bounding_boxes(css("{kept_clear}, .map")).any(other => overlap(toast, other))
+  }
 }
