@@ -128,3 +128,30 @@ test "three lapses are all told, clear of the figures, the question, the queue a
     expect not tab.bounding_boxes(css("{kept_clear}, .map")).any(other => overlap(toast, other))
   }
 }
+
+test "however much news there is, in any window, it keeps clear of what's being decided" {
+  set_time_limit(120s)
+  tab = open_tab("/")
+  set_policy(tab, credit: "C", cap: each("", "10"))
+  lapse_by_paste(
+    tab,
+    ["ENGL 101", "CS 101", "CS 102", "COMM 110", "PHYS 151", "MATH 241"],
+    "code,grade / WR 121,F / CIS 161,F / CIS 162,F / SP 111,F / PH 211,F / MTH 254,F",
+  )
+  for (width, height) in [
+    (1920, 1080), (1280, 800), (1220, 600), (1160, 800), (900, 800), (820, 1180), (390, 800),
+  ] {
+    tab.resize(width, height)
+    expect tab.count(css(".toast[data-kind=warning]")) == 6
+    list = tab.bounding_box(css(".toasts"))
+    expect list.x >= 0.0
+      and list.x + list.width <= F64(width)
+      and list.y + list.height <= F64(height)
+    expect not tab.bounding_boxes(css(kept_clear)).any(other => overlap(list, other))
+  }
+
+  // Toasts that don't fit in their list mustn't spill out of it.
+  tab.resize(1000, 800)
+  choose(tab, "MATH 141")
+  expect question(tab).ends_with("Calculus I?")
+}
