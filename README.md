@@ -121,7 +121,7 @@ The rest is only tested: the other effects of an edit, notes that have no verdic
 - The two lowest grades are independent. If the one for credit is the higher, a course that misses it gets nothing. With only the one for a grant set, an F can still be given general credit.
 - The cap can have hundredths, as other hours can. A corrected course keeps its place in the order that the courses were added.
 - A key gives its verdict without a further question about the cap, though the question that it asks about gaps mentions it.
-- On Decide, only the latest verdict's toast shows, since the log has the rest. Other news goes over the student's name, to keep the figures clear. The verdicts that one change brings back share a toast.
+- On Decide, only the latest verdict's toast shows, since the log has the rest. Other news goes over the requirements in a wide window, and over the student's name in a narrower one, with the warnings first. It scrolls rather than cover the figures, the question or the queue. The verdicts that one change brings back share a toast.
 - The fewest terms counts prerequisites alone, and not a term's workload or when courses are offered. The statement says so when 15 hours a term would take longer.
 - A degree is a list of required courses and a number of elective hours. It has no "one of these" choices or corequisites.
 

@@ -95,11 +95,26 @@ body:has(.map) .toast[data-kind=success] ~ [data-kind=success] { display: none }
   body:has(.map) .toasts { --toasts-inset: 2.75rem auto auto max(.25rem, 50% - 45rem); width: clamp(20rem, 100vw - 37rem, 44rem) }
 }
 @media (width > 76rem) {
-  body:has(.map) .toasts:not(:has(.toast:not([data-kind=success]))) {
-    --toasts-inset: 0 auto auto max(40rem, 50% - 4.5rem);
-    width: 20rem;
-  }
+  body:has(.map) .toasts { --toasts-inset: 0 auto auto max(40rem, 50% - 4.5rem); width: 20rem }
 }
 @media (max-width: 40rem) { .toasts { --toasts-inset: 4rem 1rem auto auto } }
+
+/* There can be any amount of other news, so it scrolls, with the warnings first, and never reaches
+   the question. On a wide screen it has room over the requirements. The list has a max-height in
+   its style attribute, which only !important overrides. */
+body:has(.map) .toasts:has(.toast:not([data-kind=success])) {
+  display: grid;
+  max-height: 5.7rem !important;
+  overflow-y: auto;
+  font-size: .85rem;
+
+  .toast[data-kind=warning] { order: -1 }
+  @media (max-width: 56rem) { --toasts-inset: 2.75rem .25rem auto; width: auto }
+  @media (width > 76rem) {
+    --toasts-inset: 9rem max(.5rem, 50% - 45.5rem) auto auto;
+    width: 17.5rem;
+    max-height: calc(100dvh - 10rem) !important;
+  }
+}
 
 @media print { .shell > header, .unreadable, .toasts { display: none } }
