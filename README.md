@@ -90,7 +90,7 @@ The proofs share four gaps, which are only tested:
 
 These are checked as the page runs: saved or opened data is turned away if it repeats a code in the same spelling, has a loop of prerequisites, has hours or a cap out of range or has an exception with no reason, a verdict is turned away if its question has changed since it was shown, and a form is turned away if another tab has changed what it was opened on.
 
-The rest is only tested: the other effects of an edit, notes that have no verdict yet, saving, reading old files and Undo. REVIEWS.md has three known bugs with notes. rules/histories.tests makes up small students, gives verdicts, sets policies and exceptions, and adds, pastes, changes and removes their courses. After each step it compares the verdicts, the queue and the figures with a plain model, rules/model.tests.
+The rest is only tested: the other effects of an edit, notes that have no verdict yet, saving, reading old files and Undo. So are the rules that undoing a verdict never loses its note, and that the statement shows and prints every word. rules/histories.tests makes up small students, gives verdicts, sets policies and exceptions, and adds, pastes, changes and removes their courses. After each step it compares the verdicts, the queue and the figures with a plain model, rules/model.tests.
 
 ## Where the brief was silent
 
@@ -125,9 +125,26 @@ The rest is only tested: the other effects of an edit, notes that have no verdic
 - The fewest terms counts prerequisites alone, and not a term's workload or when courses are offered. The statement says so when 15 hours a term would take longer.
 - A degree is a list of required courses and a number of elective hours. It has no "one of these" choices or corequisites.
 
+## Limits
+
+REVIEWS.md has the steps for those that its reviews found.
+
+- **Notes.** Undoing a corrected code takes a note that has no verdict off its question, until Redo. Such a note on a removed course passes to a new course that takes its code, and can be printed with its credit.
+- **A verdict isn't asked about again when the facts improve.** General credit, a refusal and a short grant stay as they are after a better grade, more topics or more hours, until they're reopened.
+- **The order of grants can matter.** A pair's hours are shared out for the question in hand, so granting in the queue's order can cost a course that another order had the hours for. The shares can't be chosen.
+- **A match by hand** hides any better one, and can't be withdrawn once Undo has ended. It passes to a new course that takes a removed one's code.
+- **Grades.** With only the lowest grade for a grant set, a course whose grade becomes an F keeps its general credit, with no warning.
+- **A paste goes by the code alone.** Another school's course with the same code updates the one that's there, and keeps its grant.
+- **Removing a required course** drops it from other courses' prerequisites without saying so, and adding it again doesn't put it back.
+- **Elective hours** that aren't a valid number are emptied by Escape and "Keep editing", and are then saved as 0.
+- **Undo ends** when a student is chosen, even the one who's open, or when another tab changes any student. A toast may still offer it.
+- **Students.** A reload opens the one who was last chosen in any tab. Opening a saved file again lists a second student of the same name, and Delete asks by name alone.
+- **Full storage** is reported only once.
+- **In a window up to 1216 pixels wide,** Decide shows a toast or two at a time, and they can cover the question once the page is scrolled. The log has every lapse. In one that's under about 860, the statement's table of past hours scrolls sideways to its last figures.
+
 ## The code
 
-site/src/rules/ has no vars or views. Start with ledger.stet, which works out afresh which verdicts are in force, and then read policy.stet, matching.stet, queue.stet, chains.stet, accounts.stet, casefile.stet and pastes.stet. cabinet.stet saves the students, notes.stet the notes that have no verdict yet, desk.stet derives the figures, review.stet takes the verdicts, and views/ draws it all.
+site/src/rules/ has no vars or views. Start with ledger.stet, which works out afresh which verdicts are in force, and then read policy.stet, matching.stet, queue.stet, chains.stet, accounts.stet, casefile.stet and pastes.stet. cabinet.stet saves the students, notes.stet the notes that have no verdict yet, desk.stet derives the figures and makes each change or undoes it, review.stet takes the verdicts, and views/ draws it all.
 
 It uses Stet's look, data tables, dialogs, toasts, menus, tooltips, shortcuts, MultiSelect, file button, undo and icons. These parts might have fitted, and were left:
 
