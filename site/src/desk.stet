@@ -29,7 +29,8 @@ pub live terms_without_credit = chains.fewest_terms(@file.degree, [])
 pub fn hold_among(codes: [Code]) -> Hold? { @holds.first_where(hold => codes.has(hold.code)) }
 
 // Changes the file, moves the notes, and tells the adviser of any ruling that this upsets.
-pub fn change<E>(make_change: pure fn(edit Casefile) fails E, handover: Handover = Handover {}) fails E {
+pub fn change<E>(make_change: pure fn(edit Casefile) fails E, handover: Handover = Handover {})
+    fails E {
   before = copy @ledger
   cabinet.change(make_change, handover)
   notes.hand_over(handover)
