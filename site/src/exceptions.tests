@@ -1,6 +1,8 @@
 // An exception excuses one past course from both lowest grades.
 import test_tabs { BrowserTab, css, open_tab, wait }
-import ./helpers { correct, decide, excuse, figures, lasting_figures, open_file, pick, set_policy }
+import ./helpers {
+  correct_on, decide, excuse, figures, lasting_figures, open_file, pick, set_policy,
+}
 
 with test_tabs
 
@@ -15,11 +17,6 @@ fn standing(tab: BrowserTab) -> List<Text> {
 fn on_statement(tab: BrowserTab) -> List<Text> {
   tab.click("Statement")
   tab.texts(css(".exceptions li"))
-}
-
-fn change(tab: BrowserTab, code: Str, field: Str, text: Str) {
-  tab.click("Transcript")
-  correct(tab, code, field, text)
 }
 
 test "an exception brings a grant back, follows a corrected code, and ends with its grade" {
@@ -43,10 +40,10 @@ test "an exception brings a grant back, follows a corrected code, and ends with 
   expect on_statement(tab) == ["Exception for MTH 253, graded B+: Petition approved"]
   expect not tab.has_text(css(".holds"), "MTH 253")
 
-  change(tab, "MTH 253", "Code", "MTH 253H")
-  change(tab, "MTH 253H", "Grade", "b +")
+  correct_on(tab, "Transcript", "MTH 253", "Code", "MTH 253H")
+  correct_on(tab, "Transcript", "MTH 253H", "Grade", "b +")
   expect standing(tab) == ["6", "7"]
-  change(tab, "MTH 253H", "Grade", "B")
+  correct_on(tab, "Transcript", "MTH 253H", "Grade", "B")
   expect tab.is_visible("The exception for MTH 253H has ended, because its grade has changed.")
   expect standing(tab) == ["8", "3"] and on_statement(tab).is_empty()
   set_policy(tab, grant: "B")
@@ -100,7 +97,7 @@ test "a form that's left open doesn't excuse a grade that another tab has change
   set_policy(first, credit: "C")
   first.click("Transcript")
   first.click("Add an exception for PHL 202")
-  change(second, "PHL 202", "Grade", "F")
+  correct_on(second, "Transcript", "PHL 202", "Grade", "F")
   wait(1s)
   first.type(reason_field, "A near miss")
   first.click("Save")

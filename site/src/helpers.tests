@@ -1,8 +1,8 @@
 import test_tabs { BrowserTab, css, open_tab, wait }
 
-// A file that the first version of the page saved. It's the sample, with ENGL 101 granted from
-// WR 121, and WR121 added and given general credit.
-pub const old_student: Str = embed "version_1_student.json"
+// A file that the first version of the page saved, which has both WR 121 and WR121. It's the
+// sample, with ENGL 101 granted from WR 121, and WR121 added and given general credit.
+pub const student_with_two_spellings: Str = embed "version_1_student.json"
 
 pub type Source = file | browser
 
@@ -79,9 +79,13 @@ pub fn has_courses(tab: BrowserTab, count: Int, worth: Str) -> Bool {
   tab.is_visible("Maya Okafor has {count} past courses, worth {worth} hours here.")
 }
 
-// A course's code, title and topics, its grade, and its hours.
-pub fn details(tab: BrowserTab, code: Str) -> List<Text> {
-  tab.texts(css("tr:has([aria-label='Edit {code}']) > :nth-child(-n + 3)"))
+// The cells of a course's row, on Transcript or Degree. The first has its code, title and topics.
+pub fn row(tab: BrowserTab, code: Str) -> List<Text> {
+  tab.texts(css("tr:has([aria-label='Edit {code}']) > *"))
+}
+
+pub fn cell(tab: BrowserTab, code: Str, heading: Str) -> Text {
+  row(tab, code)[tab.texts(css("thead th")).find(heading) else panic("there's no such column")]
 }
 
 pub fn questions(tab: BrowserTab) -> List<Text> {
@@ -89,12 +93,16 @@ pub fn questions(tab: BrowserTab) -> List<Text> {
   tab.texts(css(".entry"))
 }
 
-// Opens the form for a new course, and saves it. `hours_field` is the label of its hours.
-pub fn add_course(tab: BrowserTab, code: Str, title: Str, hours_field: Str, amount: Str) {
-  tab.click("Add a course")
+// Fills in the open form for a course. `hours_field` is the label of its hours.
+pub fn fill_in(tab: BrowserTab, code: Str, title: Str, hours_field: Str, amount: Str) {
   tab.type("Code", code)
   tab.type("Title", title)
   tab.type(hours_field, amount)
+}
+
+pub fn add_course(tab: BrowserTab, code: Str, title: Str, hours_field: Str, amount: Str) {
+  tab.click("Add a course")
+  fill_in(tab, code, title, hours_field, amount)
   tab.click("Save")
 }
 
@@ -102,6 +110,13 @@ pub fn correct(tab: BrowserTab, code: Str, field: Str, text: Str) {
   tab.click("Edit {code}")
   tab.type(field, text)
   tab.click("Save")
+}
+
+// Goes to a screen to make a correction, and then shows Decide.
+pub fn correct_on(tab: BrowserTab, screen: Str, code: Str, field: Str, text: Str) {
+  tab.click(screen)
+  correct(tab, code, field, text)
+  tab.click("Decide")
 }
 
 pub fn remove(tab: BrowserTab, code: Str) {
@@ -125,4 +140,22 @@ pub fn excuse(tab: BrowserTab, code: Str, reason: Str) {
   tab.click("Add an exception for {code}")
   tab.type("Reason for the statement", reason)
   tab.click("Save")
+}
+
+pub table Form | screen: Str  | opener: Str {
+  new_past     | "transcript" | "Add a course"
+  past         | "transcript" | "Edit ART 131"
+  course       | "degree"     | "Edit CS 240"
+  paste        | "degree"     | "Paste courses"
+  details      | "degree"     | "Name and electives"
+  policy       | "degree"     | "Transfer policy"
+  by_hand      | "decide"     | "Match by hand"
+  new_student  | "decide"     | "New student…"
+  student      | "decide"     | "Change name or school…"
+}
+
+// The tab has to be on the form's screen.
+pub fn open_form(tab: BrowserTab, form: Form) {
+  if form is :new_student | :student { tab.click("Students") }
+  tab.click(form.opener)
 }

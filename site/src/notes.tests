@@ -1,6 +1,6 @@
 import random
 import test_tabs { BrowserTab, css, in_row, open_tab, wait }
-import ./helpers { answer, choose, decide, pick, rows }
+import ./helpers { answer, choose, correct_on, decide, pick, rows }
 
 with test_tabs
 
@@ -50,14 +50,6 @@ test "a note that has no verdict yet is kept after a reload" {
 
 type Detour = reload | new_tab | other_student | reopen | set_aside | past_codes | local_code
 
-fn correct_code(tab: BrowserTab, screen: Str, code: Str) {
-  tab.click(screen)
-  tab.click("Edit {code}")
-  tab.type("Code", "{code}X")
-  tab.click("Save")
-  tab.click("Decide")
-}
-
 // Chooses a question whose code may have been corrected.
 fn turn_to(tab: BrowserTab, code: Str) {
   choose(tab, tab.texts(css(".entry b")).first_where(it => it.starts_with(code)) else code)
@@ -98,8 +90,10 @@ test "whatever the adviser does meanwhile, each note ends up with its own verdic
       answer(tab, "Set ART 131 aside")
       answer(tab, "Accept ART 131 again")
     }
-    :past_codes => for code in ["PH 211", "ART 131"] { correct_code(tab, "Transcript", code) }
-    :local_code => correct_code(tab, "Degree", "PHYS 151")
+    :past_codes => for code in ["PH 211", "ART 131"] {
+      correct_on(tab, "Transcript", code, "Code", "{code}X")
+    }
+    :local_code => correct_on(tab, "Degree", "PHYS 151", "Code", "PHYS 151X")
   }
 
   turn_to(tab, "PHYS 151")
@@ -173,7 +167,7 @@ test "Undo and Redo move a note only with its verdict, and not with a corrected 
   tab = open_tab("/")
   tab.type("Note", "Syllabus seen")
   answer(tab, "Refuse")
-  correct_code(tab, "Transcript", "MTH 253")
+  correct_on(tab, "Transcript", "MTH 253", "Code", "MTH 253X")
   for button in ["Undo", "Redo", "Undo"] {
     tab.click(button)
     expect not (tab.stored(:local, "notes") else "").contains("Syllabus")

@@ -1,7 +1,7 @@
 // A pasted transcript updates the courses that are already there.
 import test_tabs { css, open_tab, wait }
 import ./helpers {
-  answer, choose, decide, details, excuse, figures, has_courses, paste, paste_courses, questions,
+  answer, cell, choose, decide, excuse, figures, has_courses, paste, paste_courses, questions, row,
   set_policy,
 }
 
@@ -17,7 +17,7 @@ test "a final grade brings a question back, and leaves the course's other detail
   for _ in 0..2 {
     expect questions(tab).size == 11
     tab.click("Transcript")
-    expect details(tab, "PHL 202")
+    expect row(tab, "PHL 202")[..3]
       == ["PHL 202 Ethics, summer session Moral theories, Justice, Bioethics", "B", "3"]
     expect has_courses(tab, 12, "35.32")
     tab.reload()
@@ -32,7 +32,7 @@ test "a paste adds and updates as one step, and a second time changes nothing" {
   paste(tab, lines)
   expect tab.is_visible("Added 1 course. Updated ART 131.") and has_courses(tab, 13, "39.32")
   expect tab.texts(css(".course-cell b"))[9..] == ["ART 131", "SP 111", "PHL 202", "HST 101"]
-  expect details(tab, "ART 131")
+  expect row(tab, "ART 131")[..3]
     == ["ART 131 Drawing I Line, Perspective, Still life", "A", "3 4.5 quarter"]
   tab.click("Undo")
   expect has_courses(tab, 12, "35.32") and tab.is_disabled("Undo")
@@ -88,8 +88,8 @@ test "an updated course keeps its exception until its grade changes, and stays s
   before = questions(tab)
   paste(tab, "code,title / PHL 202,Ethics / ART 131,Life Drawing")
   expect tab.is_visible("Added no courses. Updated ART 131 and PHL 202.")
-  expect details(tab, "PHL 202")[0].starts_with("PHL 202 Ethics Moral")
-  expect details(tab, "ART 131")[0].starts_with("ART 131 Life Drawing Line")
+  expect cell(tab, "PHL 202", "Course").starts_with("PHL 202 Ethics Moral")
+  expect cell(tab, "ART 131", "Course").starts_with("ART 131 Life Drawing Line")
   ended = "The exception for PHL 202 has ended, because its grade has changed."
   expect not tab.is_visible(ended)
   expect before.size == 10 and questions(tab) == before
@@ -104,7 +104,7 @@ test "pasted topics replace the whole list, and a note that was typed stays" {
   choose(tab, "CS 102")
   tab.type("Note", "Ask for the syllabus.")
   paste(tab, "code,topics / CIS 162,Classes; Inheritance; Recursion; Linked lists; Exceptions")
-  expect details(tab, "CIS 162")[0]
+  expect cell(tab, "CIS 162", "Course")
     == "CIS 162 Objects and Data Classes, Inheritance, Recursion, Linked lists, Exceptions"
   expect questions(tab).size == 10 and not tab.texts(css(".entry b")).has("CS 201")
   choose(tab, "CS 102")
@@ -121,7 +121,7 @@ test "a refused paste updates nothing, and the degree's courses aren't updated" 
   paste(tab, "code,hours,grade / PHL 202,3,B / ART 131,0,A")
   expect tab.is_visible("Row 3 needs hours from 0.01 to 99, such as 3 or 4.5.")
   tab.click("Cancel")
-  expect details(tab, "PHL 202")[1] == "C−"
+  expect cell(tab, "PHL 202", "Grade") == "C−"
 
   tab.click("Degree")
   paste_courses(tab, "code,title,hours\nMATH 141,Calculus,5")
@@ -145,5 +145,5 @@ test "an update waits for the answer about unknown columns, and keeps another ta
   paste(second, "code,title,topics / PHL 202,Ethics,Justice")
   wait(1s)
   first.click("Use the rest")
-  expect details(first, "PHL 202") == ["PHL 202 Ethics Justice", "B", "3"]
+  expect row(first, "PHL 202")[..3] == ["PHL 202 Ethics Justice", "B", "3"]
 }

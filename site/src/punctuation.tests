@@ -1,6 +1,6 @@
 // Topics match whether their apostrophes, quote marks and dashes are curly or straight.
 import test_tabs { css, open_tab }
-import ./helpers { Source, answer, choose, decide, details, figures, open_saved, paste, rows }
+import ./helpers { Source, answer, cell, choose, decide, figures, open_saved, paste, rows }
 
 with test_tabs
 
@@ -9,7 +9,7 @@ test "a curly apostrophe makes no gap, and a missing one does" {
   tab = open_tab("/")
   lines = "code,topics / PH 211,Kinematics; Newton’s laws; Energy; Momentum"
   paste(tab, lines)
-  expect details(tab, "PH 211")[0].ends_with("Kinematics, Newton’s laws, Energy, Momentum")
+  expect cell(tab, "PH 211", "Course").ends_with("Kinematics, Newton’s laws, Energy, Momentum")
   tab.click("Decide")
   choose(tab, "PHYS 151")
   expect tab.is_visible("Every required topic is covered.")
@@ -51,5 +51,5 @@ test "a topic that's typed in a form keeps its own apostrophe" {
   tab.type("Topics taught", "Newton’s laws")
   tab.press("enter")
   tab.click("Save")
-  expect details(tab, "ART 131")[0].ends_with("Still life, Newton’s laws")
+  expect cell(tab, "ART 131", "Course").ends_with("Still life, Newton’s laws")
 }

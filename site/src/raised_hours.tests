@@ -1,30 +1,24 @@
 // A grant holds only while its course has no more hours than the adviser saw.
-import test_tabs { BrowserTab, css, open_tab, wait }
+import test_tabs { css, open_tab, wait }
 import ./helpers {
-  Source, choose, correct, decide, figures, lasting_figures, old_student, open_file, open_saved,
-  pick,
+  Source, choose, correct, correct_on, decide, figures, lasting_figures, open_file, open_saved,
+  pick, student_with_two_spellings,
 }
 
 with test_tabs
-
-fn set_hours(tab: BrowserTab, code: Str, amount: Str) {
-  tab.click("Degree")
-  correct(tab, code, "Hours", amount)
-  tab.click("Decide")
-}
 
 test "a grant lapses while its course has more hours, and can be given again for those" {
   set_time_limit(120s)
   tab = open_tab("/")
   decide(tab, "MATH 142", "Grant")
   expect lasting_figures(tab) == ["6 down from 8", "4 of 35.32", "116 of 120"]
-  set_hours(tab, "MATH 142", "5")
+  correct_on(tab, "Degree", "MATH 142", "Hours", "5")
   expect lasting_figures(tab) == ["8", "0 of 35.32", "121 of 121"]
   expect tab.is_visible("Lapsed, because MATH 142 has more hours than when it was granted.")
-  set_hours(tab, "MATH 142", "4")
+  correct_on(tab, "Degree", "MATH 142", "Hours", "4")
   expect lasting_figures(tab) == ["6 down from 8", "4 of 35.32", "116 of 120"]
 
-  set_hours(tab, "MATH 142", "5")
+  correct_on(tab, "Degree", "MATH 142", "Hours", "5")
   decide(tab, "MATH 142", "Grant")
   expect lasting_figures(tab) == ["6 down from 8", "5 of 35.32", "116 of 121"]
   expect tab.texts(css(".log p")) == ["Granted MATH 142 from MTH 252 + MTH 253"]
@@ -39,7 +33,7 @@ test "a grant that was short of hours holds, and raised hours leave the other ve
   tab.click("Decide")
   decide(tab, "MATH 142", "General credit")
   decide(tab, "COMM 110", "Refuse")
-  for code in ["MATH 142", "COMM 110"] { set_hours(tab, code, "12") }
+  for code in ["MATH 142", "COMM 110"] { correct_on(tab, "Degree", code, "Hours", "12") }
   expect figures(tab)[1] == "7.33 of 35.32" and tab.count(css(".lapsed")) == 0
 }
 
@@ -47,7 +41,7 @@ test "a grant is turned away if another tab raises the hours while it's being co
   (first, second) = (open_tab("/"), open_tab("/"))
   choose(first, "MATH 241")
   first.press("g")
-  set_hours(second, "MATH 241", "4.25")
+  correct_on(second, "Degree", "MATH 241", "Hours", "4.25")
   wait(1s)
   first.click(css("dialog button", text: "Grant"))
   expect first.is_visible("That question has changed. Please look at it again.")
@@ -56,15 +50,15 @@ test "a grant is turned away if another tab raises the hours while it's being co
 
 test "an old grant is for the hours that its course was saved with, wherever it's saved next" {
   set_time_limit(120s)
-  tab = open_saved(old_student, each(Source.all))
-  set_hours(tab, "ENGL 101", "3.01")
+  tab = open_saved(student_with_two_spellings, each(Source.all))
+  correct_on(tab, "Degree", "ENGL 101", "Hours", "3.01")
   expect lasting_figures(tab)[1] == "2.66 of 37.98"
   pick(tab, "Save to a file")
 
   other = open_tab("/", browser: "colleague")
   open_file(other, tab.downloads()[0].body)
   expect figures(other)[1] == "2.66 of 37.98"
-  set_hours(other, "ENGL 101", "3")
+  correct_on(other, "Degree", "ENGL 101", "Hours", "3")
   expect figures(other)[1] == "5.66 of 37.98"
 }
 
@@ -72,8 +66,11 @@ test "an old grant that was short of hours holds, and one that had too many can 
   set_time_limit(120s)
   (saved_hours, credited) = each(("4", "5.66 of 37.98"), ("2", "2.66 of 37.98"))
   course = `"Composition","hours":`
-  tab = open_saved(old_student.replace("{course}3", "{course}{saved_hours}"), :browser)
+  tab = open_saved(
+    student_with_two_spellings.replace("{course}3", "{course}{saved_hours}"),
+    :browser,
+  )
   expect figures(tab)[1] == credited
-  set_hours(tab, "ENGL 101", "3")
+  correct_on(tab, "Degree", "ENGL 101", "Hours", "3")
   expect figures(tab)[1] == "5.66 of 37.98"
 }

@@ -1,6 +1,6 @@
 // A paste that has a ditto mark, or a comma too many, is refused rather than misread.
 import test_tabs { BrowserTab, css, open_tab }
-import ./helpers { answer, choose, details, figures, has_courses, paste, questions, set_policy }
+import ./helpers { answer, cell, choose, figures, has_courses, paste, questions, set_policy }
 
 with test_tabs
 
@@ -23,8 +23,8 @@ test "ditto marks can't give a failed course the next row's grade" {
   answer(tab, "Grant")
   lines = "code\ttitle\tgrade / MTH 251\tCalculus\tA / MTH 252\t\"\tF / MTH 253\t\"\tB"
   expect refusal(tab, lines) == ditto_in_row_3
-  expect details(tab, "MTH 251")[0].starts_with("MTH 251 Differential Calculus")
-  expect details(tab, "MTH 252")[1] == "A−"
+  expect cell(tab, "MTH 251", "Course").starts_with("MTH 251 Differential Calculus")
+  expect cell(tab, "MTH 252", "Grade") == "A−"
 
   paste(tab, lines.replace(`"`, "Calculus"))
   tab.click("Decide")
@@ -64,7 +64,7 @@ test "a comma in a title can't overwrite a grade" {
   set_time_limit(120s)
   tab = open_tab("/")
   expect refusal(tab, "code,title,grade / SP 111,Speech, summer session,") == too_many_in_row_2
-  expect details(tab, "SP 111")[1] == "B"
+  expect cell(tab, "SP 111", "Grade") == "B"
   paste(tab, `code,title,grade / SP 111,"Speech, summer session",`)
   expect tab.is_visible("Nothing changed.")
 }
@@ -88,7 +88,7 @@ test "prerequisites with a comma between them need quotes, and are then both kep
   expect refusal(tab, start + `"CS 101, DS 999",`, screen: "Degree")
     == "DS 499 needs DS 999, which isn't in the degree."
   paste(tab, start + `"CS 101, DS 491",`, screen: "Degree")
-  expect tab.texts(css("tr:has([aria-label='Edit DS 499']) td:nth-child(4)")) == ["CS 101, DS 491"]
+  expect cell(tab, "DS 499", "Prerequisites") == "CS 101, DS 491"
   tab.click("Decide")
   expect figures(tab) == ["9", "0 of 35.32", "123 of 123"]
 }
@@ -98,5 +98,5 @@ test "a course whose code has a comma can still be a prerequisite" {
   tab = open_tab("/")
   paste(tab, `code,title,hours / "LAB 1,2",Laboratory,1`, screen: "Degree")
   paste(tab, `code,title,hours,prerequisites / LAB 3,Project,1,"lab 1, 2"`, screen: "Degree")
-  expect tab.texts(css("tr:has([aria-label='Edit LAB 3']) td:nth-child(4)")) == ["LAB 1,2"]
+  expect cell(tab, "LAB 3", "Prerequisites") == "LAB 1,2"
 }

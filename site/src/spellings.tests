@@ -1,14 +1,11 @@
 // Codes that differ only in spaces, hyphens or dashes are the same code.
 import test_tabs { BrowserTab, css, open_tab }
 import ./helpers {
-  Source, add_course, correct, decide, figures, old_student, open_saved, paste_courses, remove,
+  Source, add_course, cell, correct, decide, figures, open_saved, paste_courses, remove,
+  student_with_two_spellings,
 }
 
 with test_tabs
-
-fn prerequisites_of(tab: BrowserTab, code: Str) -> List<Text> {
-  tab.texts(css("tr:has([aria-label='Edit {code}']) td:nth-child(4)"))
-}
 
 test "a past course isn't typed, pasted or corrected into a second spelling" {
   set_time_limit(120s)
@@ -39,7 +36,7 @@ test "a code can be corrected to another spelling of itself, and keeps its verdi
   correct(tab, "WR 121", "Code", "WR-121")
   tab.click("Degree")
   correct(tab, "ENGL 101", "Code", "engl101")
-  expect prerequisites_of(tab, "ENGL 302") == ["ENGL101"]
+  expect cell(tab, "ENGL 302", "Prerequisites") == "ENGL101"
   tab.click("Decide")
   expect figures(tab)[1] == "3 of 35.32"
   expect tab.texts(css(".log p")) == ["Granted ENGL101 from WR-121"]
@@ -57,7 +54,7 @@ test "the degree refuses a second spelling, and a pasted prerequisite finds its 
 
   needed = each("ds491", "DS–491; DS 491")
   paste_courses(tab, "code,title,hours,prerequisites\nDS 499,Thesis,3,{needed}")
-  expect prerequisites_of(tab, "DS 499") == ["DS 491"]
+  expect cell(tab, "DS 499", "Prerequisites") == "DS 491"
   tab.click("Decide")
   expect figures(tab) == ["9", "0 of 35.32", "123 of 123"]
 }
@@ -73,7 +70,7 @@ test "a typed prerequisite finds its course, and is listed once" {
   }
 
   tab.press_in("Title", "enter")
-  expect prerequisites_of(tab, "ENGL 302") == ["ENGL 101, DS 491"]
+  expect cell(tab, "ENGL 302", "Prerequisites") == "ENGL 101, DS 491"
 }
 
 // The codes that are warned of, which Decide and the statement have to agree on. It ends on Decide.
@@ -86,7 +83,7 @@ fn warnings(tab: BrowserTab) -> List<Text> {
 }
 
 test "a student saved with both spellings opens as before, with a warning until one goes" {
-  tab = open_saved(old_student, each(Source.all))
+  tab = open_saved(student_with_two_spellings, each(Source.all))
   expect warnings(tab) == ["WR 121 and WR121 on the transcript"]
   expect figures(tab) == ["8", "5.66 of 37.98", "114.34 of 120"]
   tab.click("Transcript")
@@ -96,7 +93,7 @@ test "a student saved with both spellings opens as before, with a warning until 
 }
 
 test "that student can still be edited, but can't gain a third spelling" {
-  tab = open_saved(old_student, :browser)
+  tab = open_saved(student_with_two_spellings, :browser)
   tab.click("Transcript")
   correct(tab, "WR 121", "Grade", "B")
   correct(tab, "WR121", "Code", "WR-121")
@@ -115,26 +112,26 @@ test "that student can still be edited, but can't gain a third spelling" {
 }
 
 test "two spellings in a saved degree are warned of too" {
-  tab = open_saved(old_student.replace("PHIL 215", "MATH141"), :browser)
+  tab = open_saved(student_with_two_spellings.replace("PHIL 215", "MATH141"), :browser)
   expect warnings(tab)[1..] == ["MATH 141 and MATH141 in the degree"]
   tab.click("Degree")
   correct(tab, "MATH 141", "Title", "Calculus")
   correct(tab, "MATH141", "Code", "PHIL 215")
-  expect prerequisites_of(tab, "MATH 142") == ["MATH 141"]
+  expect cell(tab, "MATH 142", "Prerequisites") == "MATH 141"
   expect warnings(tab) == ["WR 121 and WR121 on the transcript"]
 }
 
 test "removing one of two spellings from the degree doesn't break its chain" {
-  tab = open_saved(old_student.replace("PHIL 215", "MATH141"), :browser)
+  tab = open_saved(student_with_two_spellings.replace("PHIL 215", "MATH141"), :browser)
   tab.click("Degree")
   remove(tab, "MATH 141")
-  expect prerequisites_of(tab, "MATH 142") == ["MATH141"]
+  expect cell(tab, "MATH 142", "Prerequisites") == "MATH141"
   tab.click("Decide")
   expect figures(tab)[0] == "8"
 }
 
 test "the warning is printed with the statement" {
-  tab = open_saved(old_student, :browser)
+  tab = open_saved(student_with_two_spellings, :browser)
   tab.click("Statement")
   tab.set_printing(true)
   expect tab.is_visible(css(".repeat")) and not tab.is_visible("Print")

@@ -1,11 +1,7 @@
 import test_tabs { BrowserTab, css, open_tab }
-import ../helpers { answer, choose, decide, figures, paste_courses }
+import ../helpers { answer, choose, decide, figures, paste_courses, row }
 
 with test_tabs
-
-fn row(tab: BrowserTab, code: Str) -> Text {
-  tab.texts(css("tbody tr")).first_where(text => text.starts_with(code)) else "no such row"
-}
 
 fn enter(tab: BrowserTab, field: Str, text: Str) {
   tab.type(field, text)
@@ -61,8 +57,8 @@ test "a new code is followed by the verdict and by the courses that need it" {
   expect tab.is_visible("MATH 141 is already in the degree.")
   tab.type("Code", "MATH 152")
   tab.click("Save")
-  expect row(tab, "MATH 152").ends_with("Mathematics 4 MATH 141 Granted")
-  expect row(tab, "MATH 220").ends_with("Mathematics 3 MATH 152 1")
+  expect row(tab, "MATH 152")[1..5] == ["Mathematics", "4", "MATH 141", "Granted"]
+  expect row(tab, "MATH 220")[1..5] == ["Mathematics", "3", "MATH 152", "1"]
 }
 
 test "removing a course frees those that needed it, and electives can be changed" {
@@ -95,7 +91,7 @@ test "a prerequisite that's typed and not entered is still saved" {
   tab.click("Edit ENGL 302")
   tab.type("Prerequisites", "DS 491")
   tab.press_in("Title", "enter")
-  expect row(tab, "ENGL 302").ends_with("ENGL 101, DS 491 9")
+  expect row(tab, "ENGL 302")[3..5] == ["ENGL 101, DS 491", "9"]
 }
 
 test "Enter picks the prerequisite whose code was typed, and not a longer one" {
@@ -104,7 +100,7 @@ test "Enter picks the prerequisite whose code was typed, and not a longer one" {
   tab.click("Edit DS 491")
   enter(tab, "Prerequisites", "CH 101")
   tab.click("Save")
-  expect row(tab, "DS 491").ends_with("DS 490, CH 101 8")
+  expect row(tab, "DS 491")[3..5] == ["DS 490, CH 101", "8"]
 }
 
 test "a prerequisite that names no course is refused" {
@@ -121,5 +117,5 @@ test "a prerequisite can be picked from the list with the pointer" {
   tab.type("Prerequisites", "capstone")
   tab.click("DS 491 Capstone II")
   tab.press_in("Title", "enter")
-  expect row(tab, "ENGL 302").ends_with("ENGL 101, DS 491 9")
+  expect row(tab, "ENGL 302")[3..5] == ["ENGL 101, DS 491", "9"]
 }

@@ -1,5 +1,5 @@
 import test_tabs { BrowserTab, css, open_tab }
-import ../helpers { paste_courses }
+import ../helpers { Form, open_form, paste_courses }
 
 with test_tabs
 
@@ -56,40 +56,35 @@ test "a list gains just what's typed into it, however the typing ends" {
   }
 }
 
-// Each form, and something to enter in it.
-table Form    | screen: Str  | opener: Str              | field: Str              | entry: Str {
-  past        | "transcript" | "Add a course"           | "Title"                 | "Welding"
-  course      | "degree"     | "Edit CS 240"            | "Hours"                 | "4.25"
-  paste       | "degree"     | "Paste courses"          | "Rows"                  | "code"
-  details     | "degree"     | "Name and electives"     | "Name"                  | "B.A."
-  policy      | "degree"     | "Transfer policy"        | "Cap in semester hours" | "ten"
-  by_hand     | "decide"     | "Match by hand"          | "Past course"           | "ART 131 Drawing"
-  new_student | "decide"     | "New student…"           | "Name"                  | "Jon"
-  student     | "decide"     | "Change name or school…" | "Name"                  | "Jon"
+// A field of each form, and something to enter in it.
+table entry_for(form: Form) -> (Str, Str) {
+  :new_past or :past       => ("Title", "Welding")
+  :course                  => ("Hours", "4.25")
+  :paste                   => ("Rows", "code")
+  :details                 => ("Name", "B.A.")
+  :policy                  => ("Cap in semester hours", "ten")
+  :by_hand                 => ("Past course", "ART 131 Drawing")
+  :new_student or :student => ("Name", "Jon")
 }
 
 const asking = "Close without saving?"
 
-fn open_form(tab: BrowserTab, form: Form) {
-  if form is :new_student | :student { tab.click("Students") }
-  tab.click(form.opener)
-}
-
 test "Escape closes an untouched form, and asks about a changed one" {
   set_time_limit(120s)
   form = each(Form.all)
+  (field, entry) = entry_for(form)
   tab = open_tab("/?screen={form.screen}")
   open_form(tab, form)
   tab.press("escape")
   expect tab.count(css("dialog")) == 0
 
   open_form(tab, form)
-  tab.type(form.field, form.entry)
-  entered = tab.value(form.field)
+  tab.type(field, entry)
+  entered = tab.value(field)
   tab.press("escape")
   expect tab.is_visible(asking)
   tab.click("Keep editing")
-  expect tab.value(form.field) == entered
+  expect tab.value(field) == entered
   tab.press("escape")
   tab.click("Discard changes")
   expect tab.count(css("dialog")) == 0 and tab.stored(:local, "students") is none

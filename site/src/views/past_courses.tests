@@ -1,13 +1,7 @@
-import test_tabs { BrowserTab, css, open_tab }
-import ../helpers { answer, choose, decide, figures, question }
+import test_tabs { css, open_tab }
+import ../helpers { answer, choose, decide, figures, fill_in, question }
 
 with test_tabs
-
-fn fill_in(tab: BrowserTab, code: Str, title: Str, earned: Str) {
-  tab.type("Code", code)
-  tab.type("Title", title)
-  tab.type("Hours earned", earned)
-}
 
 test "each past course shows what it's worth and where its hours went" {
   tab = open_tab("/")
@@ -27,7 +21,7 @@ test "each past course shows what it's worth and where its hours went" {
 test "a new course is matched at once, even if its last topic wasn't entered" {
   tab = open_tab("/?screen=transcript")
   tab.click("Add a course")
-  fill_in(tab, " mth  261", "Matrix Methods", "4.5")
+  fill_in(tab, " mth  261", "Matrix Methods", "Hours earned", "4.5")
   tab.type("Topics taught", "matrices")
   tab.press("enter")
   tab.type("Topics taught", "Eigenvalues")
@@ -54,9 +48,9 @@ test "a course needs its details and a code of its own, and Cancel changes nothi
   tab.click("Add a course")
   tab.click("Save")
   expect tab.is_visible("A course needs a code, a title and its hours.")
-  fill_in(tab, "MTH 1", "Nothing", "0")
+  fill_in(tab, "MTH 1", "Nothing", "Hours earned", "0")
   tab.click("Save")
-  fill_in(tab, "mth 251", "Calculus again", "5")
+  fill_in(tab, "mth 251", "Calculus again", "Hours earned", "5")
   tab.click("Save")
   expect tab.is_visible("MTH 251 is already on the transcript.")
   tab.click("Cancel")

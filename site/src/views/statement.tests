@@ -1,6 +1,6 @@
 import test_tabs { BrowserTab, css, open_tab }
 import ../helpers {
-  answer, choose, decide, excuse, figures, old_student, open_saved, rows, set_policy,
+  answer, choose, decide, excuse, figures, open_saved, rows, set_policy, student_with_two_spellings,
 }
 
 with test_tabs
@@ -120,7 +120,7 @@ test "a long link is wrapped, and cuts nothing out of another remark" {
 
 // The statement of a student who has something in every part of it.
 fn fullest_statement() -> BrowserTab {
-  tab = open_saved(old_student, :browser)
+  tab = open_saved(student_with_two_spellings, :browser)
   set_policy(tab, credit: "C", grant: "B+", cap: "5")
   for (code, verdict) in [
     ("MATH 142", "Grant"), ("CS 101", "General credit"), ("CS 102", "Refuse"),
