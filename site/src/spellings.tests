@@ -136,3 +136,9 @@ test "the warning is printed with the statement" {
   tab.set_printing(true)
   expect tab.is_visible(css(".repeat")) and not tab.is_visible("Print")
 }
+
+test "a course isn't added again because its code has a narrow space" {
+  tab = open_tab("/?screen=transcript")
+  paste_courses(tab, "code,title,hours,calendar\nWR\u{202f}121,Academic Writing,4.5,quarter")
+  expect tab.is_visible("Nothing changed.") and tab.is_disabled("Undo")
+}

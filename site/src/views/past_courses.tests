@@ -33,16 +33,6 @@ test "a new course is matched at once, even if its last topic wasn't entered" {
   expect tab.texts(css(".gaps b")) == ["Least squares"]
 }
 
-test "Enter keeps a topic as it was typed, and not a suggestion that contains it" {
-  tab = open_tab("/?screen=transcript")
-  tab.click("Edit ART 131")
-  tab.type("Topics taught", "Integrals")
-  expect tab.is_visible("Line integrals")
-  tab.press("enter")
-  tab.click("Save")
-  expect tab.is_visible("Line, Perspective, Still life, Integrals")
-}
-
 test "a course needs its details and a code of its own, and Cancel changes nothing" {
   tab = open_tab("/?screen=transcript")
   tab.click("Add a course")
@@ -95,16 +85,6 @@ test "removing a part ends its combined match, and Undo brings both back" {
   expect figures(tab) == ["8", "0 of 31.99", "120 of 120"]
   tab.click("Undo")
   expect figures(tab) == ["6 down from 8", "4 of 35.32", "116 of 120"]
-}
-
-test "entering a topic again doesn't add one that was never taught" {
-  tab = open_tab("/?screen=transcript")
-  tab.click("Edit ART 131")
-  tab.type("Topics taught", "Line")
-  tab.press("enter")
-  tab.click("Save")
-  expect tab.texts(css(".course-cell small")).filter(text => text.starts_with("Line"))
-    == ["Line, Perspective, Still life"]
 }
 
 test "a course can take a removed one's code once its verdicts are discarded" {

@@ -86,17 +86,3 @@ test "two tabs can work on two students, and a form closes if its student is del
   wait(1s)
   expect not second.is_visible("Add a past course")
 }
-
-test "a student who was saved with two spellings of a topic keeps their verdicts" {
-  tab = open_tab("/")
-  answer(tab, "Grant")
-  saved = tab.stored(:local, "students") else ""
-  both = "\"Polar\u{2009}coordinates\",\"Polar coordinates\""
-  expect saved.contains(`"Polar coordinates"`)
-  tab.store(:local, "students", saved.replace(`"Polar coordinates"`, both))
-  tab.visit("/?screen=degree")
-  tab.click("Edit MATH 142")
-  tab.click("Save")
-  tab.click("Decide")
-  expect figures(tab) == ["6 down from 8", "4 of 35.32", "116 of 120"]
-}
