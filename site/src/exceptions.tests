@@ -1,7 +1,8 @@
 // An exception excuses one past course from both lowest grades.
-import test_tabs { BrowserTab, css, open_tab, wait }
+import test_tabs { BrowserTab, css, open_tab }
 import ./helpers {
-  correct_on, decide, excuse, figures, lasting_figures, open_file, pick, set_policy,
+  correct_on, decide, exceptions_on_statement, excuse, figures, lasting_figures, open_file, pick,
+  set_policy,
 }
 
 with test_tabs
@@ -12,11 +13,6 @@ const reason_field = "Reason for the statement"
 fn standing(tab: BrowserTab) -> List<Text> {
   tab.click("Decide")
   lasting_figures(tab)[..2].map(figure => copy figure.cut(' ').0)
-}
-
-fn on_statement(tab: BrowserTab) -> List<Text> {
-  tab.click("Statement")
-  tab.texts(css(".exceptions li"))
 }
 
 test "an exception brings a grant back, follows a corrected code, and ends with its grade" {
@@ -37,7 +33,7 @@ test "an exception brings a grant back, follows a corrected code, and ends with 
   tab.click("Save")
   expect tab.texts(css(".excused")) == ["Exception Petition approved"]
   expect standing(tab) == ["6", "7"]
-  expect on_statement(tab) == ["Exception for MTH 253, graded B+: Petition approved"]
+  expect exceptions_on_statement(tab) == ["Exception for MTH 253, graded B+: Petition approved"]
   expect not tab.has_text(css(".holds"), "MTH 253")
 
   correct_on(tab, "Transcript", "MTH 253", "Code", "MTH 253H")
@@ -45,7 +41,7 @@ test "an exception brings a grant back, follows a corrected code, and ends with 
   expect standing(tab) == ["6", "7"]
   correct_on(tab, "Transcript", "MTH 253H", "Grade", "B")
   expect tab.is_visible("The exception for MTH 253H has ended, because its grade has changed.")
-  expect standing(tab) == ["8", "3"] and on_statement(tab).is_empty()
+  expect standing(tab) == ["8", "3"] and exceptions_on_statement(tab).is_empty()
   set_policy(tab, grant: "B")
   expect standing(tab) == ["6", "7"]
 }
@@ -69,7 +65,7 @@ test "an exception lifts both lowest grades, overrides no setting aside or cap, 
   tab.click("Change the exception for PHL 202")
   expect tab.value(reason_field) == "Petition approved"
   tab.click("Withdraw")
-  expect standing(tab)[1] == "0" and on_statement(tab).is_empty()
+  expect standing(tab)[1] == "0" and exceptions_on_statement(tab).is_empty()
 }
 
 test "a saved file has its exceptions, and one whose reason looks blank is turned away" {
@@ -86,20 +82,7 @@ test "a saved file has its exceptions, and one whose reason looks blank is turne
   other = open_tab("/", browser: "colleague")
   open_file(other, saved)
   expect other.is_visible("11 to decide")
-  expect on_statement(other) == ["Exception for PHL 202, graded C−: Petition approved"]
+  expect exceptions_on_statement(other) == ["Exception for PHL 202, graded C−: Petition approved"]
   open_file(other, saved.replace("Petition approved", " "))
   expect other.is_visible("That isn't a file that this page saved, or it's damaged.")
-}
-
-test "a form that's left open doesn't excuse a grade that another tab has changed" {
-  set_time_limit(120s)
-  (first, second) = (open_tab("/"), open_tab("/"))
-  set_policy(first, credit: "C")
-  first.click("Transcript")
-  first.click("Add an exception for PHL 202")
-  correct_on(second, "Transcript", "PHL 202", "Grade", "F")
-  wait(1s)
-  first.type(reason_field, "A near miss")
-  first.click("Save")
-  expect first.has_text(css("dialog"), "in another tab") and on_statement(second).is_empty()
 }

@@ -159,3 +159,22 @@ pub fn open_form(tab: BrowserTab, form: Form) {
   if form is :new_student | :student { tab.click("Students") }
   tab.click(form.opener)
 }
+
+// The verdicts under "Decided so far", each with its note.
+pub fn log(tab: BrowserTab) -> List<Text> { tab.texts(css(".log p")) }
+
+// Types in a field, and presses Enter.
+pub fn enter(tab: BrowserTab, field: Str, text: Str) {
+  tab.type(field, text)
+  tab.press("enter")
+}
+
+pub fn policy_shown(tab: BrowserTab) -> Text {
+  tab.click("Degree")
+  tab.texts(css(".policy")).join("")
+}
+
+pub fn exceptions_on_statement(tab: BrowserTab) -> List<Text> {
+  tab.click("Statement")
+  tab.texts(css(".exceptions li"))
+}

@@ -1,5 +1,5 @@
 // What the policy's two lowest grades hold back, and what the page says about it.
-import test_tabs { BrowserTab, css, open_tab, wait }
+import test_tabs { BrowserTab, css, open_tab }
 import ./helpers {
   Source, answer, choose, correct, decide, figures, lasting_figures, open_saved, paste_courses,
   rows, set_policy,
@@ -159,16 +159,4 @@ test "general credit on a match stands, and reopening it says why the match is g
   expect figures(tab)[1] == "3 of 35.32"
   tab.click("Reopen: Gave 3 hours of general credit for SP 111")
   expect tab.has_text(css(".toasts"), "It can't be matched again, because SP 111 is graded B")
-}
-
-test "a match by hand is refused if another tab has since held its course back" {
-  set_time_limit(120s)
-  (first, second) = (open_tab("/"), open_tab("/"))
-  first.click("Match by hand")
-  first.type("Past course", "SP 111 Speech, summer session")
-  first.type("Might count as", "ENGL 302 Technical Writing")
-  set_policy(second, grant: "A")
-  wait(1s)
-  first.click("Compare them")
-  expect first.has_text(css("dialog .alert"), "No grant, because SP 111 is graded B")
 }

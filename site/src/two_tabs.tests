@@ -1,12 +1,14 @@
-// A form is left open in one tab while another changes what it shows.
+// One tab changes what another is showing, or has open in a form.
 import test_tabs { BrowserTab, css, open_tab, wait }
-import ./helpers { Form, open_form }
+import ./helpers {
+  Form, choose, correct_on, decide, enter, exceptions_on_statement, figures, log, open_form,
+  policy_shown, set_policy,
+}
 
 with test_tabs
 
 fn save(tab: BrowserTab, field: Str, text: Str) {
-  tab.type(field, text)
-  tab.press("enter")
+  enter(tab, field, text)
   wait(1s)
 }
 
@@ -59,4 +61,65 @@ test "a form still saves after another tab's change to something else" {
   save(first, one, "Corrected")
   expect first.count(css("dialog")) == 0 and first.has_text(css("main"), "Corrected")
   expect second.texts(css(".log p")) == ["Granted MATH 142 from MTH 252 + MTH 253"]
+}
+
+test "a form that's left open doesn't excuse a grade that another tab has changed" {
+  set_time_limit(120s)
+  (first, second) = (open_tab("/"), open_tab("/"))
+  set_policy(first, credit: "C")
+  first.click("Transcript")
+  first.click("Add an exception for PHL 202")
+  correct_on(second, "Transcript", "PHL 202", "Grade", "F")
+  wait(1s)
+  first.type("Reason for the statement", "A near miss")
+  first.click("Save")
+  expect first.has_text(css("dialog"), "in another tab")
+    and exceptions_on_statement(second).is_empty()
+}
+
+test "a form that's left open doesn't undo another tab's policy" {
+  set_time_limit(120s)
+  (first, second) = (open_tab("/?screen=degree"), open_tab("/"))
+  first.click("Transfer policy")
+  set_policy(second, credit: "C", grant: "B", cap: "60")
+  wait(1s)
+  first.type("Cap in semester hours", "30")
+  first.click("Save")
+  expect first.has_text(css("dialog"), "in another tab")
+  expect policy_shown(second)
+    == "Lowest grade for credit: C. Lowest grade for a grant: B. Cap: 60 hours."
+}
+
+test "a match by hand is refused if another tab has since held its course back" {
+  set_time_limit(120s)
+  (first, second) = (open_tab("/"), open_tab("/"))
+  first.click("Match by hand")
+  first.type("Past course", "SP 111 Speech, summer session")
+  first.type("Might count as", "ENGL 302 Technical Writing")
+  set_policy(second, grant: "A")
+  wait(1s)
+  first.click("Compare them")
+  expect first.has_text(css("dialog .alert"), "No grant, because SP 111 is graded B")
+}
+
+test "a grant is turned away if another tab raises the hours while it's being confirmed" {
+  (first, second) = (open_tab("/"), open_tab("/"))
+  choose(first, "MATH 241")
+  first.press("g")
+  correct_on(second, "Degree", "MATH 241", "Hours", "4.25")
+  wait(1s)
+  first.click(css("dialog button", text: "Grant"))
+  expect first.is_visible("That question has changed. Please look at it again.")
+  expect figures(first)[1] == "0 of 35.32"
+}
+
+test "two tabs can't spend the same hours, or undo each other's verdicts" {
+  (first, second) = (open_tab("/"), open_tab("/"))
+  decide(second, "ENGL 101", "Grant")
+  choose(first, "CS 102")
+  choose(second, "CS 201")
+  first.click("Grant")
+  wait(1s)
+  expect not second.texts(css(".entry b")).has("CS 201") and second.is_disabled("Undo")
+  expect figures(second)[1] == "6 of 35.32" and log(first) == log(second)
 }

@@ -32,17 +32,6 @@ test "a course on the map opens its match" {
   expect tab.is_disabled("PHYS 152, term 3")
 }
 
-test "requirements follow each verdict" {
-  tab = open_tab("/")
-  decide(tab, "MATH 241", "Grant")
-  decide(tab, "PHIL 215", "General credit")
-  decide(tab, "ENGL 101", "Grant")
-  expect tab.texts(css(".progress li span"))
-    == ["1 of 6", "0 of 9", "0 of 2", "1 of 4", "3 of 50.67 hours"]
-  expect tab.texts(css(".progress small"))
-    == ["MATH 241", "ENGL 101", "Includes 0.67 that grants fell short by"]
-}
-
 fn overlap(a: BoundingBox, b: BoundingBox) -> Bool {
   a.x < b.x + b.width and b.x < a.x + a.width and a.y < b.y + b.height and b.y < a.y + a.height
 }

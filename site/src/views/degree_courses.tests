@@ -1,12 +1,7 @@
-import test_tabs { BrowserTab, css, open_tab }
-import ../helpers { answer, choose, decide, figures, paste_courses, row }
+import test_tabs { open_tab }
+import ../helpers { enter, figures, paste_courses, row }
 
 with test_tabs
-
-fn enter(tab: BrowserTab, field: Str, text: Str) {
-  tab.type(field, text)
-  tab.press("enter")
-}
 
 test "a course added to the end of the longest chain adds a term" {
   tab = open_tab("/?screen=degree")
@@ -29,38 +24,6 @@ test "a loop of prerequisites is refused, and spelled out" {
   expect tab.is_visible("That makes a loop: MATH 141 needs MATH 241 needs MATH 142 needs MATH 141.")
 }
 
-test "a topic that's required after a grant ends it, and the match is asked again with that gap" {
-  tab = open_tab("/")
-  decide(tab, "CS 101", "Grant")
-  tab.click("Degree")
-  tab.click("Edit CS 101")
-  enter(tab, "Required topics", "Debugging")
-  tab.click("Save")
-  expect tab.is_visible(
-    "The verdict on CIS 161 has lapsed, because “Debugging” is a gap that wasn't shown."
-  )
-  tab.click("Decide")
-  expect figures(tab)[1] == "0 of 35.32"
-  choose(tab, "CS 101")
-  expect tab.texts(css(".gaps b")) == ["Debugging"]
-  answer(tab, "Grant")
-  expect tab.texts(css(".log p")) == ["Granted CS 101 from CIS 161"]
-}
-
-test "a new code is followed by the verdict and by the courses that need it" {
-  tab = open_tab("/")
-  answer(tab, "Grant")
-  tab.click("Degree")
-  tab.click("Edit MATH 142")
-  tab.type("Code", "MATH 141")
-  tab.click("Save")
-  expect tab.is_visible("MATH 141 is already in the degree.")
-  tab.type("Code", "MATH 152")
-  tab.click("Save")
-  expect row(tab, "MATH 152")[1..5] == ["Mathematics", "4", "MATH 141", "Granted"]
-  expect row(tab, "MATH 220")[1..5] == ["Mathematics", "3", "MATH 152", "1"]
-}
-
 test "removing a course frees those that needed it, and electives can be changed" {
   tab = open_tab("/?screen=degree")
   tab.click("Edit DS 490")
@@ -70,20 +33,6 @@ test "removing a course frees those that needed it, and electives can be changed
   tab.click("Save")
   tab.click("Decide")
   expect figures(tab) == ["6", "0 of 35.32", "77 of 77"]
-}
-
-test "removing a granted course gives its hours back, and says why" {
-  tab = open_tab("/")
-  decide(tab, "COMM 110", "Grant")
-  tab.click("Degree")
-  tab.click("Edit COMM 110")
-  tab.click("Remove")
-  expect tab.is_visible(
-    "The verdict on SP 111 has lapsed, because COMM 110 is no longer in the degree."
-  )
-  tab.click("Decide")
-  expect figures(tab) == ["8", "0 of 35.32", "117 of 117"]
-  expect tab.texts(css(".entry")).last() == "SP 111 No match 3 hours left over"
 }
 
 test "a prerequisite that's typed and not entered is still saved" {

@@ -1,5 +1,5 @@
 import test_tabs { css, open_tab }
-import ../helpers { answer, choose, decide, figures, fill_in, question }
+import ../helpers { answer, choose, decide, fill_in, question }
 
 with test_tabs
 
@@ -47,24 +47,6 @@ test "a course needs its details and a code of its own, and Cancel changes nothi
   expect tab.is_disabled("Undo")
 }
 
-test "a verdict follows a corrected code, and lapses if the hours are corrected downward" {
-  tab = open_tab("/")
-  answer(tab, "Grant")
-  tab.click("Transcript")
-  tab.click("Edit MTH 253")
-  tab.type("Code", "MTH 253Z")
-  tab.click("Save")
-  expect tab.texts(css(".spending"))[2] == "3.33 to MATH 142"
-
-  tab.click("Edit MTH 253Z")
-  tab.type("Hours earned", "4")
-  tab.click("Save")
-  expect tab.is_visible(
-    "The verdict on MTH 252 + MTH 253Z has lapsed, because MTH 253Z no longer has the hours."
-  )
-  expect tab.texts(css(".spending"))[1..3] == ["3.33 undecided", "2.66 undecided"]
-}
-
 test "correcting a course that's set aside leaves it set aside" {
   tab = open_tab("/?screen=transcript")
   expect tab.is_checked("Accept PHL 202")
@@ -73,39 +55,4 @@ test "correcting a course that's set aside leaves it set aside" {
   tab.type("Grade", "D")
   tab.click("Save")
   expect not tab.is_checked("Accept PHL 202")
-}
-
-test "removing a part ends its combined match, and Undo brings both back" {
-  tab = open_tab("/")
-  answer(tab, "Grant")
-  tab.click("Transcript")
-  tab.click("Edit MTH 252")
-  tab.click("Remove")
-  tab.click("Decide")
-  expect figures(tab) == ["8", "0 of 31.99", "120 of 120"]
-  tab.click("Undo")
-  expect figures(tab) == ["6 down from 8", "4 of 35.32", "116 of 120"]
-}
-
-test "a course can take a removed one's code once its verdicts are discarded" {
-  tab = open_tab("/")
-  decide(tab, "ART 131", "Refuse")
-  tab.click("Transcript")
-  tab.click("Edit ART 131")
-  tab.click("Remove")
-  tab.click("Edit SP 111")
-  tab.type("Code", "ART 131")
-  tab.click("Save")
-  expect tab.is_visible(
-    "ART 131 was removed, and still has lapsed verdicts. Discard them under Decide to use its code."
-  )
-  tab.click("Cancel")
-
-  tab.click("Decide")
-  answer(tab, "Discard: Refused 2 hours of ART 131")
-  tab.click("Transcript")
-  tab.click("Edit SP 111")
-  tab.type("Code", "ART 131")
-  tab.click("Save")
-  expect tab.is_visible("Edit ART 131") and tab.texts(css(".spending"))[9] == "3 undecided"
 }

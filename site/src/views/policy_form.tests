@@ -1,15 +1,12 @@
-import test_tabs { BrowserTab, css, open_tab, wait }
-import ../helpers { add_course, correct, open_file, paste_courses, pick, remove, set_policy }
+import test_tabs { BrowserTab, css, open_tab }
+import ../helpers {
+  add_course, correct, open_file, paste_courses, pick, policy_shown, remove, set_policy,
+}
 
 with test_tabs
 
 const no_policy = "Lowest grade for credit: none. Lowest grade for a grant: none. Cap: none."
 const usual = "Lowest grade for credit: C. Lowest grade for a grant: B. Cap: 60 hours."
-
-fn shown(tab: BrowserTab) -> Text {
-  tab.click("Degree")
-  tab.texts(css(".policy")).join("")
-}
 
 fn open_with_policy() -> BrowserTab {
   tab = open_tab("/")
@@ -30,7 +27,7 @@ test "a cap that's out of range or no number is refused, and the policy stays as
   }
 
   tab.reload()
-  expect shown(tab) == usual
+  expect policy_shown(tab) == usual
 }
 
 test "a cap can be anything from 0 to 999" {
@@ -38,7 +35,7 @@ test "a cap can be anything from 0 to 999" {
   tab = open_tab("/")
   for cap in ["0", "999", " 62.5 "] {
     set_policy(tab, cap: cap)
-    expect shown(tab).ends_with("Cap: {cap.trim()} hours.")
+    expect policy_shown(tab).ends_with("Cap: {cap.trim()} hours.")
   }
 }
 
@@ -46,13 +43,13 @@ test "the three settings are one step for Undo, and the form opens on them" {
   set_time_limit(120s)
   tab = open_with_policy()
   tab.click("Undo")
-  expect shown(tab) == no_policy and tab.is_disabled("Undo")
+  expect policy_shown(tab) == no_policy and tab.is_disabled("Undo")
   tab.click("Redo")
   tab.reload()
-  expect shown(tab) == usual
+  expect policy_shown(tab) == usual
   tab.click("Transfer policy")
   tab.click("Save")
-  expect shown(tab) == usual and tab.is_disabled("Undo")
+  expect policy_shown(tab) == usual and tab.is_disabled("Undo")
 }
 
 test "a copy of the degree has a policy of its own, and so has a saved file" {
@@ -61,16 +58,16 @@ test "a copy of the degree has a policy of its own, and so has a saved file" {
   pick(tab, "New student…")
   tab.type("Name", "Jon Berg")
   tab.click("Start")
-  expect shown(tab) == usual
+  expect policy_shown(tab) == usual
   set_policy(tab)
-  expect shown(tab) == no_policy
+  expect policy_shown(tab) == no_policy
   pick(tab, "Maya Okafor")
-  expect shown(tab) == usual
+  expect policy_shown(tab) == usual
 
   pick(tab, "Save to a file")
   other = open_tab("/", browser: "colleague")
   open_file(other, tab.downloads()[0].body)
-  expect shown(other) == usual
+  expect policy_shown(other) == usual
 }
 
 test "the policy outlasts any other change to the degree" {
@@ -85,16 +82,5 @@ test "the policy outlasts any other change to the degree" {
   tab.type("Elective hours", "40")
   tab.click("Save")
   expect tab.is_visible("22 required courses and 40 hours of electives make 114 hours.")
-  expect shown(tab) == usual
-}
-
-test "a form that's left open doesn't undo another tab's policy" {
-  set_time_limit(120s)
-  (first, second) = (open_tab("/?screen=degree"), open_tab("/"))
-  first.click("Transfer policy")
-  set_policy(second, credit: "C", grant: "B", cap: "60")
-  wait(1s)
-  first.type("Cap in semester hours", "30")
-  first.click("Save")
-  expect first.has_text(css("dialog"), "in another tab") and shown(second) == usual
+  expect policy_shown(tab) == usual
 }

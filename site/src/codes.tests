@@ -1,11 +1,13 @@
-// Codes that differ only in spaces, hyphens or dashes are the same code.
+// A course's code: its spellings, correcting it, and using a removed course's.
 import test_tabs { BrowserTab, css, open_tab }
 import ./helpers {
-  Source, add_course, cell, correct, decide, figures, open_saved, paste_courses, remove,
-  student_with_two_spellings,
+  Source, add_course, answer, cell, correct, decide, figures, open_saved, paste_courses, remove,
+  row, student_with_two_spellings,
 }
 
 with test_tabs
+
+// Spellings
 
 test "a past course isn't typed, pasted or corrected into a second spelling" {
   set_time_limit(120s)
@@ -73,6 +75,125 @@ test "a typed prerequisite finds its course, and is listed once" {
   expect cell(tab, "ENGL 302", "Prerequisites") == "ENGL 101, DS 491"
 }
 
+test "a course isn't added again because its code has a narrow space" {
+  tab = open_tab("/?screen=transcript")
+  paste_courses(tab, "code,title,hours,calendar\nWR\u{202f}121,Academic Writing,4.5,quarter")
+  expect tab.is_visible("Nothing changed.") and tab.is_disabled("Undo")
+}
+
+// Corrected codes
+
+test "a verdict follows a corrected code, and lapses if the hours are corrected downward" {
+  tab = open_tab("/")
+  answer(tab, "Grant")
+  tab.click("Transcript")
+  tab.click("Edit MTH 253")
+  tab.type("Code", "MTH 253Z")
+  tab.click("Save")
+  expect tab.texts(css(".spending"))[2] == "3.33 to MATH 142"
+
+  tab.click("Edit MTH 253Z")
+  tab.type("Hours earned", "4")
+  tab.click("Save")
+  expect tab.is_visible(
+    "The verdict on MTH 252 + MTH 253Z has lapsed, because MTH 253Z no longer has the hours."
+  )
+  expect tab.texts(css(".spending"))[1..3] == ["3.33 undecided", "2.66 undecided"]
+}
+
+test "a new code is followed by the verdict and by the courses that need it" {
+  tab = open_tab("/")
+  answer(tab, "Grant")
+  tab.click("Degree")
+  tab.click("Edit MATH 142")
+  tab.type("Code", "MATH 141")
+  tab.click("Save")
+  expect tab.is_visible("MATH 141 is already in the degree.")
+  tab.type("Code", "MATH 152")
+  tab.click("Save")
+  expect row(tab, "MATH 152")[1..5] == ["Mathematics", "4", "MATH 141", "Granted"]
+  expect row(tab, "MATH 220")[1..5] == ["Mathematics", "3", "MATH 152", "1"]
+}
+
+// Removed courses' codes
+
+fn says_to_discard(tab: BrowserTab, code: Str) -> Bool {
+  tab.is_visible(
+    "{code} was removed, and still has lapsed verdicts. Discard them under Decide to use its code."
+  )
+}
+
+test "a past course can't be added under a removed one's code until its verdict is discarded" {
+  set_time_limit(120s)
+  tab = open_tab("/")
+  decide(tab, "ART 131", "General credit")
+  tab.click("Transcript")
+  remove(tab, "ART 131")
+  for code in ["ART 131", "ART131"] {
+    add_course(tab, code, "Welding", "Hours earned", "3")
+    expect says_to_discard(tab, "ART 131")
+    tab.click("Cancel")
+    paste_courses(tab, "code,title,hours,calendar\nBI 1,Cells,3,quarter\n{code},Welding,3,quarter")
+    expect says_to_discard(tab, "ART 131")
+    tab.click("Cancel")
+  }
+
+  tab.click("Decide")
+  expect figures(tab)[1] == "0 of 33.32"
+  answer(tab, "Discard: Gave 2 hours of general credit for ART 131")
+  tab.click("Transcript")
+  add_course(tab, "ART 131", "Welding", "Hours earned", "3")
+  tab.click("Decide")
+  expect figures(tab)[1] == "0 of 35.32"
+  expect tab.texts(css(".entry")).last() == "ART 131 No match 2 hours left over"
+}
+
+test "a required course can't be added under a granted one's code, and Undo brings both back" {
+  set_time_limit(120s)
+  tab = open_tab("/")
+  decide(tab, "COMM 110", "Grant")
+  tab.click("Degree")
+  remove(tab, "COMM 110")
+  for code in ["COMM 110", "comm-110"] {
+    add_course(tab, code, "Thesis", "Hours", "3")
+    expect says_to_discard(tab, "COMM 110")
+    tab.click("Cancel")
+    paste_courses(tab, "code,title,hours\nBIO 1,Cells,3\n{code},Thesis,3")
+    expect says_to_discard(tab, "COMM 110")
+    tab.click("Cancel")
+  }
+
+  tab.click("Decide")
+  expect figures(tab) == ["8", "0 of 35.32", "117 of 117"]
+  tab.click("Undo")
+  expect figures(tab) == ["8", "3 of 35.32", "117 of 120"]
+}
+
+test "a course can take a removed one's code once its verdicts are discarded" {
+  tab = open_tab("/")
+  decide(tab, "ART 131", "Refuse")
+  tab.click("Transcript")
+  tab.click("Edit ART 131")
+  tab.click("Remove")
+  tab.click("Edit SP 111")
+  tab.type("Code", "ART 131")
+  tab.click("Save")
+  expect tab.is_visible(
+    "ART 131 was removed, and still has lapsed verdicts. Discard them under Decide to use its code."
+  )
+  tab.click("Cancel")
+
+  tab.click("Decide")
+  answer(tab, "Discard: Refused 2 hours of ART 131")
+  tab.click("Transcript")
+  tab.click("Edit SP 111")
+  tab.type("Code", "ART 131")
+  tab.click("Save")
+  expect tab.is_visible("Edit ART 131") and tab.texts(css(".spending"))[9] == "3 undecided"
+}
+
+// Students who were saved with two spellings of a code
+
 // The codes that are warned of, which Decide and the statement have to agree on. It ends on Decide.
 fn warnings(tab: BrowserTab) -> List<Text> {
   tab.click("Statement")
@@ -135,10 +256,4 @@ test "the warning is printed with the statement" {
   tab.click("Statement")
   tab.set_printing(true)
   expect tab.is_visible(css(".repeat")) and not tab.is_visible("Print")
-}
-
-test "a course isn't added again because its code has a narrow space" {
-  tab = open_tab("/?screen=transcript")
-  paste_courses(tab, "code,title,hours,calendar\nWR\u{202f}121,Academic Writing,4.5,quarter")
-  expect tab.is_visible("Nothing changed.") and tab.is_disabled("Undo")
 }
