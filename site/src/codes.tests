@@ -1,8 +1,8 @@
 // A course's code: its spellings, correcting it, and using a removed course's.
 import test_tabs { BrowserTab, css, open_tab }
 import ./helpers {
-  Source, add_course, answer, cell, correct, decide, figures, open_saved, paste_courses, remove,
-  row, student_with_two_spellings,
+  Source, add_course, answer, cell, correct, correct_on, decide, figures, log, open_saved,
+  paste_courses, propose, questions, remove, row, student_with_two_spellings,
 }
 
 with test_tabs
@@ -113,6 +113,20 @@ test "a new code is followed by the verdict and by the courses that need it" {
   tab.click("Save")
   expect row(tab, "MATH 152")[1..5] == ["Mathematics", "4", "MATH 141", "Granted"]
   expect row(tab, "MATH 220")[1..5] == ["Mathematics", "3", "MATH 152", "1"]
+}
+
+test "a match by hand and its note follow both their corrected codes" {
+  set_time_limit(120s)
+  tab = open_tab("/")
+  tab.click("Match by hand")
+  propose(tab, "ART 131 Drawing", "No other course", "ENGL 302 Technical Writing")
+  tab.type("Note", "Ask the chair")
+  correct_on(tab, "Transcript", "ART 131", "Code", "ART 132")
+  correct_on(tab, "Degree", "ENGL 302", "Code", "ENGL 303")
+  expect questions(tab).has("ENGL 303 Meets a requirement ART 132 3 gaps")
+  decide(tab, "ENGL 303", "Grant")
+  expect log(tab) == ["Granted ENGL 303 from ART 132 Ask the chair"]
+  expect figures(tab)[1..] == ["2 of 35.32", "118 of 120"]
 }
 
 // Removed courses' codes
@@ -230,6 +244,24 @@ test "that student can still be edited, but can't gain a third spelling" {
   tab.click("Transcript")
   correct(tab, "WR-121", "Code", "WR 122")
   expect warnings(tab).is_empty() and figures(tab)[1] == "5.66 of 38.98"
+}
+
+test "neither spelling can take the other's code, or its verdicts once it's removed" {
+  set_time_limit(120s)
+  tab = open_saved(student_with_two_spellings, :file)
+  tab.click("Transcript")
+  correct(tab, "WR121", "Code", "WR 121")
+  expect tab.is_visible("WR 121 is already on the transcript.")
+  tab.click("Cancel")
+  remove(tab, "WR121")
+  correct(tab, "WR 121", "Code", "WR121")
+  expect says_to_discard(tab, "WR121")
+  tab.click("Cancel")
+
+  correct_on(tab, "Transcript", "WR 121", "Code", "WR-121")
+  expect tab.texts(css(".log li:not(.lapsed) p")) == ["Granted ENGL 101 from WR-121"]
+  expect tab.texts(css(".lapsed del")) == ["Gave 2.66 hours of general credit for WR121"]
+  expect figures(tab)[1] == "3 of 35.32"
 }
 
 test "two spellings in a saved degree are warned of too" {

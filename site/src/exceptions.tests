@@ -1,8 +1,8 @@
 // An exception excuses one past course from both lowest grades.
 import test_tabs { BrowserTab, css, open_tab }
 import ./helpers {
-  correct_on, decide, exceptions_on_statement, excuse, figures, lasting_figures, open_file, pick,
-  set_policy,
+  correct_on, decide, exceptions_on_statement, excuse, figures, lasting_figures, open_file, paste,
+  pick, remove, set_policy,
 }
 
 with test_tabs
@@ -44,6 +44,48 @@ test "an exception brings a grant back, follows a corrected code, and ends with 
   expect standing(tab) == ["8", "3"] and exceptions_on_statement(tab).is_empty()
   set_policy(tab, grant: "B")
   expect standing(tab) == ["6", "7"]
+}
+
+fn times_told(tab: BrowserTab, news: Str) -> Int {
+  tab.texts(css(".toast")).count(text => text.starts_with(news))
+}
+
+test "the page says once that an exception has ended, under the course's new code" {
+  set_time_limit(120s)
+  tab = open_tab("/")
+  set_policy(tab, credit: "B")
+  for code in ["PHL 202", "SP 111"] { excuse(tab, code, "Petition approved") }
+  tab.click("Decide")
+  decide(tab, "PHIL 215", "Grant")
+  tab.click("Transcript")
+  tab.click("Edit PHL 202")
+  tab.type("Code", "PHL 203")
+  tab.type("Grade", "C")
+  tab.click("Save")
+  expect times_told(tab, "The exception for PHL 203 has ended") == 1
+  expect times_told(tab, "The verdict on PHL 203 has lapsed") == 1
+  tab.click("Undo")
+  tab.click("Decide")
+  expect figures(tab)[1] == "3 of 35.32"
+
+  paste(tab, "code,grade / PHL 202,C / SP 111,B+")
+  for code in ["PHL 202", "SP 111"] {
+    expect times_told(tab, "The exception for {code} has ended") == 1
+  }
+
+  tab.click("Decide")
+  expect figures(tab)[1] == "0 of 35.32"
+}
+
+test "it doesn't say so of one that's withdrawn, or when a course is removed" {
+  set_time_limit(120s)
+  tab = open_tab("/")
+  set_policy(tab, credit: "B")
+  for code in ["ART 131", "SP 111", "PHL 202"] { excuse(tab, code, "Petition approved") }
+  remove(tab, "ART 131")
+  tab.click("Change the exception for SP 111")
+  tab.click("Withdraw")
+  expect times_told(tab, "Removed ART 131") == 1 and times_told(tab, "The exception") == 0
 }
 
 test "an exception lifts both lowest grades, overrides no setting aside or cap, and can be withdrawn" {

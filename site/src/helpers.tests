@@ -178,3 +178,11 @@ pub fn exceptions_on_statement(tab: BrowserTab) -> List<Text> {
   tab.click("Statement")
   tab.texts(css(".exceptions li"))
 }
+
+// Fills in the open form for a match by hand.
+pub fn propose(tab: BrowserTab, first: Str, second: Str, course: Str) {
+  tab.type("Past course", first)
+  tab.type("Together with", second)
+  tab.type("Might count as", course)
+  tab.click("Compare them")
+}

@@ -1,6 +1,6 @@
 import random
 import test_tabs { BrowserTab, css, in_row, open_tab, wait }
-import ./helpers { answer, choose, correct_on, decide, pick, rows }
+import ./helpers { answer, choose, correct_on, decide, figures, pick, rows }
 
 with test_tabs
 
@@ -39,6 +39,26 @@ test "crediting all the leftovers keeps the note on each" {
   tab.type("Note", "Portfolio seen")
   answer(tab, "General credit for all 2 leftovers")
   expect tab.texts(css(".log small")) == ["Summer session", "Portfolio seen"]
+}
+
+test "undoing the credit for all the leftovers gives each its note back, once and trimmed" {
+  set_time_limit(120s)
+  tab = open_tab("/")
+  decide(tab, "COMM 110", "Refuse")
+  for (code, note) in [("SP 111", "  Speech seen "), ("ART 131", "Portfolio seen")] {
+    choose(tab, code)
+    tab.type("Note", note)
+  }
+
+  answer(tab, "General credit for all 2 leftovers")
+  expect figures(tab)[1] == "5 of 35.32"
+  tab.click("Undo")
+  choose(tab, "SP 111")
+  expect tab.value("Note") == "Speech seen"
+  answer(tab, "General credit")
+  decide(tab, "ART 131", "Refuse")
+  expect tab.texts(css(".log small")) == ["Portfolio seen", "Speech seen"]
+  expect figures(tab)[1] == "3 of 35.32"
 }
 
 test "a note that has no verdict yet is kept after a reload" {

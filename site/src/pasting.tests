@@ -53,6 +53,18 @@ test "if any row is wrong, none is added, and the text stays to be corrected" {
   expect tab.is_disabled("Undo")
 }
 
+test "a paste that has two faults is always refused for the same one" {
+  set_time_limit(120s)
+  tab = open_tab("/")
+  expect refusal(tab, `code,title,grade / SP 111,Speech, summer session, / WR 121,",A`)
+    == ditto_in_row_3
+  expect refusal(tab, "code,title,room / WR 121,Writing,12 / HST 101,History,14")
+    == "Row 3 has no hours, and HST 101 isn't on the transcript yet."
+  expect tab.count(css("dialog")) == 0
+  expect refusal(tab, "code,title / CS 101,Programming", screen: "Degree")
+    == "The first row has no “hours” heading."
+}
+
 // Updating the courses that are already on the transcript
 
 test "a final grade brings a question back, and leaves the course's other details" {
@@ -292,6 +304,16 @@ test "a quoted cell with several lines is still taken" {
   expect questions(tab).size == 10
   choose(tab, "CS 102")
   expect tab.is_visible("Every required topic is covered.")
+}
+
+test "with tabs, quote marks inside a cell are kept, and a row may end in empty cells" {
+  set_time_limit(120s)
+  tab = open_tab("/")
+  paste(tab, "code\ttitle\tgrade / ART 131\t \"Life\" Drawing, 12\" paper\tB\t\t")
+  expect row(tab, "ART 131")[..2]
+    == [`ART 131 "Life" Drawing, 12" paper Line, Perspective, Still life`, "B"]
+  expect refusal(tab, "code\ttitle\tgrade / ART 131\tDrawing\tB\tx")
+    == "Row 2 has more cells than there are headings."
 }
 
 const too_many_in_row_2 =

@@ -90,6 +90,21 @@ test "a form that's left open doesn't undo another tab's policy" {
     == "Lowest grade for credit: C. Lowest grade for a grant: B. Cap: 60 hours."
 }
 
+test "a policy is still saved after another tab changes the degree's electives" {
+  set_time_limit(120s)
+  (first, second) = (open_tab("/?screen=degree"), open_tab("/?screen=degree"))
+  open_form(first, :policy)
+  first.type("Cap in semester hours", "60")
+  open_form(second, :details)
+  save(second, "Elective hours", "45")
+  first.click("Save")
+  wait(1s)
+  for tab in [first, second] {
+    expect tab.is_visible("21 required courses and 45 hours of electives make 115 hours.")
+    expect policy_shown(tab).ends_with("Cap: 60 hours.")
+  }
+}
+
 test "a match by hand is refused if another tab has since held its course back" {
   set_time_limit(120s)
   (first, second) = (open_tab("/"), open_tab("/"))

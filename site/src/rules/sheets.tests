@@ -354,6 +354,17 @@ test "with tabs, a row may end in empty cells that have no heading, but not in a
   expect problem_with(text + "x") == "Row 2 has more cells than there are headings."
 }
 
+test "of a row's faults, a comma too many is named first, and any other wrong count last" {
+  headings = "code,title,hours,calendar,,grade\n"
+  expect problem_with(headings + "A,First,3,quarter,x,B,y").starts_with("Row 2 has more cells")
+  for text in [
+    headings + "A,First,3,quarter,x",
+    (headings + "A,First,3,quarter,x,B,y").replace(",", "\t"),
+  ] {
+    expect problem_with(text) == "Row 2 has a cell with no heading."
+  }
+}
+
 test "a comma stays in a prerequisite that's a course's code, in the degree or in the paste" {
   text = "code\ttitle\thours\tprerequisites\nD\tT\t3\ta,1; B, 2; C, 3\nB,2\tT\t3"
   expect read_courses(text, listed: ["A, 1", "A", "1"])[0].prerequisites

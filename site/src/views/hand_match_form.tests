@@ -1,14 +1,7 @@
-import test_tabs { BrowserTab, css, open_tab }
-import ../helpers { answer, choose, decide, figures, question }
+import test_tabs { css, open_tab }
+import ../helpers { answer, choose, decide, figures, log, propose, question, questions }
 
 with test_tabs
-
-fn propose(tab: BrowserTab, first: Str, second: Str, course: Str) {
-  tab.type("Past course", first)
-  tab.type("Together with", second)
-  tab.type("Might count as", course)
-  tab.click("Compare them")
-}
 
 test "a match by hand goes through the same comparison, and gives only the hours that there are" {
   tab = open_tab("/")
@@ -41,4 +34,23 @@ test "a match by hand needs two different parts, and can't repeat a verdict" {
   expect tab.is_visible("The two past courses have to be different.")
   propose(tab, "WR 121 Academic Writing", "No other course", "ENGL 101 Composition")
   expect tab.is_visible("That match already has its verdict, or has no hours to draw on.")
+}
+
+test "a pair is the same question in either order, with the same note and one verdict" {
+  set_time_limit(120s)
+  (first, second) = ("MTH 252 Integral Calculus", "MTH 253 Sequences and Series")
+  tab = open_tab("/")
+  tab.type("Note", "Syllabus seen")
+  tab.click("Match by hand")
+  propose(tab, second, first, "MATH 142 Calculus II")
+  expect question(tab) == "Does MTH 253 + MTH 252 count as Calculus II?"
+  expect tab.is_visible("11 to decide")
+  answer(tab, "Refuse")
+  expect log(tab) == ["Refused MTH 253 + MTH 252 as MATH 142 Syllabus seen"]
+
+  tab.click("Match by hand")
+  propose(tab, first, second, "MATH 142 Calculus II")
+  expect tab.is_visible("That match already has its verdict, or has no hours to draw on.")
+  tab.click("Cancel")
+  expect questions(tab).has("MATH 142 Saves 2 terms MTH 253 3 gaps")
 }
