@@ -1,13 +1,11 @@
 // Reads courses that are pasted from a spreadsheet or a CSV file. The first row names the columns,
 // which may be in any order. A cell is passed over only if its heading is in `left_out`.
-import csv
 import unicode
+import ./cells { Grid, Line, Unreadable, check_safe_to_leave_out, problem }
 import ./degree { Course }
 import ./hours { Calendar, CourseHours, Hours }
 import ./names { Code, Topic, code_key }
 import ./transcript { PastCourse }
-
-pub data Unreadable { message: Text }
 
 // The paste has cells under these headings, and the adviser hasn't agreed to leave them all out.
 pub data UnknownHeadings { headings: List<Text>, known: List<Text> }
@@ -94,36 +92,31 @@ fn read_rows(
     }
   }
 
-  has_tabs = text.trim().cut('\n').0.has('\t')
-  separator: csv.Separator = if has_tabs { '\t' } else { ',' }
-  marked = end_at_ditto(text, separator)
-  strict = if has_tabs { allow_inner_quotes(marked) } else { marked }
-  lines = read_lines(strict, separator) catch csv.ParseError(e) {
-    fail Unreadable { message: "That can't be read: {e}." }
-  }
-
+  Grid { has_tabs, lines } = cells.split(text)
   if lines.size < 2 {
     fail Unreadable { message: "Paste a row of headings, and then a row for each course." }
   }
 
-  headings = lines[0].1.map(cell => unicode.lower(names.tidy(cell)))
+  headings = lines[0].cells.map(cell => unicode.lower(names.tidy(cell)))
   missing = needed.first_where(column => not headings.any(it => it == column.name))
   if missing is some(column) and (column == :code or listed.is_empty()) {
     fail Unreadable { message: "The first row has no “{column.name}” heading." }
   }
 
-  rows = lines[1..].map(((number, cells)) => {
+  rows = lines[1..].map(line => {
+    Line { number, cells: written } = line
+
     // A spreadsheet keeps each cell in its column. With commas, one too many or too few would move
     // the rest under the wrong headings, even if the last is empty.
-    if not has_tabs and cells.size > headings.size {
+    if not has_tabs and written.size > headings.size {
       fail problem(
         number,
         "has more cells than there are headings. Put quotes round a cell that has a comma",
       )
     }
 
-    row = row_of(number, known, headings, cells)
-    if not has_tabs and cells.size < headings.size {
+    row = row_of(number, known, headings, written)
+    if not has_tabs and written.size < headings.size {
       fail row.problem("has fewer cells than there are headings. Keep the comma for an empty one")
     }
 
@@ -152,62 +145,6 @@ fn read_rows(
   rows
 }
 
-// A ditto mark would open a quoted cell, and take in the rows up to the next one. So this ends the
-// text at the first, and curls it, and `read_lines` then sees it as a cell and refuses its row.
-fn end_at_ditto(text: Str, separator: csv.Separator) -> Text {
-  var at = 0, is_in_quotes = false
-  for line in text.split('\n') {
-    for piece in line.split(separator) {
-      if not is_in_quotes and names.is_ditto(piece) { return "{text.first_bytes(at)}”" }
-      if (is_in_quotes or piece.starts_with(`"`)) and piece.bytes.count(it => it == '"') % 2 == 1 {
-        is_in_quotes = not is_in_quotes
-      }
-
-      at += piece.size + 1
-    }
-  }
-
-  text
-}
-
-// Rewrites cells that have tabs between them, so that a quote mark is an ordinary character unless
-// its cell begins with one. `repair` won't allow one that follows only spaces, so a form feed takes
-// the last space's place, and is tidied back into one later.
-fn allow_inner_quotes(text: Str) -> Text {
-  csv.repair(text.replace(` "`, "\u{c}\""), '\t', csv.Leniency { quotes: :allow_bare })
-}
-
-// Returns the number and the cells of each line that isn't blank.
-fn read_lines(text: Str, separator: csv.Separator) -> List<(Int, List<Text>)> {
-  var reader = csv.reader(text, separator), lines = List<(Int, List<Text>)>()
-  while reader.next() {
-    number = reader.row_number
-    for at, cell in reader.row {
-      if names.is_ditto(cell) {
-        fail problem(number, "has a quote mark alone in a cell. Write out what it stands for")
-      }
-
-      if is_closed_by_ditto(cell, at, separator) {
-        fail problem(number, "has a quote mark that takes in the next row")
-      }
-    }
-
-    if not reader.row.all(cell => cell.is_blank()) { lines.push((number, reader.row)) }
-  }
-
-  lines
-}
-
-// Whether a quote that was left open in this column may have run on to a later row's ditto mark.
-// With commas, a mark in another column leaves too many cells or too few, which is refused anyway.
-fn is_closed_by_ditto(cell: Str, column: Int, separator: csv.Separator) -> Bool {
-  (_, some(last_line)) = cell.cut_last('\n') else return false
-  pieces = last_line.split(separator).list()
-  cell.has(separator)
-    and names.looks_blank(pieces[pieces.size - 1])
-    and (separator == '\t' or pieces.size - 1 == column)
-}
-
 fn row_of(number: Int, known: [Column], headings: [Text], cells: [Text]) -> Row {
   // No cell is dropped unnoticed: each is kept under its own heading if that's a known one, and
   // otherwise its heading is noted.
@@ -232,11 +169,7 @@ fn row_of(number: Int, known: [Column], headings: [Text], cells: [Text]) -> Row 
     heading = headings.get(at) else fail row.problem("has more cells than there are headings")
     if names.looks_blank(heading) { fail row.problem("has a cell with no heading") }
     column = known.first_where(it => it.name == heading) else {
-      // Two stray quote marks make one quoted cell, and the rows in it would be left out unseen.
-      if cell.has('\n') and cell.has('\t') {
-        fail row.problem("has a quote mark under “{heading}” that takes in the next row")
-      }
-
+      check_safe_to_leave_out(cell, heading, number)
       row.unknown.push(heading)
       continue
     }
@@ -247,8 +180,6 @@ fn row_of(number: Int, known: [Column], headings: [Text], cells: [Text]) -> Row 
 
   row
 }
-
-fn problem(number: Int, what: Str) -> Unreadable { Unreadable { message: "Row {number} {what}." } }
 
 fn Row.problem(self, what: Str) -> Unreadable { problem(@number, what) }
 

@@ -1,3 +1,4 @@
+import csv
 import random
 
 fn read_past_courses(text: Str) -> List<PastCourse> {

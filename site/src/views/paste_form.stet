@@ -2,10 +2,11 @@
 import widgets/dialog
 import widgets/toasts
 import ../desk
+import ../rules/cells { Unreadable }
 import ../rules/degree { Flaw }
 import ../rules/edits { HasVerdicts }
 import ../rules/pastes { Ambiguous, RepeatedRow }
-import ../rules/sheets { UnknownHeadings, Unreadable }
+import ../rules/sheets { UnknownHeadings }
 import ../rules/transcript { RepeatedCode }
 import ../words
 import ./form_parts { FormDialog }
