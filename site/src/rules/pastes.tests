@@ -2,7 +2,7 @@ import ../sample
 import ./transcript { Reason, RepeatedCode }
 
 fn paste(edit file: Casefile, text: Str) {
-  paste_past(edit file, sheets.read_past_rows(text, listed: file.transcript.codes()))
+  paste_past(edit file, sheets.read_past_rows(text, on_transcript: file.transcript.codes()))
 }
 
 fn past(file: Casefile, code: Str) -> PastCourse {

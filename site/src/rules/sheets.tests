@@ -1,5 +1,6 @@
 import csv
 import random
+import ./columns { UnknownHeadings }
 
 fn read_past_courses(text: Str) -> List<PastCourse> {
   read_past_rows(text).map(row => row.new_course())
@@ -68,7 +69,7 @@ test "what a spreadsheet writes is read back whole, whatever the order of its co
   sheet.write_row(columns.map(column => column.0))
   sheet.write_row(columns.map(column => column.1))
 
-  expect read_courses(sheet.take_text(), listed: spelled(Item.all)) == [
+  expect read_courses(sheet.take_text(), in_degree: spelled(Item.all)) == [
     Course {
       code: "MUS 1",
       title: "Theory; part 1, aural",
@@ -128,13 +129,13 @@ test "a cell that's empty, or only looks it, gives no detail" {
 }
 
 test "only a row for a listed course can do without a column, and nothing is asked first" {
-  expect read_past_rows("code,grade\na-1,B", listed: ["A 1"])
+  expect read_past_rows("code,grade\na-1,B", on_transcript: ["A 1"])
     == [PastRow { number: 2, code: "A-1", grade: "B" }]
   expect read_past_rows(
     "code,title,credits,calendar\nA 1,First,3,quarter\nB 1,Second,3,quarter",
-    listed: ["A 1"],
+    on_transcript: ["A 1"],
   ) fails Unreadable { message: "Row 3 has no hours, and B 1 isn't on the transcript yet." }
-  expect read_past_rows("title,grade\nFirst,B", listed: ["A 1"]) fails Unreadable {
+  expect read_past_rows("title,grade\nFirst,B", on_transcript: ["A 1"]) fails Unreadable {
     message: "The first row has no “code” heading.",
   }
 }
@@ -329,7 +330,7 @@ test "with commas, a detail is under its own heading or its row is refused, whic
   is_long = cells.any(cell => cell.has(',') and not cell.has('"'))
 
   text = "code,{headings.join(",")}\n,,,,,,\nA,{cells.join(",")}"
-  rows = read_past_rows(text, listed: ["A"]) catch Unreadable(unreadable) {
+  rows = read_past_rows(text, on_transcript: ["A"]) catch Unreadable(unreadable) {
     expect is_short or is_long
     expect unreadable.message.starts_with(
       "Row 3 has {if is_long { "more" } else { "fewer" }} cells"
@@ -368,7 +369,7 @@ test "of a row's faults, a comma too many is named first, and any other wrong co
 
 test "a comma stays in a prerequisite that's a course's code, in the degree or in the paste" {
   text = "code\ttitle\thours\tprerequisites\nD\tT\t3\ta,1; B, 2; C, 3\nB,2\tT\t3"
-  expect read_courses(text, listed: ["A, 1", "A", "1"])[0].prerequisites
+  expect read_courses(text, in_degree: ["A, 1", "A", "1"])[0].prerequisites
     == ["A,1", "B, 2", "C", "3"]
 }
 

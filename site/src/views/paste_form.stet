@@ -3,10 +3,11 @@ import widgets/dialog
 import widgets/toasts
 import ../desk
 import ../rules/cells { Unreadable }
+import ../rules/columns { UnknownHeadings }
 import ../rules/degree { Flaw }
 import ../rules/edits { HasVerdicts }
 import ../rules/pastes { Ambiguous, RepeatedRow }
-import ../rules/sheets { UnknownHeadings }
+import ../rules/sheets
 import ../rules/transcript { RepeatedCode }
 import ../words
 import ./form_parts { FormDialog }
@@ -101,7 +102,7 @@ pub view PasteForm(target: Target, on.close) {
 // Takes all the rows or none, and says what they did.
 fn paste_past(text: Str, left_out: [Text]) {
   before = copy desk.file.transcript
-  rows = sheets.read_past_rows(text, listed: before.codes(), left_out: left_out)
+  rows = sheets.read_past_rows(text, on_transcript: before.codes(), left_out: left_out)
   desk.change(file => pastes.paste_past(edit file, rows))
 
   var updated = List<Text>()
@@ -119,7 +120,7 @@ fn paste_past(text: Str, left_out: [Text]) {
 
 // Adds all the courses to the degree, or none.
 fn add_courses(text: Str, left_out: [Text]) {
-  added = sheets.read_courses(text, listed: desk.file.degree.codes(), left_out: left_out)
+  added = sheets.read_courses(text, in_degree: desk.file.degree.codes(), left_out: left_out)
   desk.change(file => edits.add_courses(edit file, added))
   toasts.show(outcome(added.size, []), kind: :success)
 }
