@@ -28,7 +28,8 @@ pub live terms_without_credit = chains.fewest_terms(@file.degree, [])
 // Why the policy holds back one of these past courses, if it does.
 pub fn hold_among(codes: [Code]) -> Hold? { @holds.first_where(hold => codes.has(hold.code)) }
 
-// Changes the file, moves the notes, and tells the adviser of any ruling that this upsets.
+// Changes the file, moves the notes, and tells the adviser of any ruling or exception that this
+// upsets.
 pub fn change<E>(make_change: pure fn(edit Casefile) fails E, handover: Handover = Handover {})
     fails E {
   before = copy @ledger
@@ -45,6 +46,9 @@ pub fn change<E>(make_change: pure fn(edit Casefile) fails E, handover: Handover
 
   // These share a toast, since only three that aren't warnings can show at once.
   if not restored.is_empty() { toasts.show(restored.join(" "), duration: 8s) }
+  for code in upsets.ended_exceptions(before.transcript, @ledger.transcript) {
+    toasts.show(words.exception_ended(code), kind: :warning, duration: 8s)
+  }
 }
 
 pub fn undo() { notes.hand_over(cabinet.undo_change() else return) }

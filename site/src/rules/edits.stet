@@ -41,14 +41,14 @@ fn check_new_past(file: Casefile, codes: [Code]) {
   }
 
   if names.first_repeat(file.transcript.codes(), codes) is some(code) { fail RepeatedCode { code } }
-
-  named = file.rulings.flat_map(ruling => ruling.question.parts())
-  if names.first_among(named, codes) is some(code) { fail HasVerdicts { code } }
+  if names.first_among(past_codes_in(file.rulings), codes) is some(code) {
+    fail HasVerdicts { code }
+  }
 }
 
-// Another spelling of a course's own code isn't new. It's refused only if another course or its
-// verdicts have that very spelling, as they may in a student who was saved with both.
-fn is_new_code(code: Code, own: Code?) -> Bool { code_key(code) != own.map(it => code_key(it)) }
+fn past_codes_in(rulings: [Ruling]) -> List<Code> {
+  rulings.flat_map(ruling => ruling.question.parts())
+}
 
 // Adds a past course, or puts it in the place of the one that's `replaced`, which has to be just as
 // the adviser saw it. If that corrects its code, the rulings follow.
@@ -86,35 +86,42 @@ pub fn put_past(edit file: Casefile, course: PastCourse, replaced: PastCourse?) 
     }
   }
 
-  keeps_grade = replaced.map(seen => grade_key(seen.grade)) == grade_key(course.grade)
-  listed = PastCourse { ..course, exception: if keeps_grade { replaced?.exception } else { none } }
-  var courses = copy file.transcript.courses
   match replaced {
-    some(seen) => courses[courses.find(seen) else fail Stale {}] = listed
-    none => courses.push(listed)
+    some(seen) => correct_past(edit file, seen, course)
+    none => add_past(edit file, [PastCourse { ..course, exception: none }])
   }
-
-  if is_new_code(course.code, replaced?.code) { check_new_past(file, [course.code]) }
-  prove adds_no_repeat(file.transcript.codes(), courses.map(it => it.code)) by {
-    if replaced is some(seen) and file.transcript.courses.find(seen) is some(at) {
-      names.replacing_repeats_nothing(file.transcript.codes(), at, course.code)
-    } else {
-      names.adding_repeats_nothing(file.transcript.codes(), [course.code])
-    }
-  }
-
-  transcript = Transcript.of(courses)
-  if replaced is some(seen) and seen.code != course.code {
-    if file.rulings.any(ruling => ruling.question.parts().has(course.code)) {
-      fail HasVerdicts { code: course.code }
-    }
-
-    rename_past(edit file, seen.code, course.code)
-  }
-
-  file.transcript = transcript
 }
 
+fn correct_past(edit file: Casefile, seen: PastCourse, course: PastCourse) {
+  at = file.transcript.courses.find(seen) else fail Stale {}
+  listed = file.transcript.codes()
+  if clash(seen.code, course.code, listed) is some(code) { fail RepeatedCode { code } }
+  if clash(seen.code, course.code, past_codes_in(file.rulings)) is some(code) {
+    fail HasVerdicts { code }
+  }
+
+  var courses = copy file.transcript.courses
+  courses[at] = PastCourse { ..course, exception: seen.exception_for(course.grade) }
+  proof names.replacing_repeats_nothing(listed, at, course.code)
+  file.transcript = Transcript.of(courses)
+  rename_past(edit file, seen.code, course.code)
+}
+
+// The code among those `taken` that stops a course's `own` code from being corrected to `wanted`.
+//
+// A different code clashes with any spelling of itself. But a student may have been saved with two
+// spellings of one code, and each of those courses can still keep its code or respell it. So
+// another spelling of its own code clashes only with that very spelling.
+fn clash(own: Code, wanted: Code, taken: [Code]) -> Code? {
+  if wanted == own { return none }
+  if code_key(wanted) == code_key(own) {
+    taken.first_where(code => code == wanted)
+  } else {
+    names.first_among(taken, [wanted])
+  }
+}
+
+// The verdicts and the matches by hand follow a past course's corrected code.
 fn rename_past(edit file: Casefile, old_code: Str, new_code: Str) {
   for edit ruling in file.rulings {
     ruling.question.draws = ruling.question.draws.map(draw => if draw.from == old_code {
@@ -191,9 +198,13 @@ fn check_new_courses(file: Casefile, codes: [Code]) {
   }
 
   if names.first_repeat(file.degree.codes(), codes) is some(code) { fail Flaw.repeated(code) }
+  if names.first_among(course_codes_in(file.rulings), codes) is some(code) {
+    fail HasVerdicts { code }
+  }
+}
 
-  named = file.rulings.filter_map(ruling => ruling.question.course)
-  if names.first_among(named, codes) is some(code) { fail HasVerdicts { code } }
+fn course_codes_in(rulings: [Ruling]) -> List<Code> {
+  rulings.filter_map(ruling => ruling.question.course)
 }
 
 // Returns the degree with these courses, and each prerequisite spelled as its own course is.
@@ -209,7 +220,7 @@ fn relisted(degree: Degree, courses: [Course]) -> Degree {
   codes = courses.map(course => course.code)
   degree.with_courses(courses.map(it => Course {
     ..it,
-    prerequisites: names.all_as_listed(it.prerequisites, codes),
+    prerequisites: names.guess_spellings(it.prerequisites, codes),
   }))
 }
 
@@ -232,44 +243,44 @@ pub fn put_course(edit file: Casefile, course: Course, replaced: Course?) {
     }
   }
 
-  var courses = copy file.degree.courses
   match replaced {
-    some(seen) => courses[courses.find(seen) else fail Stale {}] = course
-    none => courses.push(course)
+    some(seen) => correct_course(edit file, seen, course)
+    none => add_courses(edit file, [course])
+  }
+}
+
+fn correct_course(edit file: Casefile, seen: Course, course: Course) {
+  at = file.degree.courses.find(seen) else fail Stale {}
+  listed = file.degree.codes()
+  if clash(seen.code, course.code, listed) is some(code) { fail Flaw.repeated(code) }
+  if clash(seen.code, course.code, course_codes_in(file.rulings)) is some(code) {
+    fail HasVerdicts { code }
   }
 
-  if is_new_code(course.code, replaced?.code) { check_new_courses(file, [course.code]) }
-  prove adds_no_repeat(file.degree.codes(), courses.map(it => it.code)) by {
-    if replaced is some(seen) and file.degree.courses.find(seen) is some(at) {
-      names.replacing_repeats_nothing(file.degree.codes(), at, course.code)
-    } else {
-      names.adding_repeats_nothing(file.degree.codes(), [course.code])
-    }
-  }
+  var courses = copy file.degree.courses
+  courses[at] = course
+  proof names.replacing_repeats_nothing(listed, at, course.code)
+  file.degree = relisted(file.degree, with_prerequisite_renamed(courses, seen.code, course.code))
+  rename_course(edit file, seen.code, course.code)
+}
 
-  old_code = replaced?.code else course.code
-  if course.code != replaced?.code and file.degree.find(course.code) is not none {
-    fail Flaw.repeated(course.code)
-  }
+fn with_prerequisite_renamed(courses: [Course], old_code: Code, new_code: Code) -> List<Course> {
+  claim result.map(course => course.code) == courses.map(course => course.code)
 
-  if course.code != old_code and file.rulings.any(ruling => ruling.question.course == course.code) {
-    fail HasVerdicts { code: course.code }
-  }
+  courses.map(course => Course {
+    ..course,
+    prerequisites: course.prerequisites.map(code => if code == old_code { new_code } else { code }),
+  })
+}
 
-  spec codes = courses.map(it => it.code)
-  for edit other in courses {
-    other.prerequisites =
-      other.prerequisites.map(code => if code == old_code { course.code } else { code })
-  }
-
-  prove courses.map(it => it.code) == codes
-  file.degree = relisted(file.degree, courses)
+// The verdicts and the matches by hand follow a required course's corrected code.
+fn rename_course(edit file: Casefile, old_code: Str, new_code: Str) {
   for edit ruling in file.rulings {
-    if ruling.question.course == old_code { ruling.question.course = course.code }
+    if ruling.question.course == old_code { ruling.question.course = new_code }
   }
 
   for edit wanted in file.hand_matches {
-    if wanted.course == old_code { wanted.course = course.code }
+    if wanted.course == old_code { wanted.course = new_code }
   }
 }
 
@@ -288,8 +299,10 @@ pub fn remove_course(edit file: Casefile, seen: Course) {
     panic("removing a course can't make a loop")
   }
 
-  twin = names.first_repeat(file.degree.codes(), [seen.code]) else return
-  for course in followers { add_prerequisite(edit file.degree, course.code, twin) }
+  other_spelling = names.first_among(file.degree.codes(), [seen.code]) else return
+  for course in followers {
+    add_prerequisite(edit file.degree, course.code, other_spelling)
+  }
 }
 
 // Does nothing if that would make a loop.

@@ -51,8 +51,9 @@ pub fn repeats(listed: [Code]) -> List<List<Code>> {
   spellings.values().filter(codes => codes.size > 1)
 }
 
-// Spells a code as it's listed, if it is. Where two spellings are listed, each stands for itself.
-pub fn as_listed(typed: Code, listed: [Code]) -> Code {
+// Spells a code as it's listed, if it is. Where two spellings are listed, each stands for itself,
+// and a third is taken for the first of them.
+pub fn guess_spelling(typed: Code, listed: [Code]) -> Code {
   if listed.has(typed) { return typed }
   (code, key) = (tidy_code(typed), code_key(typed))
   if listed.has(code) {
@@ -63,10 +64,10 @@ pub fn as_listed(typed: Code, listed: [Code]) -> Code {
 }
 
 // Spells each code as it's listed, and leaves out blanks and repeats.
-pub fn all_as_listed(codes: [Code], listed: [Code]) -> List<Code> {
+pub fn guess_spellings(codes: [Code], listed: [Code]) -> List<Code> {
   var found = List<Code>()
   for typed in codes {
-    code = as_listed(typed, listed)
+    code = guess_spelling(typed, listed)
     if not code.is_empty() and not found.has(code) { found.push(code) }
   }
 

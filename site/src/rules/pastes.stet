@@ -51,7 +51,7 @@ pub fn paste_past(edit file: Casefile, rows: [PastRow]) {
   claim if has_all(before, rows) { file.transcript.courses == before.courses }
 
   listed = file.transcript.codes()
-  respelled = as_listed(rows, listed)
+  respelled = respell_rows(rows, listed)
   check_updated_once(respelled, listed)
   courses = all_updated(file.transcript.courses, respelled)
   added = new_courses(respelled, listed)
@@ -92,8 +92,9 @@ pub fn paste_past(edit file: Casefile, rows: [PastRow]) {
   }
 }
 
-// Spells each row's code as the course that it's for does, if there is one.
-fn as_listed(rows: [PastRow], listed: [Code]) -> List<PastRow> {
+// Spells each row's code as the course that it's for does, if there is one. A row that could be for
+// two is refused, since a wrong guess would overwrite the other's details.
+fn respell_rows(rows: [PastRow], listed: [Code]) -> List<PastRow> {
   claim if succeeds {
     result.size == rows.size and every i, row in rows { is_respelled(row, result[i], listed) }
   }
@@ -182,7 +183,7 @@ fn updated(past: PastCourse, row: PastRow) -> PastCourse {
     calendar: row.calendar else past.calendar,
     grade,
     topics: row.topics else past.topics,
-    exception: if grade_key(grade) == grade_key(past.grade) { past.exception } else { none },
+    exception: past.exception_for(grade),
   }
 }
 

@@ -1,5 +1,6 @@
 // The courses that a student took before they transferred.
 import json { Json }
+import ./grades { grade_key }
 import ./hours { Calendar, CourseHours, Hours }
 import ./names { Code, Topic }
 
@@ -24,6 +25,11 @@ pub fn PastCourse.converted(self) -> Hours {
   claim if @calendar == :quarter { result * 3 <= @earned * 2 < (result + 0.01) * 3 }
 
   hours.to_semester(@earned, @calendar)
+}
+
+// The exception that the course has once it's given this grade. A different grade ends it.
+pub fn PastCourse.exception_for(self, grade: Str) -> Reason? {
+  if grade_key(grade) == grade_key(@grade) { @exception } else { none }
 }
 
 // A course is listed only once, or else its hours could be spent once for each listing.

@@ -1,6 +1,9 @@
-// What a change has done to the verdicts that were already given, which the adviser has to be told.
+// What a change has done to the verdicts and exceptions that were already given, which the adviser
+// has to be told.
 import ./ledger { Lapse, Ledger }
+import ./names { Code }
 import ./rulings { Ruling }
+import ./transcript { Transcript }
 
 pub type Upset =
   | lapsed(Lapse)
@@ -30,4 +33,21 @@ pub fn between(before: Ledger, after: Ledger) -> List<Upset> {
   }
 
   upsets
+}
+
+// The courses whose exceptions have ended with a new grade, by the codes that they have now.
+// They're compared by their places, which only a removal changes, and that gives no course a new
+// grade.
+pub fn ended_exceptions(before: Transcript, after: Transcript) -> List<Code> {
+  if after.courses.size < before.courses.size { return [] }
+
+  var ended = List<Code>()
+  for at, earlier in before.courses {
+    past = after.courses[at]
+    if earlier.exception is not none and earlier.exception_for(past.grade) is none {
+      ended.push(past.code)
+    }
+  }
+
+  ended
 }

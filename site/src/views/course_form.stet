@@ -94,7 +94,7 @@ view PrerequisitesField(edit codes: List<Code>, own_code: Code?) {
     .map(course => Option { value: course.code, label: "{course.code} {course.title}" })
 
   // Enter picks the first of these, so a whole code offers no course but its own.
-  live offered = if desk.file.degree.find(names.as_listed(@search, @listed)) is some(typed) {
+  live offered = if desk.file.degree.find(names.guess_spelling(@search, @listed)) is some(typed) {
     @options.filter(option => option.value == typed.code)
   } else {
     @options.filter(option => text_search.contains(option.label, @search))
@@ -109,7 +109,7 @@ view PrerequisitesField(edit codes: List<Code>, own_code: Code?) {
       chosen={@codes.map(code => Option { value: code, label: code })}
       options={@offered}
       on.search={@search = value}
-      on.change={@codes = names.all_as_listed(value.map(option => option.value), @listed)}
+      on.change={@codes = names.guess_spellings(value.map(option => option.value), @listed)}
     />
   </div>
 }

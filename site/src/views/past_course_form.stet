@@ -46,11 +46,6 @@ pub view PastCourseForm(original: PastCourse?, on.close) {
     }
 
     if replaced is some(seen) { notes.change(it => it.rename_past(seen.code, course.code)) }
-    if replaced?.exception is not none
-        and desk.file.transcript.find(course.code)?.exception is none {
-      toasts.show(words.exception_ended(course.code), kind: :warning, duration: 8s)
-    }
-
     on.close()
   }
 

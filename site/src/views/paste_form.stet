@@ -109,9 +109,6 @@ fn paste_past(text: Str, left_out: [Text]) {
   for at, earlier in before.courses {
     past = desk.file.transcript.courses[at]
     if past != earlier { updated.push(past.code) }
-    if past.exception != earlier.exception {
-      toasts.show(words.exception_ended(past.code), kind: :warning, duration: 8s)
-    }
   }
 
   added = desk.file.transcript.courses.size - before.courses.size
