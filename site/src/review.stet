@@ -5,25 +5,25 @@ import ./notes
 import ./rules/drafts { Handover }
 import ./rules/matching { HandMatch }
 import ./rules/queue
-import ./rules/rulings { Question, Ruling, Verdict }
+import ./rules/rulings { Question, QuestionKey, Ruling, Verdict }
 import ./words
 
-var chosen_id: Text? = none
+var chosen: QuestionKey? = none
 
 // The question that shows, which is all that a key may answer. None does until there's a degree.
 pub live current: queue.Entry? = if desk.file.degree.courses.is_empty() {
   none
 } else {
-  desk.entries.first_where(entry => entry.id() == @chosen_id) else desk.entries.first()
+  desk.entries.first_where(entry => entry.key() == @chosen) else desk.entries.first()
 }
 
 pub fn choose(question: Question) {
-  @chosen_id = queue.id_of(question)
+  @chosen = question.key()
   Window.scroll_into_view("question")
 }
 
 pub fn move_by(steps: Int) {
-  position = desk.entries.find_where(entry => entry.id() == @current?.id()) else return
+  position = desk.entries.find_where(entry => entry.key() == @current?.key()) else return
   if desk.entries.get(position + steps) is some(entry) { choose(entry.question) }
 }
 
@@ -58,7 +58,7 @@ pub fn decide(question: Question, verdict: Verdict) {
     return
   }
 
-  @chosen_id = none
+  @chosen = none
   Window.focus("question")
 
   // Each hides the last, so all have to show for as long, or an old one would come back.
@@ -78,8 +78,8 @@ pub fn credit_leftovers() {
 pub fn reopen(ruling: Ruling) {
   if not may_act() { return }
   desk.change(file => file.take_back(ruling), handover: Handover { taken_back: [ruling] })
-  id = queue.id_of(ruling.question)
-  if desk.entries.first_where(entry => entry.id() == id) is some(entry) {
+  reopened = ruling.question.key()
+  if desk.entries.first_where(entry => entry.key() == reopened) is some(entry) {
     choose(entry.question)
   } else if ruling.question.course is not none
       and desk.hold_among(ruling.question.parts()) is some(hold) {

@@ -98,7 +98,8 @@ fn Casefile.record(edit self, ruling: Ruling) {
   }
 
   ledger = @ledger()
-  waiting = ledger.lapsed().filter(lapsed => not lapsed.question.is_same(ruling.question))
+  answered = ruling.question.key()
+  waiting = ledger.lapsed().filter(lapsed => lapsed.question.key() != answered)
   proof if queue.is_open(ledger, ruling.question) {
     new_ruling_holds(ledger, @rulings, ruling, waiting)
   }

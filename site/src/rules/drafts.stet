@@ -1,6 +1,6 @@
 // One student's notes that have been typed, and not yet given with a verdict.
 import ./names { Code }
-import ./rulings { Question, Ruling }
+import ./rulings { Question, QuestionKey, Ruling }
 
 // A note stays with its course and parts while the question's hours or gaps change.
 pub data Draft { course: Code?, parts: List<Code>, note: Text }
@@ -13,16 +13,16 @@ pub data Handover { given: List<Ruling> = [], taken_back: List<Ruling> = [] }
 
 pub fn Handover.reversed(self) -> Handover { Handover { given: @taken_back, taken_back: @given } }
 
-fn Draft.is_about(self, question: Question) -> Bool {
-  @course == question.course and @parts.sorted() == question.parts().sorted()
-}
+fn Draft.key(self) -> QuestionKey { QuestionKey(@course, @parts) }
 
 pub fn Drafts.note_on(self, question: Question) -> Text {
-  @all.first_where(draft => draft.is_about(question))?.note else ""
+  wanted = question.key()
+  @all.first_where(draft => draft.key() == wanted)?.note else ""
 }
 
 pub fn Drafts.set(edit self, question: Question, note: Str) {
-  @all.retain(draft => not draft.is_about(question))
+  replaced = question.key()
+  @all.retain(draft => draft.key() != replaced)
   if not note.is_empty() {
     @all.push(Draft { course: question.course, parts: question.parts(), note })
   }

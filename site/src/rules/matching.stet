@@ -3,7 +3,7 @@ import ./degree { Course }
 import ./hours { CourseHours, Hours }
 import ./ledger { Ledger, are_accepted, grades_allow }
 import ./names { Code }
-import ./rulings { Draw, Question, missing_topics }
+import ./rulings { Draw, Question, QuestionKey, missing_topics }
 import ./transcript { PastCourse }
 
 // Each part of a pair pays at least this much toward it, if it can.
@@ -40,8 +40,9 @@ pub fn best_match(ledger: Ledger, course: Course, by_hand: [HandMatch]) -> Quest
     }
   }
 
+  answered = answered_for(ledger, course.code)
   candidates(ledger, course)
-    .filter(question => not has_ruled(ledger, course.code, question.parts()))
+    .filter(question => not answered.any(it => it == question.key()))
     .min_by(question => (question.gaps.size, question.draws.size, -question.hours().units))
 }
 
@@ -54,7 +55,8 @@ pub fn question_for(ledger: Ledger, wanted: HandMatch) -> Question? {
     }
   }
 
-  if ledger.is_granted(wanted.course) or has_ruled(ledger, wanted.course, wanted.parts()) {
+  if ledger.is_granted(wanted.course) { return none }
+  if answered_for(ledger, wanted.course).has(QuestionKey(wanted.course, wanted.parts())) {
     return none
   }
 
@@ -65,8 +67,11 @@ pub fn question_for(ledger: Ledger, wanted: HandMatch) -> Question? {
   pair(ledger, course, first, try ledger.transcript.find(second_code))
 }
 
-fn has_ruled(ledger: Ledger, course: Str, parts: [Code]) -> Bool {
-  ledger.in_force.any(ruling => ruling.question.is_match(course, parts))
+// The matches for this course that have a verdict in force.
+fn answered_for(ledger: Ledger, course: Str) -> List<QuestionKey> {
+  ledger.in_force
+    .filter(ruling => ruling.question.course == course)
+    .map(ruling => ruling.question.key())
 }
 
 fn candidates(ledger: Ledger, course: Course) -> List<Question> {

@@ -4,7 +4,7 @@ import ./hours { CourseHours }
 import ./ledger { Ledger, is_fair }
 import ./matching { HandMatch }
 import ./names { Code }
-import ./rulings { Draw, Question, Ruling }
+import ./rulings { Draw, Question, QuestionKey, Ruling }
 
 pub data Entry {
   question: Question,
@@ -14,12 +14,7 @@ pub data Entry {
   chain_length: Int,
 }
 
-// It stays the same while the question's hours or gaps change.
-pub fn id_of(question: Question) -> Text {
-  "{question.course else ""}\n{question.parts().sorted().join("\n")}"
-}
-
-pub fn Entry.id(self) -> Text { id_of(@question) }
+pub fn Entry.key(self) -> QuestionKey { @question.key() }
 
 // When two chains are equally long, no one match saves a term, though two together would. So
 // the length of its chain decides among matches that save the same.

@@ -44,15 +44,15 @@ pub fn Question.hours_from(self, code: Str) -> Hours {
   @draws.sum(draw => if draw.from == code { draw.hours } else { 0 })
 }
 
-// Whether it proposes this course from just these parts, whatever the hours.
-pub fn Question.is_match(self, course: Str, parts: [Code]) -> Bool {
-  @course == course and @parts().sorted() == parts.sorted()
+// Two questions are the same if their keys are: they're about the same course, or none, and the
+// same parts in any order, whatever their hours and gaps.
+pub type QuestionKey { course: Code?, sorted_parts: List<Code> }
+
+pub fn QuestionKey.new(course: Code?, parts: [Code]) -> QuestionKey {
+  QuestionKey { course, sorted_parts: parts.sorted() }
 }
 
-// Whether it's about the same course, or none, and the same parts, whatever the hours and gaps.
-pub fn Question.is_same(self, other: Question) -> Bool {
-  @course == other.course and @parts().sorted() == other.parts().sorted()
-}
+pub fn Question.key(self) -> QuestionKey { QuestionKey(@course, @parts()) }
 
 // A refused match leaves its hours free for another. Refusing leftover hours writes them off.
 pub fn Ruling.spends(self) -> Bool { @verdict != :refuse or @question.course is none }

@@ -27,7 +27,7 @@ pub fn between(before: Ledger, after: Ledger) -> List<Upset> {
     if arrivals.has(ruling) {
       upsets.push(:restored(ruling))
     } else if not lapsed_after.has(ruling)
-        and arrivals.any(newer => newer.question.is_same(ruling.question)) {
+        and arrivals.any(newer => newer.question.key() == ruling.question.key()) {
       upsets.push(:replaced(ruling))
     }
   }

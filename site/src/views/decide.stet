@@ -57,7 +57,7 @@ view Bench() {
   <div class="bench">
     <QueueList/>
     if review.current is some(entry) {
-      <QuestionCard key={entry.id()} entry={entry}/>
+      <QuestionCard key={entry.key()} entry={entry}/>
     } else {
       <Finished/>
     }

@@ -19,7 +19,7 @@ pub view QueueList() {
       <p class="idle">"Nothing is waiting."</p>
     } else {
       <ol class="bare">
-        for entry in desk.entries key entry.id() { <li><EntryButton entry={entry}/></li> }
+        for entry in desk.entries key entry.key() { <li><EntryButton entry={entry}/></li> }
       </ol>
       <button class="ghost small by-hand" on.click={@is_matching = true}>
         <Icon name={icons.plus}/>
@@ -35,7 +35,7 @@ view EntryButton(entry: Entry) {
 
   <button
     class="plain entry"
-    aria-current={review.current?.id() == entry.id()}
+    aria-current={review.current?.key() == entry.key()}
     on.click={review.choose(@question)}
   >
     <b>{@question.course else words.parts(@question)}</b>
