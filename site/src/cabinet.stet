@@ -70,13 +70,17 @@ pub fn delete(id: Int) {
   switch_to(@open.id)
 }
 
-// Changes the open file, as one step that can be undone.
-pub fn change<E>(make_change: pure fn(edit Casefile) fails E, handover: Handover) fails E {
+// Changes the open file, as one step that can be undone. The change returns what has to be done
+// with the notes, which is passed on, and kept for Undo and Redo.
+pub fn change<E>(make_change: pure fn(edit Casefile) -> Handover fails E) -> Handover fails E {
   before = current_version()
-  write(make_change)
-  if @open.file == before.file { return }
-  @history.record(before)
-  @last_handover = handover
+  handover = write(make_change)
+  if @open.file != before.file {
+    @history.record(before)
+    @last_handover = handover
+  }
+
+  handover
 }
 
 // These two return what has to be done with the notes, or none if there's no step to take.
@@ -98,15 +102,17 @@ pub fn redo_change() -> Handover? {
 fn current_version() -> Version { Version { file: @open.file, handover: @last_handover } }
 
 fn put_back(version: Version) {
-  write(file => file = copy version.file)
-  @last_handover = version.handover
+  @last_handover = write(file => {
+    file = copy version.file
+    version.handover
+  })
 }
 
-fn write<E>(make_change: pure fn(edit Casefile) fails E) fails E {
+// It does nothing if another tab has just deleted the student.
+fn write<E>(make_change: pure fn(edit Casefile) -> Handover fails E) -> Handover fails E {
   id = @open.id
   @store.change(saved => {
-    for edit folder in saved.folders {
-      if folder.id == id { make_change(edit folder.file) }
-    }
+    at = saved.folders.find_where(folder => folder.id == id) else return Handover {}
+    make_change(edit saved.folders[at].file)
   })
 }

@@ -28,13 +28,18 @@ pub live terms_without_credit = chains.fewest_terms(@file.degree, [])
 // Why the policy holds back one of these past courses, if it does.
 pub fn hold_among(codes: [Code]) -> Hold? { @holds.first_where(hold => codes.has(hold.code)) }
 
-// Changes the file, moves the notes, and tells the adviser of any ruling or exception that this
-// upsets.
-pub fn change<E>(make_change: pure fn(edit Casefile) fails E, handover: Handover = Handover {})
-    fails E {
+// Changes the file, and tells the adviser of any ruling or exception that this upsets.
+pub fn change<E>(make_change: pure fn(edit Casefile) fails E) fails E {
+  change_with_notes(file => {
+    make_change(edit file)
+    Handover {}
+  })
+}
+
+// As `change`, for one that returns the verdicts that it gave or took back. Their notes move too.
+pub fn change_with_notes<E>(make_change: pure fn(edit Casefile) -> Handover fails E) fails E {
   before = copy @ledger
-  cabinet.change(make_change, handover)
-  notes.hand_over(handover)
+  notes.hand_over(cabinet.change(make_change))
   var restored = List<Text>()
   for upset in upsets.between(before, @ledger) {
     if upset is :restored(_) {

@@ -45,15 +45,14 @@ fn may_act() -> Bool {
   true
 }
 
-fn ruling_on(question: Question, verdict: Verdict) -> Ruling {
-  Ruling { question, verdict, note: note_on(question).trim() }
-}
-
 pub fn decide(question: Question, verdict: Verdict) {
   if not may_act() { return }
-  ruling = ruling_on(question, verdict)
+  ruling = notes.drafts.ruling_on(question, verdict)
   terms_before = desk.terms
-  desk.change(file => file.decide(ruling), handover: Handover { given: [ruling] }) catch _ {
+  desk.change_with_notes(file => {
+    file.decide(ruling)
+    Handover { given: [ruling] }
+  }) catch _ {
     toasts.show("That question has changed. Please look at it again.", kind: :warning)
     return
   }
@@ -69,15 +68,17 @@ pub fn decide(question: Question, verdict: Verdict) {
 pub fn credit_leftovers() {
   if not may_act() { return }
   drafts = copy notes.drafts
-  leftovers = desk.entries.map(entry => entry.question).filter(it => it.course is none)
-  given = leftovers.map(question => ruling_on(question, :general))
-  desk.change(file => file.credit_leftovers(drafts), handover: Handover { given })
+  desk.change_with_notes(file => Handover { given: file.credit_leftovers(drafts) })
 }
 
 // Takes a ruling back, and puts its question in front of the adviser if it can be asked again.
 pub fn reopen(ruling: Ruling) {
   if not may_act() { return }
-  desk.change(file => file.take_back(ruling), handover: Handover { taken_back: [ruling] })
+  desk.change_with_notes(file => {
+    file.take_back(ruling)
+    Handover { taken_back: [ruling] }
+  })
+
   reopened = ruling.question.key()
   if desk.entries.first_where(entry => entry.key() == reopened) is some(entry) {
     choose(entry.question)

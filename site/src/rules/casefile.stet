@@ -128,12 +128,11 @@ pub fn Casefile.take_back(edit self, ruling: Ruling) {
   }
 }
 
-// Gives general credit for all the hours that no match is waiting for, each with its note.
-pub fn Casefile.credit_leftovers(edit self, drafts: Drafts) {
-  for entry in @queue() {
-    if entry.question.course is none {
-      note = drafts.note_on(entry.question)
-      @record(Ruling { question: entry.question, verdict: :general, note: note.trim() })
-    }
-  }
+// Gives general credit for all the hours that no match is waiting for, each with its note. It
+// returns those verdicts, since Undo has to give their notes back.
+pub fn Casefile.credit_leftovers(edit self, drafts: Drafts) -> List<Ruling> {
+  leftovers = @queue().map(entry => entry.question).filter(question => question.course is none)
+  given = leftovers.map(question => drafts.ruling_on(question, :general))
+  for ruling in given { @record(ruling) }
+  given
 }

@@ -1,6 +1,6 @@
 // One student's notes that have been typed, and not yet given with a verdict.
 import ./names { Code }
-import ./rulings { Question, QuestionKey, Ruling }
+import ./rulings { Question, QuestionKey, Ruling, Verdict }
 
 // A note stays with its course and parts while the question's hours or gaps change.
 pub data Draft { course: Code?, parts: List<Code>, note: Text }
@@ -18,6 +18,11 @@ fn Draft.key(self) -> QuestionKey { QuestionKey(@course, @parts) }
 pub fn Drafts.note_on(self, question: Question) -> Text {
   wanted = question.key()
   @all.first_where(draft => draft.key() == wanted)?.note else ""
+}
+
+// A verdict on the question, with the note that's been typed there.
+pub fn Drafts.ruling_on(self, question: Question, verdict: Verdict) -> Ruling {
+  Ruling { question, verdict, note: @note_on(question).trim() }
 }
 
 pub fn Drafts.set(edit self, question: Question, note: Str) {

@@ -125,12 +125,11 @@ fn History.take(edit self, step: Step) {
   match step {
     :answer => @answer()
     :credit_leftovers => {
-      for entry in @file.queue() {
-        if entry.question.course is not none { continue }
-        @model.give(Given { asked: asked_of(entry.question), verdict: :general, note: "" })
-      }
-
-      @file.credit_leftovers(Drafts {})
+      wanted = @file.queue()
+        .filter(entry => entry.question.course is none)
+        .map(entry => Given { asked: asked_of(entry.question), verdict: :general, note: "" })
+      for given in wanted { @model.give(given) }
+      expect @file.credit_leftovers(Drafts {}).map(given_of) == wanted
     }
     :take_back => if not @file.rulings.is_empty() {
       ruling = @pick(copy @file.rulings)
