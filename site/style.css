@@ -8,6 +8,10 @@
   --radius: 8px;
   --paper: light-dark(#f7f5f0, #151413);
 
+  /* The toasts are placed by these too, in news_list.css. */
+  --screen-width: 92rem;
+  --requirements-width: 16rem;
+
   /* Each verdict, and each part of a combined match, has one color wherever it's drawn. */
   --grant: var(--success-mark);
   --general: light-dark(#d9a033, #d9ab52);
@@ -34,7 +38,7 @@ h1, h2, h3, p { margin: 0 }
   gap: 1rem;
   box-sizing: border-box;
   width: 100%;
-  max-width: 92rem;
+  max-width: var(--screen-width);
   margin-inline: auto;
   padding: 1.1rem clamp(.75rem, 2vw, 1.75rem) 3rem;
 }
@@ -85,36 +89,5 @@ i.refuse { background: var(--refuse) }
 .fields .double { grid-column: span 2 }
 .fields :is(input, select) { width: 100%; min-width: 0 }
 .field { display: grid; gap: .35rem }
-
-/* Toasts keep away from the buttons for the next verdict, and those at the end of each row. Where
-   there's a map they go to the top, over the student's name and short of the figures. A verdict's
-   toast, whose kind is success, hides the last one's, and on a wide screen it fits in the header. */
-.toasts { --toasts-inset: auto auto 1rem 1rem }
-body:has(.map) .toast[data-kind=success] ~ [data-kind=success] { display: none }
-@media (width > 40rem) {
-  body:has(.map) .toasts { --toasts-inset: 2.75rem auto auto max(.25rem, 50% - 45rem); width: clamp(20rem, 100vw - 37rem, 44rem) }
-}
-@media (width > 76rem) {
-  body:has(.map) .toasts { --toasts-inset: 0 auto auto max(40rem, 50% - 4.5rem); width: 20rem }
-}
-@media (max-width: 40rem) { .toasts { --toasts-inset: 4rem 1rem auto auto } }
-
-/* There can be any amount of other news, so it scrolls, with the warnings first, and never reaches
-   the question. On a wide screen it has room over the requirements. The list has a max-height in
-   its style attribute, which only !important overrides. */
-body:has(.map) .toasts:has(.toast:not([data-kind=success])) {
-  display: grid;
-  max-height: 5.7rem !important;
-  overflow-y: auto;
-  font-size: .85rem;
-
-  .toast[data-kind=warning] { order: -1 }
-  @media (max-width: 56rem) { --toasts-inset: 2.75rem .25rem auto; width: auto }
-  @media (width > 76rem) {
-    --toasts-inset: 9rem max(.5rem, 50% - 45.5rem) auto auto;
-    width: 17.5rem;
-    max-height: calc(100dvh - 10rem) !important;
-  }
-}
 
 @media print { .shell > header, .unreadable, .toasts { display: none } }

@@ -2,13 +2,13 @@
 import browser
 import icons { Icon }
 import widgets/dialog
-import widgets/toasts
 import widgets/tooltips
 import ./cabinet
 import ./desk
 import ./keys
 import ./views/decide { Decide }
 import ./views/degree_courses { DegreeCourses }
+import ./views/news_list { NewsList }
 import ./views/past_courses { PastCourses }
 import ./views/statement { Statement }
 import ./views/student_menu { StudentMenu }
@@ -52,7 +52,7 @@ view Page(screen: Screen = :decide) at "/" {
     <Body key={cabinet.open.id} screen={screen}/>
     <keys.Help/>
     <dialog.ConfirmDialog/>
-    <toasts.ToastList/>
+    <NewsList is_deciding={screen == :decide and not desk.file.degree.courses.is_empty()}/>
     <tooltips.Tooltips/>
   </div>
 }

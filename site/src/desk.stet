@@ -1,6 +1,6 @@
 // The open student's file, and all that follows from it.
-import widgets/toasts
 import ./cabinet
+import ./news
 import ./notes
 import ./rules/accounts { accounts_of }
 import ./rules/casefile { Casefile }
@@ -45,14 +45,14 @@ pub fn change_with_notes<E>(make_change: pure fn(edit Casefile) -> Handover fail
     if upset is :restored(_) {
       restored.push(words.upset(upset))
     } else {
-      toasts.show(words.upset(upset), kind: :warning, duration: 8s)
+      news.warn(words.upset(upset))
     }
   }
 
   // These share a toast, since only three that aren't warnings can show at once.
-  if not restored.is_empty() { toasts.show(restored.join(" "), duration: 8s) }
+  if not restored.is_empty() { news.explain(restored.join(" ")) }
   for code in upsets.ended_exceptions(before.transcript, @ledger.transcript) {
-    toasts.show(words.exception_ended(code), kind: :warning, duration: 8s)
+    news.warn(words.exception_ended(code))
   }
 }
 

@@ -1,6 +1,6 @@
 // Which question is in front of the adviser, and what her answers do.
-import widgets/toasts
 import ./desk
+import ./news
 import ./notes
 import ./rules/drafts { Handover }
 import ./rules/matching { HandMatch }
@@ -53,16 +53,15 @@ pub fn decide(question: Question, verdict: Verdict) {
     file.decide(ruling)
     Handover { given: [ruling] }
   }) catch _ {
-    toasts.show("That question has changed. Please look at it again.", kind: :warning)
+    news.warn_briefly("That question has changed. Please look at it again.")
     return
   }
 
   @chosen = none
   Window.focus("question")
 
-  // Each hides the last, so all have to show for as long, or an old one would come back.
   saving = if desk.terms < terms_before { " Down to {words.terms(desk.terms)}." } else { "" }
-  toasts.show("{words.ruling(ruling)}.{saving}", kind: :success)
+  news.confirm("{words.ruling(ruling)}.{saving}")
 }
 
 pub fn credit_leftovers() {
@@ -84,12 +83,9 @@ pub fn reopen(ruling: Ruling) {
     choose(entry.question)
   } else if ruling.question.course is not none
       and desk.hold_among(ruling.question.parts()) is some(hold) {
-    toasts.show("Taken back. It can't be matched again, because {words.hold(hold)}.", duration: 8s)
+    news.explain("Taken back. It can't be matched again, because {words.hold(hold)}.")
   } else {
-    toasts.show(
-      "Taken back. Another match or verdict now has its course or its hours.",
-      duration: 8s,
-    )
+    news.explain("Taken back. Another match or verdict now has its course or its hours.")
   }
 }
 
@@ -100,7 +96,7 @@ pub fn discard(lapsed: Ruling) {
 pub fn set_aside(code: Str) {
   if not may_act() { return }
   desk.set_accepted(code, false)
-  toasts.show("Set {code} aside. None of its hours count.")
+  news.mention("Set {code} aside. None of its hours count.")
 }
 
 pub fn accept_again(code: Str) {

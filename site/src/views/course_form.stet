@@ -1,8 +1,8 @@
 // The dialog in which a course of the degree is added or corrected.
 import text_search
 import widgets/combobox { MultiSelect, Option }
-import widgets/toasts
 import ../desk
+import ../news
 import ../notes
 import ../rules/degree { Course, Flaw }
 import ../rules/edits { HasVerdicts, Stale }
@@ -56,7 +56,7 @@ pub view CourseForm(original: Course?, on.close) {
       return
     }
 
-    toasts.show("Removed {removed.code}. Undo brings it back.")
+    news.mention("Removed {removed.code}. Undo brings it back.")
     on.close()
   }
 

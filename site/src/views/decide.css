@@ -7,7 +7,9 @@
 .unchecked { display: flex; gap: .5rem; margin-block: -.35rem; color: var(--warning); font-size: .875rem }
 .unchecked :global(svg) { flex: none; margin-top: .15em }
 
-.bench { display: grid; grid-template-columns: 17.5rem minmax(0, 1fr) 16rem; gap: 1rem; min-height: 29rem }
+/* The toasts keep clear of the figures and the bench, so news_list.css has to follow a change to
+   their sizes, or to the widths below at which the bench loses a column. */
+.bench { display: grid; grid-template-columns: 17.5rem minmax(0, 1fr) var(--requirements-width); gap: 1rem; min-height: 29rem }
 
 .ending { display: grid; place-content: center; justify-items: center; gap: .8rem; padding-block: 2.5rem; text-align: center }
 .ending > :global(svg) { width: 3.5rem; height: 3.5rem; color: var(--primary-text); stroke-width: 1.25 }

@@ -1,6 +1,6 @@
 // The dialog in which a past course is added or corrected.
-import widgets/toasts
 import ../desk
+import ../news
 import ../notes
 import ../rules/edits { HasVerdicts, Stale }
 import ../rules/hours { Calendar, CourseHours }
@@ -55,7 +55,7 @@ pub view PastCourseForm(original: PastCourse?, on.close) {
       return
     }
 
-    toasts.show("Removed {removed.code}. Undo brings it back.")
+    news.mention("Removed {removed.code}. Undo brings it back.")
     on.close()
   }
 

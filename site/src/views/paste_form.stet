@@ -1,7 +1,7 @@
 // The dialog in which many courses are added or updated at once.
 import widgets/dialog
-import widgets/toasts
 import ../desk
+import ../news
 import ../rules/cells { Unreadable }
 import ../rules/columns { UnknownHeadings }
 import ../rules/degree { Flaw }
@@ -112,14 +112,14 @@ fn paste_past(text: Str, left_out: [Text]) {
   }
 
   added = desk.file.transcript.courses.size - before.courses.size
-  toasts.show(outcome(added, updated), duration: 8s)
+  news.explain(outcome(added, updated))
 }
 
 // Adds all the courses to the degree, or none.
 fn add_courses(text: Str, left_out: [Text]) {
   added = sheets.read_courses(text, in_degree: desk.file.degree.codes(), left_out: left_out)
   desk.change(file => edits.add_courses(edit file, added))
-  toasts.show(outcome(added.size, []), kind: :success)
+  news.confirm(outcome(added.size, []))
 }
 
 fn outcome(added: Int, updated: [Text]) -> Text {
