@@ -1,6 +1,5 @@
 // The sentences that more than one part of the page uses.
 import ./rules/casefile { Casefile }
-import ./rules/degree { Flaw }
 import ./rules/hours { Hours }
 import ./rules/ledger { Ledger, Objection }
 import ./rules/names
@@ -9,12 +8,6 @@ import ./rules/queue { Entry }
 import ./rules/rulings { Question, Ruling, Verdict }
 import ./rules/transcript { PastCourse }
 import ./rules/upsets { Upset }
-
-pub const stale = "This was changed in another tab. Cancel, and open it again to see how."
-
-pub fn has_verdicts(code: Str) -> Text {
-  "{code} was removed, and still has lapsed verdicts. Discard them under Decide to use its code."
-}
 
 pub fn exception_ended(code: Str) -> Text {
   "The exception for {code} has ended, because its grade has changed."
@@ -123,12 +116,3 @@ pub fn upset(change: Upset) -> Text {
 }
 
 fn verdict_on(given: Ruling) -> Text { "The verdict on {parts(given.question)}" }
-
-pub fn flaw(found: Flaw) -> Text {
-  match found {
-    :repeated(code) => "{code} is already in the degree."
-    :unknown_prerequisite(code, prerequisite) =>
-      "{code} needs {prerequisite}, which isn't in the degree."
-    :circular(codes) => "That makes a loop: {(codes + [codes[0]]).join(" needs ")}."
-  }
-}

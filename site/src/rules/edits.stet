@@ -1,17 +1,73 @@
-// Changes to a student's past courses and to their degree. None of them has to look after the
-// rulings' rules, since the ledger checks those afresh.
+// The changes that the forms make to a student, their past courses and their degree. None of them
+// has to look after the rulings' rules, since the ledger checks those afresh.
 import ./casefile { Casefile }
-import ./degree { Course, Degree, Flaw }
+import ./degree { Course, Degree, ElectiveHours, Flaw }
 import ./grades { grade_key }
 import ./names { Code, adds_no_repeat, code_key }
+import ./policy { Policy }
 import ./rulings { Draw, Ruling }
 import ./transcript { PastCourse, Reason, RepeatedCode, Transcript }
 
-// What a form was opened on has since been changed or removed, as by another tab.
+// What a form was opened on, which is passed as `seen`, has since been changed or removed, as by
+// another tab. A change to anything else doesn't count.
 pub data Stale {}
 
 // A removed course's verdicts still name this code, and would pass to a course that took it over.
 pub data HasVerdicts { code: Code }
+
+pub data StudentDetails { student: Text, school: Text }
+
+pub fn set_student_details(edit file: Casefile, seen: StudentDetails, wanted: StudentDetails) {
+  claim succeeds == ((old file).student == seen.student and (old file).school == seen.school)
+  claim if fails {
+    identical(file, old file)
+  } else {
+    identical(file, Casefile { ..old file, student: wanted.student, school: wanted.school })
+  }
+
+  if student_details(file) != seen { fail Stale {} }
+  file.student = wanted.student
+  file.school = wanted.school
+}
+
+pub fn student_details(file: Casefile) -> StudentDetails {
+  StudentDetails { student: file.student, school: file.school }
+}
+
+pub data DegreeDetails { name: Text, elective_hours: ElectiveHours }
+
+pub fn set_degree_details(edit file: Casefile, seen: DegreeDetails, wanted: DegreeDetails) {
+  spec before = (old file).degree
+  claim succeeds == (before.name == seen.name and before.elective_hours == seen.elective_hours)
+  claim if fails { identical(file, old file) }
+  claim if succeeds {
+    file.degree.name == wanted.name and file.degree.elective_hours == wanted.elective_hours
+  }
+
+  claim identical(file, Casefile { ..old file, degree: file.degree })
+  claim file.degree.courses == before.courses and file.degree.policy == before.policy
+
+  if degree_details(file) != seen { fail Stale {} }
+  file.degree.name = wanted.name
+  file.degree.elective_hours = wanted.elective_hours
+}
+
+pub fn degree_details(file: Casefile) -> DegreeDetails {
+  DegreeDetails { name: file.degree.name, elective_hours: file.degree.elective_hours }
+}
+
+pub fn set_policy(edit file: Casefile, seen: Policy, wanted: Policy) {
+  spec before = (old file).degree
+  claim succeeds == (before.policy == seen)
+  claim if fails { identical(file, old file) } else { file.degree.policy == wanted }
+  claim identical(file, Casefile { ..old file, degree: file.degree })
+  claim file.degree.courses == before.courses
+    and file.degree.name == before.name
+    and file.degree.elective_hours == before.elective_hours
+
+  if file.degree.policy != seen { fail Stale {} }
+  file.degree.policy = wanted
+}
 
 // Adds all these past courses, or none.
 pub fn add_past(edit file: Casefile, added: [PastCourse]) {

@@ -4,12 +4,12 @@ import widgets/combobox { MultiSelect, Option }
 import ../desk
 import ../news
 import ../notes
-import ../rules/degree { Course, Flaw }
-import ../rules/edits { HasVerdicts, Stale }
+import ../rules/degree { Course }
+import ../rules/edits
 import ../rules/hours { CourseHours }
 import ../rules/names { Code }
-import ../words
 import ./form_parts { FormDialog, TopicsField }
+import ./refusals
 
 pub view CourseForm(original: Course?, on.close) {
   var code: Text = original?.code else ""
@@ -36,26 +36,15 @@ pub view CourseForm(original: Course?, on.close) {
       prerequisites: @prerequisites,
     }
 
-    desk.change(file => edits.put_course(edit file, course, replaced)) catch e {
-      @problem = match e {
-        Flaw(flaw) => words.flaw(flaw)
-        HasVerdicts(taken) => words.has_verdicts(taken.code)
-        Stale(_) => words.stale
-      }
-
-      return
-    }
-
+    @problem = refusals.try_change(file => edits.put_course(edit file, course, replaced))
+    if @problem is not none { return }
     if replaced is some(seen) { notes.change(it => it.rename_course(seen.code, course.code)) }
     on.close()
   }
 
   fn remove(removed: Course) {
-    desk.change(file => edits.remove_course(edit file, removed)) catch _ {
-      @problem = words.stale
-      return
-    }
-
+    @problem = refusals.try_change(file => edits.remove_course(edit file, removed))
+    if @problem is not none { return }
     news.mention("Removed {removed.code}. Undo brings it back.")
     on.close()
   }

@@ -4,13 +4,12 @@ import icons { Icon }
 import extra/data_table { column }
 import ../desk
 import ../rules/chains
-import ../rules/degree { Course, ElectiveHours }
-import ../rules/edits { Stale }
+import ../rules/degree { Course }
 import ../rules/hours { Hours }
 import ../rules/names { Code }
 import ../words
 import ./course_form { CourseForm }
-import ./form_parts { FormDialog }
+import ./details_form { DetailsForm }
 import ./paste_form { PasteForm }
 import ./policy_form { PolicyForm }
 
@@ -103,38 +102,4 @@ view CourseTable(on.edit: Course) {
       }
     }
   </data_table.Table>
-}
-
-view DetailsForm(on.close) {
-  var original = (desk.file.degree.name, desk.file.degree.elective_hours)
-  var name = desk.file.degree.name
-  var electives: ElectiveHours? = desk.file.degree.elective_hours
-  var problem: Text? = none
-
-  fn save() {
-    if @name.is_blank() {
-      @problem = "The degree needs a name."
-      return
-    }
-
-    (new_name, new_electives) = (names.tidy(@name), @electives else 0)
-    seen = copy @original
-    desk.change(file => {
-      if (file.degree.name, file.degree.elective_hours) != seen { fail Stale {} }
-      file.degree.name = new_name
-      file.degree.elective_hours = new_electives
-    }) catch _ {
-      @problem = words.stale
-      return
-    }
-
-    on.close()
-  }
-
-  <FormDialog title="Name and electives" problem={@problem} on.save={save()} on.close={on.close()}>
-    <div class="fields">
-      <label class="double">"Name" <input value={edit @name}/></label>
-      <label>"Elective hours" <input inputmode="decimal" value={edit @electives}/></label>
-    </div>
-  </FormDialog>
 }

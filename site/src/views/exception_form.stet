@@ -1,10 +1,10 @@
 // The dialog in which a past course is excused from the lowest grades, or that's withdrawn.
-import ../desk
 import ../rules/edits
 import ../rules/names
 import ../rules/transcript { PastCourse, Reason }
 import ../words
 import ./form_parts { FormDialog }
+import ./refusals
 
 pub view ExceptionForm(past: PastCourse, on.close) {
   var typed: Text = past.exception else ""
@@ -19,12 +19,8 @@ pub view ExceptionForm(past: PastCourse, on.close) {
 
   fn set(reason: Reason?) {
     seen = copy past
-    desk.change(file => edits.set_exception(edit file, seen, reason)) catch _ {
-      @problem = words.stale
-      return
-    }
-
-    on.close()
+    @problem = refusals.try_change(file => edits.set_exception(edit file, seen, reason))
+    if @problem is none { on.close() }
   }
 
   <FormDialog

@@ -2,12 +2,12 @@
 import ../desk
 import ../news
 import ../notes
-import ../rules/edits { HasVerdicts, Stale }
+import ../rules/edits
 import ../rules/hours { Calendar, CourseHours }
 import ../rules/names
-import ../rules/transcript { PastCourse, RepeatedCode }
-import ../words
+import ../rules/transcript { PastCourse }
 import ./form_parts { FormDialog, TopicsField }
+import ./refusals
 
 pub view PastCourseForm(original: PastCourse?, on.close) {
   var code: Text = original?.code else ""
@@ -35,26 +35,15 @@ pub view PastCourseForm(original: PastCourse?, on.close) {
       is_accepted: original?.is_accepted else true,
     }
 
-    desk.change(file => edits.put_past(edit file, course, replaced)) catch e {
-      @problem = match e {
-        RepeatedCode(repeated) => "{repeated.code} is already on the transcript."
-        HasVerdicts(taken) => words.has_verdicts(taken.code)
-        Stale(_) => words.stale
-      }
-
-      return
-    }
-
+    @problem = refusals.try_change(file => edits.put_past(edit file, course, replaced))
+    if @problem is not none { return }
     if replaced is some(seen) { notes.change(it => it.rename_past(seen.code, course.code)) }
     on.close()
   }
 
   fn remove(removed: PastCourse) {
-    desk.change(file => edits.remove_past(edit file, removed)) catch _ {
-      @problem = words.stale
-      return
-    }
-
+    @problem = refusals.try_change(file => edits.remove_past(edit file, removed))
+    if @problem is not none { return }
     news.mention("Removed {removed.code}. Undo brings it back.")
     on.close()
   }

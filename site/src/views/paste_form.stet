@@ -4,13 +4,13 @@ import ../desk
 import ../news
 import ../rules/cells { Unreadable }
 import ../rules/columns { UnknownHeadings }
-import ../rules/degree { Flaw }
-import ../rules/edits { HasVerdicts }
+import ../rules/edits
 import ../rules/pastes { Ambiguous, RepeatedRow }
 import ../rules/sheets
 import ../rules/transcript { RepeatedCode }
 import ../words
 import ./form_parts { FormDialog }
+import ./refusals
 
 pub table Target | example: Str {
   transcript     | "code,title,hours,calendar,grade,topics\nBI 211,Cell Biology,5,quarter,B+,Cells; Enzymes"
@@ -34,8 +34,8 @@ pub view PasteForm(target: Target, on.close) {
 
   fn save(rows: Str, left_out: [Text]) {
     match target {
-      :transcript => paste_past(rows, left_out)
-      :degree => add_courses(rows, left_out)
+      :transcript => submit_to_transcript(rows, left_out)
+      :degree => submit_to_degree(rows, left_out)
     } catch e {
       @problem = match e {
         UnknownHeadings(unknown) => {
@@ -47,8 +47,7 @@ pub view PasteForm(target: Target, on.close) {
         RepeatedRow(repeated) => "{repeated.code} is in these rows twice."
         Ambiguous(it) =>
           "{it.code} could be {it.spellings.join(" or ")}. Spell it as the one you mean."
-        Flaw(flaw) => words.flaw(flaw)
-        HasVerdicts(taken) => words.has_verdicts(taken.code)
+        else => refusals.reason_for(() => fail e)
       }
 
       return
@@ -100,7 +99,7 @@ pub view PasteForm(target: Target, on.close) {
 }
 
 // Takes all the rows or none, and says what they did.
-fn paste_past(text: Str, left_out: [Text]) {
+fn submit_to_transcript(text: Str, left_out: [Text]) {
   before = copy desk.file.transcript
   rows = sheets.read_past_rows(text, on_transcript: before.codes(), left_out: left_out)
   desk.change(file => pastes.paste_past(edit file, rows))
@@ -116,7 +115,7 @@ fn paste_past(text: Str, left_out: [Text]) {
 }
 
 // Adds all the courses to the degree, or none.
-fn add_courses(text: Str, left_out: [Text]) {
+fn submit_to_degree(text: Str, left_out: [Text]) {
   added = sheets.read_courses(text, in_degree: desk.file.degree.codes(), left_out: left_out)
   desk.change(file => edits.add_courses(edit file, added))
   news.confirm(outcome(added.size, []))

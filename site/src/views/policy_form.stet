@@ -1,12 +1,12 @@
 // The dialog in which the degree's transfer policy is set.
 import ../desk
-import ../rules/edits { Stale }
+import ../rules/edits
 import ../rules/grades { Letter }
 import ../rules/hours { Hours }
 import ../rules/names
 import ../rules/policy { Cap, Policy }
-import ../words
 import ./form_parts { FormDialog }
+import ./refusals
 
 pub view PolicyForm(on.close) {
   var original = desk.file.degree.policy
@@ -31,15 +31,8 @@ pub view PolicyForm(on.close) {
     }
 
     seen = copy @original
-    desk.change(file => {
-      if file.degree.policy != seen { fail Stale {} }
-      file.degree.policy = wanted
-    }) catch _ {
-      @problem = words.stale
-      return
-    }
-
-    on.close()
+    @problem = refusals.try_change(file => edits.set_policy(edit file, seen, wanted))
+    if @problem is none { on.close() }
   }
 
   <FormDialog title="Transfer policy" problem={@problem} on.save={save()} on.close={on.close()}>

@@ -6,11 +6,11 @@ import ../cabinet
 import ../desk
 import ../rules/casefile { Casefile }
 import ../rules/degree { Degree }
-import ../rules/edits { Stale }
+import ../rules/edits { StudentDetails }
 import ../rules/names
 import ../rules/transcript { Transcript }
-import ../words
 import ./form_parts { FormDialog }
+import ./refusals
 
 pub view NewStudentForm(on.close) {
   var student = ""
@@ -74,7 +74,7 @@ pub view NewStudentForm(on.close) {
 }
 
 pub view RenameForm(on.close) {
-  var original = (desk.file.student, desk.file.school)
+  var original = edits.student_details(desk.file)
   var student = desk.file.student
   var school = desk.file.school
   var problem: Text? = none
@@ -85,18 +85,10 @@ pub view RenameForm(on.close) {
       return
     }
 
-    (new_student, new_school) = (names.tidy(@student), names.tidy(@school))
+    wanted = StudentDetails { student: names.tidy(@student), school: names.tidy(@school) }
     seen = copy @original
-    desk.change(file => {
-      if (file.student, file.school) != seen { fail Stale {} }
-      file.student = copy new_student
-      file.school = copy new_school
-    }) catch _ {
-      @problem = words.stale
-      return
-    }
-
-    on.close()
+    @problem = refusals.try_change(file => edits.set_student_details(edit file, seen, wanted))
+    if @problem is none { on.close() }
   }
 
   <FormDialog title="Name and school" problem={@problem} on.save={save()} on.close={on.close()}>
