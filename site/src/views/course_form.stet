@@ -2,35 +2,26 @@
 import text_search
 import widgets/combobox { MultiSelect, Option }
 import ../desk
-import ../news
 import ../notes
 import ../rules/degree { Course }
 import ../rules/edits
-import ../rules/hours { CourseHours }
 import ../rules/names { Code }
-import ./form_parts { FormDialog, TopicsField }
+import ./course_dialog { Basics, CourseDialog, try_removal }
+import ./form_parts { TopicsField }
 import ./refusals
 
 pub view CourseForm(original: Course?, on.close) {
-  var code: Text = original?.code else ""
-  var title: Text = original?.title else ""
-  var credit_hours: CourseHours? = original?.hours
   var area: Text = original?.area else ""
   var prerequisites: List<Code> = original?.prerequisites else []
   var topics: List<names.Topic> = original?.topics else []
   var problem: Text? = none
 
-  fn save() {
-    if names.tidy_code(@code).is_empty() or @title.is_blank() or @credit_hours is none {
-      @problem = "A course needs a code, a title and its hours."
-      return
-    }
-
+  fn save(basics: Basics) {
     replaced = copy original
     course = Course {
-      code: names.tidy_code(@code),
-      title: names.tidy(@title),
-      hours: @credit_hours else return,
+      code: basics.code,
+      title: basics.title,
+      hours: basics.hours,
       area: names.tidy(@area),
       topics: @topics,
       prerequisites: @prerequisites,
@@ -42,37 +33,32 @@ pub view CourseForm(original: Course?, on.close) {
     on.close()
   }
 
-  fn remove(removed: Course) {
-    @problem = refusals.try_change(file => edits.remove_course(edit file, removed))
-    if @problem is not none { return }
-    news.mention("Removed {removed.code}. Undo brings it back.")
-    on.close()
+  fn remove() {
+    seen = copy (original else return)
+    @problem = try_removal(seen.code, file => edits.remove_course(edit file, seen))
+    if @problem is none { on.close() }
   }
 
-  <FormDialog
-    title={if original is none { "Add a required course" } else { "Edit a required course" }}
-    problem={@problem}
-    on.save={save()}
+  <CourseDialog
+    noun="required course"
+    original={original.map(it => Basics { code: it.code, title: it.title, hours: it.hours })}
+    example_code="MATH 141"
+    hours_label="Hours"
+    problem={edit @problem}
+    on.save={save(value)}
+    on.remove={remove()}
     on.close={on.close()}
   >
-    view extra() {
-      if original is some(course) {
-        <button type="button" class="ghost danger apart" on.click={remove(course)}>"Remove"</button>
-      }
-    }
-    <div class="fields">
-      <label>"Code" <input placeholder="MATH 141" value={edit @code}/></label>
-      <label class="double">"Title" <input value={edit @title}/></label>
-      <label>"Hours" <input inputmode="decimal" value={edit @credit_hours}/></label>
+    view beside_hours() {
       <label class="double">"Area" <input placeholder="Mathematics" value={edit @area}/></label>
-    </div>
+    }
     <PrerequisitesField codes={edit @prerequisites} own_code={original?.code}/>
     <TopicsField
       label="Required topics"
       topics={edit @topics}
       known={desk.file.transcript.courses.flat_map(past => past.topics)}
     />
-  </FormDialog>
+  </CourseDialog>
 }
 
 view PrerequisitesField(edit codes: List<Code>, own_code: Code?) {

@@ -1,34 +1,25 @@
 // The dialog in which a past course is added or corrected.
 import ../desk
-import ../news
 import ../notes
 import ../rules/edits
-import ../rules/hours { Calendar, CourseHours }
 import ../rules/names
 import ../rules/transcript { PastCourse }
-import ./form_parts { FormDialog, TopicsField }
+import ./course_dialog { Basics, CourseDialog, try_removal }
+import ./form_parts { TopicsField }
 import ./refusals
 
 pub view PastCourseForm(original: PastCourse?, on.close) {
-  var code: Text = original?.code else ""
-  var title: Text = original?.title else ""
-  var earned: CourseHours? = original?.earned
   var calendar = original?.calendar else desk.file.transcript.usual_calendar()
   var grade: Text = original?.grade else ""
   var topics: List<names.Topic> = original?.topics else []
   var problem: Text? = none
 
-  fn save() {
-    if names.tidy_code(@code).is_empty() or @title.is_blank() or @earned is none {
-      @problem = "A course needs a code, a title and its hours."
-      return
-    }
-
+  fn save(basics: Basics) {
     replaced = copy original
     course = PastCourse {
-      code: names.tidy_code(@code),
-      title: names.tidy(@title),
-      earned: @earned else return,
+      code: basics.code,
+      title: basics.title,
+      earned: basics.hours,
       calendar: @calendar,
       grade: names.tidy(@grade),
       topics: @topics,
@@ -41,28 +32,27 @@ pub view PastCourseForm(original: PastCourse?, on.close) {
     on.close()
   }
 
-  fn remove(removed: PastCourse) {
-    @problem = refusals.try_change(file => edits.remove_past(edit file, removed))
-    if @problem is not none { return }
-    news.mention("Removed {removed.code}. Undo brings it back.")
-    on.close()
+  fn remove() {
+    seen = copy (original else return)
+    @problem = try_removal(seen.code, file => edits.remove_past(edit file, seen))
+    if @problem is none { on.close() }
   }
 
-  <FormDialog
-    title={if original is none { "Add a past course" } else { "Edit a past course" }}
-    problem={@problem}
-    on.save={save()}
+  <CourseDialog
+    noun="past course"
+    original={original.map(past => Basics {
+      code: past.code,
+      title: past.title,
+      hours: past.earned,
+    })}
+    example_code="MTH 251"
+    hours_label="Hours earned"
+    problem={edit @problem}
+    on.save={save(value)}
+    on.remove={remove()}
     on.close={on.close()}
   >
-    view extra() {
-      if original is some(past) {
-        <button type="button" class="ghost danger apart" on.click={remove(past)}>"Remove"</button>
-      }
-    }
-    <div class="fields">
-      <label>"Code" <input placeholder="MTH 251" value={edit @code}/></label>
-      <label class="double">"Title" <input value={edit @title}/></label>
-      <label>"Hours earned" <input inputmode="decimal" value={edit @earned}/></label>
+    view beside_hours() {
       <label>
         "Calendar"
         <select value={edit @calendar}>
@@ -71,11 +61,11 @@ pub view PastCourseForm(original: PastCourse?, on.close) {
         </select>
       </label>
       <label>"Grade" <input value={edit @grade}/></label>
-    </div>
+    }
     <TopicsField
       label="Topics taught"
       topics={edit @topics}
       known={desk.file.degree.courses.flat_map(course => course.topics)}
     />
-  </FormDialog>
+  </CourseDialog>
 }
