@@ -169,12 +169,11 @@ fn correct_past(edit file: Casefile, seen: PastCourse, course: PastCourse) {
 // spellings of one code, and each of those courses can still keep its code or respell it. So
 // another spelling of its own code clashes only with that very spelling.
 fn clash(own: Code, wanted: Code, taken: [Code]) -> Code? {
-  if wanted == own { return none }
-  if code_key(wanted) == code_key(own) {
-    taken.first_where(code => code == wanted)
-  } else {
-    names.first_among(taken, [wanted])
-  }
+  claim if result is none { wanted == own or not taken.has(wanted) }
+  claim if result is none { code_key(wanted) == code_key(own) or names.are_new([wanted], taken) }
+
+  if code_key(wanted) != code_key(own) { return names.first_repeat(taken, [wanted]) }
+  if wanted != own and taken.has(wanted) { wanted } else { none }
 }
 
 // The verdicts and the matches by hand follow a past course's corrected code.
