@@ -170,7 +170,9 @@ fn correct_past(edit file: Casefile, seen: PastCourse, course: PastCourse) {
 // another spelling of its own code clashes only with that very spelling.
 fn clash(own: Code, wanted: Code, taken: [Code]) -> Code? {
   claim if result is none { wanted == own or not taken.has(wanted) }
-  claim if result is none { code_key(wanted) == code_key(own) or names.are_new([wanted], taken) }
+  claim if result is none {
+    code_key(wanted) == code_key(own) or names.are_new([wanted], taken)
+  }
 
   if code_key(wanted) != code_key(own) { return names.first_repeat(taken, [wanted]) }
   if wanted != own and taken.has(wanted) { wanted } else { none }
