@@ -119,15 +119,14 @@ test "however much news there is, in any window, it keeps clear of what's being 
 
 test "on Decide, a verdict's toast hides that of a paste on Degree, but not one on Transcript" {
   set_time_limit(120s)
-  (screen, shown) = each(("Degree", 1), ("Transcript", 2))
-  tab = open_tab("/")
-  paste(
-    tab,
-    "code,title,hours,{if screen == "Degree" { "area" } else { "calendar" }} / Z 1,Z,3,quarter",
-    screen: screen,
+  (screen, lines, shown) = each(
+    ("Degree", "code,title,hours / Z 1,Zoology,3", 1),
+    ("Transcript", "code,title,hours,calendar / Z 1,Zoology,3,quarter", 2),
   )
+  tab = open_tab("/")
+  paste(tab, lines, screen: screen)
   tab.click("Decide")
-  expect tab.texts(css(".toast")).size == 1
+  expect tab.is_visible("Added 1 course.")
   answer(tab, "Grant")
   expect tab.texts(css(".toast")).size == shown
 }
